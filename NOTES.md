@@ -1,0 +1,14 @@
+# Notes
+
+## Open questions
+- **Is the "total correction" a distance or a sum?** We take it as the distance from the zero point that the user gave, as trade scales do. Drift that comes and goes with the room's temperature doesn't use up the limit.
+- **Is a container with nothing in it "near zero"?** We say no. The zero point moves only while the sensor itself is bare, so drift isn't corrected while a tared container stands on it.
+- **Is a second parcel on top of the first a new load?** We say yes, and capture the total. Taking one off again captures what's left.
+
+## Rules that must always hold
+1. A load that nobody disturbs is captured at most once.
+2. A value is captured only when the readings have stopped swinging and creeping.
+3. A captured value is a whole number of display steps, the nearest to what lies on the sensor, less its container.
+4. The zero point moves only while the readings are steady and near zero.
+5. The zero point is never corrected by more than my limit.
+6. A load that's taken off before it settles is reported, once, and a load that was captured isn't.

@@ -1,0 +1,14 @@
+// The numbers that the package works with. All are whole, and in the sensor's own unit.
+
+// This leaves room in an Int to add and subtract a few readings, offsets and limits.
+pub const max_value = 100_000_000_000_000_000
+
+pub type Value = Int where -max_value <= it <= max_value
+pub type Amount = Int where 0 <= it <= max_value
+pub type Period = Duration where it >= 0s
+
+pub fn distance(a: Int, b: Int) -> Int {
+  claim result == max(a - b, b - a)
+
+  (a - b).abs()
+}

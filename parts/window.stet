@@ -1,0 +1,79 @@
+// Sums up the latest readings, in a fixed amount of memory however fast they come.
+//
+// The readings are gathered in slices. A slice is closed by the first reading that comes a quarter
+// of the window's length after its start, or later, and that reading opens the next. The window is
+// four closed slices and the open one. So it covers at least its length and at least five readings,
+// and a silence, however long, fills no more than a quarter of it.
+import ./units { Period, Value }
+
+const slice_count = 5
+
+// What a full window says about its readings.
+pub data Summary {
+  low: Value,
+  high: Value,
+  level: Value,  // The mean, to the nearest unit.
+  slope: Int,    // How far the readings rise or fall across the window, rounded up.
+} where low <= level <= high
+
+type Slice { start: Duration, low: Value, high: Value, sum: i128, count: Size }
+  claim @count >= 1 and @low <= @high and @low * @count <= @sum <= @high * @count
+
+fn Slice.of(time: Duration, value: Value) -> Slice {
+  Slice { start: time, low: value, high: value, sum: value, count: 1 }
+}
+
+fn Slice.join(self, later: Slice) -> Slice {
+  Slice {
+    start: @start,
+    low: min(@low, later.low),
+    high: max(@high, later.high),
+    sum: @sum + later.sum,
+    count: @count + later.count,
+  }
+}
+
+// The mean to the nearest unit, with a tie going up.
+fn Slice.mean(self) -> Value {
+  claim -@count < 2 * (result * @count - @sum) <= @count
+
+  Int((2 * @sum + @count).floor_div(2 * @count))
+}
+
+// With a coarse sensor, a slope that came from whole means would be mostly rounding.
+fn Slice.mean_in_thousandths(self) -> i128 { (1000 * @sum).floor_div(@count) }
+
+pub type Window { pub readonly length: Period, slices: List<Slice> = [] }
+  claim @slices.size <= slice_count
+
+pub fn Window.new(length: Period) -> Window { Window { length } }
+
+// Adds a reading, which mustn't be older than the last.
+pub fn Window.add(edit self, time: Duration, value: Value) {
+  reading = Slice.of(time, value)
+  if edit @slices.last() is some(open) and (time - open.start) * 4 < @length {
+    open = open.join(reading)
+    return
+  }
+
+  if @slices.size == slice_count { @slices.remove(0) }
+  @slices.push(reading)
+}
+
+// Returns none until the window is full.
+pub fn Window.summary(self) -> Summary? {
+  [first, second, third, fourth, open] = @slices else return none
+  older = first.join(second)
+  newer = third.join(fourth)
+  whole = older.join(newer).join(open)
+
+  // The middles of the two halves are half a window apart. The open slice is left out, since it may
+  // be a single noisy reading.
+  thousandths = 2 * (newer.mean_in_thousandths() - older.mean_in_thousandths()).abs()
+  Summary {
+    low: whole.low,
+    high: whole.high,
+    level: whole.mean(),
+    slope: Int((thousandths + 999) / 1000),
+  }
+}

@@ -1,0 +1,48 @@
+fn filled(interval: Duration, values: [Value]) -> Window {
+  var window = Window(400ms)
+  for at, value in values { window.add(interval * at, value) }
+  window
+}
+
+test "there's no summary until the readings cover the window's length" {
+  expect filled(10ms, List.filled(40, 7)).summary() is none
+  expect filled(10ms, List.filled(41, 7)).summary()
+    == Summary { low: 7, high: 7, level: 7, slope: 0 }
+}
+
+test "a slow sensor needs five readings" {
+  expect filled(1m, [7, 7, 7, 7]).summary() is none
+  expect filled(1m, [7, 7, 7, 7, 7]).summary() is not none
+}
+
+test "a silence doesn't fill the window" {
+  var window = Window(400ms)
+  for at in 0..20 { window.add(1ms * at, 7) }
+  for at in 0..20 { window.add(1h + 1ms * at, 7) }
+  expect window.summary() is none
+}
+
+test "old readings are forgotten" {
+  expect filled(100ms, [900, 1, 2, 1, 2]).summary()?.high == 900
+  expect filled(100ms, [900, 1, 2, 1, 2, 4]).summary()
+    == Summary { low: 1, high: 4, level: 2, slope: 0 }
+}
+
+test "the slope is the rise or fall across the window" {
+  sign = each(1, -1)
+  expect filled(10ms, List.filled_by(41, at => sign * at)).summary()?.slope == 40
+}
+
+test "a slope of less than one unit between the halves isn't lost" {
+  expect filled(100ms, [0, 0, 0, 1, 0]).summary()?.slope == 1
+}
+
+test "the level is the nearest unit on both sides of zero" {
+  expect filled(100ms, [1, 1, 1, 0, 0]).summary()?.level == 1
+  expect filled(100ms, [-1, -1, -1, 0, 0]).summary()?.level == -1
+  expect filled(100ms, [-1, -1, 0, 0, 0]).summary()?.level == 0
+}
+
+test "readings with the same time take no more memory" {
+  expect filled(0s, List.filled(1000, 7)).slices.size == 1
+}

@@ -5,9 +5,10 @@ pub const max_value = 100_000_000_000_000_000
 
 pub type Value = Int where -max_value <= it <= max_value
 pub type Amount = Int where 0 <= it <= max_value
+pub type Step = Int where 1 <= it <= max_value
 pub type Period = Duration where it >= 0s
 
-pub fn distance(a: Int, b: Int) -> Int {
+pub fn distance(a: Value, b: Value) -> Int {
   claim result == max(a - b, b - a)
 
   (a - b).abs()

@@ -29,19 +29,24 @@ fn Slice.join(self, later: Slice) -> Slice {
     low: min(@low, later.low),
     high: max(@high, later.high),
     sum: @sum + later.sum,
-    count: @count + later.count,
+    count: Size.of(@count + later.count) else panic("a window has fewer than 2^56 readings"),
   }
 }
 
 // The mean to the nearest unit, with a tie going up.
 fn Slice.mean(self) -> Value {
+  claim @low <= result <= @high
   claim -@count < 2 * (result * @count - @sum) <= @count
 
   Int((2 * @sum + @count).floor_div(2 * @count))
 }
 
 // With a coarse sensor, a slope that came from whole means would be mostly rounding.
-fn Slice.mean_in_thousandths(self) -> i128 { (1000 * @sum).floor_div(@count) }
+fn Slice.mean_in_thousandths(self) -> i128 {
+  claim 1000 * @low <= result <= 1000 * @high
+
+  (1000 * @sum).floor_div(@count)
+}
 
 pub type Window { pub readonly length: Period, slices: List<Slice> = [] }
   claim @slices.size <= slice_count

@@ -1,0 +1,24 @@
+import ./units { Amount, Period, Step, Value }
+
+// How a scale behaves. `Settings(step, tolerance)` chooses the other fields, and you can then
+// change any of them. Amounts are in the unit of the readings.
+pub data Settings {
+  // Weights are rounded to a multiple of this.
+  step: Step,
+
+  // Steady readings differ from each other by no more than this.
+  tolerance: Amount,
+
+  // How long the readings have to stay that close.
+  window: Period,
+
+  // Steady readings rise or fall by no more than this across the window.
+  max_slope: Amount,
+
+  // What the sensor reads with nothing on it, before any drift.
+  zero: Value,
+}
+
+pub fn Settings.new(step: Step, tolerance: Amount) -> Settings {
+  Settings { step, tolerance, window: 500ms, max_slope: tolerance.ceil_div(2), zero: 0 }
+}

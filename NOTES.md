@@ -12,3 +12,7 @@
 4. The zero point moves only while the readings are steady and near zero.
 5. The zero point is never corrected by more than my limit.
 6. A load that's taken off before it settles is reported, once, and a load that was captured isn't.
+
+## Other rules
+- A weight that's exactly between two steps is rounded away from zero. The mean is first rounded to a whole unit.
+- A load that's already on the sensor when the readings begin is captured.

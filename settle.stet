@@ -8,9 +8,10 @@ pub module
 
 must only panic explicitly
 
+import ./parts/loads { Loads, Sample }
 import ./parts/settings
 import ./parts/units
-import ./parts/weight { is_nearest, rounded }
+import ./parts/weight { Net, is_nearest, rounded }
 import ./parts/window { Summary, Window }
 
 pub type Settings = settings.Settings
@@ -22,6 +23,9 @@ pub type Period = units.Period
 
 // Readings and settings can be this far from 0.
 pub const max_value = units.max_value
+
+// Something that a program should act on.
+pub type Event = captured(Weight)
 
 pub type BadReading = out_of_range | out_of_order
 
@@ -37,22 +41,35 @@ BadReading is Shown {
 data Reading { time: Duration, value: Value }
 
 // One sensor.
-pub type Scale { pub readonly settings: Settings, window: Window, latest: Reading? = none }
+pub type Scale {
+  pub readonly settings: Settings,
+  window: Window,
+  loads: Loads,
+  latest: Reading? = none,
+}
 
 pub fn Scale.new(settings: Settings) -> Scale {
-  Scale { settings, window: Window(settings.window) }
+  Scale { settings, window: Window(settings.window), loads: Loads() }
 }
 
 // Takes the next reading. Its time counts from any start that you like, and may equal the last.
-pub fn Scale.feed(edit self, time: Duration, value: Int) fails BadReading {
+pub fn Scale.feed(edit self, time: Duration, value: Int) -> Event? fails BadReading {
   claim fails == (value < -max_value or value > max_value or (old self).is_past(time))
   claim if fails { identical(self, old self) }
+  claim if succeeds and result is some(:captured(captured)) {
+    @is_steady() and captured == @weight() and captured.steps >= 1
+  }
 
   reading = Reading { time, value: Value.of(value) else fail :out_of_range }
   if @is_past(time) { fail :out_of_order }
 
   @latest = reading
   @window.add(time, reading.value)
+
+  sample = Sample { time, value: reading.value, net: @net(reading.value), rest: @rest() }
+  match try @loads.watch(sample, @settings) {
+    :settled(rest) => :captured(@weight_of(rest.level))
+  }
 }
 
 // Whether the spread and the slope of the latest readings are both small.
@@ -78,4 +95,6 @@ fn Scale.rest(self) -> Summary? {
   if is_small { summary } else { none }
 }
 
-fn Scale.weight_of(self, value: Value) -> Weight { rounded(value - @settings.zero, @settings.step) }
+fn Scale.net(self, value: Value) -> Net { value - @settings.zero }
+
+fn Scale.weight_of(self, value: Value) -> Weight { rounded(@net(value), @settings.step) }

@@ -15,10 +15,25 @@ pub data Settings {
   // Steady readings rise or fall by no more than this across the window.
   max_slope: Amount,
 
+  // The lightest load, and the least change to a captured load, that's worth a capture.
+  min_change: Int,
+
+  // How long the readings have to stay off the sensor's empty level, or on it, for a load to have
+  // come or gone. Make it longer than half a swing of the sensor.
+  debounce: Period,
+
   // What the sensor reads with nothing on it, before any drift.
   zero: Value,
-}
+} where min_change >= tolerance + step, "noise alone could pass for a load"
 
 pub fn Settings.new(step: Step, tolerance: Amount) -> Settings {
-  Settings { step, tolerance, window: 500ms, max_slope: tolerance.ceil_div(2), zero: 0 }
+  Settings {
+    step,
+    tolerance,
+    window: 500ms,
+    max_slope: tolerance.ceil_div(2),
+    min_change: tolerance + step,
+    debounce: 200ms,
+    zero: 0,
+  }
 }

@@ -1,17 +1,18 @@
 // A scale with a sensor that's read every 10 ms, for tests to put loads on.
-import settle { Scale, Settings }
+import math { tau }
+import settle { Event, Scale, Settings }
 
 pub const interval = 10ms
 
 // A step of 10 and a tolerance of 15.
 pub fn usual() -> Settings { Settings(10, 15) }
 
-pub data Bench { scale: Scale, time: Duration = 0s }
+pub data Bench { scale: Scale, time: Duration = 0s, events: List<Event> = [] }
 
 pub fn Bench.new(settings: Settings = usual()) -> Bench { Bench { scale: Scale(settings) } }
 
 pub fn Bench.feed(edit self, value: Int) {
-  @scale.feed(@time, value)
+  if @scale.feed(@time, value) is some(event) { @events.push(event) }
   @time += interval
 }
 
@@ -21,3 +22,16 @@ pub fn Bench.play(edit self, length: Duration, signal: fn(Duration) -> Int) {
 }
 
 pub fn Bench.hold(edit self, value: Int, length: Duration = 1s) { @play(length, _ => value) }
+
+// Goes from one level to another as a springy pan does, swinging four times a second.
+pub fn Bench.swing(edit self, from: Int, to: Int, length: Duration = 3s) {
+  @play(length, time => {
+    seconds = time.float_seconds()
+    left = F64(from - to) * (-5.0 * seconds).exp() * (4.0 * tau * seconds).cos()
+    to + (left.round().to_int() else panic("a swing is no larger than its start"))
+  })
+}
+
+pub fn Bench.captures(self) -> List<Int> {
+  @events.filter_map(event => if event is :captured(weight) { weight.amount } else { none })
+}

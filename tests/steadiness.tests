@@ -48,7 +48,7 @@ test "the display shows the mean at rest, and the latest reading in motion" {
 
 test "a bad reading is refused, and changes nothing" {
   var scale = Scale(usual())
-  scale.feed(-5s, 30)
+  _ = scale.feed(-5s, 30)
   expect scale.feed(-6s, 70) fails :out_of_order
   expect scale.feed(9s, each(max_value + 1, -max_value - 1, Int.min_value())) fails :out_of_range
   expect scale.weight()?.amount == 30

@@ -16,3 +16,5 @@
 ## Other rules
 - A weight that's exactly between two steps is rounded away from zero. The mean is first rounded to a whole unit.
 - A load that's already on the sensor when the readings begin is captured.
+- A load that's lighter than `min_change` plus the tolerance isn't reported as missed, since noise could make it seem to come and go.
+- While a captured load is on the sensor, something that's added and taken off again before it settles isn't reported. It can't be told from a hand that presses on the load.

@@ -11,7 +11,7 @@ must only panic explicitly
 import ./parts/loads { Loads, Sample }
 import ./parts/settings
 import ./parts/units
-import ./parts/weight { Net, is_nearest, rounded }
+import ./parts/weight { is_nearest, rounded }
 import ./parts/window { Summary, Window }
 
 pub type Settings = settings.Settings
@@ -25,7 +25,13 @@ pub type Period = units.Period
 pub const max_value = units.max_value
 
 // Something that a program should act on.
-pub type Event = captured(Weight)
+pub type Event = captured(Weight) | missed(Missed)
+
+// A load that was taken off before it settled.
+pub data Missed {
+  arrived: Duration,
+  peak: Weight,  // Its highest reading, which is usually more than its weight.
+}
 
 pub type BadReading = out_of_range | out_of_order
 
@@ -66,9 +72,10 @@ pub fn Scale.feed(edit self, time: Duration, value: Int) -> Event? fails BadRead
   @latest = reading
   @window.add(time, reading.value)
 
-  sample = Sample { time, value: reading.value, net: @net(reading.value), rest: @rest() }
+  sample = Sample { time, value: reading.value, base: @base(), rest: @rest() }
   match try @loads.watch(sample, @settings) {
     :settled(rest) => :captured(@weight_of(rest.level))
+    :left_early(visit) => :missed(Missed { arrived: visit.since, peak: @weight_of(visit.peak) })
   }
 }
 
@@ -95,6 +102,6 @@ fn Scale.rest(self) -> Summary? {
   if is_small { summary } else { none }
 }
 
-fn Scale.net(self, value: Value) -> Net { value - @settings.zero }
+fn Scale.base(self) -> units.Base { @settings.zero }
 
-fn Scale.weight_of(self, value: Value) -> Weight { rounded(@net(value), @settings.step) }
+fn Scale.weight_of(self, value: Value) -> Weight { rounded(value - @base(), @settings.step) }

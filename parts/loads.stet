@@ -1,29 +1,34 @@
-// Tells one load from the next, so that each is captured once.
+// Tells one load from the next, so that each is captured once, or else reported as missed.
 import ./settings { Settings }
-import ./units { Value, distance }
-import ./weight { Net }
+import ./units { Base, Value, distance }
 import ./window { Summary }
 
 // A reading, and what the scale knows about it.
 pub data Sample {
   time: Duration,
   value: Value,
-  net: Net,
+  base: Base,
   rest: Summary?,  // The window, if it's steady.
 }
 
-pub type Change = settled(Summary)
+// A load that hasn't been captured: when it came, and its highest reading so far.
+pub data Visit { since: Duration, peak: Value }
 
-type Zone = empty | loaded
+pub type Change = settled(Summary) | left_early(Visit)
+
+// A light load is within the tolerance of the lightest. It's captured like any other, but noise can
+// make it seem to come and go, so it's never reported as missed.
+type Zone = empty | light | heavy
 
 // Readings in a row that are all in one zone.
-data Run { zone: Zone, since: Duration }
+data Run { zone: Zone, since: Duration, peak: Value }
 
 pub type Loads {
   // A reading of the load that was captured last, for as long as that lies on the sensor. It's a
   // raw reading, so that a new zero point or container can't make the same load look like another.
   pub readonly held: Value? = none,
 
+  pub readonly unsettled: Visit? = none,
   run: Run? = none,
 }
 
@@ -32,15 +37,24 @@ pub fn Loads.new() -> Loads { Loads {} }
 pub fn Loads.watch(edit self, sample: Sample, settings: Settings) -> Change? {
   run = continued(@run, sample, settings)
   @run = run
+  if edit @unsettled is some(visit) { visit.peak = max(visit.peak, sample.value) }
 
   if run.zone != :empty and sample.rest is some(rest) and @is_new(rest, settings) {
     @held = sample.value
+    @unsettled = none
     return :settled(rest)
   }
 
   // A knock or a swing can throw readings into any zone, but not for long.
   if sample.rest is none and sample.time - run.since < settings.debounce { return none }
-  if run.zone == :empty { @leave(sample, settings) }
+  match run.zone {
+    :empty => return :left_early(try @leave(sample, settings))
+    :light => {}
+    :heavy => if @unsettled is none and not @has_captured_load(sample.base, settings) {
+      @unsettled = Visit { since: run.since, peak: run.peak }
+    }
+  }
+
   none
 }
 
@@ -51,16 +65,33 @@ fn Loads.is_new(self, rest: Summary, settings: Settings) -> Bool {
   rest.low - held >= settings.min_change or held - rest.high >= settings.min_change
 }
 
-fn Loads.leave(edit self, sample: Sample, settings: Settings) {
+fn Loads.has_captured_load(self, base: Base, settings: Settings) -> Bool {
+  @held is some(held) and zone_of(held, base, settings) != :empty
+}
+
+// Notes that the sensor is empty, and returns the load that left it uncaptured, if one did.
+fn Loads.leave(edit self, sample: Sample, settings: Settings) -> Visit? {
   // Noise alone can make a very light load look like an empty sensor.
   if @held is some(held) and distance(held, sample.value) > settings.tolerance { @held = none }
+  @unsettled.take()
 }
 
 fn continued(run: Run?, sample: Sample, settings: Settings) -> Run {
-  zone = zone_of(sample.net, settings)
-  if run is some(same) and same.zone == zone { same } else { Run { zone, since: sample.time } }
+  zone = zone_of(sample.value, sample.base, settings)
+  if run is some(same) and same.zone == zone {
+    Run { ..same, peak: max(same.peak, sample.value) }
+  } else {
+    Run { zone, since: sample.time, peak: sample.value }
+  }
 }
 
-fn zone_of(net: Int, settings: Settings) -> Zone {
-  if net < settings.min_change { :empty } else { :loaded }
+fn zone_of(value: Value, base: Base, settings: Settings) -> Zone {
+  net = value - base
+  if net < settings.min_change {
+    :empty
+  } else if net - settings.tolerance < settings.min_change {
+    :light
+  } else {
+    :heavy
+  }
 }

@@ -8,6 +8,9 @@ pub type Amount = Int where 0 <= it <= max_value
 pub type Step = Int where 1 <= it <= max_value
 pub type Period = Duration where it >= 0s
 
+// The reading that counts as no weight: the zero point, plus any container.
+pub type Base = Int where -7 * max_value <= it <= 7 * max_value
+
 pub fn distance(a: Value, b: Value) -> Int {
   claim result == max(a - b, b - a)
 

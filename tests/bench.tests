@@ -35,3 +35,5 @@ pub fn Bench.swing(edit self, from: Int, to: Int, length: Duration = 3s) {
 pub fn Bench.captures(self) -> List<Int> {
   @events.filter_map(event => if event is :captured(weight) { weight.amount } else { none })
 }
+
+pub fn Bench.missed_count(self) -> Int { @events.count(event => event is :missed(_)) }

@@ -18,3 +18,4 @@
 - A load that's already on the sensor when the readings begin is captured.
 - A load that's lighter than `min_change` plus the tolerance isn't reported as missed, since noise could make it seem to come and go.
 - While a captured load is on the sensor, something that's added and taken off again before it settles isn't reported. It can't be told from a hand that presses on the load.
+- Drift beyond the limit isn't hidden. It shows as weight, and is captured once it amounts to a load.

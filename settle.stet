@@ -10,7 +10,7 @@ must only panic explicitly
 
 import ./parts/loads { Loads, Sample }
 import ./parts/settings
-import ./parts/units
+import ./parts/units { distance, toward }
 import ./parts/weight { is_nearest, rounded }
 import ./parts/window { Summary, Window }
 
@@ -49,13 +49,19 @@ data Reading { time: Duration, value: Value }
 // One sensor.
 pub type Scale {
   pub readonly settings: Settings,
+
+  // What the sensor is now taken to read with nothing on it.
+  pub readonly zero: Value,
+
   window: Window,
   loads: Loads,
   latest: Reading? = none,
+  followed_at: Duration? = none,
 }
+  claim distance(@zero, @settings.zero) <= @settings.zero_limit
 
 pub fn Scale.new(settings: Settings) -> Scale {
-  Scale { settings, window: Window(settings.window), loads: Loads() }
+  Scale { settings, zero: settings.zero, window: Window(settings.window), loads: Loads() }
 }
 
 // Takes the next reading. Its time counts from any start that you like, and may equal the last.
@@ -66,6 +72,13 @@ pub fn Scale.feed(edit self, time: Duration, value: Int) -> Event? fails BadRead
     @is_steady() and captured == @weight() and captured.steps >= 1
   }
 
+  claim if @zero != old @zero {
+    @rest() is some(rest)
+      and distance(rest.level, old @zero) <= @settings.zero_band
+      and distance(rest.level, @zero) < distance(rest.level, old @zero)
+      and distance(@zero, old @zero) <= @settings.max_drift
+  }
+
   reading = Reading { time, value: Value.of(value) else fail :out_of_range }
   if @is_past(time) { fail :out_of_order }
 
@@ -73,7 +86,12 @@ pub fn Scale.feed(edit self, time: Duration, value: Int) -> Event? fails BadRead
   @window.add(time, reading.value)
 
   sample = Sample { time, value: reading.value, base: @base(), rest: @rest() }
-  match try @loads.watch(sample, @settings) {
+  change = @loads.watch(sample, @settings) else {
+    @follow_drift(sample)
+    return none
+  }
+
+  match change {
     :settled(rest) => :captured(@weight_of(rest.level))
     :left_early(visit) => :missed(Missed { arrived: visit.since, peak: @weight_of(visit.peak) })
   }
@@ -86,10 +104,30 @@ pub fn Scale.is_steady(self) -> Bool { @rest() is not none }
 // reading. It's none before the first reading.
 pub fn Scale.weight(self) -> Weight? {
   claim if @rest() is some(rest) {
-    result is some(shown) and is_nearest(shown, rest.level - @settings.zero, @settings.step)
+    result is some(shown) and is_nearest(shown, rest.level - @zero, @settings.step)
   }
 
   @weight_of(@rest()?.level else try @latest?.value)
+}
+
+// How far the zero point has been moved from the one in the settings. If this reaches `zero_limit`,
+// the sensor needs cleaning or calibrating.
+pub fn Scale.correction(self) -> Int {
+  claim result.abs() <= @settings.zero_limit
+
+  @zero - @settings.zero
+}
+
+fn Scale.follow_drift(edit self, sample: Sample) {
+  rest = sample.rest else return
+  if @followed_at is some(last) and sample.time - last < @settings.drift_interval { return }
+  @followed_at = sample.time
+  @loads.follow(sample.value, @settings.max_drift)
+
+  if distance(rest.level, @zero) <= @settings.zero_band {
+    allowed = toward(@settings.zero, rest.level, @settings.zero_limit)
+    @zero = toward(@zero, allowed, @settings.max_drift)
+  }
 }
 
 fn Scale.is_past(self, time: Duration) -> Bool { @latest is some(latest) and time < latest.time }
@@ -102,6 +140,6 @@ fn Scale.rest(self) -> Summary? {
   if is_small { summary } else { none }
 }
 
-fn Scale.base(self) -> units.Base { @settings.zero }
+fn Scale.base(self) -> units.Base { @zero }
 
 fn Scale.weight_of(self, value: Value) -> Weight { rounded(value - @base(), @settings.step) }

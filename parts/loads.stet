@@ -1,6 +1,6 @@
 // Tells one load from the next, so that each is captured once, or else reported as missed.
 import ./settings { Settings }
-import ./units { Base, Value, distance }
+import ./units { Amount, Base, Value, distance, toward }
 import ./window { Summary }
 
 // A reading, and what the scale knows about it.
@@ -56,6 +56,11 @@ pub fn Loads.watch(edit self, sample: Sample, settings: Settings) -> Change? {
   }
 
   none
+}
+
+// Keeps up with a captured load's drift, which would otherwise add up to a real change.
+pub fn Loads.follow(edit self, value: Value, most: Amount) {
+  if @held is some(held) { @held = toward(held, value, most) }
 }
 
 // Whether there's been a real change since the last capture. The whole window has to have moved, so

@@ -1,4 +1,4 @@
-import ./units { Amount, Period, Step, Value }
+import ./units { Amount, Period, Step, Value, max_value }
 
 // How a scale behaves. `Settings(step, tolerance)` chooses the other fields, and you can then
 // change any of them. Amounts are in the unit of the readings.
@@ -24,7 +24,20 @@ pub data Settings {
 
   // What the sensor reads with nothing on it, before any drift.
   zero: Value,
-} where min_change >= tolerance + step, "noise alone could pass for a load"
+
+  // The zero point is never corrected by more than this, either way. 0 turns correction off.
+  zero_limit: Amount,
+
+  // A steady level this near the zero point is taken for drift.
+  zero_band: Amount,
+
+  // Drift is followed by up to `max_drift`, at most once in each `drift_interval`. Whatever moves
+  // faster is a real change.
+  max_drift: Amount,
+  drift_interval: Period,
+}
+  where min_change >= tolerance + step, "noise alone could pass for a load",
+    zero_band < min_change, "a load could pass for drift"
 
 pub fn Settings.new(step: Step, tolerance: Amount) -> Settings {
   Settings {
@@ -32,8 +45,12 @@ pub fn Settings.new(step: Step, tolerance: Amount) -> Settings {
     tolerance,
     window: 500ms,
     max_slope: tolerance.ceil_div(2),
-    min_change: tolerance + step,
+    min_change: max(tolerance, step) + step,
     debounce: 200ms,
     zero: 0,
+    zero_limit: min(10 * step, max_value),
+    zero_band: step,
+    max_drift: step.ceil_div(2),
+    drift_interval: 1s,
   }
 }

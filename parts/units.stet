@@ -16,3 +16,11 @@ pub fn distance(a: Value, b: Value) -> Int {
 
   (a - b).abs()
 }
+
+// Moves a number toward a target, by no more than `most`.
+pub fn toward(from: Value, target: Value, most: Amount) -> Value {
+  claim min(from, target) <= result <= max(from, target)
+  claim distance(from, result) == min(distance(from, target), most)
+
+  target.clamp(from - most, from + most)
+}

@@ -1,0 +1,83 @@
+import settle { Settings }
+import ./bench { Bench, usual }
+
+test "an empty sensor's drift is corrected quietly, and the next parcel weighs true" {
+  sign = each(1, -1)
+  var bench = Bench()
+  bench.play(80s, time => sign * (time / 1s))
+  bench.hold(sign * 80, 3s)
+  expect bench.events == [] and bench.scale.correction() == sign * 80
+  bench.swing(sign * 80, sign * 80 + 500)
+  expect bench.captures() == [500]
+}
+
+test "correction stops at the limit, and the rest shows as weight" {
+  sign = each(1, -1)
+  var bench = Bench(Settings { ..usual(), zero: 7000, zero_limit: 33 })
+  bench.play(54s, time => 7000 + sign * (time / 1s))
+  expect bench.scale.correction() == sign * 33 and bench.scale.zero == 7000 + sign * 33
+  expect bench.scale.weight()?.amount == sign * 20
+}
+
+test "drift that comes back doesn't use up the limit" {
+  var bench = Bench(Settings { ..usual(), zero_limit: 10 })
+  for level in [10, 0, -10, 0, 10] {
+    bench.hold(level, 4s)
+    expect bench.scale.correction() == level
+  }
+}
+
+test "a limit of 0 turns correction off" {
+  var bench = Bench(Settings { ..usual(), zero_limit: 0 })
+  bench.hold(5, 5s)
+  expect bench.scale.correction() == 0
+}
+
+test "the zero point follows only a level that's inside the band" {
+  level = each(10, 11, -10, -11, 500)
+  var bench = Bench()
+  bench.hold(level, 5s)
+  expect bench.scale.correction() == if level.abs() <= 10 { level } else { 0 }
+}
+
+test "the zero point stays put while readings near it aren't steady" {
+  var bench = Bench()
+  bench.play(10s, time => -3 + time / 10ms % 2 * 16)
+  expect bench.scale.correction() == 0
+}
+
+test "the zero point moves once in each interval" {
+  var bench = Bench(Settings { ..usual(), max_drift: 2 })
+  for expected in [2, 4, 6, 8, 9, 9] {
+    bench.hold(9)
+    expect bench.scale.correction() == expected
+  }
+}
+
+test "a slow pour isn't swallowed as drift" {
+  var bench = Bench()
+  bench.hold(0)
+  bench.play(50s, time => time / 100ms)
+  bench.hold(500, 3s)
+  expect 0 <= bench.scale.correction() <= 15
+  expect bench.captures().last() is some(last) and 500 - 40 <= last <= 500
+}
+
+test "a load that drifts for minutes is captured once, even if it's then knocked" {
+  sign = each(1, -1)
+  var bench = Bench()
+  bench.hold(5000)
+  bench.play(2m, time => 5000 + sign * (time / 250ms))
+  bench.swing(7000, 5000 + sign * 480)
+  expect bench.captures() == [5000] and bench.scale.correction() == 0
+}
+
+test "a load that creeps up to its weight is captured once" {
+  lag = each(0.1, 0.5, 1.0, 3.0)
+  var bench = Bench()
+  bench.play(40s, time => {
+    2000 - ((2000.0 * (-time.float_seconds() / lag).exp()).to_int() else panic("it's finite"))
+  })
+
+  expect bench.captures().size == 1
+}

@@ -19,3 +19,6 @@
 - A load that's lighter than `min_change` plus the tolerance isn't reported as missed, since noise could make it seem to come and go.
 - While a captured load is on the sensor, something that's added and taken off again before it settles isn't reported. It can't be told from a hand that presses on the load.
 - Drift beyond the limit isn't hidden. It shows as weight, and is captured once it amounts to a load.
+- Changing the container never captures a load again, and never moves the zero point.
+- Setting a heavier container drops the report of an unsettled load that's already on its way off, since that may have been the container.
+- A weight below zero, as when a tared container is lifted, is shown but never captured.

@@ -44,6 +44,15 @@ BadReading is Shown {
   }
 }
 
+pub data NotSteady {}
+
+NotSteady is Shown {
+  fn text(self) -> Text { "the readings aren't steady" }
+}
+
+// The difference between two readings.
+pub type Offset = Int where -2 * max_value <= it <= 2 * max_value
+
 data Reading { time: Duration, value: Value }
 
 // One sensor.
@@ -52,6 +61,9 @@ pub type Scale {
 
   // What the sensor is now taken to read with nothing on it.
   pub readonly zero: Value,
+
+  // The container's weight, which is left out of every Weight.
+  pub readonly container: Offset = 0,
 
   window: Window,
   loads: Loads,
@@ -104,7 +116,7 @@ pub fn Scale.is_steady(self) -> Bool { @rest() is not none }
 // reading. It's none before the first reading.
 pub fn Scale.weight(self) -> Weight? {
   claim if @rest() is some(rest) {
-    result is some(shown) and is_nearest(shown, rest.level - @zero, @settings.step)
+    result is some(shown) and is_nearest(shown, rest.level - @zero - @container, @settings.step)
   }
 
   @weight_of(@rest()?.level else try @latest?.value)
@@ -118,16 +130,43 @@ pub fn Scale.correction(self) -> Int {
   @zero - @settings.zero
 }
 
+// Takes whatever is on the sensor as the container, so that the display shows 0. On a bare sensor,
+// it clears the container instead, and leaves any drift to be corrected as usual.
+pub fn Scale.tare(edit self) fails NotSteady {
+  claim fails == not (old self).is_steady()
+  claim if fails { identical(self, old self) }
+  claim @zero == old @zero
+
+  rest = @rest() else fail NotSteady {}
+
+  // What's inside the band is drift. If it became a container too, it would be taken off twice.
+  @set_container(if @is_near_zero(rest) { 0 } else { rest.level - @zero })
+}
+
+// Sets a container whose weight is known, or clears it with 0. It needn't be on the sensor yet.
+pub fn Scale.set_container(edit self, container: Offset) {
+  claim @container == container and @zero == old @zero
+
+  // What's swinging on the sensor may be this container, which would now seem to have been taken
+  // off.
+  if container > @container { @loads.forget_unsettled() }
+  @container = container
+}
+
 fn Scale.follow_drift(edit self, sample: Sample) {
   rest = sample.rest else return
   if @followed_at is some(last) and sample.time - last < @settings.drift_interval { return }
   @followed_at = sample.time
   @loads.follow(sample.value, @settings.max_drift)
 
-  if distance(rest.level, @zero) <= @settings.zero_band {
+  if @is_near_zero(rest) {
     allowed = toward(@settings.zero, rest.level, @settings.zero_limit)
     @zero = toward(@zero, allowed, @settings.max_drift)
   }
+}
+
+fn Scale.is_near_zero(self, rest: Summary) -> Bool {
+  distance(rest.level, @zero) <= @settings.zero_band
 }
 
 fn Scale.is_past(self, time: Duration) -> Bool { @latest is some(latest) and time < latest.time }
@@ -140,6 +179,6 @@ fn Scale.rest(self) -> Summary? {
   if is_small { summary } else { none }
 }
 
-fn Scale.base(self) -> units.Base { @zero }
+fn Scale.base(self) -> units.Base { @zero + @container }
 
 fn Scale.weight_of(self, value: Value) -> Weight { rounded(value - @base(), @settings.step) }

@@ -63,6 +63,9 @@ pub fn Loads.follow(edit self, value: Value, most: Amount) {
   if @held is some(held) { @held = toward(held, value, most) }
 }
 
+// Forgets a load that hasn't settled. If it's still a load at the next reading, it's found again.
+pub fn Loads.forget_unsettled(edit self) { @unsettled = none }
+
 // Whether there's been a real change since the last capture. The whole window has to have moved, so
 // that noise can't make up part of the distance.
 fn Loads.is_new(self, rest: Summary, settings: Settings) -> Bool {

@@ -1,0 +1,91 @@
+import settle { NotSteady }
+import ./bench { Bench }
+
+// The box is captured as a load, since nothing says that it's a container until it's tared.
+fn with_tared_box() -> Bench {
+  var bench = Bench()
+  bench.swing(0, 304)
+  bench.scale.tare()
+  bench
+}
+
+test "a tared box is left out of what's captured, without being rounded first" {
+  var bench = with_tared_box()
+  expect bench.scale.container == 304 and bench.scale.weight()?.amount == 0
+  bench.swing(304, 806)
+  expect bench.captures() == [300, 500] and bench.missed_count() == 0
+}
+
+test "each filling of a box is a new load" {
+  var bench = with_tared_box()
+  for value in [804, 304, 804] { bench.hold(value) }
+  expect bench.captures() == [300, 500, 500]
+}
+
+test "lifting the box shows a negative weight, and putting it back captures nothing" {
+  var bench = with_tared_box()
+  bench.swing(304, 0)
+  expect bench.scale.weight()?.amount == -300
+  bench.swing(0, 304)
+  expect bench.events.size == 1
+}
+
+test "contents that are snatched from the box are reported" {
+  var bench = with_tared_box()
+  bench.hold(804, 300ms)
+  bench.hold(304)
+  expect bench.events.last() is some(:missed(missed)) and missed.peak.amount == 500
+}
+
+test "changing the container doesn't capture an undisturbed load again, or report it" {
+  var bench = with_tared_box()
+  for container in [304, 0, 100, 9000, -50, 0] {
+    bench.scale.set_container(container)
+    bench.hold(304)
+  }
+
+  bench.hold(0)
+  expect bench.events.size == 1
+}
+
+test "a container can be set while it's still swinging" {
+  (gross, expected): (Int, List<Int>) = each((300, []), (800, [500]))
+  var bench = Bench()
+  bench.swing(0, gross, 400ms)
+  bench.scale.set_container(300)
+  bench.hold(gross)
+  expect bench.captures() == expected and bench.missed_count() == 0
+}
+
+test "clearing the container as a parcel leaves doesn't lose its report" {
+  var bench = with_tared_box()
+  bench.hold(804, 300ms)
+  bench.hold(0, 50ms)
+  bench.scale.set_container(0)
+  bench.hold(0)
+  expect bench.missed_count() == 1
+}
+
+test "taring is refused in motion" {
+  var bench = with_tared_box()
+  bench.feed(900)
+  expect bench.scale.tare() fails NotSteady {}
+  expect bench.scale.container == 304
+}
+
+test "taring a bare sensor clears the container, and drift isn't taken off twice" {
+  var bench = with_tared_box()
+  bench.hold(9, 700ms)
+  bench.scale.tare()
+  bench.hold(9, 3s)
+  expect bench.scale.container == 0 and bench.scale.weight()?.amount == 0
+}
+
+test "drift is corrected while the box is off, and not while it's on" {
+  var bench = with_tared_box()
+  bench.hold(310, 3s)
+  expect bench.scale.correction() == 0
+  bench.hold(6, 3s)
+  bench.hold(310)
+  expect bench.scale.correction() == 6 and bench.scale.weight()?.amount == 0
+}

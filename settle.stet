@@ -84,6 +84,14 @@ pub fn Scale.feed(edit self, time: Duration, value: Int) -> Event? fails BadRead
     @is_steady() and captured == @weight() and captured.steps >= 1
   }
 
+  // A load that comes to rest on an empty sensor is captured.
+  claim if succeeds
+      and old @loads.held is none
+      and @is_steady()
+      and value - (old self).base() >= @settings.min_change {
+    result is some(:captured(_))
+  }
+
   claim if @zero != old @zero {
     @rest() is some(rest)
       and distance(rest.level, old @zero) <= @settings.zero_band
@@ -182,3 +190,10 @@ fn Scale.rest(self) -> Summary? {
 fn Scale.base(self) -> units.Base { @zero + @container }
 
 fn Scale.weight_of(self, value: Value) -> Weight { rounded(value - @base(), @settings.step) }
+
+// The laws in proved.stet are written in terms of these, which are never compiled.
+
+// Whether the load that was captured last is still there, at a level between these.
+internal spec fn Scale.holds_between(self, low: Int, high: Int) -> Bool {
+  @loads.held is some(held) and low <= held <= high
+}

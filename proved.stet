@@ -1,0 +1,34 @@
+// Laws about many calls, each as a function that makes them. This file is only here for its proofs,
+// and the package's users can't import it.
+import ./settle { Offset, Scale, Value }
+
+pub type Call = feed(Duration, Value) | tare | set_container(Offset)
+
+// An undisturbed load is captured at most once. Its readings are any that stay within one
+// tolerance. They may begin in any state of the scale, and come at any times, with any changes of
+// container.
+pub fn count_captures(edit scale: Scale, low: Value, calls: [Call]) -> Int {
+  require every call in calls {
+    if call is :feed(_, value) { low <= value <= low + scale.settings.tolerance }
+  }
+
+  claim result <= 1
+
+  var captures = 0
+  for call in calls {
+    invariant scale.settings == old scale.settings
+    invariant captures == 0
+      or (captures == 1 and scale.holds_between(low, low + scale.settings.tolerance))
+
+    match call {
+      :feed(time, value) => {
+        event = scale.feed(time, value) catch _ { continue }
+        if event is some(:captured(_)) { captures += 1 }
+      }
+      :tare => scale.tare() catch _ {}
+      :set_container(container) => scale.set_container(container)
+    }
+  }
+
+  captures
+}

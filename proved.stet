@@ -32,3 +32,33 @@ pub fn count_captures(edit scale: Scale, low: Value, calls: [Call]) -> Int {
 
   captures
 }
+
+// A scale is steady only if any two readings in its last `window` of time are within the tolerance.
+// This feeds it any readings, and then looks back at two of them.
+pub fn is_steady_after(
+  edit scale: Scale,
+  readings: [(Duration, Value)],
+  one: Size,
+  other: Size,
+) -> Bool {
+  require one < readings.size, other < readings.size
+
+  spec start = readings[readings.size - 1].0.micros() - (old scale).settings.window.micros()
+  claim if succeeds
+      and result
+      and readings[one].0.micros() > start
+      and readings[other].0.micros() > start {
+    readings[one].1 - readings[other].1 <= scale.settings.tolerance
+  }
+
+  for at, (time, value) in readings {
+    invariant scale.settings == old scale.settings
+    invariant if at > 0 { scale.is_at(readings[at - 1].0) }
+    invariant if at > one { scale.accounts_for(readings[one].0, readings[one].1) }
+    invariant if at > other { scale.accounts_for(readings[other].0, readings[other].1) }
+
+    _ = scale.feed(time, value)
+  }
+
+  scale.is_steady()
+}

@@ -71,6 +71,12 @@ pub type Scale {
   followed_at: Duration? = none,
 }
   claim distance(@zero, @settings.zero) <= @settings.zero_limit
+  claim @window.length == @settings.window
+  claim if @latest is some(latest) {
+    @window.has_nothing_after(latest.time)
+  } else {
+    @window.is_empty()
+  }
 
 pub fn Scale.new(settings: Settings) -> Scale {
   Scale { settings, zero: settings.zero, window: Window(settings.window), loads: Loads() }
@@ -197,3 +203,10 @@ fn Scale.weight_of(self, value: Value) -> Weight { rounded(value - @base(), @set
 internal spec fn Scale.holds_between(self, low: Int, high: Int) -> Bool {
   @loads.held is some(held) and low <= held <= high
 }
+
+// Whether a reading has been fed in, and hasn't been dropped before its time.
+internal spec fn Scale.accounts_for(self, time: Duration, value: Int) -> Bool {
+  @latest is some(latest) and time <= latest.time and @window.accounts_for(time, value)
+}
+
+internal spec fn Scale.is_at(self, time: Duration) -> Bool { @latest?.time == time }

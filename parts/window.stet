@@ -50,6 +50,9 @@ fn Slice.mean_in_thousandths(self) -> i128 {
 
 pub type Window { pub readonly length: Period, slices: List<Slice> = [] }
   claim @slices.size <= slice_count
+  claim every at in 1..@slices.size {
+    (@slices[at].start.micros() - @slices[at - 1].start.micros()) * 4 >= @length.micros()
+  }
 
 pub fn Window.new(length: Period) -> Window { Window { length } }
 
@@ -82,3 +85,16 @@ pub fn Window.summary(self) -> Summary? {
     slope: Int((thousandths + 999) / 1000),
   }
 }
+
+// Whether a reading is counted in a slice, or else is from before a full window began.
+pub spec fn Window.accounts_for(self, time: Duration, value: Int) -> Bool {
+  (@slices.size == slice_count and time <= @slices[0].start) or any at, slice in @slices {
+    slice.low <= value <= slice.high and (at == @slices.size - 1 or time <= @slices[at + 1].start)
+  }
+}
+
+pub spec fn Window.has_nothing_after(self, time: Duration) -> Bool {
+  every slice in @slices { slice.start <= time }
+}
+
+pub spec fn Window.is_empty(self) -> Bool { @slices.size == 0 }

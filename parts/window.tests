@@ -1,3 +1,5 @@
+import random
+
 fn filled(interval: Duration, values: [Value]) -> Window {
   var window = Window(400ms)
   for at, value in values { window.add(interval * at, value) }
@@ -45,4 +47,34 @@ test "the level is the nearest unit on both sides of zero" {
 
 test "readings with the same time take no more memory" {
   expect filled(0s, List.filled(1000, 7)).slices.size == 1
+}
+
+// The plain version keeps every reading, in its slice, and works the summary out in floats.
+fn plain_summary(slices: [List<(Duration, Value)>]) -> Summary? {
+  if slices.size < 5 { return none }
+  values = slices.last_items(5).map(slice => slice.map(reading => Int(reading.1)))
+  all = values.join([])
+  slope = 2.0 * (mean(values[2] + values[3]) - mean(values[0] + values[1])).abs()
+  Summary {
+    low: try all.min(),
+    high: try all.max(),
+    level: try (mean(all) + 0.5).floor().to_int(),
+    slope: try (slope - 1e-9).ceil().to_int(),
+  }
+}
+
+fn mean(values: [Int]) -> F64 { F64(values.sum()) / F64(values.size) }
+
+test "the window agrees with one that keeps every reading" (seed: u64, length_ms: u8) {
+  length = 1ms * Int(length_ms)
+  var rng = random.new(seed), window = Window(length), time = -1s
+  var slices = List<List<(Duration, Value)>>()
+  for _ in 0..100 {
+    time += if rng.chance(0.05) { 1h } else { 5ms * rng.below(4) }
+    value = rng.between(-50, 50)
+    window.add(time, value)
+    if slices.is_empty() or time - slices[slices.size - 1][0].0 >= length / 4 { slices.push([]) }
+    slices[slices.size - 1].push((time, value))
+    expect window.summary() == plain_summary(slices)
+  }
 }

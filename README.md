@@ -1,2 +1,63 @@
 # settle
-Decides when a wobbling measurement has come to rest and captures one value per load, while following slow drift of the zero point.
+Put a parcel on a scale, and the number swings before it means anything. This package takes the timed readings of any such sensor, and decides when they've come to rest. It captures one value per load, reports loads that were taken off too soon, takes off containers, and corrects slow drift of the zero point.
+
+Add it to your program with `stet add DIR lab/settle`, where DIR is this folder.
+
+```stet
+import lab/settle { Scale, Settings }
+
+fn main() {
+  // The readings are in tenths of a gram. Show whole grams, and allow 1.5 g of wobble.
+  var scale = Scale(Settings(step: 10, tolerance: 15))
+
+  readings = [0, 9100, 14_200, 11_800, 12_410, 12_338, 12_343, 12_341, 12_339, 12_342, 12_340, 3]
+  for at, value in readings {
+    match scale.feed(200ms * at, value) else continue {
+      :captured(weight) => Console.print("{weight.steps} g")
+      :missed(_) => Console.print("That was too quick. Please weigh it again.")
+    }
+  }
+}
+```
+That prints `1234 g`, once. demo/main.stet is a longer program, with a simulated sensor.
+
+Readings are whole numbers in one unit of your choice, up to 10^17 either way, and a load makes them rise. If your sensor gives floats, scale them to a unit well below the step, and round. Time is a Duration from any start, such as `Clock.monotonic() - started`. The package reads no clock itself, so a sensor that falls silent keeps its last state. Each reading takes constant time, and memory doesn't grow.
+
+| Call | What it does |
+|-|-|
+| `feed(time, value)` | Takes a reading, and returns `:captured(weight)`, `:missed(load)` or none. It fails, and changes nothing, if the value is out of range or the time is before the last. |
+| `weight()` | What a display should show now, as `steps` and as an `amount` in the readings' unit. |
+| `is_steady()` | Whether the readings are at rest. |
+| `tare()` | Takes what's on the sensor as the container. It fails unless the readings are steady. |
+| `set_container(amount)` | Sets a known container, or clears it with 0. |
+| `correction()` | How far the zero point has been moved. At `zero_limit`, it's time to clean or calibrate. |
+
+## Settings
+Set the tolerance a little above the noise, from its lowest reading to its highest. The rest have defaults, which you can change, as in `Settings { ..Settings(10, 15), zero: 80_000, zero_limit: 200 }`.
+
+| Setting | Default | What it means |
+|-|-|-|
+| `window` | 500 ms | Steady readings have stayed within the tolerance for at least this long, and for at least five readings. A silence counts for no more than a quarter of it. |
+| `max_slope` | half the tolerance | They also rise or fall by no more than this across the window. |
+| `min_change` | a step, plus the tolerance or another step if that's more | The lightest load. A captured load is captured again, as a new total, if all of a steady window is this far from it. It must be at least the tolerance plus a step. |
+| `debounce` | 200 ms | A load has come or gone once the readings have said so for this long, or are steady. Make it longer than half a swing of your sensor. Two loads of one weight need this much empty time between them. |
+| `zero` | 0 | What the bare sensor reads. |
+| `zero_limit` | 10 steps | The zero point is never corrected by more than this. 0 turns correction off. |
+| `zero_band` | a step | A steady level this near the zero point is drift. It must be less than `min_change`. |
+| `max_drift`, `drift_interval` | half a step, 1 s | How fast the zero point, and a captured load, may drift. Lower the rate if you add material more slowly than this. |
+
+Halves are rounded up. Settings that break a "must" are a mistake in the calling program, and panic.
+
+## What's proved
+- **An undisturbed load is captured at most once.** That covers any readings that stay within one tolerance of each other, whatever came before them, and however the container is changed meanwhile (proved.stet).
+- **A value is captured only while the scale is steady,** and then any two readings in the last `window` of time are within the tolerance (proved.stet).
+- **A captured value is a whole number of steps,** at least one. It's the nearest to the window's level, less the zero point and the container. That the level is the mean of the right readings is only tested.
+- A steady reading that's at least `min_change` above the zero point and the container is captured, unless the scale is still holding an earlier capture. That a scale at rest becomes steady, and lets go of a load that has left, is only tested.
+- **The zero point moves only while the scale is steady and its level is within `zero_band`,** and then only toward that level, by at most `max_drift`.
+- **The zero point is never further than `zero_limit` from the one that you gave.**
+- Only a reading that's out of range or out of order is refused, and it changes nothing. No arithmetic overflows.
+
+## What's only tested
+The slope, reports of missed loads, what counts as a real change, the container that `tare` finds, the pace of drift correction, and that a load isn't captured again when it's knocked or drifts further than the tolerance. The tests compare the window with one that keeps every reading, and run shifts of parcels over a simulated spring with noise and drift.
+
+The rules for settings, and that a window has fewer than 2^56 readings, are checked at run time.

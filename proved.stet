@@ -16,7 +16,6 @@ pub fn count_captures(edit scale: Scale, low: Value, calls: [Call]) -> Int {
 
   var captures = 0
   for call in calls {
-    invariant scale.settings == old scale.settings
     invariant captures == 0
       or (captures == 1 and scale.holds_between(low, low + scale.settings.tolerance))
 
@@ -52,7 +51,6 @@ pub fn is_steady_after(
   }
 
   for at, (time, value) in readings {
-    invariant scale.settings == old scale.settings
     invariant if at > 0 { scale.is_at(readings[at - 1].0) }
     invariant if at > one { scale.accounts_for(readings[one].0, readings[one].1) }
     invariant if at > other { scale.accounts_for(readings[other].0, readings[other].1) }

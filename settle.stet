@@ -139,7 +139,7 @@ pub fn Scale.weight(self) -> Weight? {
 // How far the zero point has been moved from the one in the settings. If this reaches `zero_limit`,
 // the sensor needs cleaning or calibrating.
 pub fn Scale.correction(self) -> Int {
-  claim result.abs() <= @settings.zero_limit
+  claim @settings.zero + result == @zero and result.abs() <= @settings.zero_limit
 
   @zero - @settings.zero
 }

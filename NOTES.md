@@ -1,19 +1,15 @@
 # Notes
 
-## Open questions
-- **Is the "total correction" a distance or a sum?** We take it as the distance from the zero point that the user gave, as trade scales do. Drift that comes and goes with the room's temperature doesn't use up the limit.
-- **Is a container with nothing in it "near zero"?** We say no. The zero point moves only while the sensor itself is bare, so drift isn't corrected while a tared container stands on it.
-- **Is a second parcel on top of the first a new load?** We say yes, and capture the total. Taking one off again captures what's left.
-
 ## Rules that must always hold
 1. A load that nobody disturbs is captured at most once.
 2. A value is captured only when the readings have stopped swinging and creeping.
 3. A captured value is a whole number of display steps, the nearest to what lies on the sensor, less its container.
-4. The zero point moves only while the readings are steady and near zero.
-5. The zero point is never corrected by more than my limit.
+4. The zero point moves only while the readings are steady and near zero. It doesn't move under a tared container, even an empty one.
+5. The zero point is never corrected by more than my limit. The total correction is the distance from the zero point that I gave, so drift that comes and goes doesn't use up the limit.
 6. A load that's taken off before it settles is reported, once, and a load that was captured isn't.
 
 ## Other rules
+- A parcel that's stacked on another is captured as a new total. Taking one off again captures what's left.
 - A weight that's exactly between two steps is rounded away from zero. The mean is first rounded to a whole unit.
 - A load that's already on the sensor when the readings begin is captured.
 - A load that's lighter than `min_change` plus the tolerance isn't reported as missed, since noise could make it seem to come and go.

@@ -1,0 +1,45 @@
+// Loads that come and go while the pan is still swinging.
+import settle { Weight }
+import ./bench { Bench }
+
+fn at_rest() -> Bench {
+  var bench = Bench()
+  bench.hold(0, 2s)
+  bench
+}
+
+test "a second parcel of the same weight is captured, though the pan still swings" {
+  var bench = at_rest()
+  bench.swing(0, 12_340)
+  bench.swing(12_340, 0, each(500ms, 800ms, 1200ms))
+  bench.swing(0, 12_340)
+  bench.swing(12_340, 0)
+  expect bench.captures() == [12_340, 12_340] and bench.missed_count() == 0
+}
+
+test "a quick second parcel that's snatched is reported" {
+  var bench = at_rest()
+  bench.swing(0, 5000)
+  bench.swing(5000, 0, 800ms)
+  bench.swing(0, 8000, 600ms)
+  bench.swing(8000, 0)
+  expect bench.events is [:captured(Weight { steps: 500, .. }), :missed(_)]
+}
+
+test "a snatched parcel is reported, though another follows it quickly" {
+  var bench = at_rest()
+  bench.swing(0, 8000, 600ms)
+  bench.swing(8000, 0, 800ms)
+  bench.swing(0, 5000)
+  bench.swing(5000, 0)
+  expect bench.events is [:missed(_), :captured(Weight { steps: 500, .. })]
+}
+
+test "a parcel that's knocked through zero has stayed on the pan" {
+  weight = each(200, 12_340)
+  var bench = at_rest()
+  bench.swing(0, weight)
+  bench.swing(-3000, weight)
+  bench.swing(weight, 0)
+  expect bench.captures() == [weight] and bench.missed_count() == 0
+}

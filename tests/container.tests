@@ -89,3 +89,9 @@ test "drift is corrected while the box is off, and not while it's on" {
   bench.hold(310)
   expect bench.scale.correction() == 6 and bench.scale.weight()?.amount == 0
 }
+
+test "a box that's knocked just as it's tared isn't reported" {
+  var bench = with_tared_box()
+  bench.swing(900, 304)
+  expect bench.captures() == [300] and bench.missed_count() == 0
+}

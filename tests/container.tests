@@ -95,3 +95,25 @@ test "a box that's knocked just as it's tared isn't reported" {
   bench.swing(900, 304)
   expect bench.captures() == [300] and bench.missed_count() == 0
 }
+
+type Mass = Int where 40 <= it <= 30_000
+type Readings = Int where 0 <= it <= 40
+
+test "a report is timed from its own load, however soon that follows a tare" (
+  contents: Mass,
+  pause: Readings,
+  stay: Readings,
+) {
+  var bench = with_tared_box()
+  bench.hold(304, 10ms * pause)
+  arrived = bench.time
+  bench.hold(304 + contents, 10ms * stay)
+  bench.hold(304)
+
+  // It takes 21 readings to span the debounce.
+  if stay < 21 {
+    expect bench.missed_count() == 0
+  } else {
+    expect bench.events is [_, :missed(missed)] and missed.arrived == arrived
+  }
+}

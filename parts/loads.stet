@@ -21,7 +21,7 @@ pub type Change = settled(Summary) | left_early(Visit)
 type Zone = empty | light | heavy
 
 // Readings in a row that are all in one zone.
-data Run { zone: Zone, since: Duration, peak: Value }
+data Run { zone: Zone, since: Duration, peak: Value, last: Value }
 
 pub type Loads {
   // A reading of the load that was captured last, for as long as that lies on the sensor. It's a
@@ -86,10 +86,12 @@ fn Loads.leave(edit self, sample: Sample, settings: Settings) -> Visit? {
 
 fn continued(run: Run?, sample: Sample, settings: Settings) -> Run {
   zone = zone_of(sample.value, sample.base, settings)
-  if run is some(same) and same.zone == zone {
-    Run { ..same, peak: max(same.peak, sample.value) }
+
+  // A new container may have put the last reading in another zone, as taring does.
+  if run is some(same) and same.zone == zone and zone_of(same.last, sample.base, settings) == zone {
+    Run { ..same, peak: max(same.peak, sample.value), last: sample.value }
   } else {
-    Run { zone, since: sample.time, peak: sample.value }
+    Run { zone, since: sample.time, peak: sample.value, last: sample.value }
   }
 }
 

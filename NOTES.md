@@ -1,5 +1,8 @@
 # Notes
 
+## Open questions
+- **May a very hard blow pass for a load?** If a parcel is struck or pressed with some 50 times its weight or more before it's captured, the readings can look like a heavy load that was snatched. We then report one, against rule 8, and still capture the parcel once. Ruling that out would need a longer time between loads.
+
 ## Rules that must always hold
 1. A load that nobody disturbs is captured at most once.
 2. A value is captured only when the readings have stopped swinging and creeping.
@@ -7,6 +10,8 @@
 4. The zero point moves only while the readings are steady and near zero. It doesn't move under a tared container, even an empty one.
 5. The zero point is never corrected by more than my limit. The total correction is the distance from the zero point that I gave, so drift that comes and goes doesn't use up the limit.
 6. A load that's taken off before it settles is reported, once, and a load that was captured isn't.
+7. A load that follows another after the time that README.md gives is captured or reported in its own right, even if the pan is still swinging. That goes for the contents of a tared container too.
+8. A load that's only knocked, or that bounces as it lands, is captured once and is never reported as missed.
 
 ## Other rules
 - A parcel that's stacked on another is captured as a new total. Taking one off again captures what's left.

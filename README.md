@@ -40,13 +40,25 @@ Set the tolerance a little above the noise, from its lowest reading to its highe
 | `window` | 500 ms | Steady readings have stayed within the tolerance for at least this long, and for at least five readings. A silence counts for no more than a quarter of it. |
 | `max_slope` | half the tolerance | They also rise or fall by no more than this across the window. |
 | `min_change` | a step, plus the tolerance or another step if that's more | The lightest load. A captured load is captured again, as a new total, if all of a steady window is this far from it. It must be at least the tolerance plus a step. |
-| `debounce` | 200 ms | A load has come or gone once the readings have said so for this long, or are steady. Make it longer than half a swing of your sensor. Two loads of one weight need this much empty time between them. |
+| `debounce` | 200 ms | A load has come or gone once the readings have said so for this long, or are steady. Make it longer than half a swing of your sensor. A swinging pan needs more than this between loads, as below. |
 | `zero` | 0 | What the bare sensor reads. |
 | `zero_limit` | 10 steps | The zero point is never corrected by more than this. 0 turns correction off. |
 | `zero_band` | a step | A steady level this near the zero point is drift. It must be less than `min_change`. |
 | `max_drift`, `drift_interval` | half a step, 1 s | How fast the zero point, and a captured load, may drift. Lower the rate if you add material more slowly than this. |
 
 Halves are rounded up. Settings that break a "must" are a mistake in the calling program, and panic.
+
+## Between loads
+A load has left once the readings have been empty for `debounce`, or are steady and empty. Empty means less than `min_change` above the zero point and the container.
+
+**If the pan is still swinging, its load has left once the readings have fallen to empty, haven't been back up to the load for `debounce`, and swing about an empty level.** That level is worked out from the last three turning points, and also counts as empty if it's less than a hundredth of the swing. A knocked load swings back past its own level every time, so it's kept.
+
+**Leave the pan bare for 0.5 s between loads.** That's with the default settings, a reading every 10 ms, and a pan that swings four to seven times a second and loses nine tenths of its swing in half a second.
+- A slower pan needs two whole swings, and one that doesn't swing needs just over `debounce`. Fewer readings can add a swing or two.
+- A large swing can hide a light load. If a load weighs less than a tenth of the one before it, add 0.5 s for each whole factor of ten. Without that it's still captured if it stays, but may not be reported if it's snatched.
+- If a load was pressed down as it was lifted, add the time that the swing takes to shrink to its weight.
+
+Readings can't settle every case. If a load that hasn't been captured yet is struck or pressed with some 50 times its weight or more, that may be reported as a missed load of its own.
 
 ## What's proved
 - **An undisturbed load is captured at most once.** That covers any readings that stay within one tolerance of each other, whatever came before them, and however the container is changed meanwhile (proved.stet).
@@ -58,6 +70,6 @@ Halves are rounded up. Settings that break a "must" are a mistake in the calling
 - Only a reading that's out of range or out of order is refused, and it changes nothing. No arithmetic overflows.
 
 ## What's only tested
-The slope, reports of missed loads, what counts as a real change, the container that `tare` finds, the pace of drift correction, and that a load isn't captured again when it's knocked or drifts further than the tolerance. The tests compare the window with one that keeps every reading, and run shifts of parcels over a simulated spring with noise and drift.
+The slope, reports of missed loads, the time between loads, what counts as a real change, the container that `tare` finds, the pace of drift correction, and that a load isn't captured again when it's knocked or drifts further than the tolerance. The tests compare the window with one that keeps every reading, and run shifts of parcels over a simulated spring with noise and drift, and rushes of them that leave it no time to stop.
 
 The rules for settings, and that a window has fewer than 2^56 readings, are checked at run time.

@@ -8,8 +8,10 @@ pub module
 
 must only panic explicitly
 
-import ./parts/loads { Loads, Sample }
+import ./parts/loads { Loads }
+import ./parts/presence { Sample }
 import ./parts/settings
+import ./parts/swings { Swings }
 import ./parts/units { distance, toward }
 import ./parts/weight { is_nearest, rounded }
 import ./parts/window { Summary, Window }
@@ -66,6 +68,7 @@ pub type Scale {
   pub readonly container: Offset = 0,
 
   window: Window,
+  swings: Swings,
   loads: Loads,
   latest: Reading? = none,
   followed_at: Duration? = none,
@@ -79,7 +82,13 @@ pub type Scale {
   }
 
 pub fn Scale.new(settings: Settings) -> Scale {
-  Scale { settings, zero: settings.zero, window: Window(settings.window), loads: Loads() }
+  Scale {
+    settings,
+    zero: settings.zero,
+    window: Window(settings.window),
+    swings: Swings(settings.zero),
+    loads: Loads(),
+  }
 }
 
 // Takes the next reading. Its time counts from any start that you like, and may equal the last.
@@ -110,8 +119,17 @@ pub fn Scale.feed(edit self, time: Duration, value: Int) -> Event? fails BadRead
 
   @latest = reading
   @window.add(time, reading.value)
+  swing = @swings.add(reading.value, @settings.tolerance)
 
-  sample = Sample { time, value: reading.value, base: @base(), rest: @rest() }
+  sample = Sample {
+    time,
+    value: reading.value,
+    base: @base(),
+    rest: @rest(),
+    floor: @window.lowest(),
+    swing,
+  }
+
   change = @loads.watch(sample, @settings) else {
     @follow_drift(sample)
     return none

@@ -18,8 +18,8 @@ pub data Settings {
   // The lightest load, and the least change to a captured load, that's worth a capture.
   min_change: Int,
 
-  // How long the readings have to stay off the sensor's empty level, or on it, for a load to have
-  // come or gone. Make it longer than half a swing of the sensor.
+  // How long the readings have to stay off the sensor's empty level for a load to have come, or on
+  // it or swinging about it for one to have gone. Make it longer than half a swing of the sensor.
   debounce: Period,
 
   // What the sensor reads with nothing on it, before any drift.

@@ -68,6 +68,15 @@ pub fn Window.add(edit self, time: Duration, value: Value) {
   @slices.push(reading)
 }
 
+// The lowest reading, even before the window is full.
+pub fn Window.lowest(self) -> Value {
+  proved require not @is_empty()
+
+  var lowest = @slices[0].low
+  for slice in @slices { lowest = min(lowest, slice.low) }
+  lowest
+}
+
 // Returns none until the window is full.
 pub fn Window.summary(self) -> Summary? {
   [first, second, third, fourth, open] = @slices else return none

@@ -1,6 +1,6 @@
 // Loads that come and go while the pan is still swinging.
-import settle { Weight }
-import ./bench { Bench }
+import settle { Settings, Weight }
+import ./bench { Bench, usual }
 
 fn at_rest() -> Bench {
   var bench = Bench()
@@ -42,4 +42,21 @@ test "a parcel that's knocked through zero has stayed on the pan" {
   bench.swing(-3000, weight)
   bench.swing(weight, 0)
   expect bench.captures() == [weight] and bench.missed_count() == 0
+}
+
+test "a parcel that's lowered slowly and then snatched needs no longer a gap" {
+  length = each(250ms, 500ms, 1s, 2s)
+  var bench = at_rest()
+  bench.play(length, time => 8000 * time.ms() / length.ms())
+  bench.swing(8000, 0, 500ms)
+  expect bench.missed_count() == 1
+}
+
+test "a pan that swings about empty still has to wait for the debounce" {
+  gap = each(800ms, 1300ms)
+  var bench = Bench(Settings { ..usual(), debounce: 1s })
+  bench.swing(0, 12_340)
+  bench.swing(12_340, 0, gap)
+  bench.swing(0, 12_340)
+  expect bench.captures().size == if gap > 1s { 2 } else { 1 }
 }

@@ -1,0 +1,85 @@
+// Tells whether there's a load on the pan, though a knock or a swing can throw a reading anywhere.
+import ./settings { Settings }
+import ./swings { Swing }
+import ./units { Base, Value }
+import ./window { Summary }
+
+// A reading, and what the scale knows about it.
+pub data Sample {
+  time: Duration,
+  value: Value,
+  base: Base,
+  rest: Summary?,  // The window, if it's steady.
+  floor: Value,    // The lowest reading in the window, steady or not.
+  swing: Swing?,   // The swing that this reading completes, if any.
+}
+
+// A light load is within the tolerance of the lightest. It's captured like any other, but noise can
+// make it seem to come and go, so it's never reported as missed.
+pub type Zone = empty | light | heavy
+
+// Readings in a row that are all in one zone.
+pub data Run { zone: Zone, since: Duration, peak: Value, last: Value }
+
+pub type Finding = empty | loaded(Run)
+
+pub type Presence {
+  run: Run? = none,
+
+  // When the readings fell to empty, if they haven't been back up to the load since.
+  fell_at: Duration? = none,
+}
+
+pub fn Presence.new() -> Presence { Presence {} }
+
+// Takes a sample, and returns none while the readings leave it open. `load` is what the pan would
+// read if the load that was last known to be on it were still there.
+pub fn Presence.watch(edit self, sample: Sample, load: Base?, settings: Settings) -> Finding? {
+  run = continued(@run, sample, settings)
+  @run = run
+
+  // However hard a load is knocked, the pan swings back past its level every time.
+  is_short = load is some(level) and level - sample.value > settings.tolerance
+  if not is_short {
+    @fell_at = none
+  } else if run.zone == :empty and @fell_at is none {
+    @fell_at = sample.time
+  }
+
+  if @is_swinging_empty(sample, settings) { return :empty }
+  if sample.rest is none and sample.time - run.since < settings.debounce { return none }
+  match run.zone {
+    :empty => :empty
+    :light => none
+    :heavy => :loaded(run)
+  }
+}
+
+fn Presence.is_swinging_empty(self, sample: Sample, settings: Settings) -> Bool {
+  @fell_at is some(time)
+    and sample.time - time >= settings.debounce
+    and sample.swing is some(swing)
+    and swing.middle - sample.base < max(settings.min_change, swing.doubt)
+}
+
+fn continued(run: Run?, sample: Sample, settings: Settings) -> Run {
+  zone = zone_of(sample.value, sample.base, settings)
+
+  // A new container may have put the last reading in another zone, as taring does.
+  if run is some(same) and same.zone == zone and zone_of(same.last, sample.base, settings) == zone {
+    Run { ..same, peak: max(same.peak, sample.value), last: sample.value }
+  } else {
+    Run { zone, since: sample.time, peak: sample.value, last: sample.value }
+  }
+}
+
+pub fn zone_of(value: Value, base: Base, settings: Settings) -> Zone {
+  net = value - base
+  if net < settings.min_change {
+    :empty
+  } else if net - settings.tolerance < settings.min_change {
+    :light
+  } else {
+    :heavy
+  }
+}

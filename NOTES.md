@@ -12,6 +12,7 @@
 6. A load that's taken off before it settles is reported, once, and a load that was captured isn't.
 7. A load that follows another after the time that README.md gives is captured or reported in its own right, even if the pan is still swinging. That goes for the contents of a tared container too.
 8. A load that's only knocked, or that bounces as it lands, is captured once and is never reported as missed.
+9. Changing the container never captures anything that was captured before and has stayed on the pan.
 
 ## Other rules
 - A parcel that's stacked on another is captured as a new total. Taking one off again captures what's left.
@@ -20,6 +21,9 @@
 - A load that's lighter than `min_change` plus the tolerance isn't reported as missed, since noise could make it seem to come and go.
 - While a captured load is on the sensor, something that's added and taken off again before it settles isn't reported. It can't be told from a hand that presses on the load.
 - Drift beyond the limit isn't hidden. It shows as weight, and is captured once it amounts to a load.
-- Changing the container never captures a load again, and never moves the zero point.
+- Changing the container never moves the zero point.
+- Every part of a captured total counts as captured. So a box that was only weighed full isn't captured when it's emptied under its container and then uncovered.
+- A hidden load that lies on a captured one is captured as a new total when it's uncovered.
+- Under the container, the scale sees something leave only if the pan comes to rest without it, or if all that was captured leaves with it. A tray in a box that's swapped for another any faster is taken to have stayed, as is a box that's swapped quickly while its contents weigh some 50 times as much or more.
 - Setting a heavier container drops the report of an unsettled load that's already on its way off, since that may have been the container.
 - A weight below zero, as when a tared container is lifted, is shown but never captured.

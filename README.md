@@ -21,7 +21,7 @@ fn main() {
 ```
 That prints `1234 g`, once. demo/main.stet is a longer program, with a simulated sensor.
 
-Readings are whole numbers in one unit of your choice, up to 10^17 either way, and a load makes them rise. If your sensor gives floats, scale them to a unit well below the step, and round. Time is a Duration from any start, such as `Clock.monotonic() - started`. The package reads no clock itself, so a sensor that falls silent keeps its last state. Each reading takes constant time, and memory doesn't grow.
+Readings are whole numbers in one unit of your choice, up to 10^17 either way, and a load makes them rise. If your sensor gives floats, scale them to a unit well below the step, and round. Time is a Duration from any start, such as `Clock.monotonic() - started`. The package reads no clock itself, so a sensor that falls silent keeps its last state. Each reading takes constant time, and memory doesn't grow, apart from two numbers for each captured load that's now lying on one that a container hid.
 
 | Call | What it does |
 |-|-|
@@ -29,7 +29,7 @@ Readings are whole numbers in one unit of your choice, up to 10^17 either way, a
 | `weight()` | What a display should show now, as `steps` and as an `amount` in the readings' unit. |
 | `is_steady()` | Whether the readings are at rest. |
 | `tare()` | Takes what's on the sensor as the container. It fails unless the readings are steady. |
-| `set_container(amount)` | Sets a known container, or clears it with 0. |
+| `set_container(amount)` | Sets a known container, or clears it with 0. What that uncovers is captured only if it never has been, or has left the pan since. |
 | `correction()` | How far the zero point has been moved. At `zero_limit`, it's time to clean or calibrate. |
 
 ## Settings
@@ -58,18 +58,18 @@ A load has left once the readings have been empty for `debounce`, or are steady 
 - A large swing can hide a light load. If a load weighs less than a tenth of the one before it, add 0.5 s for each whole factor of ten. Without that it's still captured if it stays, but may not be reported if it's snatched.
 - If a load was pressed down as it was lifted, add the time that the swing takes to shrink to its weight.
 
-Readings can't settle every case. If a load that hasn't been captured yet is struck or pressed with some 50 times its weight or more, that may be reported as a missed load of its own.
+Readings can't settle every case. If a load that hasn't been captured yet is struck or pressed with some 50 times its weight or more, that may be reported as a missed load of its own. And a parcel that's left behind by one that much heavier may count as a new load, so it's reported if it leaves before it settles.
 
 ## What's proved
 - **An undisturbed load is captured at most once.** That covers any readings that stay within one tolerance of each other, whatever came before them, and however the container is changed meanwhile (proved.stet).
 - **A value is captured only while the scale is steady,** and then any two readings in the last `window` of time are within the tolerance (proved.stet).
 - **A captured value is a whole number of steps,** at least one. It's the nearest to the window's level, less the zero point and the container. That the level is the mean of the right readings is only tested.
-- A steady reading that's at least `min_change` above the zero point and the container is captured, unless the scale is still holding an earlier capture. That a scale at rest becomes steady, and lets go of a load that has left, is only tested.
+- A steady reading that's at least `min_change` above the zero point and the container is captured, unless the scale is still holding an earlier capture, or a lighter container has uncovered one since it was last steady. That a scale at rest becomes steady, and lets go of a load that has left, is only tested.
 - **The zero point moves only while the scale is steady and its level is within `zero_band`,** and then only toward that level, by at most `max_drift`.
 - **The zero point is never further than `zero_limit` from the one that you gave.**
 - Only a reading that's out of range or out of order is refused, and it changes nothing. No arithmetic overflows.
 
 ## What's only tested
-The slope, reports of missed loads, the time between loads, what counts as a real change, the container that `tare` finds, the pace of drift correction, and that a load isn't captured again when it's knocked or drifts further than the tolerance. The tests compare the window with one that keeps every reading, and run shifts of parcels over a simulated spring with noise and drift, and rushes of them that leave it no time to stop.
+The slope, reports of missed loads, the time between loads, what counts as a real change, the container that `tare` finds, what's captured when a container is cleared after its box was filled or disturbed, the pace of drift correction, and that a load isn't captured again when it's knocked or drifts further than the tolerance. The tests compare the window with one that keeps every reading, and run shifts of parcels over a simulated spring with noise and drift, and rushes of them that leave it no time to stop. Changes of container are compared with a model that knows each item on the pan.
 
 The rules for settings, and that a window has fewer than 2^56 readings, are checked at run time.

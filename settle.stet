@@ -87,7 +87,7 @@ pub fn Scale.new(settings: Settings) -> Scale {
     zero: settings.zero,
     window: Window(settings.window),
     swings: Swings(settings.zero),
-    loads: Loads(),
+    loads: Loads(settings.zero),
   }
 }
 
@@ -99,13 +99,18 @@ pub fn Scale.feed(edit self, time: Duration, value: Int) -> Event? fails BadRead
     @is_steady() and captured == @weight() and captured.steps >= 1
   }
 
-  // A load that comes to rest on an empty sensor is captured.
+  // A load that comes to rest on an empty sensor is captured. The exception is one that may have
+  // been captured before, and that a lighter container uncovered while it swung.
+  spec base = (old @loads.pile).hidden_up_to((old self).base())
   claim if succeeds
       and old @loads.held is none
       and @is_steady()
-      and value - (old self).base() >= @settings.min_change {
+      and value - base >= @settings.min_change {
     result is some(:captured(_))
   }
+
+  // The exception ends with the swing.
+  claim if succeeds and @is_steady() { not @loads.pile.is_uncovering((old self).base()) }
 
   claim if @zero != old @zero {
     @rest() is some(rest)
@@ -183,13 +188,18 @@ pub fn Scale.set_container(edit self, container: Offset) {
   // off.
   if container > @container { @loads.forget_unsettled() }
   @container = container
+
+  // This can't wait for the next reading, by which something else may have come or gone.
+  if @is_steady() and @latest is some(latest) {
+    _ = @loads.uncover(latest.value, @base(), @settings)
+  }
 }
 
 fn Scale.follow_drift(edit self, sample: Sample) {
   rest = sample.rest else return
   if @followed_at is some(last) and sample.time - last < @settings.drift_interval { return }
   @followed_at = sample.time
-  @loads.follow(sample.value, @settings.max_drift)
+  @loads.follow(sample.value, @settings)
 
   if @is_near_zero(rest) {
     allowed = toward(@settings.zero, rest.level, @settings.zero_limit)
@@ -217,9 +227,13 @@ fn Scale.weight_of(self, value: Value) -> Weight { rounded(value - @base(), @set
 
 // The laws in proved.stet are written in terms of these, which are never compiled.
 
-// Whether the load that was captured last is still there, at a level between these.
+// Whether the load that was captured last is still there, and it and the latest reading are between
+// these.
 internal spec fn Scale.holds_between(self, low: Int, high: Int) -> Bool {
-  @loads.held is some(held) and low <= held <= high
+  @loads.held is some(held)
+    and low <= held <= high
+    and @latest is some(latest)
+    and low <= latest.value <= high
 }
 
 // Whether a reading has been fed in, and hasn't been dropped before its time.

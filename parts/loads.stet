@@ -1,7 +1,8 @@
 // Tells one load from the next, so that each is captured once, or else reported as missed.
+import ./pile { Pile }
 import ./presence { Presence, Sample, zone_of }
 import ./settings { Settings }
-import ./units { Amount, Base, Value, distance, toward }
+import ./units { Base, Value, distance, toward }
 import ./window { Summary }
 
 // A load that hasn't been captured.
@@ -19,17 +20,31 @@ pub type Loads {
   pub readonly held: Value? = none,
 
   pub readonly unsettled: Visit? = none,
+  pub readonly pile: Pile,
   presence: Presence,
 }
 
-pub fn Loads.new() -> Loads { Loads { presence: Presence() } }
+pub fn Loads.new(base: Base) -> Loads { Loads { pile: Pile(base), presence: Presence() } }
 
 pub fn Loads.watch(edit self, sample: Sample, settings: Settings) -> Change? {
+  spec base = (old @pile).hidden_up_to(sample.base)
+  claim if old @held is none
+      and sample.rest is not none
+      and sample.value - base >= settings.min_change {
+    result is some(:settled(_))
+  }
+
   load = @unsettled?.level else @captured_load(sample.base, settings)
   finding = @presence.watch(sample, load, settings)
+  @pile.watch(sample, load, settings)
   if edit @unsettled is some(visit) {
     visit.peak = max(visit.peak, sample.value)
     visit.level = max(visit.level, sample.floor)
+  }
+
+  // If all that's left was captured before, any load that came since has gone.
+  if sample.rest is not none and @uncover(sample.value, sample.base, settings) {
+    return :left_early(try @unsettled.take())
   }
 
   if sample.rest is some(rest)
@@ -37,12 +52,13 @@ pub fn Loads.watch(edit self, sample: Sample, settings: Settings) -> Change? {
       and @is_new(rest, settings) {
     @held = sample.value
     @unsettled = none
+    @pile.add(sample, settings)
     return :settled(rest)
   }
 
   match try finding {
     :empty => return :left_early(try @leave(sample, settings))
-    :loaded(run) => if load is none {
+    :loaded(run) => if load is none and not @pile.is_uncovering(sample.base) {
       @unsettled = Visit { since: run.since, peak: run.peak, level: sample.value }
     }
   }
@@ -50,9 +66,18 @@ pub fn Loads.watch(edit self, sample: Sample, settings: Settings) -> Change? {
   none
 }
 
+// Takes a reading at rest. If a lighter container has uncovered only what was captured before, this
+// holds that as the captured load, and returns true.
+pub fn Loads.uncover(edit self, value: Value, base: Base, settings: Settings) -> Bool {
+  was_captured = @pile.uncover(value, base, settings)
+  if was_captured { @held = value }
+  was_captured
+}
+
 // Keeps up with a captured load's drift, which would otherwise add up to a real change.
-pub fn Loads.follow(edit self, value: Value, most: Amount) {
-  if @held is some(held) { @held = toward(held, value, most) }
+pub fn Loads.follow(edit self, value: Value, settings: Settings) {
+  if @held is some(held) { @held = toward(held, value, settings.max_drift) }
+  @pile.follow(value, settings)
 }
 
 // Forgets a load that hasn't settled. If it's still a load at the next reading, it's found again.
@@ -73,5 +98,6 @@ fn Loads.captured_load(self, base: Base, settings: Settings) -> Value? {
 fn Loads.leave(edit self, sample: Sample, settings: Settings) -> Visit? {
   // Noise alone can make a very light load look like an empty sensor.
   if @held is some(held) and distance(held, sample.value) > settings.tolerance { @held = none }
+  @pile.cut_to(@pile.cover, settings)
   @unsettled.take()
 }

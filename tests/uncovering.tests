@@ -28,3 +28,86 @@ test "a load that the container hid is captured when the container is cleared" {
   bench.hold_each([200, 0])
   expect bench.captures() == [300, 200] and bench.missed_count() == 0
 }
+
+test "a box isn't captured again after many fillings, or under a lighter container" {
+  var bench = with_tared_box()
+  for _ in 0..each(0, 1, 5) { bench.hold_each([800, 1200, 300]) }
+  bench.scale.set_container(each(-50, 0, 100, 275, 279, 290))
+  bench.play(2s, time => 296 + time / 10ms % 9)
+  expect bench.captures()[1..].all(amount => amount == 500 or amount == 900)
+  expect bench.missed_count() == 0
+}
+
+test "a box that the container always hid is captured, even after its contents were" {
+  var bench = Bench()
+  bench.scale.set_container(300)
+  bench.hold_each([0, 300, 800, 300])
+  bench.scale.set_container(0)
+  bench.hold(300)
+  expect bench.captures() == [500, 300]
+}
+
+test "a light box stays known through the swing that heavy contents leave" {
+  box = each(25, 100, 300)
+  var bench = Bench()
+  bench.hold(box)
+  bench.scale.tare()
+  bench.swing(box, box + 30_000)
+  bench.swing(box + 30_000, box, 250ms)
+  if each(false, true) { bench.scale.set_container(0) }
+  bench.swing(box + 8595, box)  // The same swing goes on.
+  bench.scale.set_container(0)
+  bench.hold(box)
+  expect bench.events.size == 2
+}
+
+test "a box that quickly takes the place of another is captured when it's uncovered" {
+  gross = each(300, 800, 12_640)
+  var bench = with_tared_box()
+  bench.swing(300, gross)
+  bench.swing(gross, 0, 500ms)
+  bench.swing(0, 300)
+  bench.events.clear()
+  bench.scale.set_container(0)
+  bench.hold(300)
+  expect bench.captures() == [300]
+}
+
+test "an uncovered box that's lifted before it comes to rest isn't reported" {
+  var bench = with_tared_box()
+  bench.hold(800)
+  bench.swing(800, 300, 500ms)
+  bench.scale.set_container(0)
+  bench.hold(300, 300ms)
+  bench.hold(0)
+  expect bench.captures() == [300, 500] and bench.missed_count() == 0
+}
+
+test "contents that are snatched just before the container is cleared are reported" {
+  var bench = with_tared_box()
+  bench.hold(800, 300ms)
+  bench.hold(300, 50ms)
+  bench.scale.set_container(0)
+  bench.hold(300)
+  expect bench.captures() == [300] and bench.missed_count() == 1
+}
+
+test "emptying a box after the container is cleared captures what's left, as with any stack" {
+  var bench = with_tared_box()
+  bench.hold(800)
+  bench.scale.set_container(0)
+  bench.hold(800, each(0s, 1s))
+  bench.hold(300)
+  expect bench.captures() == [300, 500, 300]
+}
+
+test "under a heavy container, a box's drift isn't a new load, and a parcel isn't drift" {
+  (parcel, drift): (Int, Int) = each((0, 60), (0, -60), (100, 0))
+  var bench = with_tared_box()
+  bench.scale.set_container(1000)
+  bench.hold_each([1500, 300])
+  bench.play(1m, time => 300 + parcel + drift * (time / 1s) / 60)
+  bench.scale.set_container(0)
+  bench.hold(300 + parcel + drift)
+  expect bench.captures().size == if parcel > 0 { 3 } else { 2 }
+}

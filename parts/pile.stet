@@ -1,0 +1,102 @@
+// Remembers what has been captured and has stayed on the pan, such as a box under its contents, so
+// that it isn't captured again when a lighter container uncovers it.
+import ./presence { Presence, Sample, zone_of }
+import ./settings { Settings }
+import ./units { Base, Value }
+
+// Captured weight, as the raw readings without it and with it.
+data Layer { bottom: Base, top: Base }
+
+pub type Pile {
+  // Lowest first. There's more than one only where a container hid something between two captures.
+  layers: List<Layer> = [],
+
+  // The highest base since the pan was last at rest. A container may be cleared in the middle of a
+  // swing, before it's known what lay under it.
+  pub readonly cover: Base,
+
+  // This watches for the pile to be lifted, which the container would hide.
+  presence: Presence,
+}
+
+pub fn Pile.new(base: Base) -> Pile { Pile { cover: base, presence: Presence() } }
+
+// Notes that everything above the sample's base has been captured.
+pub fn Pile.add(edit self, sample: Sample, settings: Settings) {
+  @cut_to(sample.base, settings)
+  if edit @layers.last() is some(layer) and sample.base - layer.top < settings.min_change {
+    layer.top = sample.value
+  } else {
+    @layers.push(Layer { bottom: sample.base, top: sample.value })
+  }
+}
+
+// Takes a sample, and forgets what it shows to have left. `load` is the level of any load that's
+// above the container.
+pub fn Pile.watch(edit self, sample: Sample, load: Base?, settings: Settings) {
+  @cover = max(@cover, sample.base)
+  if @watch_bottom(sample, load, settings) { @layers.clear() }
+  if sample.rest is some(rest) { @cut_to(rest.high, settings) }
+}
+
+// Returns whether the whole pile has been lifted from under the container.
+fn Pile.watch_bottom(edit self, sample: Sample, load: Base?, settings: Settings) -> Bool {
+  if @layers.is_empty() or @cover <= @layers[0].bottom {
+    @presence = Presence()
+    return false
+  }
+
+  bottom = @layers[0].bottom
+  hidden_top = min(@layers[@layers.size - 1].top, @cover)
+
+  // The swing that heavy contents leave is too rough to say whether a light box left with them.
+  is_clear = sample.swing is some(swing) and 3 * swing.doubt < hidden_top - bottom
+  from_below = Sample { ..sample, base: bottom, swing: if is_clear { sample.swing } else { none } }
+
+  // Noise alone can make a very light box look like an empty sensor.
+  @presence.watch(from_below, load else hidden_top, settings) is some(:empty)
+    and hidden_top - sample.value > settings.tolerance
+}
+
+// Whether a lighter container has brought part of the pile into view since the pan was last at
+// rest.
+pub fn Pile.is_uncovering(self, base: Base) -> Bool {
+  base < @cover and @layers.any(layer => layer.bottom < @cover and base < layer.top)
+}
+
+// Notes that the pan is at rest at this value. Returns whether the container has become lighter,
+// and has uncovered only what was captured before.
+pub fn Pile.uncover(edit self, value: Value, base: Base, settings: Settings) -> Bool {
+  was_captured = @is_uncovering(base)
+    and zone_of(value, @cover, settings) == :empty
+    and @layers.last() is some(layer)
+    and value - layer.top < settings.min_change
+  @cover = base
+  was_captured
+}
+
+// Forgets whatever lay above this level.
+pub fn Pile.cut_to(edit self, level: Base, settings: Settings) {
+  claim @layers.size <= old @layers.size
+  claim every at, layer in @layers {
+    layer.bottom == (old @layers)[at].bottom and layer.top <= (old @layers)[at].top
+  }
+
+  while @layers.last() is some(layer) and level - layer.bottom <= settings.tolerance {
+    _ = @layers.pop()
+  }
+
+  if edit @layers.last() is some(layer) { layer.top = min(layer.top, level) }
+}
+
+// Keeps up with the pile's drift, unless something that the container hides lies on top.
+pub fn Pile.follow(edit self, value: Value, settings: Settings) {
+  if edit @layers.last() is some(layer) and 0 < value - layer.top < settings.min_change {
+    layer.top = min(value, layer.top + settings.max_drift)
+  }
+}
+
+// The base that a load has to be above, to be sure that it's no part of the pile coming into view.
+pub spec fn Pile.hidden_up_to(self, base: Base) -> Int {
+  if @is_uncovering(base) { @cover } else { base }
+}

@@ -60,3 +60,25 @@ test "a pan that swings about empty still has to wait for the debounce" {
   bench.swing(0, 12_340)
   expect bench.captures().size == if gap > 1s { 2 } else { 1 }
 }
+
+type Mass = Int where 100 <= it <= 100_000
+type Tenths = Int where 1 <= it <= 100
+type Stay = Int where 400 <= it <= 600
+type Gap = Int where 500 <= it <= 1500
+
+test "half a second is enough after a parcel of up to ten times the weight" (
+  second: Mass,
+  ratio: Tenths,
+  first_stay: Stay?,
+  second_stay: Stay?,
+  gap: Gap,
+) {
+  first = max(100, second * ratio / 10)
+  var bench = at_rest()
+  for (weight, stay) in [(first, first_stay), (Int(second), second_stay)] {
+    bench.swing(0, weight, 1ms * (stay else 4000))
+    bench.swing(weight, 0, 1ms * gap)
+    expect bench.events.size == 1 and bench.missed_count() == if stay is none { 0 } else { 1 }
+    bench.events.clear()
+  }
+}

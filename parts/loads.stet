@@ -80,7 +80,7 @@ pub fn Loads.follow(edit self, value: Value, settings: Settings) {
   @pile.follow(value, settings)
 }
 
-// Forgets a load that hasn't settled. If it's still a load at the next reading, it's found again.
+// Forgets a load that hasn't settled. If the readings still show a load, it's found again.
 pub fn Loads.forget_unsettled(edit self) { @unsettled = none }
 
 // Whether there's been a real change since the last capture. The whole window has to have moved, so

@@ -19,7 +19,7 @@ pub data Sample {
 pub type Zone = empty | light | heavy
 
 // Readings in a row that are all in one zone.
-pub data Run { zone: Zone, since: Duration, peak: Value, last: Value }
+pub data Run { zone: Zone, since: Duration, low: Value, peak: Value }
 
 pub type Finding = empty | loaded(Run)
 
@@ -65,11 +65,14 @@ fn Presence.is_swinging_empty(self, sample: Sample, settings: Settings) -> Bool 
 fn continued(run: Run?, sample: Sample, settings: Settings) -> Run {
   zone = zone_of(sample.value, sample.base, settings)
 
-  // A new container may have put the last reading in another zone, as taring does.
-  if run is some(same) and same.zone == zone and zone_of(same.last, sample.base, settings) == zone {
-    Run { ..same, peak: max(same.peak, sample.value), last: sample.value }
+  // A new container may have put some of the earlier readings in another zone, as taring does.
+  if run is some(same)
+      and same.zone == zone
+      and zone_of(same.low, sample.base, settings) == zone
+      and zone_of(same.peak, sample.base, settings) == zone {
+    Run { ..same, low: min(same.low, sample.value), peak: max(same.peak, sample.value) }
   } else {
-    Run { zone, since: sample.time, peak: sample.value, last: sample.value }
+    Run { zone, since: sample.time, low: sample.value, peak: sample.value }
   }
 }
 

@@ -23,13 +23,15 @@ pub fn Bench.play(edit self, length: Duration, signal: fn(Duration) -> Int) {
 
 pub fn Bench.hold(edit self, value: Int, length: Duration = 1s) { @play(length, _ => value) }
 
-// Goes from one level to another as a springy pan does, swinging four times a second.
 pub fn Bench.swing(edit self, from: Int, to: Int, length: Duration = 3s) {
-  @play(length, time => {
-    seconds = time.float_seconds()
-    left = F64(from - to) * (-5.0 * seconds).exp() * (4.0 * tau * seconds).cos()
-    to + (left.round().to_int() else panic("a swing is no larger than its start"))
-  })
+  @play(length, time => swinging(from, to, time))
+}
+
+// Goes from one level to another as a springy pan does, swinging four times a second.
+pub fn swinging(from: Int, to: Int, time: Duration) -> Int {
+  seconds = time.float_seconds()
+  left = F64(from - to) * (-5.0 * seconds).exp() * (4.0 * tau * seconds).cos()
+  to + (left.round().to_int() else panic("a swing is no larger than its start"))
 }
 
 pub fn Bench.captures(self) -> List<Int> {

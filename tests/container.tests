@@ -1,5 +1,5 @@
 import settle { NotSteady }
-import ./bench { Bench }
+import ./bench { Bench, interval, swinging }
 
 // The box is captured as a load, since nothing says that it's a container until it's tared.
 fn with_tared_box() -> Bench {
@@ -116,4 +116,33 @@ test "a report is timed from its own load, however soon that follows a tare" (
   } else {
     expect bench.events is [_, :missed(missed)] and missed.arrived == arrived
   }
+}
+
+test "a box isn't reported, at whatever point of its swing it's set as the container" {
+  was_captured = each(true, false)
+  pause = each(0..80)
+  var bench = Bench()
+  bench.hold(if was_captured { 300 } else { 0 })
+
+  // Neither the knock nor the landing takes the readings back down to empty.
+  for at in 0..300 {
+    if at == pause { bench.scale.set_container(300) }
+    bench.feed(swinging(if was_captured { 550 } else { 0 }, 300, interval * at))
+  }
+
+  bench.hold(0)
+  expect bench.missed_count() == 0
+}
+
+test "contents aren't reported with the arrival or the peak of a box that was captured" {
+  var bench = Bench()
+  bench.hold(2000, 50ms)
+  bench.hold(300, 950ms)
+  bench.hold(800, 50ms)
+  bench.scale.set_container(300)
+  bench.hold(800, 300ms)
+  bench.hold(300)
+  expect bench.events is [:captured(_), :missed(missed)]
+    and missed.arrived == 1050ms
+    and missed.peak.amount == 500
 }

@@ -98,6 +98,6 @@ fn Loads.captured_load(self, base: Base, settings: Settings) -> Value? {
 fn Loads.leave(edit self, sample: Sample, settings: Settings) -> Visit? {
   // Noise alone can make a very light load look like an empty sensor.
   if @held is some(held) and distance(held, sample.value) > settings.tolerance { @held = none }
-  @pile.cut_to(@pile.cover, settings)
+  @pile.cut_to(max(@pile.cover, @held else @pile.cover), settings)
   @unsettled.take()
 }

@@ -111,3 +111,13 @@ test "under a heavy container, a box's drift isn't a new load, and a parcel isn'
   bench.hold(300 + parcel + drift)
   expect bench.captures().size == if parcel > 0 { 3 } else { 2 }
 }
+
+test "a box isn't forgotten because noise makes it look like an empty sensor" {
+  var bench = Bench()
+  bench.play(2s, time => 22 + time / 10ms % 9)
+  bench.scale.tare()
+  bench.hold_each([526, 26])
+  bench.scale.set_container(0)
+  bench.hold(26)
+  expect bench.captures() == [30, 500]
+}

@@ -39,7 +39,7 @@ Set the tolerance a little above the noise, from its lowest reading to its highe
 |-|-|-|
 | `window` | 500 ms | Steady readings have stayed within the tolerance for at least this long, and for at least five readings. A silence counts for no more than a quarter of it. |
 | `max_slope` | half the tolerance | They also rise or fall by no more than this across the window. |
-| `min_change` | a step, plus the tolerance or another step if that's more | The lightest load. A captured load is captured again, as a new total, if all of a steady window is this far from it. It must be at least the tolerance plus a step. |
+| `min_change` | a step, plus the tolerance or another step if that's more | The lightest load. A captured load is captured again, as a new total, if all of a steady window is this far from it. If it has become the container, its contents only have to be this heavy, and more than the tolerance from it. It must be at least the tolerance plus a step. |
 | `debounce` | 200 ms | A load has come or gone once the readings have said so for this long, or are steady. Make it longer than half a swing of your sensor. A swinging pan needs more than this between loads, as below. |
 | `zero` | 0 | What the bare sensor reads. |
 | `zero_limit` | 10 steps | The zero point is never corrected by more than this. 0 turns correction off. |

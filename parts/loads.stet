@@ -49,7 +49,7 @@ pub fn Loads.watch(edit self, sample: Sample, settings: Settings) -> Change? {
 
   if sample.rest is some(rest)
       and zone_of(sample.value, sample.base, settings) != :empty
-      and @is_new(rest, settings) {
+      and @is_new(sample, rest, settings) {
     @held = sample.value
     @unsettled = none
     @pile.add(sample, settings)
@@ -83,10 +83,16 @@ pub fn Loads.follow(edit self, value: Value, settings: Settings) {
 // Forgets a load that hasn't settled. If the readings still show a load, it's found again.
 pub fn Loads.forget_unsettled(edit self) { @unsettled = none }
 
-// Whether there's been a real change since the last capture. The whole window has to have moved, so
-// that noise can't make up part of the distance.
-fn Loads.is_new(self, rest: Summary, settings: Settings) -> Bool {
+// Whether a load at rest is a real change since the last capture.
+fn Loads.is_new(self, sample: Sample, rest: Summary, settings: Settings) -> Bool {
   held = @held else return true
+
+  // If the last capture is now the container, its contents only have to be more than its noise.
+  if zone_of(held, sample.base, settings) == :empty {
+    return sample.value - held > settings.tolerance
+  }
+
+  // The whole window has to have moved, so that noise can't make up part of the distance.
   rest.low - held >= settings.min_change or held - rest.high >= settings.min_change
 }
 

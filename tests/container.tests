@@ -146,3 +146,20 @@ test "contents aren't reported with the arrival or the peak of a box that was ca
     and missed.arrived == 1050ms
     and missed.peak.amount == 500
 }
+
+test "the lightest contents are captured from a box's first filling, as from its second" {
+  contents = each(24, 25, 30, 36)
+  var bench = Bench()
+
+  // The noise decides which of the box's readings is held, so try it both ways up.
+  sign = each(1, -1)
+  bench.play(2s, time => 300 + sign * (4 - time / 10ms % 2 * 8))
+  bench.scale.tare()
+  for _ in 0..2 {
+    bench.play(2s, time => 300 + contents - time / 10ms % 2 * 8)
+    bench.hold(300)
+  }
+
+  expect bench.captures().size == if contents >= 25 { 3 } else { 1 }
+  expect bench.missed_count() == 0
+}

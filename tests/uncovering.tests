@@ -1,5 +1,6 @@
 // What's captured when a container is cleared, or set to something lighter.
 import ./bench { Bench }
+import ./rig { Rig }
 
 fn Bench.hold_each(edit self, values: [Int]) {
   for value in values { @hold(value, 2s) }
@@ -120,4 +121,15 @@ test "a box isn't forgotten because noise makes it look like an empty sensor" {
   bench.scale.set_container(0)
   bench.hold(26)
   expect bench.captures() == [30, 500]
+}
+
+test "a very light box isn't forgotten as the pan swings about it" {
+  box = each(22, 24, 26)
+  var rig = Rig { ..Rig(u64(each(0..10))), interval: 10ms, drift_per_second: 0.0 }
+  expect rig.bear(box, 3s) is [:captured(_)]
+  rig.scale.tare()
+  expect rig.bear(box + 500, 3s) is [:captured(_)]
+  expect rig.bear(box, 3s) == []
+  rig.scale.set_container(0)
+  expect rig.bear(box, 3s) == []
 }

@@ -25,6 +25,50 @@ pub fn Rig.new(seed: u64) -> Rig {
   }
 }
 
+// A rig that's read every 10 ms and doesn't drift.
+pub fn Rig.without_drift(seed: u64) -> Rig {
+  Rig { ..Rig(seed), interval: 10ms, drift_per_second: 0.0 }
+}
+
+// The same, with a step from 1 to 640, a tolerance of up to four steps and a window of 0.2 to 1.5
+// s.
+pub fn Rig.with_any_settings(seed: u64) -> Rig {
+  var rig = Rig.without_drift(seed)
+  step = rig.rng.between(1, 5) * 2.pow(rig.rng.below(8))
+  settings = Settings(step, rig.rng.between(0, 4 * step))
+  rig.scale = Scale(Settings { ..settings, zero: 80_000, window: 1ms * rig.rng.between(200, 1500) })
+  rig
+}
+
+// How far the noise goes either way, which is 4 at the usual tolerance.
+pub fn Rig.noise(self) -> Int { @scale.settings.tolerance * 4 / 15 }
+
+// From 4 to 2048 times the lightest load, with as many light ones as heavy ones.
+pub fn Rig.any_weight(edit self) -> Int {
+  least = 4 * @scale.settings.min_change
+  @rng.between(least, 2 * least) * 2.pow(@rng.below(9))
+}
+
+// Long enough for the heaviest of those to be captured after a knock of 20 times its weight. That's
+// 3 s with the usual settings.
+pub fn Rig.time_to_settle(self) -> Duration {
+  settings = @scale.settings
+  time_to_shrink(20 * 2048 * settings.min_change, settings.tolerance) + settings.window * 2
+}
+
+// The pan loses nine tenths of its swing in just under 0.4 s.
+pub fn time_to_shrink(from: Int, to: Int) -> Duration {
+  if from <= to { 0s } else { 400ms + time_to_shrink(from / 10, to) }
+}
+
+// Whether these events are one capture of this weight. It may be off by half a step for rounding,
+// and by a third of the tolerance for noise.
+pub fn Rig.has_weighed(self, events: [Event], weight: Int) -> Bool {
+  events is [:captured(captured)]
+    and 6 * (captured.amount - weight).abs()
+      <= 3 * @scale.settings.step + 2 * @scale.settings.tolerance
+}
+
 // Leaves a load on the pan for a while, and returns what the scale said.
 pub fn Rig.bear(edit self, load: Int, length: Duration) -> List<Event> {
   end = @time + length
@@ -39,7 +83,8 @@ pub fn Rig.bear(edit self, load: Int, length: Duration) -> List<Event> {
 
     @time += gap
     level = @position + @drift_per_second * @time.float_seconds()
-    value = 80_000 + (level.round().to_int() else panic("the pan is stable")) + @rng.between(-4, 4)
+    noise = @rng.between(-@noise(), @noise())
+    value = 80_000 + (level.round().to_int() else panic("the pan is stable")) + noise
     if @scale.feed(@time, value) is some(event) { events.push(event) }
   }
 

@@ -16,9 +16,6 @@ fn time_to_show(weight: Int, last: Int) -> Duration {
   if last <= 10 * weight { 0s } else { 500ms + time_to_show(10 * weight, last) }
 }
 
-// From 100 to 51,200, with as many light ones as heavy ones.
-fn Rig.any_weight(edit self) -> Int { @rng.between(100, 200) * 2.pow(@rng.below(9)) }
-
 fn Rig.handle(edit self, handling: Handling, box: Int, weight: Int) -> List<Event> {
   var events = List<Event>()
   match handling {
@@ -35,7 +32,27 @@ fn Rig.handle(edit self, handling: Handling, box: Int, weight: Int) -> List<Even
     }
   }
 
-  events + @bear(box + weight, 3s)
+  events + @bear(box + weight, @time_to_settle())
+}
+
+fn Rig.work_through(edit self, rush: Rush, has_box: Bool) {
+  box = if has_box { @any_weight() } else { 0 }
+  _ = @bear(box, @time_to_settle())
+  @scale.tare()
+
+  weights = rush.map(_ => @any_weight())
+  for at, handling in rush {
+    var gap = @least_gap() + if @rng.chance(0.5) { 0s } else { 1ms * @rng.below(1000) }
+    if rush.get(at + 1) == :snatched { gap += time_to_show(weights[at + 1], weights[at]) }
+
+    var events = @handle(handling, box, weights[at])
+    events += @bear(box, gap)
+    if handling == :snatched {
+      expect events is [:missed(_)]
+    } else {
+      expect @has_weighed(events, weights[at])
+    }
+  }
 }
 
 test "each parcel of a rush is captured once, or reported once" (
@@ -43,25 +60,17 @@ test "each parcel of a rush is captured once, or reported once" (
   rush: Rush,
   has_box: Bool,
 ) {
-  var rig = Rig { ..Rig(seed), interval: 10ms, drift_per_second: 0.0 }
-  box = if has_box { rig.any_weight() } else { 0 }
-  _ = rig.bear(box, 3s)
-  rig.scale.tare()
+  var rig = Rig.without_drift(seed)
+  rig.work_through(rush, has_box)
+}
 
-  weights = rush.map(_ => rig.any_weight())
-  for at, handling in rush {
-    var gap = rig.least_gap() + if rig.rng.chance(0.5) { 0s } else { 1ms * rig.rng.below(1000) }
-    if rush.get(at + 1) == :snatched { gap += time_to_show(weights[at + 1], weights[at]) }
-
-    var events = rig.handle(handling, box, weights[at])
-    events += rig.bear(box, gap)
-    if handling == :snatched {
-      expect events is [:missed(_)]
-    } else {
-      // This allows half a step for rounding, and half for noise.
-      expect events is [:captured(weight)] and (weight.amount - weights[at]).abs() <= 10
-    }
-  }
+test "a rush is told apart at any step, tolerance and window" (
+  seed: u64,
+  rush: Rush,
+  has_box: Bool,
+) {
+  var rig = Rig.with_any_settings(seed)
+  rig.work_through(rush, has_box)
 }
 
 test "parcels of one weight are told apart by the least gap" (seed: u64) {

@@ -73,7 +73,7 @@ fn take_step(edit rig: Rig, edit stack: Stack, step: Step) -> Int? {
 }
 
 test "a change of container captures just what has never been captured" (seed: u64, steps: Steps) {
-  var rig = Rig { ..Rig(seed), interval: 10ms, drift_per_second: 0.0 }, stack = Stack {}
+  var rig = Rig.without_drift(seed), stack = Stack {}
   expect rig.bear(0, 1s) == []
   for step in steps {
     expected = take_step(edit rig, edit stack, step)

@@ -125,7 +125,7 @@ test "a box isn't forgotten because noise makes it look like an empty sensor" {
 
 test "a very light box isn't forgotten as the pan swings about it" {
   box = each(22, 24, 26)
-  var rig = Rig { ..Rig(u64(each(0..10))), interval: 10ms, drift_per_second: 0.0 }
+  var rig = Rig.without_drift(u64(each(0..10)))
   expect rig.bear(box, 3s) is [:captured(_)]
   rig.scale.tare()
   expect rig.bear(box + 500, 3s) is [:captured(_)]

@@ -54,11 +54,12 @@ A load has left once the readings have been empty for `debounce`, or are steady 
 **If the pan is still swinging, its load has left once the readings have fallen to empty, haven't been back up to the load for `debounce`, and swing about an empty level.** That level is worked out from the last three turning points, and also counts as empty if it's less than a hundredth of the swing. A knocked load swings back past its own level every time, so it's kept.
 
 **Leave the pan bare for 0.5 s between loads.** That's with the default settings, a reading every 10 ms, and a pan that swings four to seven times a second and loses nine tenths of its swing in half a second.
-- A slower pan needs two whole swings, and one that doesn't swing needs just over `debounce`. Fewer readings can add a swing or two.
+- A slower pan needs two whole swings, and one that doesn't swing needs just over `debounce`.
+- With a reading every 11 to 20 ms, add two swings. With fewer still, the turning points may be misread, so wait until the swing has shrunk below `min_change`, and then for `debounce` and two readings.
 - A large swing can hide a light load. If a load weighs less than a tenth of the one before it, add 0.5 s for each whole factor of ten. Without that it's still captured if it stays, but may not be reported if it's snatched.
 - If a load was pressed down as it was lifted, add the time that the swing takes to shrink to its weight.
 
-Readings can't settle every case. If a load that hasn't been captured yet is struck or pressed with some 50 times its weight or more, that may be reported as a missed load of its own. And a parcel that's left behind by one that much heavier may count as a new load, so it's reported if it leaves before it settles.
+Readings can't settle every case. If a load that hasn't been captured yet is struck or pressed with some 50 times its weight or more, that may be reported as a missed load of its own. And a parcel that's left behind by one that much heavier may count as a new load, so it's reported if it leaves before it settles. If the readings are more than 25 ms apart, a knock can pass for a load that has left. That's rare while there are three readings to a swing, and happens to one knock in 50 or more when there's about one.
 
 ## What's proved
 - **An undisturbed load is captured at most once.** That covers any readings that stay within one tolerance of each other, whatever came before them, and however the container is changed meanwhile (proved.stet).

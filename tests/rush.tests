@@ -1,14 +1,21 @@
 // A busy counter, where nobody waits for the pan to stop, judged by what was really put on it.
 import settle { Event }
-import ./rig { Rig }
+import ./rig { Rig, time_to_shrink }
 
 type Handling = weighed | knocked | bounced | snatched
 type Rush = List<Handling> where it.size <= 8
 
-// How long README.md says that the pan has to be bare.
-fn Rig.least_gap(self) -> Duration {
+// How long README.md says that the pan has to be bare after this load.
+fn Rig.least_gap(self, weight: Int) -> Duration {
+  settings = @scale.settings
+  if @interval > 20ms {
+    return time_to_shrink(weight, settings.min_change - @noise())
+      + settings.debounce
+      + @interval * 2
+  }
+
   two_swings = 1ms * ((2000.0 / @hertz).to_int() else panic("the pan swings"))
-  max(500ms, two_swings)
+  max(500ms, two_swings) + if @interval > 10ms { two_swings } else { 0s }
 }
 
 // And how much longer, for a far lighter parcel to be seen even if it's snatched.
@@ -38,11 +45,15 @@ fn Rig.handle(edit self, handling: Handling, box: Int, weight: Int) -> List<Even
 fn Rig.work_through(edit self, rush: Rush, has_box: Bool) {
   box = if has_box { @any_weight() } else { 0 }
   _ = @bear(box, @time_to_settle())
+
+  // With fewer readings in a window, their noise now and then passes for a slope.
+  while @interval > 10ms and not @scale.is_steady() { _ = @bear(box, @interval) }
   @scale.tare()
 
   weights = rush.map(_ => @any_weight())
   for at, handling in rush {
-    var gap = @least_gap() + if @rng.chance(0.5) { 0s } else { 1ms * @rng.below(1000) }
+    var gap = @least_gap(weights[at])
+    if not @rng.chance(0.5) { gap += 1ms * @rng.below(1000) }
     if rush.get(at + 1) == :snatched { gap += time_to_show(weights[at + 1], weights[at]) }
 
     var events = @handle(handling, box, weights[at])
@@ -73,12 +84,38 @@ test "a rush is told apart at any step, tolerance and window" (
   rig.work_through(rush, has_box)
 }
 
+test "a rush is told apart with a reading every 4 to 25 ms" (seed: u64, rush: Rush, has_box: Bool) {
+  var rig = Rig { ..Rig(seed), drift_per_second: 0.0 }
+  rig.work_through(rush, has_box)
+}
+
+test "a sensor that's slower still tells apart parcels that aren't knocked" (
+  seed: u64,
+  rush: Rush,
+  has_box: Bool,
+) {
+  var rig = Rig.without_drift(seed)
+  rig.interval = 1ms * rig.rng.between(26, 100)
+  rig.work_through(rush.filter(handling => handling is :weighed | :snatched), has_box)
+}
+
 test "parcels of one weight are told apart by the least gap" (seed: u64) {
   var rig = Rig { ..Rig(seed), interval: 10ms }
   weight = rig.any_weight()
   for _ in 0..3 {
     expect rig.bear(weight, 3s) is [:captured(_)]
-    expect rig.bear(0, rig.least_gap()) == []
+    expect rig.bear(0, rig.least_gap(weight)) == []
+  }
+}
+
+test "parcels of one weight are told apart by the longer gap that fewer readings need" (seed: u64) {
+  var rig = Rig(seed)
+  rig.interval = 1ms
+    * if rig.rng.chance(0.5) { rig.rng.between(11, 20) } else { rig.rng.between(21, 100) }
+  weight = rig.any_weight()
+  for _ in 0..3 {
+    expect rig.bear(weight, 3s) is [:captured(_)]
+    expect rig.bear(0, rig.least_gap(weight)) == []
   }
 }
 

@@ -53,10 +53,11 @@ fn Pile.watch_bottom(edit self, sample: Sample, load: Base?, settings: Settings)
   is_clear = sample.swing is some(swing) and 3 * swing.doubt < hidden_top - bottom
   from_below = Sample { ..sample, base: bottom, swing: if is_clear { sample.swing } else { none } }
 
-  // Noise alone can make a very light box look like an empty sensor, or seem to swing about one.
+  // Noise can make a very light box look like an empty sensor, and so can the error in a swing's
+  // middle. So the pan also has to be clearly below the box, and nearer to bare.
   level = from_below.swing?.middle else sample.value
   @presence.watch(from_below, load else hidden_top, settings) is some(:empty)
-    and hidden_top - level > settings.tolerance
+    and hidden_top - level > max(settings.tolerance, level - bottom)
 }
 
 // Whether a lighter container has brought part of the pile into view since the pan was last at

@@ -56,8 +56,21 @@ pub fn Rig.time_to_settle(self) -> Duration {
   time_to_shrink(20 * 2048 * settings.min_change, settings.tolerance) + settings.window * 2
 }
 
+// How long README.md says that the pan has to be bare after this load.
+pub fn Rig.least_gap(self, weight: Int) -> Duration {
+  settings = @scale.settings
+  if @interval > 20ms {
+    return time_to_shrink(weight, settings.min_change - @noise())
+      + settings.debounce
+      + @interval * 2
+  }
+
+  two_swings = 1ms * ((2000.0 / @hertz).to_int() else panic("the pan swings"))
+  max(500ms, two_swings) + if @interval > 10ms { two_swings } else { 0s }
+}
+
 // The pan loses nine tenths of its swing in just under 0.4 s.
-pub fn time_to_shrink(from: Int, to: Int) -> Duration {
+fn time_to_shrink(from: Int, to: Int) -> Duration {
   if from <= to { 0s } else { 400ms + time_to_shrink(from / 10, to) }
 }
 
@@ -89,6 +102,16 @@ pub fn Rig.bear(edit self, load: Int, length: Duration) -> List<Event> {
   }
 
   events
+}
+
+// Tares a load that has come to rest.
+pub fn Rig.tare(edit self, load: Int) {
+  // If a window has few readings, their noise now and then passes for a slope.
+  if @scale.settings.window / @interval < 50 {
+    while not @scale.is_steady() { expect @bear(load, @interval) == [] }
+  }
+
+  @scale.tare()
 }
 
 // Strikes the pan, so that it would swing by this much if nothing damped it.

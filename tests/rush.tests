@@ -1,24 +1,12 @@
 // A busy counter, where nobody waits for the pan to stop, judged by what was really put on it.
 import settle { Event }
-import ./rig { Rig, time_to_shrink }
+import ./rig { Rig }
 
 type Handling = weighed | knocked | bounced | snatched
 type Rush = List<Handling> where it.size <= 8
 
-// How long README.md says that the pan has to be bare after this load.
-fn Rig.least_gap(self, weight: Int) -> Duration {
-  settings = @scale.settings
-  if @interval > 20ms {
-    return time_to_shrink(weight, settings.min_change - @noise())
-      + settings.debounce
-      + @interval * 2
-  }
-
-  two_swings = 1ms * ((2000.0 / @hertz).to_int() else panic("the pan swings"))
-  max(500ms, two_swings) + if @interval > 10ms { two_swings } else { 0s }
-}
-
-// And how much longer, for a far lighter parcel to be seen even if it's snatched.
+// How much longer than the least gap it takes for a far lighter parcel to be seen even if it's
+// snatched.
 fn time_to_show(weight: Int, last: Int) -> Duration {
   if last <= 10 * weight { 0s } else { 500ms + time_to_show(10 * weight, last) }
 }
@@ -45,10 +33,7 @@ fn Rig.handle(edit self, handling: Handling, box: Int, weight: Int) -> List<Even
 fn Rig.work_through(edit self, rush: Rush, has_box: Bool) {
   box = if has_box { @any_weight() } else { 0 }
   _ = @bear(box, @time_to_settle())
-
-  // With fewer readings in a window, their noise now and then passes for a slope.
-  while @interval > 10ms and not @scale.is_steady() { _ = @bear(box, @interval) }
-  @scale.tare()
+  @tare(box)
 
   weights = rush.map(_ => @any_weight())
   for at, handling in rush {

@@ -1,4 +1,5 @@
 // What's captured when a container is cleared, or set to something lighter.
+import settle { Scale, Settings }
 import ./bench { Bench }
 import ./rig { Rig }
 
@@ -132,4 +133,18 @@ test "a very light box isn't forgotten as the pan swings about it" {
   expect rig.bear(box, 3s) == []
   rig.scale.set_container(0)
   expect rig.bear(box, 3s) == []
+}
+
+test "the lightest box isn't forgotten because a swing's middle is out by one" {
+  var rig = Rig { ..Rig.without_drift(0), hertz: 6.935 }
+  rig.scale = Scale(Settings { ..Settings(5, 0), zero: 80_000 })
+  expect rig.bear(10, 3s) is [:captured(_)]
+  rig.scale.tare()
+  for contents in 180..220 {
+    expect rig.bear(10 + contents, 2s) is [:captured(_)]
+    expect rig.bear(10, 2s) == []
+  }
+
+  rig.scale.set_container(0)
+  expect rig.bear(10, 1s) == []
 }

@@ -1,0 +1,72 @@
+// Loads near the lightest, on the simulated spring with any step, tolerance and window.
+import ./rig { Rig }
+
+// Up to about twice the lightest load that neither noise nor drift can hide. Drift counts only with
+// a step of 1, where a box that's followed by `max_drift` comes within the tolerance of its
+// contents.
+fn Rig.light_weight(edit self) -> Int {
+  settings = @scale.settings
+  least = max(settings.min_change + @noise(), settings.tolerance + settings.max_drift + 1)
+  least + @rng.below(settings.min_change)
+}
+
+// Puts a box on the pan and tares it, or leaves the pan bare. Returns what the pan then bears.
+fn Rig.start(edit self, has_box: Bool) -> Int {
+  box = if has_box { @any_weight() } else { 0 }
+  _ = @bear(box, @time_to_settle())
+  @tare(box)
+
+  // The tare may be a little off, and the limits that are tested here count from it.
+  @scale.container
+}
+
+test "the lightest loads are each captured once" (seed: u64, has_box: Bool) {
+  var rig = Rig.with_any_settings(seed)
+  box = rig.start(has_box)
+  for _ in 0..3 {
+    weight = rig.light_weight()
+    expect rig.has_weighed(rig.bear(box + weight, rig.time_to_settle()), weight)
+    expect rig.bear(box, rig.time_to_settle()) == []
+  }
+}
+
+test "a load that noise makes come and go is captured at most once" (seed: u64, has_box: Bool) {
+  var rig = Rig.with_any_settings(seed)
+  box = rig.start(has_box)
+  weight = rig.scale.settings.min_change + rig.rng.between(-rig.noise(), rig.noise())
+  events = rig.bear(box + weight, 10s)
+  expect events == [] or rig.has_weighed(events, weight)
+}
+
+test "a light load is kept when it's knocked or pressed, and the next is told from it" (
+  seed: u64,
+  has_box: Bool,
+  is_pressed: Bool,
+) {
+  var rig = Rig.with_any_settings(seed)
+  box = rig.start(has_box)
+  weight = rig.light_weight()
+  expect rig.bear(box + weight, rig.time_to_settle()) is [:captured(_)]
+
+  force = weight * rig.rng.between(-20, 20)
+  if is_pressed {
+    expect rig.bear(box + weight + force.abs(), 150ms) == []
+  } else {
+    rig.knock(force)
+  }
+
+  expect rig.bear(box + weight, rig.time_to_settle()) == []
+  expect rig.bear(box, rig.least_gap(weight)) == []
+  expect rig.bear(box + weight, rig.time_to_settle()) is [:captured(_)]
+}
+
+test "a light box is captured once, though it's tared, filled, emptied and uncovered" (seed: u64) {
+  var rig = Rig.with_any_settings(seed)
+  box = rig.light_weight()
+  expect rig.bear(box, rig.time_to_settle()) is [:captured(_)]
+  rig.tare(box)
+  expect rig.bear(box + rig.any_weight(), rig.time_to_settle()) is [:captured(_)]
+  expect rig.bear(box, rig.time_to_settle()) == []
+  rig.scale.set_container(0)
+  expect rig.bear(box, rig.time_to_settle()) == []
+}

@@ -35,15 +35,15 @@ pub fn Pile.add(edit self, sample: Sample, settings: Settings) {
 // above the container.
 pub fn Pile.watch(edit self, sample: Sample, load: Base?, settings: Settings) {
   @cover = max(@cover, sample.base)
-  if @watch_bottom(sample, load, settings) { @layers.clear() }
+  if @watch_bottom(sample, load, settings) is some(level) { @cut_to(level, settings) }
   if sample.rest is some(rest) { @cut_to(rest.high, settings) }
 }
 
-// Returns whether the whole pile has been lifted from under the container.
-fn Pile.watch_bottom(edit self, sample: Sample, load: Base?, settings: Settings) -> Bool {
+// If the pile has been lifted from under the container, this returns the most that can be left.
+fn Pile.watch_bottom(edit self, sample: Sample, load: Base?, settings: Settings) -> Base? {
   if @layers.is_empty() or @cover <= @layers[0].bottom {
     @presence = Presence()
-    return false
+    return none
   }
 
   bottom = @layers[0].bottom
@@ -53,11 +53,15 @@ fn Pile.watch_bottom(edit self, sample: Sample, load: Base?, settings: Settings)
   is_clear = sample.swing is some(swing) and 3 * swing.doubt < hidden_top - bottom
   from_below = Sample { ..sample, base: bottom, swing: if is_clear { sample.swing } else { none } }
 
+  if @presence.watch(from_below, load else hidden_top, settings) is not some(:empty) { return none }
+
   // Noise can make a very light box look like an empty sensor, and so can the error in a swing's
   // middle. So the pan also has to be clearly below the box, and nearer to bare.
   level = from_below.swing?.middle else sample.value
-  @presence.watch(from_below, load else hidden_top, settings) is some(:empty)
-    and hidden_top - level > max(settings.tolerance, level - bottom)
+  if hidden_top - level <= max(settings.tolerance, level - bottom) { return none }
+
+  // Something that's far lighter than the rest of the pile may have stayed, unseen in the swing.
+  if from_below.swing is some(swing) { swing.middle + 2 * swing.doubt } else { bottom }
 }
 
 // Whether a lighter container has brought part of the pile into view since the pan was last at

@@ -148,3 +148,13 @@ test "the lightest box isn't forgotten because a swing's middle is out by one" {
   rig.scale.set_container(0)
   expect rig.bear(10, 1s) == []
 }
+
+test "a light tray isn't forgotten when a heavy jar that was tared with it is lifted" {
+  var bench = Bench()
+  bench.hold_each([60, 30_060])
+  bench.scale.tare()
+  bench.swing(30_060, 60)
+  bench.scale.set_container(0)
+  bench.hold(60)
+  expect bench.captures() == [60, 30_060]
+}

@@ -1,8 +1,20 @@
 // Laws about many calls, each as a function that makes them. This file is only here for its proofs,
 // and the package's users can't import it.
-import ./settle { Offset, Scale, Value }
+import ./parts/units { distance }
+import ./settle { Event, Offset, Scale, Value }
 
 pub type Call = feed(Duration, Value) | tare | set_container(Offset)
+
+// Makes a call as a program would that ignores failures, and returns the event, if there is one.
+inline fn make(edit scale: Scale, call: Call) -> Event? {
+  match call {
+    :feed(time, value) => return scale.feed(time, value) catch _ { none }
+    :tare => scale.tare() catch _ {}
+    :set_container(container) => scale.set_container(container)
+  }
+
+  none
+}
 
 // An undisturbed load is captured at most once. Its readings are any that stay within one
 // tolerance. They may begin in any state of the scale, and come at any times, with any changes of
@@ -19,14 +31,7 @@ pub fn count_captures(edit scale: Scale, low: Value, calls: [Call]) -> Int {
     invariant captures == 0
       or (captures == 1 and scale.holds_between(low, low + scale.settings.tolerance))
 
-    match call {
-      :feed(time, value) => {
-        event = scale.feed(time, value) catch _ { continue }
-        if event is some(:captured(_)) { captures += 1 }
-      }
-      :tare => scale.tare() catch _ {}
-      :set_container(container) => scale.set_container(container)
-    }
+    if make(edit scale, call) is some(:captured(_)) { captures += 1 }
   }
 
   captures
@@ -59,4 +64,22 @@ pub fn is_steady_after(
   }
 
   scale.is_steady()
+}
+
+// The zero point moves at most once in each `drift_interval`, and only on a reading. This returns
+// the times at which it moved.
+pub fn corrections(edit scale: Scale, calls: [Call]) -> List<Duration> {
+  claim every at in 1..result.size { result[at] - result[at - 1] >= scale.settings.drift_interval }
+  claim distance(scale.zero, (old scale).zero) <= result.size * scale.settings.max_drift
+
+  var times = List<Duration>()
+  for call in calls {
+    invariant if times.last() is some(last) { scale.has_followed_drift_since(last) }
+
+    zero = scale.zero
+    _ = make(edit scale, call)
+    if call is :feed(time, _) and scale.zero != zero { times.push(time) }
+  }
+
+  times
 }

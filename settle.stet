@@ -119,6 +119,14 @@ pub fn Scale.feed(edit self, time: Duration, value: Int) -> Event? fails BadRead
       and distance(@zero, old @zero) <= @settings.max_drift
   }
 
+  // Drift is followed at the first steady reading in each interval that has no event.
+  spec is_due = (old self).is_due_to_follow_drift(time)
+  claim if is_due and succeeds and result is none and @rest() is some(rest) {
+    @followed_at == time and @zero == corrected(old @zero, rest.level, @settings)
+  } else {
+    @followed_at == old @followed_at and @zero == old @zero
+  }
+
   reading = Reading { time, value: Value.of(value) else fail :out_of_range }
   if @is_past(time) { fail :out_of_order }
 
@@ -173,6 +181,15 @@ pub fn Scale.tare(edit self) fails NotSteady {
   claim fails == not (old self).is_steady()
   claim if fails { identical(self, old self) }
   claim @zero == old @zero
+  claim if succeeds {
+    @rest() is some(rest)
+      and @rest() == (old self).rest()
+      and @container
+        == if distance(rest.level, @zero) <= @settings.zero_band { 0 } else { rest.level - @zero }
+  }
+
+  // No part of a container is left on the display.
+  claim if succeeds and @container != 0 { @weight() is some(shown) and shown.steps == 0 }
 
   rest = @rest() else fail NotSteady {}
 
@@ -225,6 +242,20 @@ fn Scale.base(self) -> units.Base { @zero + @container }
 
 fn Scale.weight_of(self, value: Value) -> Weight { rounded(value - @base(), @settings.step) }
 
+spec fn Scale.is_due_to_follow_drift(self, time: Duration) -> Bool {
+  last = @followed_at else return true
+  time.micros() - last.micros() >= @settings.drift_interval.micros()
+}
+
+// If this level is in the band, the zero point that's as near to it as the limit and `max_drift`
+// allow.
+spec fn corrected(zero: Int, level: Int, settings: Settings) -> Int {
+  if (level - zero).abs() > settings.zero_band { return zero }
+  lowest = max(zero - settings.max_drift, settings.zero - settings.zero_limit)
+  highest = min(zero + settings.max_drift, settings.zero + settings.zero_limit)
+  min(max(level, lowest), highest)
+}
+
 // The laws in proved.stet are written in terms of these, which are never compiled.
 
 // Whether the load that was captured last is still there, and it and the latest reading are between
@@ -242,3 +273,7 @@ internal spec fn Scale.accounts_for(self, time: Duration, value: Int) -> Bool {
 }
 
 internal spec fn Scale.is_at(self, time: Duration) -> Bool { @latest?.time == time }
+
+internal spec fn Scale.has_followed_drift_since(self, time: Duration) -> Bool {
+  @followed_at is some(last) and time <= last
+}

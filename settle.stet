@@ -75,6 +75,7 @@ pub type Scale {
 }
   claim distance(@zero, @settings.zero) <= @settings.zero_limit
   claim @window.length == @settings.window
+  claim @loads.pile.is_spaced(@settings)
   claim if @latest is some(latest) {
     @window.has_nothing_after(latest.time)
   } else {
@@ -111,6 +112,16 @@ pub fn Scale.feed(edit self, time: Duration, value: Int) -> Event? fails BadRead
 
   // The exception ends with the swing.
   claim if succeeds and @is_steady() { not @loads.pile.is_uncovering((old self).base()) }
+
+  // What's captured is remembered, nothing else takes memory, and nothing that's remembered is
+  // above a pan at rest.
+  claim if succeeds and result is some(:captured(_)) {
+    @loads.pile.spans(@base(), value) and @loads.pile.size() <= (old @loads.pile).size() + 1
+  } else {
+    @loads.pile.size() <= (old @loads.pile).size()
+  }
+
+  claim if succeeds and @rest() is some(rest) { @loads.pile.has_nothing_above(rest.high) }
 
   claim if @zero != old @zero {
     @rest() is some(rest)
@@ -200,6 +211,7 @@ pub fn Scale.tare(edit self) fails NotSteady {
 // Sets a container whose weight is known, or clears it with 0. It needn't be on the sensor yet.
 pub fn Scale.set_container(edit self, container: Offset) {
   claim @container == container and @zero == old @zero
+  claim @loads.pile.size() == (old @loads.pile).size()
 
   // What's swinging on the sensor may be this container, which would now seem to have been taken
   // off.

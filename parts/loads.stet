@@ -27,11 +27,21 @@ pub type Loads {
 pub fn Loads.new(base: Base) -> Loads { Loads { pile: Pile(base), presence: Presence() } }
 
 pub fn Loads.watch(edit self, sample: Sample, settings: Settings) -> Change? {
+  proved require @pile.is_spaced(settings), sample.is_in_window()
+
   spec base = (old @pile).hidden_up_to(sample.base)
   claim if old @held is none
       and sample.rest is not none
       and sample.value - base >= settings.min_change {
     result is some(:settled(_))
+  }
+
+  claim @pile.is_spaced(settings)
+  claim if sample.rest is some(rest) { @pile.has_nothing_above(rest.high) }
+  claim if result is some(:settled(_)) {
+    @pile.spans(sample.base, sample.value) and @pile.size() <= (old @pile).size() + 1
+  } else {
+    @pile.size() <= (old @pile).size()
   }
 
   load = @unsettled?.level else @captured_load(sample.base, settings)
@@ -76,6 +86,8 @@ pub fn Loads.uncover(edit self, value: Value, base: Base, settings: Settings) ->
 
 // Keeps up with a captured load's drift, which would otherwise add up to a real change.
 pub fn Loads.follow(edit self, value: Value, settings: Settings) {
+  proved require @pile.is_spaced(settings)
+
   if @held is some(held) { @held = toward(held, value, settings.max_drift) }
   @pile.follow(value, settings)
 }
@@ -102,6 +114,8 @@ fn Loads.captured_load(self, base: Base, settings: Settings) -> Value? {
 
 // Notes that the sensor is empty, and returns the load that left it uncaptured, if one did.
 fn Loads.leave(edit self, sample: Sample, settings: Settings) -> Visit? {
+  proved require @pile.is_spaced(settings)
+
   // Noise alone can make a very light load look like an empty sensor.
   if @held is some(held) and distance(held, sample.value) > settings.tolerance { @held = none }
   @pile.cut_to(max(@pile.cover, @held else @pile.cover), settings)

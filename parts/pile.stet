@@ -23,17 +23,31 @@ pub fn Pile.new(base: Base) -> Pile { Pile { cover: base, presence: Presence() }
 
 // Notes that everything above the sample's base has been captured.
 pub fn Pile.add(edit self, sample: Sample, settings: Settings) {
-  @cut_to(sample.base, settings)
-  if edit @layers.last() is some(layer) and sample.base - layer.top < settings.min_change {
-    layer.top = sample.value
-  } else {
-    @layers.push(Layer { bottom: sample.base, top: sample.value })
+  proved require @is_spaced(settings), sample.value - sample.base >= settings.min_change
+
+  claim @is_spaced(settings) and @size() <= (old self).size() + 1
+  claim @spans(sample.base, sample.value) and @has_nothing_above(sample.value)
+
+  var bottom = sample.base
+  while @layers.last() is some(layer) and sample.base - layer.top < settings.min_change {
+    invariant @is_spaced(settings) and @size() <= (old self).size() and bottom <= sample.base
+    invariant bottom == sample.base or @has_nothing_above(bottom - settings.min_change)
+
+    bottom = min(bottom, layer.bottom)
+    _ = @layers.pop()
   }
+
+  @layers.push(Layer { bottom, top: sample.value })
 }
 
 // Takes a sample, and forgets what it shows to have left. `load` is the level of any load that's
 // above the container.
 pub fn Pile.watch(edit self, sample: Sample, load: Base?, settings: Settings) {
+  proved require @is_spaced(settings)
+
+  claim @is_spaced(settings) and @size() <= (old self).size()
+  claim if sample.rest is some(rest) { @has_nothing_above(rest.high) }
+
   @cover = max(@cover, sample.base)
   if @watch_bottom(sample, load, settings) is some(level) { @cut_to(level, settings) }
   if sample.rest is some(rest) { @cut_to(rest.high, settings) }
@@ -83,12 +97,17 @@ pub fn Pile.uncover(edit self, value: Value, base: Base, settings: Settings) -> 
 
 // Forgets whatever lay above this level.
 pub fn Pile.cut_to(edit self, level: Base, settings: Settings) {
+  proved require @is_spaced(settings)
+
+  claim @is_spaced(settings) and @has_nothing_above(level)
   claim @layers.size <= old @layers.size
   claim every at, layer in @layers {
     layer.bottom == (old @layers)[at].bottom and layer.top <= (old @layers)[at].top
   }
 
   while @layers.last() is some(layer) and level - layer.bottom <= settings.tolerance {
+    invariant @layers.size <= old @layers.size and @layers == (old @layers)[..@layers.size]
+
     _ = @layers.pop()
   }
 
@@ -97,6 +116,14 @@ pub fn Pile.cut_to(edit self, level: Base, settings: Settings) {
 
 // Keeps up with the pile's drift, unless something that the container hides lies on top.
 pub fn Pile.follow(edit self, value: Value, settings: Settings) {
+  proved require @is_spaced(settings)
+
+  claim @is_spaced(settings) and @size() == (old self).size()
+  claim every at, layer in @layers {
+    before = (old @layers)[at]
+    layer.bottom == before.bottom and before.top <= layer.top <= max(before.top, value)
+  }
+
   if edit @layers.last() is some(layer) and 0 < value - layer.top < settings.min_change {
     layer.top = min(value, layer.top + settings.max_drift)
   }
@@ -105,4 +132,23 @@ pub fn Pile.follow(edit self, value: Value, settings: Settings) {
 // The base that a load has to be above, to be sure that it's no part of the pile coming into view.
 pub spec fn Pile.hidden_up_to(self, base: Base) -> Int {
   if @is_uncovering(base) { @cover } else { base }
+}
+
+// Whether each layer is more than noise, and lies at least a load above all those before it.
+pub spec fn Pile.is_spaced(self, settings: Settings) -> Bool {
+  every at, layer in @layers {
+    layer.top - layer.bottom > settings.tolerance
+      and every below in 0..at { layer.bottom - @layers[below].top >= settings.min_change }
+  }
+}
+
+pub spec fn Pile.size(self) -> Int { @layers.size }
+
+pub spec fn Pile.has_nothing_above(self, level: Int) -> Bool {
+  every layer in @layers { layer.top <= level }
+}
+
+// Whether one layer takes in everything between these levels.
+pub spec fn Pile.spans(self, bottom: Int, top: Int) -> Bool {
+  any layer in @layers { layer.bottom <= bottom and top <= layer.top }
 }

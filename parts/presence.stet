@@ -14,6 +14,10 @@ pub data Sample {
   swing: Swing?,   // The swing that this reading completes, if any.
 }
 
+pub spec fn Sample.is_in_window(self) -> Bool {
+  if @rest is some(rest) { rest.low <= @value <= rest.high }
+}
+
 // A light load is within the tolerance of the lightest. It's captured like any other, but noise can
 // make it seem to come and go, so it's never reported as missed.
 pub type Zone = empty | light | heavy

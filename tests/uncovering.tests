@@ -158,3 +158,18 @@ test "a light tray isn't forgotten when a heavy jar that was tared with it is li
   bench.hold(60)
   expect bench.captures() == [60, 30_060]
 }
+
+test "a box isn't forgotten under a container that's raised a little at a time" {
+  var bench = Bench()
+  bench.hold(60)
+  for at in 1..=4 {
+    bench.scale.set_container(15 * at)
+    bench.hold(60 + 100 * at)
+  }
+
+  bench.hold(60)
+  bench.events.clear()
+  bench.scale.set_container(0)
+  bench.hold(60)
+  expect bench.events == []
+}

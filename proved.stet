@@ -1,7 +1,9 @@
 // Laws about many calls, each as a function that makes them. This file is only here for its proofs,
 // and the package's users can't import it.
+part laws/reports
+
 import ./parts/units { distance }
-import ./settle { Event, Offset, Scale, Value }
+import ./settle { Event, Offset, Scale, Settings, Value }
 
 pub type Call = feed(Duration, Value) | tare | set_container(Offset)
 

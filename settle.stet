@@ -77,9 +77,9 @@ pub type Scale {
   claim @window.length == @settings.window
   claim @loads.pile.is_spaced(@settings)
   claim if @latest is some(latest) {
-    @window.has_nothing_after(latest.time)
+    @window.has_nothing_after(latest.time) and @loads.has_nothing_after(latest.time, @settings)
   } else {
-    @window.is_empty()
+    @window.is_empty() and @loads.presence.run is none and @loads.unsettled is none
   }
 
 pub fn Scale.new(settings: Settings) -> Scale {
@@ -288,4 +288,16 @@ internal spec fn Scale.is_at(self, time: Duration) -> Bool { @latest?.time == ti
 
 internal spec fn Scale.has_followed_drift_since(self, time: Duration) -> Bool {
   @followed_at is some(last) and time <= last
+}
+
+internal spec fn Scale.latest_time(self) -> Duration? { @latest?.time }
+
+internal spec fn Scale.loads_now(self) -> Loads { @loads }
+
+internal spec fn Scale.is_done_with_loads_until(self, done: Duration?) -> Bool {
+  latest = @latest else return done is none
+  (if done is some(time) { time <= latest.time })
+    and @loads.presence.run is some(run)
+    and run.low <= latest.value
+    and @loads.is_done_until(done)
 }

@@ -21,7 +21,7 @@ pub type Loads {
 
   pub readonly unsettled: Visit? = none,
   pub readonly pile: Pile,
-  presence: Presence,
+  pub readonly presence: Presence,
 }
 
 pub fn Loads.new(base: Base) -> Loads { Loads { pile: Pile(base), presence: Presence() } }
@@ -34,6 +34,11 @@ pub fn Loads.watch(edit self, sample: Sample, settings: Settings) -> Change? {
       and sample.rest is not none
       and sample.value - base >= settings.min_change {
     result is some(:settled(_))
+  }
+
+  claim if sample.rest is not none { @pile.cover == sample.base }
+  claim if (old self).has_nothing_after(sample.time, settings) {
+    @has_nothing_after(sample.time, settings)
   }
 
   claim @pile.is_spaced(settings)
@@ -120,4 +125,36 @@ fn Loads.leave(edit self, sample: Sample, settings: Settings) -> Visit? {
   if @held is some(held) and distance(held, sample.value) > settings.tolerance { @held = none }
   @pile.cut_to(max(@pile.cover, @held else @pile.cover), settings)
   @unsettled.take()
+}
+
+// Whether no run of readings began after this time, and any unsettled load had outlasted the
+// debounce by then.
+pub spec fn Loads.has_nothing_after(self, time: Duration, settings: Settings) -> Bool {
+  (if @presence.run is some(run) { run.since <= time })
+    and if @unsettled is some(visit) { time - visit.since >= settings.debounce }
+}
+
+// Whether no load that arrived by this time can still be reported, and the same will be so of an
+// unsettled load once it has been.
+pub spec fn Loads.is_done_until(self, done: Duration?) -> Bool {
+  (if @unsettled is some(visit) and @has_been_loaded_since(visit.since) {
+    @presence.fell_at is none
+  })
+    and if done is some(time) {
+      (if @unsettled is some(visit) { time < visit.since })
+        and if @has_been_loaded_since(time) {
+          @presence.fell_at is none
+            and @held is some(held)
+            and @presence.run is some(run)
+            and held >= run.low
+        }
+    }
+}
+
+spec fn Loads.has_been_loaded_since(self, time: Duration) -> Bool {
+  @presence.run is some(run) and run.zone == :heavy and run.since <= time
+}
+
+pub spec fn Loads.has_seen_unsettled_fall(self) -> Bool {
+  @unsettled is not none and @presence.fell_at is not none
 }

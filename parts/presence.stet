@@ -28,10 +28,10 @@ pub data Run { zone: Zone, since: Duration, low: Value, peak: Value }
 pub type Finding = empty | loaded(Run)
 
 pub type Presence {
-  run: Run? = none,
+  pub readonly run: Run? = none,
 
-  // When the readings fell to empty, if they haven't been back up to the load since.
-  fell_at: Duration? = none,
+  // When the readings fell to empty, if they haven't been back up to the load or at rest since.
+  pub readonly fell_at: Duration? = none,
 }
 
 pub fn Presence.new() -> Presence { Presence {} }
@@ -44,7 +44,7 @@ pub fn Presence.watch(edit self, sample: Sample, load: Base?, settings: Settings
 
   // However hard a load is knocked, the pan swings back past its level every time.
   is_short = load is some(level) and level - sample.value > settings.tolerance
-  if not is_short {
+  if not is_short or sample.rest is not none {
     @fell_at = none
   } else if run.zone == :empty and @fell_at is none {
     @fell_at = sample.time

@@ -1,0 +1,54 @@
+// A load is reported at most once, and never if it was captured.
+part of proved
+
+// What the readings have shown since the last event.
+type Progress = nothing | came | went
+
+// This makes any calls on a new scale, and returns whether every report was of a load of its own:
+// - The load arrived after the last capture, and after the load that was last reported.
+// - It arrived at least `debounce` before its report.
+// - Since the last event, the readings have shown a load, and then fallen to empty or come to rest.
+//
+// Loads are told apart by when they arrived, so it skips a reading that's no later than the last.
+pub fn is_each_report_new(settings: Settings, calls: [Call]) -> Bool {
+  claim result
+
+  var scale = Scale(settings), progress = Progress.nothing
+  var now: Duration? = none, done_until: Duration? = none
+  for call in calls {
+    invariant scale.settings == settings
+    invariant scale.latest_time() == now
+    invariant scale.is_done_with_loads_until(done_until)
+    invariant if progress == :nothing { scale.loads_now().unsettled is none }
+    invariant if progress != :went { not scale.loads_now().has_seen_unsettled_fall() }
+
+    :feed(time, value) = call else {
+      _ = make(edit scale, call)
+      continue
+    }
+
+    if now is some(last) and time <= last { continue }
+    now = time
+
+    net = value - scale.zero - scale.container
+    event = scale.feed(time, value) catch _ { return false }
+    if progress == :nothing and net - settings.tolerance >= settings.min_change {
+      progress = :came
+    } else if progress == :came and (net < settings.min_change or scale.is_steady()) {
+      progress = :went
+    }
+
+    match event else continue {
+      :captured(_) => done_until = time
+      :missed(missed) => {
+        if progress != :went or time - missed.arrived < settings.debounce { return false }
+        if done_until is some(done) and missed.arrived <= done { return false }
+        done_until = missed.arrived
+      }
+    }
+
+    progress = :nothing
+  }
+
+  true
+}

@@ -301,3 +301,10 @@ internal spec fn Scale.is_done_with_loads_until(self, done: Duration?) -> Bool {
     and run.low <= latest.value
     and @loads.is_done_until(done)
 }
+
+// Whether the latest reading is between these, if it's steady.
+internal spec fn Scale.is_resting_between(self, low: Int, high: Int) -> Bool {
+  if @is_steady() {
+    @latest is some(latest) and low <= latest.value <= high and @loads.presence.fell_at is none
+  }
+}

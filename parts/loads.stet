@@ -41,10 +41,30 @@ pub fn Loads.watch(edit self, sample: Sample, settings: Settings) -> Change? {
     @has_nothing_after(sample.time, settings)
   }
 
+  // A box that stays is remembered, and isn't captured again if it would be known.
+  claim if sample.rest is not none { @presence.fell_at is none and @pile.presence.fell_at is none }
+  claim every bottom: Int {
+    every low: Int {
+      if (old self).remembers(bottom, low)
+          and sample.shows(bottom, low, settings)
+          and (sample.base >= low or sample.value - sample.base >= settings.min_change) {
+        high = low + settings.tolerance
+        was_known = sample.base >= low or (old self).would_know(low, high)
+        is_settled = result is some(:settled(_))
+        @remembers(bottom, low)
+          and (if was_known and (sample.rest is none or sample.value <= high) {
+            @would_know(low, high) and not is_settled
+          })
+      }
+    }
+  }
+
   claim @pile.is_spaced(settings)
   claim if sample.rest is some(rest) { @pile.has_nothing_above(rest.high) }
   claim if result is some(:settled(_)) {
-    @pile.spans(sample.base, sample.value) and @pile.size() <= (old @pile).size() + 1
+    @held == sample.value
+      and @pile.spans(sample.base, sample.value)
+      and @pile.size() <= (old @pile).size() + 1
   } else {
     @pile.size() <= (old @pile).size()
   }
@@ -92,6 +112,12 @@ pub fn Loads.uncover(edit self, value: Value, base: Base, settings: Settings) ->
 // Keeps up with a captured load's drift, which would otherwise add up to a real change.
 pub fn Loads.follow(edit self, value: Value, settings: Settings) {
   proved require @pile.is_spaced(settings)
+
+  claim every bottom: Int {
+    every top: Int {
+      if (old @pile).spans(bottom, top) { @pile.spans(bottom, top) }
+    }
+  }
 
   if @held is some(held) { @held = toward(held, value, settings.max_drift) }
   @pile.follow(value, settings)
@@ -157,4 +183,15 @@ spec fn Loads.has_been_loaded_since(self, time: Duration) -> Bool {
 
 pub spec fn Loads.has_seen_unsettled_fall(self) -> Bool {
   @unsettled is not none and @presence.fell_at is not none
+}
+
+// Whether a captured box that lies between these levels is in the pile, and can only seem to have
+// left while a container hides it.
+pub spec fn Loads.remembers(self, bottom: Int, top: Int) -> Bool {
+  @pile.keeps(bottom, top) and (@presence.fell_at is none or @pile.cover >= top)
+}
+
+// Whether such a box would be known if it came to rest between these readings.
+pub spec fn Loads.would_know(self, low: Int, high: Int) -> Bool {
+  @pile.cover >= low or (@held is some(held) and low <= held <= high)
 }

@@ -16,7 +16,7 @@ pub type Pile {
   pub readonly cover: Base,
 
   // This watches for the pile to be lifted, which the container would hide.
-  presence: Presence,
+  pub readonly presence: Presence,
 }
 
 pub fn Pile.new(base: Base) -> Pile { Pile { cover: base, presence: Presence() } }
@@ -27,10 +27,13 @@ pub fn Pile.add(edit self, sample: Sample, settings: Settings) {
 
   claim @is_spaced(settings) and @size() <= (old self).size() + 1
   claim @spans(sample.base, sample.value) and @has_nothing_above(sample.value)
+  claim every layer in old @layers { @spans(layer.bottom, min(layer.top, sample.value)) }
 
   var bottom = sample.base
   while @layers.last() is some(layer) and sample.base - layer.top < settings.min_change {
     invariant @is_spaced(settings) and @size() <= (old self).size() and bottom <= sample.base
+    invariant @layers == (old @layers)[..@layers.size]
+    invariant every at in @layers.size..old @layers.size { bottom <= (old @layers)[at].bottom }
     invariant bottom == sample.base or @has_nothing_above(bottom - settings.min_change)
 
     bottom = min(bottom, layer.bottom)
@@ -46,7 +49,16 @@ pub fn Pile.watch(edit self, sample: Sample, load: Base?, settings: Settings) {
   proved require @is_spaced(settings)
 
   claim @is_spaced(settings) and @size() <= (old self).size()
-  claim if sample.rest is some(rest) { @has_nothing_above(rest.high) }
+  claim if sample.rest is some(rest) { @has_nothing_above(rest.high) and @presence.fell_at is none }
+
+  // Nothing is forgotten that the readings don't show to have left.
+  claim every bottom: Int {
+    every top: Int {
+      if (old self).keeps(bottom, top) and sample.shows(bottom, top, settings) {
+        @keeps(bottom, top)
+      }
+    }
+  }
 
   @cover = max(@cover, sample.base)
   if @watch_bottom(sample, load, settings) is some(level) { @cut_to(level, settings) }
@@ -101,12 +113,19 @@ pub fn Pile.cut_to(edit self, level: Base, settings: Settings) {
 
   claim @is_spaced(settings) and @has_nothing_above(level)
   claim @layers.size <= old @layers.size
+  claim every layer in old @layers {
+    if level - layer.bottom > settings.tolerance { @spans(layer.bottom, min(layer.top, level)) }
+  }
+
   claim every at, layer in @layers {
     layer.bottom == (old @layers)[at].bottom and layer.top <= (old @layers)[at].top
   }
 
   while @layers.last() is some(layer) and level - layer.bottom <= settings.tolerance {
     invariant @layers.size <= old @layers.size and @layers == (old @layers)[..@layers.size]
+    invariant every at in @layers.size..old @layers.size {
+      level - (old @layers)[at].bottom <= settings.tolerance
+    }
 
     _ = @layers.pop()
   }
@@ -151,4 +170,9 @@ pub spec fn Pile.has_nothing_above(self, level: Int) -> Bool {
 // Whether one layer takes in everything between these levels.
 pub spec fn Pile.spans(self, bottom: Int, top: Int) -> Bool {
   any layer in @layers { layer.bottom <= bottom and top <= layer.top }
+}
+
+// Whether the pile spans these levels, and hasn't seemed to be lifted.
+pub spec fn Pile.keeps(self, bottom: Int, top: Int) -> Bool {
+  @spans(bottom, top) and @presence.fell_at is none
 }

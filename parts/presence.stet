@@ -18,6 +18,12 @@ pub spec fn Sample.is_in_window(self) -> Bool {
   if @rest is some(rest) { rest.low <= @value <= rest.high }
 }
 
+// Whether this reading fits a load that lies between these levels.
+pub spec fn Sample.shows(self, bottom: Int, top: Int, settings: Settings) -> Bool {
+  min(@value, top) - bottom >= settings.min_change
+    and if @rest is some(rest) { top <= @value <= rest.high }
+}
+
 // A light load is within the tolerance of the lightest. It's captured like any other, but noise can
 // make it seem to come and go, so it's never reported as missed.
 pub type Zone = empty | light | heavy

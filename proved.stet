@@ -1,9 +1,9 @@
 // Laws about many calls, each as a function that makes them. This file is only here for its proofs,
 // and the package's users can't import it.
-part laws/containers, laws/reports
+part laws/containers, laws/reports, laws/rest
 
 import ./parts/units { Base, distance }
-import ./settle { Event, Offset, Scale, Settings, Value, max_value }
+import ./settle { Event, Offset, Period, Scale, Settings, Value, max_value }
 
 pub type Call = feed(Duration, Value) | tare | set_container(Offset)
 

@@ -292,6 +292,8 @@ internal spec fn Scale.has_followed_drift_since(self, time: Duration) -> Bool {
 
 internal spec fn Scale.latest_time(self) -> Duration? { @latest?.time }
 
+internal spec fn Scale.window_now(self) -> Window { @window }
+
 internal spec fn Scale.loads_now(self) -> Loads { @loads }
 
 internal spec fn Scale.is_done_with_loads_until(self, done: Duration?) -> Bool {

@@ -79,6 +79,14 @@ pub fn Window.lowest(self) -> Value {
 
 // Returns none until the window is full.
 pub fn Window.summary(self) -> Summary? {
+  claim (result is none) == (@slices.size < slice_count)
+  claim if result is some(summary) {
+    summary.slope <= 2 * (summary.high - summary.low)
+      and (any slice in @slices { slice.low == summary.low })
+      and (any slice in @slices { slice.high == summary.high })
+      and every slice in @slices { summary.low <= slice.low and slice.high <= summary.high }
+  }
+
   [first, second, third, fourth, open] = @slices else return none
   older = first.join(second)
   newer = third.join(fourth)
@@ -107,3 +115,25 @@ pub spec fn Window.has_nothing_after(self, time: Duration) -> Bool {
 }
 
 pub spec fn Window.is_empty(self) -> Bool { @slices.size == 0 }
+
+// Whether slices have been opened on time from `start` until `now`, for readings that were at most
+// `gap` apart, and have held only readings between `low` and `high`.
+pub spec fn Window.is_renewed_since(
+  self,
+  start: Duration,
+  now: Duration,
+  gap: Duration,
+  low: Int,
+  high: Int,
+) -> Bool {
+  @slices.size > 0
+    and (@slices.size == slice_count or @slices[0].start <= start)
+    and 4 * (now.micros() - @slices[@slices.size - 1].start.micros()) <= @length.micros()
+    and (every slice in @slices {
+      slice.start <= start or low <= slice.low <= slice.high <= high
+    })
+    and every at in 1..@slices.size {
+      waited = @slices[at].start.micros() - max(@slices[at - 1].start.micros(), start.micros())
+      4 * (waited - gap.micros()) <= @length.micros()
+    }
+}

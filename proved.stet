@@ -1,7 +1,8 @@
 // Laws about many calls, each as a function that makes them. This file is only here for its proofs,
 // and the package's users can't import it.
-part laws/containers, laws/reports, laws/rest
+part laws/containers, laws/next_load, laws/reports, laws/rest
 
+import ./parts/presence { Zone }
 import ./parts/units { Base, distance }
 import ./settle { Event, Offset, Period, Scale, Settings, Value, max_value }
 

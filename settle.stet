@@ -113,6 +113,11 @@ pub fn Scale.feed(edit self, time: Duration, value: Int) -> Event? fails BadRead
   // The exception ends with the swing.
   claim if succeeds and @is_steady() { not @loads.pile.is_uncovering((old self).base()) }
 
+  // A pan that's at rest and empty lets go of its load, unless noise could be all that has changed.
+  claim if succeeds and @is_steady() and value - (old self).base() < @settings.min_change {
+    @loads.unsettled is none and @loads.holds_nothing_but(value, @settings)
+  }
+
   // What's captured is remembered, nothing else takes memory, and nothing that's remembered is
   // above a pan at rest.
   claim if succeeds and result is some(:captured(_)) {

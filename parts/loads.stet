@@ -1,6 +1,6 @@
 // Tells one load from the next, so that each is captured once, or else reported as missed.
 import ./pile { Pile }
-import ./presence { Presence, Sample, zone_of }
+import ./presence { Presence, Sample, Zone, continued, zone_of }
 import ./settings { Settings }
 import ./units { Base, Value, distance, toward }
 import ./window { Summary }
@@ -36,7 +36,27 @@ pub fn Loads.watch(edit self, sample: Sample, settings: Settings) -> Change? {
     result is some(:settled(_))
   }
 
-  claim if sample.rest is not none { @pile.cover == sample.base }
+  // A load is found when it has outlasted the debounce, and is kept until there's an event.
+  spec zone = zone_of(sample.value, sample.base, settings)
+  spec is_ready = old @pile.cover == sample.base and (old self).holds_no_load(sample.base, settings)
+  claim @presence.run == continued(old @presence.run, sample, settings)
+  claim if is_ready and result is not some(:settled(_)) {
+    @holds_no_load(sample.base, settings) and (zone != :heavy or sample.rest is none)
+  }
+
+  claim if result is none
+      and (old @unsettled is not none
+        or (is_ready and zone == :heavy and @has_lasted(sample, settings))) {
+    @unsettled is not none
+  }
+
+  // An empty pan lets go of its load.
+  claim if zone == :empty and @has_lasted(sample, settings) {
+    @unsettled is none and @holds_nothing_but(sample.value, settings)
+  }
+
+  claim @pile.cover
+    == if sample.rest is none { max(old @pile.cover, sample.base) } else { sample.base }
   claim if (old self).has_nothing_after(sample.time, settings) {
     @has_nothing_after(sample.time, settings)
   }
@@ -194,4 +214,34 @@ pub spec fn Loads.remembers(self, bottom: Int, top: Int) -> Bool {
 // Whether such a box would be known if it came to rest between these readings.
 pub spec fn Loads.would_know(self, low: Int, high: Int) -> Bool {
   @pile.cover >= low or (@held is some(held) and low <= held <= high)
+}
+
+// Whether the readings have been in this zone since this time, or earlier.
+pub spec fn Loads.has_run(
+  self,
+  zone: Zone,
+  since: Duration,
+  base: Base,
+  settings: Settings,
+) -> Bool {
+  @presence.run is some(run)
+    and run.zone == zone
+    and run.since <= since
+    and zone_of(run.low, base, settings) == zone
+    and zone_of(run.peak, base, settings) == zone
+}
+
+// Whether the last capture has been let go of, or is too light to count as a load.
+pub spec fn Loads.holds_no_load(self, base: Int, settings: Settings) -> Bool {
+  if @held is some(held) { held - base < settings.min_change }
+}
+
+// Whether the last capture has been let go of, or only noise sets it apart from this reading.
+pub spec fn Loads.holds_nothing_but(self, value: Int, settings: Settings) -> Bool {
+  if @held is some(held) { (held - value).abs() <= settings.tolerance }
+}
+
+spec fn Loads.has_lasted(self, sample: Sample, settings: Settings) -> Bool {
+  @presence.run is some(run)
+    and (sample.rest is not none or sample.time - run.since >= settings.debounce)
 }

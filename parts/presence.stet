@@ -72,7 +72,7 @@ fn Presence.is_swinging_empty(self, sample: Sample, settings: Settings) -> Bool 
     and swing.middle - sample.base < max(settings.min_change, swing.doubt)
 }
 
-fn continued(run: Run?, sample: Sample, settings: Settings) -> Run {
+pub fn continued(run: Run?, sample: Sample, settings: Settings) -> Run {
   zone = zone_of(sample.value, sample.base, settings)
 
   // A new container may have put some of the earlier readings in another zone, as taring does.

@@ -1,0 +1,88 @@
+// No load goes unnoticed once the pan has been seen to be bare.
+part of proved
+
+// A load is captured if it comes to rest, and reported if it leaves first. This takes a scale in
+// any state, and any readings that begin with a steady one. It returns whether that was so of each
+// load, up to any move of the zero point.
+//
+// A load is at least `min_change` plus the tolerance. It has come or gone once the readings have
+// said so for `debounce`, or are steady. Before it comes, the pan has to be bare in the same way,
+// and more than the tolerance short of `min_change`.
+pub fn is_each_load_noticed(
+  edit scale: Scale,
+  first: (Duration, Value),
+  readings: [(Duration, Value)],
+) -> Bool {
+  claim if succeeds { result }
+
+  zero = scale.zero
+  _ = scale.feed(first.0, first.1)
+  if not scale.is_steady() { return true }
+
+  var onlooker = Onlooker { since: first.0 }
+  for (time, value) in readings {
+    invariant scale.zero != zero or onlooker.agrees_with(scale)
+
+    if scale.zero != zero { break }
+    if not onlooker.is_content_with(edit scale, time, value) { return false }
+  }
+
+  true
+}
+
+type Stage = unknown | bare | loaded
+
+// Someone who sees only the readings, whether they're steady, and the events.
+type Onlooker { stage: Stage = :unknown, zone: Zone? = none, since: Duration }
+
+// Feeds a reading, and returns false if that should have given an event and didn't.
+fn Onlooker.is_content_with(edit self, edit scale: Scale, time: Duration, value: Value) -> Bool {
+  proved require @agrees_with(scale)
+
+  claim if succeeds {
+    result and (scale.zero != (old scale).zero or @agrees_with(scale))
+  }
+
+  settings = scale.settings
+  net = value - scale.zero - scale.container
+  event = scale.feed(time, value)
+  is_captured = event is some(:captured(_))
+
+  zone = zone_for(net, settings)
+  if @zone != zone { @since = time }
+  @zone = zone
+
+  if @stage != :unknown and zone == :heavy and scale.is_steady() {
+    @stage = :unknown
+    return is_captured
+  }
+
+  if is_captured { @stage = :unknown }
+  if event is some(:missed(_)) and @stage == :loaded { @stage = :bare }
+  if not scale.is_steady() and time - @since < settings.debounce { return true }
+
+  match zone {
+    :empty if @stage == :loaded => return false
+    :empty => if net + settings.tolerance < settings.min_change { @stage = :bare }
+    :light => if scale.is_steady() { @stage = :unknown }
+    :heavy => if @stage == :bare and event is none { @stage = :loaded }
+  }
+
+  true
+}
+
+// This is kept apart from the code's `zone_of`, so that a slip there can't change the law too.
+fn zone_for(net: Int, settings: Settings) -> Zone {
+  if net < settings.min_change { return :empty }
+  if net - settings.min_change >= settings.tolerance { :heavy } else { :light }
+}
+
+spec fn Onlooker.agrees_with(self, scale: Scale) -> Bool {
+  loads = scale.loads_now()
+  base = scale.zero + scale.container
+  scale.latest_time() is not none
+    and loads.pile.cover == base
+    and (if @zone is some(zone) { loads.has_run(zone, @since, base, scale.settings) })
+    and (@stage == :unknown or loads.holds_no_load(base, scale.settings))
+    and (@stage != :loaded or loads.unsettled is not none)
+}

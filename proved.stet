@@ -4,7 +4,9 @@ part laws/containers, laws/next_load, laws/reports, laws/rest
 
 import ./parts/presence { Zone }
 import ./parts/units { Base, distance }
-import ./settle { Event, Offset, Period, Scale, Settings, Value, max_value }
+import ./parts/weight { is_nearest }
+import ./parts/window { Quarter }
+import ./settle { Event, Offset, Period, Scale, Settings, Value, Weight, max_value }
 
 pub type Call = feed(Duration, Value) | tare | set_container(Offset)
 

@@ -35,3 +35,69 @@ pub fn is_steady_at_rest(
 
   scale.is_steady()
 }
+
+// A scale is steady just when the spread and the slope of its latest readings are small, and then
+// shows their mean. This feeds a new scale any readings, and returns the weight if it's steady.
+pub fn weight_at_rest(settings: Settings, readings: [(Duration, Value)]) -> Rest? {
+  spec quarters = quarters_of(readings, settings.window)
+  claim if succeeds { (result is not none) == is_still(quarters, settings) }
+  claim if succeeds and result is some(rest) {
+    is_nearest(rest.shown, level_of(quarters) - rest.zero, settings.step)
+  }
+
+  var scale = Scale(settings)
+  for at, (time, value) in readings {
+    invariant scale.settings == settings and scale.container == 0
+    invariant scale.window_now().sums_up(quarters_of(readings[..at], settings.window))
+
+    _ = scale.feed(time, value)
+  }
+
+  if scale.is_steady() { Rest { shown: try scale.weight(), zero: scale.zero } } else { none }
+}
+
+pub data Rest { shown: Weight, zero: Value }
+
+// All of the readings, in groups. A group ends once a quarter of the window has passed since it
+// began.
+spec fn quarters_of(readings: [(Duration, Value)], window: Duration) -> [Quarter] {
+  claim every quarter in result { quarter.values.size > 0 }
+
+  (time, value) = readings.last() else return []
+  before = quarters_of(readings[..readings.size - 1], window)
+  if before.last() is some(open) and 4 * (time.micros() - open.start.micros()) < window.micros() {
+    before[..before.size - 1] + [Quarter { start: open.start, values: open.values + [value] }]
+  } else {
+    before + [Quarter { start: time, values: [value] }]
+  }
+}
+
+// The window is the last five groups. Its slope is twice the difference between the means of the
+// first two and the next two, whose middles are half a window apart.
+spec fn is_still(quarters: [Quarter], settings: Settings) -> Bool {
+  if quarters.size < 5 { return false }
+  last = quarters[quarters.size - 5..]
+  rise = thousandths_of(last[2], last[3]) - thousandths_of(last[0], last[1])
+  2 * rise.abs() <= 1000 * settings.max_slope and every one in last {
+    every other in last {
+      every a in one.values {
+        every b in other.values { a - b <= settings.tolerance }
+      }
+    }
+  }
+}
+
+// The mean of two groups, in thousandths of a unit.
+spec fn thousandths_of(one: Quarter, other: Quarter) -> Int {
+  (1000 * (one.values.sum() + other.values.sum())).floor_div(
+    max(one.values.size + other.values.size, 1)
+  )
+}
+
+// The mean of the window, to the nearest unit.
+spec fn level_of(quarters: [Quarter]) -> Int {
+  if quarters.size < 5 { return 0 }
+  last = quarters[quarters.size - 5..]
+  all = last[0].values + last[1].values + last[2].values + last[3].values + last[4].values
+  (2 * all.sum() + all.size).floor_div(max(2 * all.size, 1))
+}

@@ -137,3 +137,21 @@ pub spec fn Window.is_renewed_since(
       4 * (waited - gap.micros()) <= @length.micros()
     }
 }
+
+// The readings that a slice stands for.
+pub spec data Quarter { start: Duration, values: List<Int> }
+
+// Whether the slices are the last of these, summed up.
+pub spec fn Window.sums_up(self, quarters: [Quarter]) -> Bool {
+  @slices.size == min(quarters.size, slice_count)
+    and every at, slice in @slices { slice.sums_up(quarters[quarters.size - @slices.size + at]) }
+}
+
+spec fn Slice.sums_up(self, quarter: Quarter) -> Bool {
+  @start == quarter.start
+    and @count == quarter.values.size
+    and @sum == quarter.values.sum()
+    and quarter.values.has(@low)
+    and quarter.values.has(@high)
+    and every value in quarter.values { @low <= value <= @high }
+}

@@ -94,7 +94,12 @@ pub fn Scale.new(settings: Settings) -> Scale {
 
 // Takes the next reading. Its time counts from any start that you like, and may equal the last.
 pub fn Scale.feed(edit self, time: Duration, value: Int) -> Event? fails BadReading {
-  claim fails == (value < -max_value or value > max_value or (old self).is_past(time))
+  spec is_late = old @latest is some(latest) and time < latest.time
+  claim fails == (value < -max_value or value > max_value or is_late)
+  claim if succeeds {
+    @latest is some(latest) and latest.time == time and latest.value == value
+  }
+
   claim if fails { identical(self, old self) }
   claim if succeeds and result is some(:captured(captured)) {
     @is_steady() and captured == @weight() and captured.steps >= 1

@@ -4,7 +4,7 @@
 // of the window's length after its start, or later, and that reading opens the next. The window is
 // four closed slices and the open one. So it covers at least its length and at least five readings,
 // and a silence, however long, fills no more than a quarter of it.
-import ./units { Period, Value }
+import ./units { Period, Value, max_value }
 
 const slice_count = 5
 
@@ -35,6 +35,7 @@ fn Slice.join(self, later: Slice) -> Slice {
 
 // The mean to the nearest unit, with a tie going up.
 fn Slice.mean(self) -> Value {
+  claim never panics
   claim @low <= result <= @high
   claim -@count < 2 * (result * @count - @sum) <= @count
 
@@ -95,12 +96,16 @@ pub fn Window.summary(self) -> Summary? {
   // The middles of the two halves are half a window apart. The open slice is left out, since it may
   // be a single noisy reading.
   thousandths = 2 * (newer.mean_in_thousandths() - older.mean_in_thousandths()).abs()
-  Summary {
-    low: whole.low,
-    high: whole.high,
-    level: whole.mean(),
-    slope: Int((thousandths + 999) / 1000),
-  }
+  Summary { low: whole.low, high: whole.high, level: whole.mean(), slope: whole_units(thousandths) }
+}
+
+// Rounds up.
+fn whole_units(thousandths: i128) -> Int {
+  proved require 0 <= thousandths <= 4000 * max_value
+
+  claim never panics
+
+  Int((thousandths + 999) / 1000)
 }
 
 // Whether a reading is counted in a slice, or else is from before a full window began.

@@ -1,4 +1,4 @@
-import settle { Scale, Settings, Weight, max_value }
+import settle { BadReading, NotSteady, Scale, Settings, Weight, max_value }
 import ./bench { Bench, usual }
 
 test "a scale isn't steady until it has watched for a whole window" {
@@ -53,4 +53,10 @@ test "a bad reading is refused, and changes nothing" {
   expect scale.feed(9s, each(max_value + 1, -max_value - 1, Int.min_value())) fails :out_of_range
   expect scale.weight()?.amount == 30
   expect scale.feed(-5s, 40) succeeds
+}
+
+test "each refusal says why" {
+  expect "{BadReading.out_of_range}" == "the reading is more than 100000000000000000 from 0"
+  expect "{BadReading.out_of_order}" == "the reading is older than the one before it"
+  expect "{NotSteady {}}" == "the readings aren't steady"
 }

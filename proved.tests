@@ -1,0 +1,55 @@
+// A law says nothing about a run that its conditions leave out. These show that they let in the
+// ordinary ones.
+
+const usual = Settings(10, 15)
+
+// Each level is read for a second, every 10 ms, with a noise of up to 3.
+fn holding(levels: [Value], from: Duration = 0s) -> List<(Duration, Value)> {
+  List.filled_by(100 * levels.size, at => (from + 10ms * at, levels[at / 100] + at % 4))
+}
+
+fn feeds(readings: [(Duration, Value)]) -> List<Call> {
+  readings.map(((time, value)) => :feed(time, value))
+}
+
+test "an undisturbed load is captured" {
+  var scale = Scale(usual)
+  expect count_captures(edit scale, 300, feeds(holding([300, 310])) + [:tare]) == 1
+}
+
+test "a noisy load comes to rest, and shows its weight" {
+  var scale = Scale(usual)
+  expect is_steady_after(edit scale, holding([0, 300]), 198, 199)
+  expect is_steady_at_rest(edit scale, 800, 803, 10ms, holding([800], 2s)[..68])
+  expect weight_at_rest(usual, holding([0, 302]))?.shown.amount == 300
+}
+
+test "the zero point follows drift" {
+  var scale = Scale(usual)
+  expect corrections(edit scale, feeds(holding([5, 10, 15]))) == [520ms, 1520ms, 2520ms]
+}
+
+test "a tared box counts as staying while it's filled, knocked, emptied and uncovered" {
+  var scale = Scale(usual), may_be_unstacked = false
+  expect count_captures(edit scale, 300, feeds(holding([300])) + [:tare]) == 1
+
+  knock: List<(Duration, Value)> = [(2s, 1500), (2s, 100)]
+  for (time, value) in holding([800], 1s) + knock + holding([300, 300], 2s) {
+    if time == 2200ms { scale.set_container(0) }
+    expect read_box(edit scale, time, value, 0, 300, edit may_be_unstacked) == :stays
+  }
+
+  expect not may_be_unstacked
+}
+
+test "the onlooker follows a load that's snatched, and then one that's weighed" {
+  var scale = Scale(Settings { ..usual, zero_limit: 0 }), onlooker = Onlooker { since: 0s }
+  var stages = List<Stage>()
+  for (time, value) in holding([0, 500])[..140] + holding([0, 500], 2s) {
+    expect onlooker.is_content_with(edit scale, time, value)
+    stages.push(onlooker.stage)
+  }
+
+  stages.dedup()
+  expect stages == [:unknown, :bare, :loaded, :bare, :loaded, :unknown]
+}

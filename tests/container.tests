@@ -163,3 +163,12 @@ test "the lightest contents are captured from a box's first filling, as from its
   expect bench.captures().size == if contents >= 25 { 3 } else { 1 }
   expect bench.missed_count() == 0
 }
+
+test "setting the same container again doesn't lose a report" {
+  var bench = with_tared_box()
+  bench.hold(804, 300ms)
+  bench.hold(304, 50ms)
+  bench.scale.set_container(304)
+  bench.hold(304)
+  expect bench.missed_count() == 1
+}

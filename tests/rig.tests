@@ -108,7 +108,8 @@ pub fn Rig.bear(edit self, load: Int, length: Duration) -> List<Event> {
 pub fn Rig.tare(edit self, load: Int) {
   // If a window has few readings, their noise now and then passes for a slope.
   if @scale.settings.window / @interval < 50 {
-    while not @scale.is_steady() { expect @bear(load, @interval) == [] }
+    end = @time + 5s
+    while @time < end and not @scale.is_steady() { expect @bear(load, @interval) == [] }
   }
 
   @scale.tare()

@@ -82,3 +82,14 @@ test "half a second is enough after a parcel of up to ten times the weight" (
     bench.events.clear()
   }
 }
+
+test "a swing that comes back to within the tolerance of a load has kept it" {
+  (top, captures) = each((485, 1), (484, 2))
+  var bench = at_rest()
+  bench.hold(500)
+
+  // These turning points are about a level far below empty.
+  for value in [-4000, top, -1000] { bench.hold(value, 110ms) }
+  bench.hold(500)
+  expect bench.captures().size == captures
+}

@@ -173,3 +173,46 @@ test "a box isn't forgotten under a container that's raised a little at a time" 
   bench.hold(60)
   expect bench.events == []
 }
+
+test "new contents that a heavier container hid aren't taken for those that just left" {
+  var bench = with_tared_box()
+  bench.hold(800)
+  bench.hold(300, 250ms)
+  bench.scale.set_container(1000)
+  bench.hold(800)
+  bench.scale.set_container(0)
+  bench.hold(800)
+  expect bench.captures() == [300, 500, 800]
+}
+
+test "the lightest load that a container hid on a box is captured, and a lighter one isn't" {
+  (hidden, was_covered_by_contents) = (each(24, 25), each(false, true))
+  var bench = with_tared_box()
+  bench.scale.set_container(300 + hidden)
+  if was_covered_by_contents { bench.hold(800) }
+  bench.hold(300 + hidden, 700ms)
+  bench.events.clear()
+  bench.scale.set_container(0)
+  bench.hold(300 + hidden)
+  expect bench.captures() == if hidden == 25 { [330] } else { [] }
+}
+
+test "a slow pour under a heavy container isn't swallowed as the box's drift" {
+  var bench = with_tared_box()
+  bench.scale.set_container(1000)
+  bench.play(10s, time => 300 + time / 100ms)
+  bench.scale.set_container(0)
+  bench.hold(400)
+  expect bench.captures() == [300, 400]
+}
+
+test "the lightest box isn't forgotten when its readings dip by the tolerance" {
+  var bench = Bench()
+  bench.hold(25)
+  bench.scale.tare()
+  bench.hold(10, 300ms)
+  bench.hold_each([25, 525, 25])
+  bench.scale.set_container(0)
+  bench.hold(25)
+  expect bench.captures() == [30, 500]
+}

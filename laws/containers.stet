@@ -23,7 +23,6 @@ pub fn is_box_captured_again(
 
   var may_be_unstacked = false
   for call in calls {
-    invariant scale.settings == (old scale).settings
     invariant is_box_remembered(scale, bare, low, may_be_unstacked)
 
     :feed(time, value) = call else {

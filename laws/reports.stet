@@ -16,7 +16,6 @@ pub fn is_each_report_new(settings: Settings, calls: [Call]) -> Bool {
   var scale = Scale(settings), progress = Progress.nothing
   var now: Duration? = none, done_until: Duration? = none
   for call in calls {
-    invariant scale.settings == settings
     invariant scale.latest_time() == now
     invariant scale.is_done_with_loads_until(done_until)
     invariant if progress == :nothing { scale.loads_now().unsettled is none }

@@ -24,7 +24,6 @@ pub fn is_steady_at_rest(
   }
 
   for at, (time, value) in readings {
-    invariant scale.settings == (old scale).settings
     invariant if at > 0 {
       scale.is_at(readings[at - 1].0)
         and scale.window_now().is_renewed_since(readings[0].0, readings[at - 1].0, gap, low, high)

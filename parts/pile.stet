@@ -31,9 +31,6 @@ pub fn Pile.add(edit self, sample: Sample, settings: Settings) {
 
   var bottom = sample.base
   while @layers.last() is some(layer) and sample.base - layer.top < settings.min_change {
-    invariant @is_spaced(settings) and @size() <= (old self).size() and bottom <= sample.base
-    invariant @layers == (old @layers)[..@layers.size]
-    invariant every at in @layers.size..old @layers.size { bottom <= (old @layers)[at].bottom }
     invariant bottom == sample.base or @has_nothing_above(bottom - settings.min_change)
 
     bottom = min(bottom, layer.bottom)
@@ -122,11 +119,6 @@ pub fn Pile.cut_to(edit self, level: Base, settings: Settings) {
   }
 
   while @layers.last() is some(layer) and level - layer.bottom <= settings.tolerance {
-    invariant @layers.size <= old @layers.size and @layers == (old @layers)[..@layers.size]
-    invariant every at in @layers.size..old @layers.size {
-      level - (old @layers)[at].bottom <= settings.tolerance
-    }
-
     _ = @layers.pop()
   }
 

@@ -2,8 +2,8 @@
 
 ## Open questions
 - **May a very hard blow pass for a load?** If a parcel is struck or pressed with some 50 times its weight or more before it's captured, the readings can look like a heavy load that was snatched. We then report one, against rule 8, and still capture the parcel once. Ruling that out would need a longer time between loads.
-- **Should a load within the noise of `min_change` count as a load?** It reads as empty part of the time. It's captured at most once if it's left alone. But a press that outlasts `debounce` may be reported as a missed load, and a press or a knock may get it captured again, against rules 6 and 8. Treating it as a load for good would hide the missed loads on a pan with that much dirt on it.
-- **Is a slow sensor worth a better rule for swings?** Rules 7 and 8 are tested with a reading every 25 ms or less, and rule 7 down to every 100 ms. But past 20 ms a heavy load's swing has to die down before the next load, which can take 2 s, and past 25 ms a knock can break rule 8. Doing better would need a setting for how fast the pan swings.
+- **Should a load within the noise of `min_change` count as a load?** It reads as empty part of the time. It's captured at most once if it's left alone. But a press that outlasts `debounce` may be reported as a missed load, and a press or a knock may get it captured again, against rules 6 and 8. A second one that follows quickly may be taken for the first, against rule 7. Treating it as a load for good would hide the missed loads on a pan with that much dirt on it.
+- **Is a slow sensor worth a better rule for swings?** If the readings are more than 20 ms apart, a heavy load's swing has to die down before the next load, which can take 2 s, and past 25 ms a knock can break rule 8. Doing better would need a setting for how fast the pan swings.
 
 ## Rules that must always hold
 1. A load that nobody disturbs is captured at most once.
@@ -22,6 +22,7 @@
 - A load that's already on the sensor when the readings begin is captured.
 - A load that's lighter than `min_change` plus the tolerance isn't reported as missed, since noise could make it seem to come and go.
 - While a captured load is on the sensor, something that's added and taken off again before it settles isn't reported. It can't be told from a hand that presses on the load.
+- With few readings in a window, noise now and then passes for a slope, so a scale at rest may be unsteady for a moment and refuse to tare.
 - Drift beyond the limit isn't hidden. It shows as weight, and is captured once it amounts to a load.
 - Changing the container never moves the zero point.
 - Every part of a captured total counts as captured. So a box that was only weighed full isn't captured when it's emptied under its container and then uncovered.

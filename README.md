@@ -21,7 +21,7 @@ fn main() {
 ```
 That prints `1234 g`, once. demo/main.stet is a longer program, with a simulated sensor.
 
-Readings are whole numbers in one unit of your choice, up to 10^17 either way, and a load makes them rise. If your sensor gives floats, scale them to a unit well below the step, and round. Time is a Duration from any start, such as `Clock.monotonic() - started`. The package reads no clock itself, so a sensor that falls silent keeps its last state. Each reading takes constant time, and memory doesn't grow, apart from two numbers for each captured load that's now lying on one that a container hid.
+Readings are whole numbers in one unit of your choice, up to 10^17 either way, and a load makes them rise. If your sensor gives floats, scale them to a unit well below the step, and round. Time is a Duration from any start, such as `Clock.monotonic() - started`. The package reads no clock itself, so a sensor that falls silent keeps its last state. Memory doesn't grow, apart from two numbers for each captured load that's lying on one that a container hid. A reading takes constant time, apart from looking through those when they're uncovered or lifted.
 
 | Call | What it does |
 |-|-|
@@ -59,18 +59,41 @@ A load has left once the readings have been empty for `debounce`, or are steady 
 - A large swing can hide a light load. If a load weighs less than a tenth of the one before it, add 0.5 s for each whole factor of ten. Without that it's still captured if it stays, but may not be reported if it's snatched.
 - If a load was pressed down as it was lifted, add the time that the swing takes to shrink to its weight.
 
-Readings can't settle every case. If a load that hasn't been captured yet is struck or pressed with some 50 times its weight or more, that may be reported as a missed load of its own. And a parcel that's left behind by one that much heavier may count as a new load, so it's reported if it leaves before it settles. If the readings are more than 25 ms apart, a knock can pass for a load that has left. That's rare while there are three readings to a swing, and happens to one knock in 50 or more when there's about one.
+Readings can't settle every case. If a load that hasn't been captured yet is struck or pressed with some 50 times its weight or more, that may be reported as a missed load of its own. And a parcel that's left behind by one that much heavier may count as a new load, so it's reported if it leaves before it settles. If the readings are more than 25 ms apart, a knock can pass for a load that has left. That's rare while there are three readings to a swing, and happens to a few knocks in a hundred when there are one or two. A load that's within the noise of `min_change` reads as empty part of the time, so a knock or a press can give it a second event.
 
 ## What's proved
-- **An undisturbed load is captured at most once.** That covers any readings that stay within one tolerance of each other, whatever came before them, and however the container is changed meanwhile (proved.stet).
-- **A value is captured only while the scale is steady,** and then any two readings in the last `window` of time are within the tolerance (proved.stet).
-- **A captured value is a whole number of steps,** at least one. It's the nearest to the window's level, less the zero point and the container. That the level is the mean of the right readings is only tested.
-- A steady reading that's at least `min_change` above the zero point and the container is captured, unless the scale is still holding an earlier capture, or a lighter container has uncovered one since it was last steady. That a scale at rest becomes steady, and lets go of a load that has left, is only tested.
-- **The zero point moves only while the scale is steady and its level is within `zero_band`,** and then only toward that level, by at most `max_drift`.
-- **The zero point is never further than `zero_limit` from the one that you gave.**
+These hold for any settings. The laws about many calls are in proved.stet and laws/. Here the *base* is the zero point plus the container, and a *clear load* is at least `min_change` plus the tolerance above it.
+
+**Rest**
+- **A scale is steady exactly when the spread and the slope of its latest readings are small,** as worked out from a plain list of every reading. The list is cut into groups of at least a quarter of the window, and the last five count. The slope compares the means of the first two groups and the next two, so readings at very uneven times can understate it.
+- When it's steady, any two readings in the last `window` of time are within the tolerance.
+- **A scale at rest becomes steady,** whatever came before, once a window and a quarter and four gaps between readings have passed. That's for readings that stay within the tolerance, and within half of `max_slope`, of each other. More noise than that can pass for a slope, and is only tested.
+
+**Captures**
+- **A value is captured only while the scale is steady.** It's a whole number of steps, at least one, and the nearest to the mean of the window, less the base.
+- **An undisturbed load is captured at most once.** That covers any readings that stay within one tolerance of each other, whatever came before them, and however the container is changed meanwhile.
+- **A box that stays isn't captured again,** however it's filled, emptied or knocked, and however the container is changed. The exception is unstacking, when something has rested on it since it was last captured or hidden by a container. The proof stops if the pan rests below the box's own readings, if a reading falls to what was empty before the box came, or if one is empty while no container hides the box.
+- A steady reading that's at least `min_change` above the base is captured, unless the scale is still holding an earlier capture, or a lighter container has uncovered one since it was last steady. A pan that's steady and empty lets go of that capture, unless it's within the tolerance of the reading.
+- **Once the pan has been bare, a clear load is captured if it comes to rest, and reported if it stays for `debounce` and leaves first.** Bare means more than the tolerance short of `min_change`, with readings that are steady or have been empty for `debounce`. The report comes no later than when the readings are next steady and empty, or have been empty for `debounce`. The proof starts at any steady reading, and stops where the container changes or the zero point moves. It leaves out a load that first rests at less than a clear load.
+
+**Missed loads**
+- **A load is reported at most once, and a captured one isn't.** That is, a reported load arrived after the last capture, later than the last reported load did, and at least `debounce` before its report. Since the last event, the readings have shown a clear load, and then fallen to empty or come to rest. This covers any changes of container, and readings whose times all differ. That a knock or a swing doesn't pass for a new load is only tested.
+
+**The zero point and the container**
+- **The zero point moves only while the scale is steady and its level is within `zero_band`,** at most once in each `drift_interval`. When it's due, it moves as far toward that level as `max_drift` and the limit allow, unless that reading has an event.
+- **It's never further than `zero_limit` from the one that you gave,** and no change of container moves it.
+- `tare` takes the window's mean, less the zero point, as the container, and the display then shows 0. Within `zero_band`, it clears the container instead.
+
+**Memory and errors**
+- The memory of captured loads is a list of ranges of weight, in order and at least `min_change` apart. Only a capture adds one, and none is above a pan at rest.
 - Only a reading that's out of range or out of order is refused, and it changes nothing. No arithmetic overflows.
 
 ## What's only tested
-The slope, reports of missed loads, the time between loads, what counts as a real change, the container that `tare` finds, what's captured when a container is cleared after its box was filled or disturbed, the pace of drift correction, and that a load isn't captured again when it's knocked or drifts further than the tolerance. The tests compare the window with one that keeps every reading, and run shifts of parcels over a simulated spring with noise and drift, and rushes of them that leave it no time to stop. Changes of container are compared with a model that knows each item on the pan.
+- Whatever depends on how a pan swings. That's the time between loads, that a knock or a bounce gives no second event, and that a box is remembered through a swing that reaches the bare level.
+- That a load which a container always hid is captured when it's uncovered, and what's captured when one load is stacked on another or taken off it.
+- That a load isn't captured again when it drifts further than the tolerance.
+- Loads that are lighter than a clear load, beyond what's said above, the peak and the exact arrival in a report, and the default settings.
+
+The tests run shifts and rushes of parcels over a simulated spring with noise, which swings three to seven times a second. They draw steps from 1 to 640, tolerances of up to four steps, windows of 0.2 to 1.5 s, and loads from `min_change` to some 2000 times that. Drift, and readings every 4 to 100 ms, are drawn only with a step of 10 and a tolerance of 15, and knocks only up to 25 ms. The other settings are changed only in examples. Changes of container are compared with a model that knows each item on the pan, at any weights that noise can't move across `min_change`.
 
 The rules for settings, and that a window has fewer than 2^56 readings, are checked at run time.

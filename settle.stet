@@ -202,6 +202,7 @@ pub fn Scale.tare(edit self) fails NotSteady {
   claim fails == not (old self).is_steady()
   claim if fails { identical(self, old self) }
   claim @zero == old @zero
+  claim identical(@window, old @window) and @loads.pile.size() == (old @loads.pile).size()
   claim if succeeds {
     @rest() is some(rest)
       and @rest() == (old self).rest()
@@ -221,7 +222,7 @@ pub fn Scale.tare(edit self) fails NotSteady {
 // Sets a container whose weight is known, or clears it with 0. It needn't be on the sensor yet.
 pub fn Scale.set_container(edit self, container: Offset) {
   claim @container == container and @zero == old @zero
-  claim @loads.pile.size() == (old @loads.pile).size()
+  claim identical(@window, old @window) and @loads.pile.size() == (old @loads.pile).size()
 
   // What's swinging on the sensor may be this container, which would now seem to have been taken
   // off.

@@ -69,3 +69,11 @@ test "a load that wavers around the lightest is captured once" {
 
   expect bench.events == [:captured(Weight { steps: 3, amount: 30 })]
 }
+
+test "the first reading of a parcel doesn't capture the dirt that's under it" {
+  var bench = Bench()
+  bench.hold(15, 2s)
+  bench.feed(27)
+  bench.hold(215)
+  expect bench.captures() == [220]
+}

@@ -105,6 +105,11 @@ pub fn Scale.feed(edit self, time: Duration, value: Int) -> Event? fails BadRead
     @is_steady() and captured == @weight() and captured.steps >= 1
   }
 
+  // Nothing is captured that weighs less than the lightest load.
+  claim if succeeds and result is some(:captured(_)) {
+    @rest() is some(rest) and rest.level - @zero - @container >= @settings.min_change
+  }
+
   // A load that comes to rest on an empty sensor is captured. The exception is one that may have
   // been captured before, and that a lighter container uncovered while it swung.
   spec base = (old @loads.pile).hidden_up_to((old self).base())

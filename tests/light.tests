@@ -1,4 +1,5 @@
 // Loads near the lightest, on the simulated spring with any step, tolerance and window.
+import settle { Scale, Settings }
 import ./rig { Rig }
 
 // Up to about twice the lightest load that neither noise nor drift can hide. Drift counts only with
@@ -69,4 +70,23 @@ test "a light box is captured once, though it's tared, filled, emptied and uncov
   expect rig.bear(box, rig.time_to_settle()) == []
   rig.scale.set_container(0)
   expect rig.bear(box, rig.time_to_settle()) == []
+}
+
+test "dirt that's lighter than any load has no event, and hides none" (seed: u64, has_box: Bool) {
+  var rig = Rig.with_any_settings(seed)
+  settings = Settings { ..rig.scale.settings, zero_limit: 0 }
+  rig.scale = Scale(settings)
+  box = rig.start(has_box)
+
+  // Noise may take a reading of the dirt up to `min_change`, but not the mean of a window.
+  dirt = settings.min_change - 1 - rig.noise() * 3 / 4 - rig.rng.below(settings.step)
+  expect rig.bear(box + dirt, rig.time_to_settle()) == []
+
+  weight = settings.min_change * rig.rng.between(4, 20)
+  expect rig.has_weighed(rig.bear(box + weight, rig.time_to_settle()), weight)
+  expect rig.bear(box + dirt, rig.time_to_settle()) == []
+  expect rig.bear(box + weight, 400ms) == []
+  expect rig.bear(box + dirt, rig.time_to_settle()) is [:missed(_)]
+  rig.scale.set_container(0)
+  expect rig.bear(box + dirt, rig.time_to_settle()) == []
 }

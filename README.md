@@ -70,10 +70,10 @@ These hold for any settings. The laws about many calls are in proved.stet and la
 - **A scale at rest becomes steady,** whatever came before, once a window and a quarter and four gaps between readings have passed. That's for readings that stay within the tolerance, and within half of `max_slope`, of each other. More noise than that can pass for a slope, and is only tested.
 
 **Captures**
-- **A value is captured only while the scale is steady.** It's a whole number of steps, at least one, and the nearest to the mean of the window, less the base.
+- **A value is captured only while the scale is steady.** It's a whole number of steps, at least one, and the nearest to the mean of the window, less the base. That mean is at least `min_change` above the base.
 - **An undisturbed load is captured at most once.** That covers any readings that stay within one tolerance of each other, whatever came before them, and however the container is changed meanwhile.
 - **A box that stays isn't captured again,** however it's filled, emptied or knocked, and however the container is changed. The exception is unstacking, when something has rested on it since it was last captured or hidden by a container. The box alone has to read at least `min_change`, and within one tolerance. The proof stops if the pan rests below that, if a reading falls to what was empty before the box came, or if one is empty while no container hides the box.
-- A steady reading that's at least `min_change` above the base is captured, unless the scale is still holding an earlier capture, or a lighter container has uncovered one since it was last steady. A pan that's steady and empty lets go of that capture, unless it's within the tolerance of the reading.
+- A steady load is captured if the reading and the mean are both at least `min_change` above the base, unless the scale is still holding an earlier capture, or a lighter container has uncovered one since it was last steady. A pan that's steady and empty lets go of that capture, unless it's within the tolerance of the reading.
 - **Once the pan has been bare, a clear load is captured if it comes to rest, and reported if it stays for `debounce` and leaves first.** Bare means more than the tolerance short of `min_change`, with readings that are steady or have been empty for `debounce`. The report comes no later than when the readings are next steady and empty, or have been empty for `debounce`. The proof starts at any steady reading, and stops where the container changes or the zero point moves. It leaves out a load that first rests at less than a clear load.
 
 **Missed loads**

@@ -115,8 +115,8 @@ pub fn Scale.feed(edit self, time: Duration, value: Int) -> Event? fails BadRead
   spec base = (old @loads.pile).hidden_up_to((old self).base())
   claim if succeeds
       and old @loads.held is none
-      and @is_steady()
-      and value - base >= @settings.min_change {
+      and @rest() is some(rest)
+      and min(value, rest.level) - base >= @settings.min_change {
     result is some(:captured(_))
   }
 
@@ -235,8 +235,8 @@ pub fn Scale.set_container(edit self, container: Offset) {
   @container = container
 
   // This can't wait for the next reading, by which something else may have come or gone.
-  if @is_steady() and @latest is some(latest) {
-    _ = @loads.uncover(latest.value, @base(), @settings)
+  if @rest() is some(rest) and @latest is some(latest) {
+    _ = @loads.uncover(latest.value, rest, @base(), @settings)
   }
 }
 

@@ -27,12 +27,12 @@ pub type Loads {
 pub fn Loads.new(base: Base) -> Loads { Loads { pile: Pile(base), presence: Presence() } }
 
 pub fn Loads.watch(edit self, sample: Sample, settings: Settings) -> Change? {
-  proved require @pile.is_spaced(settings), sample.is_in_window()
+  proved require @pile.is_spaced(settings), sample.is_in_window(settings)
 
   spec base = (old @pile).hidden_up_to(sample.base)
   claim if old @held is none
-      and sample.rest is not none
-      and sample.value - base >= settings.min_change {
+      and sample.rest is some(rest)
+      and min(sample.value, rest.level) - base >= settings.min_change {
     result is some(:settled(_))
   }
 
@@ -98,12 +98,12 @@ pub fn Loads.watch(edit self, sample: Sample, settings: Settings) -> Change? {
   }
 
   // If all that's left was captured before, any load that came since has gone.
-  if sample.rest is not none and @uncover(sample.value, sample.base, settings) {
+  if sample.rest is some(rest) and @uncover(sample.value, rest, sample.base, settings) {
     return :left_early(try @unsettled.take())
   }
 
   if sample.rest is some(rest)
-      and zone_of(sample.value, sample.base, settings) != :empty
+      and zone_of(rest.borne_out(sample.value), sample.base, settings) != :empty
       and @is_new(sample, rest, settings) {
     @held = sample.value
     @unsettled = none
@@ -123,8 +123,14 @@ pub fn Loads.watch(edit self, sample: Sample, settings: Settings) -> Change? {
 
 // Takes a reading at rest. If a lighter container has uncovered only what was captured before, this
 // holds that as the captured load, and returns true.
-pub fn Loads.uncover(edit self, value: Value, base: Base, settings: Settings) -> Bool {
-  was_captured = @pile.uncover(value, base, settings)
+pub fn Loads.uncover(
+  edit self,
+  value: Value,
+  rest: Summary,
+  base: Base,
+  settings: Settings,
+) -> Bool {
+  was_captured = @pile.uncover(rest.borne_out(value), base, settings)
   if was_captured { @held = value }
   was_captured
 }

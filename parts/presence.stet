@@ -14,8 +14,10 @@ pub data Sample {
   swing: Swing?,   // The swing that this reading completes, if any.
 }
 
-pub spec fn Sample.is_in_window(self) -> Bool {
-  if @rest is some(rest) { rest.low <= @value <= rest.high }
+pub spec fn Sample.is_in_window(self, settings: Settings) -> Bool {
+  if @rest is some(rest) {
+    rest.low <= @value <= rest.high <= rest.low + settings.tolerance
+  }
 }
 
 // Whether this reading fits a load that lies between these levels.

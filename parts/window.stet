@@ -16,6 +16,9 @@ pub data Summary {
   slope: Int,    // How far the readings rise or fall across the window, rounded up.
 } where low <= level <= high
 
+// As much of a reading as the mean bears out. The rest may be noise, or the start of a load.
+pub fn Summary.borne_out(self, value: Value) -> Value { min(value, @level) }
+
 type Slice { start: Duration, low: Value, high: Value, sum: i128, count: Size }
   claim @count >= 1 and @low <= @high and @low * @count <= @sum <= @high * @count
 

@@ -156,7 +156,7 @@ test "the lightest contents are captured from a box's first filling, as from its
   bench.play(2s, time => 300 + sign * (4 - time / 10ms % 2 * 8))
   bench.scale.tare()
   for _ in 0..2 {
-    bench.play(2s, time => 300 + contents - time / 10ms % 2 * 8)
+    bench.play(2s, time => 300 + contents + 4 - time / 10ms % 2 * 8)
     bench.hold(300)
   }
 

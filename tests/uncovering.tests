@@ -127,7 +127,9 @@ test "a box isn't forgotten because noise makes it look like an empty sensor" {
 test "a very light box isn't forgotten as the pan swings about it" {
   box = each(22, 24, 26)
   var rig = Rig.without_drift(u64(each(0..10)))
-  expect rig.bear(box, 3s) is [:captured(_)]
+
+  // A box can drift below the lightest load once it has been captured.
+  expect rig.bear(26, 2s) + rig.bear(box, 1s) is [:captured(_)]
   rig.scale.tare()
   expect rig.bear(box + 500, 3s) is [:captured(_)]
   expect rig.bear(box, 3s) == []

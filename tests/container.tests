@@ -172,3 +172,11 @@ test "setting the same container again doesn't lose a report" {
   bench.hold(304)
   expect bench.missed_count() == 1
 }
+
+test "a container that's as light as drift isn't taken off twice" {
+  var bench = Bench()
+  bench.scale.set_container(10)
+  bench.hold(10, 5s)
+  bench.hold(510)
+  expect bench.scale.correction() == 0 and bench.captures() == [500]
+}

@@ -145,6 +145,12 @@ pub fn Scale.feed(edit self, time: Duration, value: Int) -> Event? fails BadRead
       and distance(@zero, old @zero) <= @settings.max_drift
   }
 
+  // The zero point doesn't move under a container, however light that is.
+  claim if @zero != old @zero and @container != 0 {
+    @rest() is some(rest)
+      and (rest.level - old @zero).abs() < (rest.level - old @zero - @container).abs()
+  }
+
   // Drift is followed at the first steady reading in each interval that has no event.
   spec is_due = (old self).is_due_to_follow_drift(time)
   claim if is_due and succeeds and result is none and @rest() is some(rest) {

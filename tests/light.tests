@@ -90,3 +90,15 @@ test "dirt that's lighter than any load has no event, and hides none" (seed: u64
   rig.scale.set_container(0)
   expect rig.bear(box + dirt, rig.time_to_settle()) == []
 }
+
+test "a container of a step or two is taken off just once" (seed: u64) {
+  var rig = Rig.with_any_settings(seed)
+  step = rig.scale.settings.step
+  box = rig.rng.between(step, 2 * step)
+  rig.scale.set_container(box)
+  expect rig.bear(box, 10s) == []
+  expect rig.scale.correction() == 0
+
+  weight = rig.any_weight()
+  expect rig.has_weighed(rig.bear(box + weight, rig.time_to_settle()), weight)
+}

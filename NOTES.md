@@ -25,6 +25,7 @@
 - With few readings in a window, noise now and then passes for a slope, so a scale at rest may be unsteady for a moment and refuse to tare.
 - Drift beyond the limit isn't hidden. It shows as weight, and is captured once it amounts to a load.
 - Changing the container never moves the zero point.
+- A level that's at least halfway from the zero point to the container is taken for the container, and not for drift.
 - Every part of a captured total counts as captured. So a box that was only weighed full isn't captured when it's emptied under its container and then uncovered.
 - A hidden load that lies on a captured one is captured as a new total when it's uncovered.
 - Under the container, the scale sees something leave only if the pan comes to rest without it, or if all that was captured leaves with it. A tray in a box that's swapped for another any faster is taken to have stayed, as is a box that's swapped quickly, if what was lifted weighs some 50 times as much as the old box or the new one.

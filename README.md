@@ -80,7 +80,7 @@ These hold for any settings. The laws about many calls are in proved.stet and la
 - **A load is reported at most once, and a captured one isn't.** That is, a reported load arrived after the last capture, later than the last reported load did, and at least `debounce` before its report. Since the last event, the readings have shown a clear load, and then fallen to empty or come to rest. This covers any changes of container, and readings whose times all differ. That a knock or a swing doesn't pass for a new load is only tested.
 
 **The zero point and the container**
-- **The zero point moves only while the scale is steady and its level is within `zero_band`,** at most once in each `drift_interval`. When it's due, it moves as far toward that level as `max_drift` and the limit allow, unless that reading has an event.
+- **The zero point moves only while the scale is steady and its level is within `zero_band`,** and nearer to the zero point than to any container. It moves at most once in each `drift_interval`. When it's due, it moves as far toward that level as `max_drift` and the limit allow, unless that reading has an event.
 - **It's never further than `zero_limit` from the one that you gave,** and no change of container moves it.
 - `tare` takes the window's mean, less the zero point, as the container, and the display then shows 0. Within `zero_band`, it clears the container instead.
 

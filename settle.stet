@@ -154,7 +154,7 @@ pub fn Scale.feed(edit self, time: Duration, value: Int) -> Event? fails BadRead
   // Drift is followed at the first steady reading in each interval that has no event.
   spec is_due = (old self).is_due_to_follow_drift(time)
   claim if is_due and succeeds and result is none and @rest() is some(rest) {
-    @followed_at == time and @zero == corrected(old @zero, rest.level, @settings)
+    @followed_at == time and @zero == corrected(old @zero, @container, rest.level, @settings)
   } else {
     @followed_at == old @followed_at and @zero == old @zero
   }
@@ -252,7 +252,9 @@ fn Scale.follow_drift(edit self, sample: Sample) {
   @followed_at = sample.time
   @loads.follow(sample.value, @settings)
 
-  if @is_near_zero(rest) {
+  // A container may be light enough to lie inside the band.
+  is_bare = @container == 0 or distance(rest.level, @zero) < (rest.level - @base()).abs()
+  if is_bare and @is_near_zero(rest) {
     allowed = toward(@settings.zero, rest.level, @settings.zero_limit)
     @zero = toward(@zero, allowed, @settings.max_drift)
   }
@@ -281,10 +283,11 @@ spec fn Scale.is_due_to_follow_drift(self, time: Duration) -> Bool {
   time.micros() - last.micros() >= @settings.drift_interval.micros()
 }
 
-// If this level is in the band, the zero point that's as near to it as the limit and `max_drift`
-// allow.
-spec fn corrected(zero: Int, level: Int, settings: Settings) -> Int {
+// If this level is in the band, and less than halfway to any container, the zero point that's as
+// near to it as the limit and `max_drift` allow.
+spec fn corrected(zero: Int, container: Int, level: Int, settings: Settings) -> Int {
   if (level - zero).abs() > settings.zero_band { return zero }
+  if 0 < container <= 2 * (level - zero) or 2 * (level - zero) <= container < 0 { return zero }
   lowest = max(zero - settings.max_drift, settings.zero - settings.zero_limit)
   highest = min(zero + settings.max_drift, settings.zero + settings.zero_limit)
   min(max(level, lowest), highest)

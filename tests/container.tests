@@ -180,3 +180,11 @@ test "a container that's as light as drift isn't taken off twice" {
   bench.hold(510)
   expect bench.scale.correction() == 0 and bench.captures() == [500]
 }
+
+test "drift is still corrected while a light container is off" {
+  drift = each(-4, 4)
+  var bench = Bench()
+  bench.scale.set_container(10)
+  bench.hold(drift, 2s)
+  expect bench.scale.correction() == drift
+}

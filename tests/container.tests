@@ -1,5 +1,5 @@
-import settle { NotSteady }
-import ./bench { Bench, interval, swinging }
+import settle { NotSteady, Settings }
+import ./bench { Bench, interval, swinging, usual }
 
 // The box is captured as a load, since nothing says that it's a container until it's tared.
 fn with_tared_box() -> Bench {
@@ -187,4 +187,13 @@ test "drift is still corrected while a light container is off" {
   bench.scale.set_container(10)
   bench.hold(drift, 2s)
   expect bench.scale.correction() == drift
+}
+
+test "a light container is tared when drift correction is off" {
+  var bench = Bench(Settings { ..usual(), zero_limit: 0 })
+  bench.hold(10)
+  bench.scale.tare()
+  bench.hold(10, 5s)
+  bench.hold(510)
+  expect bench.captures() == [500]
 }

@@ -224,6 +224,11 @@ pub fn Scale.tare(edit self) fails NotSteady {
   // No part of a container is left on the display.
   claim if succeeds and @container != 0 { @weight() is some(shown) and shown.steps == 0 }
 
+  // Nor is anything else, once the zero point has moved as far as its limit allows.
+  claim if succeeds and @container == 0 and @rest() is some(rest) {
+    2 * ((rest.level - @settings.zero).abs() - @settings.zero_limit) < @settings.step
+  }
+
   rest = @rest() else fail NotSteady {}
 
   // What's inside the band is drift. If it became a container too, it would be taken off twice.

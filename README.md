@@ -28,7 +28,7 @@ Readings are whole numbers in one unit of your choice, up to 10^17 either way, a
 | `feed(time, value)` | Takes a reading, and returns `:captured(weight)`, `:missed(load)` or none. It fails, and changes nothing, if the value is out of range or the time is before the last. |
 | `weight()` | What a display should show now, as `steps` and as an `amount` in the readings' unit. |
 | `is_steady()` | Whether the readings are at rest. |
-| `tare()` | Takes what's on the sensor as the container. It fails unless the readings are steady. |
+| `tare()` | Takes what's on the sensor as the container. On a bare sensor it clears the container. It fails unless the readings are steady. |
 | `set_container(amount)` | Sets a known container, or clears it with 0. What that uncovers is captured only if it never has been, or has left the pan since. |
 | `correction()` | How far the zero point has been moved. At `zero_limit`, it's time to clean or calibrate. |
 
@@ -82,7 +82,7 @@ These hold for any settings. The laws about many calls are in proved.stet and la
 **The zero point and the container**
 - **The zero point moves only while the scale is steady and its level is within `zero_band`,** and nearer to the zero point than to any container. It moves at most once in each `drift_interval`. When it's due, it moves as far toward that level as `max_drift` and the limit allow, unless that reading has an event.
 - **It's never further than `zero_limit` from the one that you gave,** and no change of container moves it.
-- `tare` takes the window's mean, less the zero point, as the container, and the display then shows 0. Within `zero_band`, it clears the container instead.
+- `tare` takes the window's mean, less the zero point, as the container, and the display then shows 0. Within `zero_band`, it clears the container instead, if `zero_limit` leaves room to correct the display to 0.
 
 **Memory and errors**
 - The memory of captured loads is a list of ranges of weight, in order and at least `min_change` apart. Only a capture adds one, and none is above a pan at rest.

@@ -208,7 +208,8 @@ pub fn Scale.correction(self) -> Int {
 }
 
 // Takes whatever is on the sensor as the container, so that the display shows 0. On a bare sensor,
-// it clears the container instead, and leaves any drift to be corrected as usual.
+// it clears the container instead, and leaves any drift to be corrected as usual, if the limit
+// allows.
 pub fn Scale.tare(edit self) fails NotSteady {
   claim fails == not (old self).is_steady()
   claim if fails { identical(self, old self) }
@@ -217,22 +218,25 @@ pub fn Scale.tare(edit self) fails NotSteady {
   claim if succeeds {
     @rest() is some(rest)
       and @rest() == (old self).rest()
-      and @container
-        == if distance(rest.level, @zero) <= @settings.zero_band { 0 } else { rest.level - @zero }
+      and (@container == 0 or @container == rest.level - @zero)
   }
 
   // No part of a container is left on the display.
   claim if succeeds and @container != 0 { @weight() is some(shown) and shown.steps == 0 }
 
-  // Nor is anything else, once the zero point has moved as far as its limit allows.
-  claim if succeeds and @container == 0 and @rest() is some(rest) {
-    2 * ((rest.level - @settings.zero).abs() - @settings.zero_limit) < @settings.step
+  // The container is cleared for drift alone, and only if correcting that will bring the display
+  // to 0.
+  claim if succeeds and @rest() is some(rest) {
+    (@container == 0)
+      == (distance(rest.level, @zero) <= @settings.zero_band
+        and 2 * ((rest.level - @settings.zero).abs() - @settings.zero_limit) < @settings.step)
   }
 
   rest = @rest() else fail NotSteady {}
 
-  // What's inside the band is drift. If it became a container too, it would be taken off twice.
-  @set_container(if @is_near_zero(rest) { 0 } else { rest.level - @zero })
+  past_limit = distance(rest.level, @settings.zero) - @settings.zero_limit
+  will_be_corrected = @is_near_zero(rest) and 2 * past_limit < @settings.step
+  @set_container(if will_be_corrected { 0 } else { rest.level - @zero })
 }
 
 // Sets a container whose weight is known, or clears it with 0. It needn't be on the sensor yet.

@@ -197,3 +197,12 @@ test "a light container is tared when drift correction is off" {
   bench.hold(510)
   expect bench.captures() == [500]
 }
+
+test "the display comes to 0 after a tare, whatever is left of the limit" {
+  (level, zero_limit) = (each(-12..=12), each(0, 3, 100))
+  var bench = Bench(Settings { ..usual(), zero_limit })
+  bench.hold(level)
+  bench.scale.tare()
+  bench.hold(level, 3s)
+  expect bench.scale.weight()?.amount == 0
+}

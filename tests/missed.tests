@@ -62,3 +62,10 @@ test "a load that never settles is reported only when it leaves" {
   bench.hold(0)
   expect bench.missed_count() == 1
 }
+
+test "a restless load is reported, though it keeps dipping nearly to empty" {
+  var bench = Bench()
+  bench.play(1m, time => 30 + time / 100ms % 2 * 140)
+  bench.hold(0)
+  expect bench.missed_count() == 1
+}

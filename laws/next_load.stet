@@ -5,9 +5,10 @@ part of proved
 // any state, and any readings that begin with a steady one. It returns whether that was so of each
 // load, up to any move of the zero point.
 //
-// A load is at least `min_change` plus the tolerance. It has come or gone once the readings have
-// said so for `debounce`, or are steady. Before it comes, the pan has to be bare in the same way,
-// and more than the tolerance short of `min_change`.
+// A load has come if a reading is at least `min_change` plus the tolerance, and none has been empty
+// for `debounce`. It has gone once they've all been empty for that long. Steady readings needn't
+// wait. Before it comes, the pan has to be bare in the same way, and more than the tolerance short
+// of `min_change`.
 pub fn is_each_load_noticed(
   edit scale: Scale,
   first: (Duration, Value),
@@ -33,7 +34,7 @@ pub fn is_each_load_noticed(
 type Stage = unknown | bare | loaded
 
 // Someone who sees only the readings, whether they're steady, and the events.
-type Onlooker { stage: Stage = :unknown, zone: Zone? = none, since: Duration }
+type Onlooker { stage: Stage = :unknown, is_empty: Bool? = none, since: Duration }
 
 // Feeds a reading, and returns false if that should have given an event and didn't.
 fn Onlooker.is_content_with(edit self, edit scale: Scale, time: Duration, value: Value) -> Bool {
@@ -49,8 +50,9 @@ fn Onlooker.is_content_with(edit self, edit scale: Scale, time: Duration, value:
   is_captured = event is some(:captured(_))
 
   zone = zone_for(net, settings)
-  if @zone != zone { @since = time }
-  @zone = zone
+  is_empty = zone == :empty
+  if @is_empty != is_empty { @since = time }
+  @is_empty = is_empty
 
   if @stage != :unknown and zone == :heavy and scale.is_steady() {
     @stage = :unknown
@@ -82,7 +84,7 @@ spec fn Onlooker.agrees_with(self, scale: Scale) -> Bool {
   base = scale.zero + scale.container
   scale.latest_time() is not none
     and loads.pile.cover == base
-    and (if @zone is some(zone) { loads.has_run(zone, @since, base, scale.settings) })
+    and (if @is_empty is some(is_empty) { loads.has_run(is_empty, @since, base, scale.settings) })
     and (@stage == :unknown or loads.holds_no_load(base, scale.settings))
     and (@stage != :loaded or loads.unsettled is not none)
 }

@@ -222,19 +222,19 @@ pub spec fn Loads.would_know(self, low: Int, high: Int) -> Bool {
   @pile.cover >= low or (@held is some(held) and low <= held <= high)
 }
 
-// Whether the readings have been in this zone since this time, or earlier.
+// Whether the readings have all been empty, or all not, since this time, or earlier.
 pub spec fn Loads.has_run(
   self,
-  zone: Zone,
+  is_empty: Bool,
   since: Duration,
   base: Base,
   settings: Settings,
 ) -> Bool {
   @presence.run is some(run)
-    and run.zone == zone
+    and (run.zone == :empty) == is_empty
     and run.since <= since
-    and zone_of(run.low, base, settings) == zone
-    and zone_of(run.peak, base, settings) == zone
+    and (zone_of(run.low, base, settings) == :empty) == is_empty
+    and (zone_of(run.peak, base, settings) == :empty) == is_empty
 }
 
 // Whether the last capture has been let go of, or is too light to count as a load.

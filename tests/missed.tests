@@ -1,3 +1,4 @@
+import random
 import settle { Missed, Weight }
 import ./bench { Bench }
 
@@ -68,4 +69,17 @@ test "a restless load is reported, though it keeps dipping nearly to empty" {
   bench.play(1m, time => 30 + time / 100ms % 2 * 140)
   bench.hold(0)
   expect bench.missed_count() == 1
+}
+
+test "any load that outlasts the debounce and then reads as a clear one is reported in full" (
+  seed: u64,
+) {
+  var bench = Bench(), rng = random.new(seed)
+  readings = List.filled_by(rng.between(20, 40), _ => rng.between(25, 60)) + [rng.between(40, 60)]
+  bench.hold(0)
+  for value in readings { bench.feed(value) }
+  bench.hold(0)
+  expect bench.events is [:missed(missed)]
+    and missed.arrived == 1s
+    and missed.peak.steps == readings.map(value => (value + 5) / 10).max()
 }

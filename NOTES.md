@@ -20,7 +20,7 @@
 - A parcel that's stacked on another is captured as a new total. Taking one off again captures what's left.
 - A weight that's exactly between two steps is rounded away from zero. The mean is first rounded to a whole unit.
 - A load that's already on the sensor when the readings begin is captured.
-- A load that's lighter than `min_change` plus the tolerance isn't reported as missed, since noise could make it seem to come and go.
+- A load is reported as missed only if it reads at least `min_change` plus the tolerance at some time after it has outlasted `debounce`. Noise could make a lighter one seem to come and go.
 - While a captured load is on the sensor, something that's added and taken off again before it settles isn't reported. It can't be told from a hand that presses on the load.
 - With few readings in a window, noise now and then passes for a slope, so a scale at rest may be unsteady for a moment and refuse to tare.
 - Drift beyond the limit isn't hidden. It shows as weight, and is captured once it amounts to a load.

@@ -204,7 +204,7 @@ pub spec fn Loads.is_done_until(self, done: Duration?) -> Bool {
 }
 
 spec fn Loads.has_been_loaded_since(self, time: Duration) -> Bool {
-  @presence.run is some(run) and run.zone == :heavy and run.since <= time
+  @presence.run is some(run) and not run.is_empty and run.since <= time
 }
 
 pub spec fn Loads.has_seen_unsettled_fall(self) -> Bool {
@@ -231,7 +231,7 @@ pub spec fn Loads.has_run(
   settings: Settings,
 ) -> Bool {
   @presence.run is some(run)
-    and (run.zone == :empty) == is_empty
+    and run.is_empty == is_empty
     and run.since <= since
     and (zone_of(run.low, base, settings) == :empty) == is_empty
     and (zone_of(run.peak, base, settings) == :empty) == is_empty

@@ -27,11 +27,11 @@ pub spec fn Sample.shows(self, bottom: Int, top: Int, settings: Settings) -> Boo
 }
 
 // A light load is within the tolerance of the lightest. It's captured like any other, but noise can
-// make it seem to come and go, so it's never reported as missed.
+// make it seem to come and go, so only a heavy reading can start a report.
 pub type Zone = empty | light | heavy
 
-// Readings in a row that are all in one zone.
-pub data Run { zone: Zone, since: Duration, low: Value, peak: Value }
+// Readings in a row that are all empty, or of which none is.
+pub data Run { is_empty: Bool, since: Duration, low: Value, peak: Value }
 
 pub type Finding = empty | loaded(Run)
 
@@ -54,13 +54,13 @@ pub fn Presence.watch(edit self, sample: Sample, load: Base?, settings: Settings
   is_short = load is some(level) and level - sample.value > settings.tolerance
   if not is_short or sample.rest is not none {
     @fell_at = none
-  } else if run.zone == :empty and @fell_at is none {
+  } else if run.is_empty and @fell_at is none {
     @fell_at = sample.time
   }
 
   if @is_swinging_empty(sample, settings) { return :empty }
   if sample.rest is none and sample.time - run.since < settings.debounce { return none }
-  match run.zone {
+  match zone_of(sample.value, sample.base, settings) {
     :empty => :empty
     :light => none
     :heavy => :loaded(run)
@@ -75,16 +75,16 @@ fn Presence.is_swinging_empty(self, sample: Sample, settings: Settings) -> Bool 
 }
 
 pub fn continued(run: Run?, sample: Sample, settings: Settings) -> Run {
-  zone = zone_of(sample.value, sample.base, settings)
+  is_empty = zone_of(sample.value, sample.base, settings) == :empty
 
-  // A new container may have put some of the earlier readings in another zone, as taring does.
+  // A new container may have put some of the earlier readings on the other side, as taring does.
   if run is some(same)
-      and same.zone == zone
-      and zone_of(same.low, sample.base, settings) == zone
-      and zone_of(same.peak, sample.base, settings) == zone {
+      and same.is_empty == is_empty
+      and (zone_of(same.low, sample.base, settings) == :empty) == is_empty
+      and (zone_of(same.peak, sample.base, settings) == :empty) == is_empty {
     Run { ..same, low: min(same.low, sample.value), peak: max(same.peak, sample.value) }
   } else {
-    Run { zone, since: sample.time, low: sample.value, peak: sample.value }
+    Run { is_empty, since: sample.time, low: sample.value, peak: sample.value }
   }
 }
 

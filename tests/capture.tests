@@ -77,3 +77,14 @@ test "the first reading of a parcel doesn't capture the dirt that's under it" {
   bench.hold(215)
   expect bench.captures() == [220]
 }
+
+test "a light load isn't reported after a press, though its noise reaches down to empty" {
+  var bench = Bench()
+  bench.hold(28)
+
+  // These put a low reading at the time when drift is next followed.
+  bench.play(1s, time => 32 - time / 10ms % 2 * 8)
+  bench.hold(300, 300ms)
+  bench.play(1s, time => 32 - time / 10ms % 2 * 8)
+  expect bench.events is [:captured(_)]
+}

@@ -102,3 +102,14 @@ test "a container of a step or two is taken off just once" (seed: u64) {
   weight = rig.any_weight()
   expect rig.has_weighed(rig.bear(box + weight, rig.time_to_settle()), weight)
 }
+
+test "a load whose mean is never empty is kept, though its noise is" (seed: u64, is_pressed: Bool) {
+  var rig = Rig.without_drift(seed)
+  weight = rig.scale.settings.min_change + rig.rng.between(2, rig.noise())
+  expect rig.bear(weight, 5s) is [:captured(_)]
+  for _ in 0..5 {
+    force = weight * rig.rng.between(-20, 20)
+    if is_pressed { expect rig.bear(weight + force.abs(), 300ms) == [] } else { rig.knock(force) }
+    expect rig.bear(weight, 3s) == []
+  }
+}

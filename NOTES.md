@@ -2,7 +2,7 @@
 
 ## Open questions
 - **May a very hard blow pass for a load?** If a parcel is struck or pressed with some 50 times its weight or more before it's captured, the readings can look like a heavy load that was snatched. We then report one, against rule 8, and still capture the parcel once. Ruling that out would need a longer time between loads.
-- **Should a load within the noise of `min_change` count as a load?** It reads as empty part of the time. It's captured at most once if it's left alone. But a press that outlasts `debounce` may be reported as a missed load, and a press or a knock may get it captured again, against rules 6 and 8. A second one that follows quickly may be taken for the first, against rule 7. Treating it as a load for good would hide the missed loads on a pan with that much dirt on it.
+- **Should a load whose mean wavers across `min_change` count as a load?** It's empty part of the time. It's captured at most once if it's left alone. But a press that outlasts `debounce` may be reported as a missed load, and a press or a knock may get it captured again, against rules 6 and 8. A second one that follows quickly may be taken for the first, against rule 7. Treating it as a load for good would hide the missed loads on a pan with that much dirt on it.
 - **Is a slow sensor worth a better rule for swings?** If the readings are more than 20 ms apart, a heavy load's swing has to die down before the next load, which can take 2 s, and past 25 ms a knock can break rule 8. Doing better would need a setting for how fast the pan swings.
 
 ## Rules that must always hold

@@ -259,7 +259,7 @@ fn Scale.follow_drift(edit self, sample: Sample) {
   rest = sample.rest else return
   if @followed_at is some(last) and sample.time - last < @settings.drift_interval { return }
   @followed_at = sample.time
-  @loads.follow(sample.value, @settings)
+  @loads.follow(sample.value, rest, @settings)
 
   // A container may be light enough to lie inside the band.
   is_bare = @container == 0 or distance(rest.level, @zero) < (rest.level - @base()).abs()

@@ -136,7 +136,7 @@ pub fn Loads.uncover(
 }
 
 // Keeps up with a captured load's drift, which would otherwise add up to a real change.
-pub fn Loads.follow(edit self, value: Value, settings: Settings) {
+pub fn Loads.follow(edit self, value: Value, rest: Summary, settings: Settings) {
   proved require @pile.is_spaced(settings)
 
   claim every bottom: Int {
@@ -145,7 +145,12 @@ pub fn Loads.follow(edit self, value: Value, settings: Settings) {
     }
   }
 
-  if @held is some(held) { @held = toward(held, value, settings.max_drift) }
+  if @held is some(held) {
+    // It goes only as far as both the reading and the mean have, so as not to follow noise.
+    agreed = rest.level.clamp(min(held, value), max(held, value))
+    @held = toward(held, agreed, settings.max_drift)
+  }
+
   @pile.follow(value, settings)
 }
 

@@ -1,6 +1,6 @@
 // What's captured when a container is cleared, or set to something lighter.
 import settle { Scale, Settings }
-import ./bench { Bench }
+import ./bench { Bench, interval, swinging }
 import ./rig { Rig }
 
 fn Bench.hold_each(edit self, values: [Int]) {
@@ -217,4 +217,17 @@ test "the lightest box isn't forgotten when its readings dip by the tolerance" {
   bench.scale.set_container(0)
   bench.hold(25)
   expect bench.captures() == [30, 500]
+}
+
+test "a snatched parcel is reported, though the container was cleared as the last one left" {
+  var bench = with_tared_box()
+  bench.swing(300, 5300)
+  for at in 0..50 {
+    if at == 10 { bench.scale.set_container(0) }
+    bench.feed(swinging(5300, 0, interval * at))
+  }
+
+  bench.swing(0, 5000, 600ms)
+  bench.swing(5000, 0)
+  expect bench.captures() == [300, 5000] and bench.missed_count() == 1
 }

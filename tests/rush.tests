@@ -129,3 +129,32 @@ test "a parcel isn't reported because the one on top of it left with a swing" (s
   events += rig.bear(0, 3s)
   expect events == [] or (events is [:captured(weight)] and (weight.amount - lower).abs() <= 15)
 }
+
+test "the next parcel has its own event, whenever the container is made lighter before it" (
+  seed: u64,
+  handling: Handling,
+  does_box_stay: Bool,
+) {
+  var rig = Rig.without_drift(seed)
+  (box, last) = (rig.any_weight(), rig.any_weight())
+  _ = rig.bear(box, rig.time_to_settle())
+  rig.tare(box)
+  expect rig.has_weighed(rig.bear(box + last, rig.time_to_settle()), last)
+
+  left = if does_box_stay { box } else { 0 }
+  lifted = box + last - left
+  weight = max(rig.any_weight(), lifted / 10)
+
+  gap = rig.least_gap(lifted)
+  pause = 1ms * rig.rng.between(20, gap.ms())
+  var events = rig.bear(left, pause)
+  rig.scale.set_container(max(left - rig.rng.between(1, 10), 0))
+  events += rig.bear(left, gap - pause)
+  events += rig.handle(handling, left, weight)
+  events += rig.bear(left, rig.time_to_settle())
+  if handling == :snatched {
+    expect events is [:missed(_)]
+  } else {
+    expect rig.has_weighed(events, left + weight - rig.scale.container)
+  }
+}

@@ -22,9 +22,14 @@ pub type Loads {
   pub readonly unsettled: Visit? = none,
   pub readonly pile: Pile,
   pub readonly presence: Presence,
+
+  // This watches for a load that's more than a lighter container could uncover.
+  above_pile: Presence,
 }
 
-pub fn Loads.new(base: Base) -> Loads { Loads { pile: Pile(base), presence: Presence() } }
+pub fn Loads.new(base: Base) -> Loads {
+  Loads { pile: Pile(base), presence: Presence(), above_pile: Presence() }
+}
 
 pub fn Loads.watch(edit self, sample: Sample, settings: Settings) -> Change? {
   proved require @pile.is_spaced(settings), sample.is_in_window(settings)
@@ -92,6 +97,7 @@ pub fn Loads.watch(edit self, sample: Sample, settings: Settings) -> Change? {
   load = @unsettled?.level else @captured_load(sample.base, settings)
   finding = @presence.watch(sample, load, settings)
   @pile.watch(sample, load, settings)
+  on_top = @above_pile.watch(Sample { ..sample, base: @pile.hidden_top() }, none, settings)
   if edit @unsettled is some(visit) {
     visit.peak = max(visit.peak, sample.value)
     visit.level = max(visit.level, sample.floor)
@@ -111,9 +117,10 @@ pub fn Loads.watch(edit self, sample: Sample, settings: Settings) -> Change? {
     return :settled(rest)
   }
 
+  may_be_pile = @pile.is_uncovering(sample.base) and on_top is not some(:loaded(_))
   match try finding {
     :empty => return :left_early(try @leave(sample, settings))
-    :loaded(run) => if load is none and not @pile.is_uncovering(sample.base) {
+    :loaded(run) => if load is none and not may_be_pile {
       @unsettled = Visit { since: run.since, peak: run.peak, level: sample.value }
     }
   }

@@ -70,7 +70,7 @@ fn Pile.watch_bottom(edit self, sample: Sample, load: Base?, settings: Settings)
   }
 
   bottom = @layers[0].bottom
-  hidden_top = min(@layers[@layers.size - 1].top, @cover)
+  hidden_top = @hidden_top()
 
   // The swing that heavy contents leave is too rough to say whether a light box left with them.
   is_clear = sample.swing is some(swing) and 3 * swing.doubt < hidden_top - bottom
@@ -86,6 +86,9 @@ fn Pile.watch_bottom(edit self, sample: Sample, load: Base?, settings: Settings)
   // Something that's far lighter than the rest of the pile may have stayed, unseen in the swing.
   if from_below.swing is some(swing) { swing.middle + 2 * swing.doubt } else { bottom }
 }
+
+// The top of what a container may have hidden of the pile.
+pub fn Pile.hidden_top(self) -> Base { min(@layers.last()?.top else @cover, @cover) }
 
 // Whether a lighter container has brought part of the pile into view since the pan was last at
 // rest.

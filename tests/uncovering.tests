@@ -231,3 +231,21 @@ test "a snatched parcel is reported, though the container was cleared as the las
   bench.swing(5000, 0)
   expect bench.captures() == [300, 5000] and bench.missed_count() == 1
 }
+
+test "a box that's lifted with its contents is let go of by the same swing" {
+  var bench = with_tared_box()
+  bench.hold(2000)
+
+  // The readings pass the box's level a moment before the bare one. They turn for the second time
+  // just as the debounce ends for the contents.
+  bench.feed(200)
+  bench.hold(-1000, 100ms)
+  bench.hold(500, 90ms)
+  bench.feed(450)
+  bench.swing(400, 0, 260ms)
+
+  bench.hold(300)
+  bench.scale.set_container(0)
+  bench.hold(300)
+  expect bench.captures() == [300, 1700, 300]
+}

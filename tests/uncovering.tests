@@ -249,3 +249,14 @@ test "a box that's lifted with its contents is let go of by the same swing" {
   bench.hold(300)
   expect bench.captures() == [300, 1700, 300]
 }
+
+test "a full box is told from the next box by the least gap, however fast the pan swings" {
+  var rig = Rig { ..Rig.without_drift(0), hertz: 3.0 + F64(each(0..=200)) / 50.0 }
+  gross = 300 * each(2, 5, 8, 12, 20)
+  _ = rig.bear(300, 2s)
+  rig.tare(300)
+  expect rig.bear(gross, 2500ms) is [:captured(_)]
+  expect rig.bear(0, rig.least_gap(gross)) + rig.bear(300, 2s) == []
+  rig.scale.set_container(0)
+  expect rig.has_weighed(rig.bear(300, 500ms), 300)
+}

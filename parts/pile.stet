@@ -17,6 +17,10 @@ pub type Pile {
 
   // This watches for the pile to be lifted, which the container would hide.
   pub readonly presence: Presence,
+
+  // The level of the load above the container. If the pile may have left with it, this is kept for
+  // one more swing after it has gone, so that the swing's own peak can't pass for the pile.
+  last_load: Base? = none,
 }
 
 pub fn Pile.new(base: Base) -> Pile { Pile { cover: base, presence: Presence() } }
@@ -76,7 +80,10 @@ fn Pile.watch_bottom(edit self, sample: Sample, load: Base?, settings: Settings)
   is_clear = sample.swing is some(swing) and 3 * swing.doubt < hidden_top - bottom
   from_below = Sample { ..sample, base: bottom, swing: if is_clear { sample.swing } else { none } }
 
-  if @presence.watch(from_below, load else hidden_top, settings) is not some(:empty) { return none }
+  if load is not none or @presence.fell_at is none { @last_load = load }
+  finding = @presence.watch(from_below, @last_load else hidden_top, settings)
+  if sample.swing is not none { @last_load = load }
+  if finding is not some(:empty) { return none }
 
   // Noise can make a very light box look like an empty sensor, and so can the error in a swing's
   // middle. So the pan also has to be clearly below the box, and nearer to bare.

@@ -260,3 +260,20 @@ test "a full box is told from the next box by the least gap, however fast the pa
   rig.scale.set_container(0)
   expect rig.has_weighed(rig.bear(300, 500ms), 300)
 }
+
+// Empties a tared box, and knocks it so that the pan turns at these levels. Returns what's captured
+// when the container is then cleared.
+fn uncovered_after(trough: Int, peak: Int) -> List<Int> {
+  var bench = with_tared_box()
+  bench.hold(5000)
+  for value in [trough, peak] { bench.hold(value, 110ms) }
+  bench.hold(300)
+  bench.events.clear()
+  bench.scale.set_container(0)
+  bench.hold(300)
+  bench.captures()
+}
+
+test "a box that's knocked as it's emptied isn't captured again" {
+  expect uncovered_after(-8000, 1000) == []
+}

@@ -277,3 +277,10 @@ fn uncovered_after(trough: Int, peak: Int) -> List<Int> {
 test "a box that's knocked as it's emptied isn't captured again" {
   expect uncovered_after(-8000, 1000) == []
 }
+
+type Trough = Int where -100_000 <= it <= -8000
+type Peak = Int where 400 <= it <= 2000
+
+test "no swing about a level far below zero passes for a lifted box" (trough: Trough, peak: Peak) {
+  expect uncovered_after(trough, peak) == []
+}

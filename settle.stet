@@ -169,6 +169,7 @@ pub fn Scale.feed(edit self, time: Duration, value: Int) -> Event? fails BadRead
   sample = Sample {
     time,
     value: reading.value,
+    zero: @zero,
     base: @base(),
     rest: @rest(),
     floor: @window.lowest(),

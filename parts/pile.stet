@@ -77,7 +77,10 @@ fn Pile.watch_bottom(edit self, sample: Sample, load: Base?, settings: Settings)
   hidden_top = @hidden_top()
 
   // The swing that heavy contents leave is too rough to say whether a light box left with them.
-  is_clear = sample.swing is some(swing) and 3 * swing.doubt < hidden_top - bottom
+  // And a swing about a level below the bare sensor's must have been pushed on the way.
+  is_clear = sample.swing is some(swing)
+    and 3 * swing.doubt < hidden_top - bottom
+    and min(sample.zero, bottom) - swing.middle < max(settings.min_change, 3 * swing.doubt)
   from_below = Sample { ..sample, base: bottom, swing: if is_clear { sample.swing } else { none } }
 
   if load is not none or @presence.fell_at is none { @last_load = load }

@@ -8,6 +8,7 @@ import ./window { Summary }
 pub data Sample {
   time: Duration,
   value: Value,
+  zero: Value,
   base: Base,
   rest: Summary?,  // The window, if it's steady.
   floor: Value,    // The lowest reading in the window, steady or not.

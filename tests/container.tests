@@ -206,3 +206,12 @@ test "the display comes to 0 after a tare, whatever is left of the limit" {
   bench.hold(level, 3s)
   expect bench.scale.weight()?.amount == 0
 }
+
+test "setting the next container as a far heavier parcel leaves doesn't lose its report" {
+  var bench = Bench()
+  bench.swing(0, 8000, 600ms)
+  bench.hold(0, 50ms)
+  bench.scale.set_container(300)
+  bench.hold(0)
+  expect bench.missed_count() == 1
+}

@@ -158,3 +158,15 @@ test "the next parcel has its own event, whenever the container is made lighter 
     expect rig.has_weighed(events, left + weight - rig.scale.container)
   }
 }
+
+test "a snatched parcel is reported, whenever a far lighter container is set" (seed: u64) {
+  var rig = Rig.without_drift(seed)
+  weight = rig.any_weight()
+  stay = 1ms * rig.rng.between(400, 500)
+  pause = 1ms * rig.rng.below(900)
+
+  var events = rig.bear(0, 1s) + rig.bear(weight, min(pause, stay)) + rig.bear(0, pause - stay)
+  rig.scale.set_container(rig.rng.between(1, weight / 10))
+  events += rig.bear(weight, stay - pause) + rig.bear(0, rig.time_to_settle())
+  expect events is [:missed(_)]
+}

@@ -29,5 +29,5 @@
 - Every part of a captured total counts as captured. So a box that was only weighed full isn't captured when it's emptied under its container and then uncovered.
 - A hidden load that lies on a captured one is captured as a new total when it's uncovered.
 - Under the container, the scale sees something leave only if the pan comes to rest without it, or if all that was captured leaves with it. A tray in a box that's swapped for another any faster is taken to have stayed, as is a box that's swapped quickly, if what was lifted weighs some 50 times as much as the old box or the new one.
-- Setting a heavier container drops the report of an unsettled load, since that may have been the container. The load is found again once the readings have been above the new container for `debounce`, and may then be timed from the change.
+- Setting a heavier container drops the report of an unsettled load, since that may have been the container. It's kept if the window has shown a clear load above the new container for `debounce`, which takes up to a quarter of the window longer. Otherwise the load is found again once the readings have been above the new container for `debounce`, and may then be timed from the change.
 - A weight below zero, as when a tared container is lifted, is shown but never captured.

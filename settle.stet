@@ -174,6 +174,7 @@ pub fn Scale.feed(edit self, time: Duration, value: Int) -> Event? fails BadRead
     rest: @rest(),
     floor: @window.lowest(),
     swing,
+    sustained: @window.floor_since(time - @settings.debounce),
   }
 
   change = @loads.watch(sample, @settings) else {
@@ -247,7 +248,7 @@ pub fn Scale.set_container(edit self, container: Offset) {
 
   // What's swinging on the sensor may be this container, which would now seem to have been taken
   // off.
-  if container > @container { @loads.forget_unsettled() }
+  if container > @container { @loads.forget_unsettled_under(@zero + container, @settings) }
   @container = container
 
   // This can't wait for the next reading, by which something else may have come or gone.

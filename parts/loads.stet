@@ -10,6 +10,9 @@ pub data Visit {
   since: Duration,
   peak: Value,   // Its highest reading so far.
   level: Value,  // Roughly where it would settle. Unlike the peak, a later knock can't raise this.
+
+  // The highest level that the readings are known to have kept up for `debounce`.
+  sustained: Value,
 }
 
 pub type Change = settled(Summary) | left_early(Visit)
@@ -101,6 +104,7 @@ pub fn Loads.watch(edit self, sample: Sample, settings: Settings) -> Change? {
   if edit @unsettled is some(visit) {
     visit.peak = max(visit.peak, sample.value)
     visit.level = max(visit.level, sample.floor)
+    if sample.sustained is some(level) { visit.sustained = max(visit.sustained, level) }
   }
 
   // If all that's left was captured before, any load that came since has gone.
@@ -121,7 +125,12 @@ pub fn Loads.watch(edit self, sample: Sample, settings: Settings) -> Change? {
   match try finding {
     :empty => return :left_early(try @leave(sample, settings))
     :loaded(run) => if load is none and not may_be_pile {
-      @unsettled = Visit { since: run.since, peak: run.peak, level: sample.value }
+      @unsettled = Visit {
+        since: run.since,
+        peak: run.peak,
+        level: sample.value,
+        sustained: run.low,
+      }
     }
   }
 
@@ -161,8 +170,13 @@ pub fn Loads.follow(edit self, value: Value, rest: Summary, settings: Settings) 
   @pile.follow(value, settings)
 }
 
-// Forgets a load that hasn't settled. If the readings still show a load, it's found again.
-pub fn Loads.forget_unsettled(edit self) { @unsettled = none }
+// Forgets a load that hasn't settled, unless it has clearly been more than this base. If the
+// readings still show a load, it's found again.
+pub fn Loads.forget_unsettled_under(edit self, base: Base, settings: Settings) {
+  if @unsettled is some(visit) and zone_of(visit.sustained, base, settings) != :heavy {
+    @unsettled = none
+  }
+}
 
 // Whether a load at rest is a real change since the last capture.
 fn Loads.is_new(self, sample: Sample, rest: Summary, settings: Settings) -> Bool {

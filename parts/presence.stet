@@ -13,6 +13,9 @@ pub data Sample {
   rest: Summary?,  // The window, if it's steady.
   floor: Value,    // The lowest reading in the window, steady or not.
   swing: Swing?,   // The swing that this reading completes, if any.
+
+  // A level that no reading has been below for `debounce`, if the window is long enough to say.
+  sustained: Value?,
 }
 
 pub spec fn Sample.is_in_window(self, settings: Settings) -> Bool {

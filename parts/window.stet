@@ -81,6 +81,17 @@ pub fn Window.lowest(self) -> Value {
   lowest
 }
 
+// A level that no reading has been below since this time, if the window goes back that far.
+pub fn Window.floor_since(self, time: Duration) -> Value? {
+  var lowest: Value = max_value
+  for slice in reverse @slices {
+    lowest = min(lowest, slice.low)
+    if slice.start <= time { return lowest }
+  }
+
+  none
+}
+
 // Returns none until the window is full.
 pub fn Window.summary(self) -> Summary? {
   claim (result is none) == (@slices.size < slice_count)

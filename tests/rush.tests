@@ -162,8 +162,12 @@ test "the next parcel has its own event, whenever the container is made lighter 
 test "a snatched parcel is reported, whenever a far lighter container is set" (seed: u64) {
   var rig = Rig.without_drift(seed)
   weight = rig.any_weight()
-  stay = 1ms * rig.rng.between(400, 500)
+  var stay = 1ms * rig.rng.between(400, 500)
   pause = 1ms * rig.rng.below(900)
+
+  // Until the window has shown it to be heavier, the parcel may be the container. It then has to
+  // outlast the debounce again.
+  if pause < 400ms { stay = max(stay, pause + 210ms) }
 
   var events = rig.bear(0, 1s) + rig.bear(weight, min(pause, stay)) + rig.bear(0, pause - stay)
   rig.scale.set_container(rig.rng.between(1, weight / 10))

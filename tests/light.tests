@@ -78,8 +78,8 @@ test "dirt that's lighter than any load has no event, and hides none" (seed: u64
   rig.scale = Scale(settings)
   box = rig.start(has_box)
 
-  // Noise may take a reading of the dirt up to `min_change`, but not the mean of a window.
-  dirt = settings.min_change - 1 - rig.noise() * 3 / 4 - rig.rng.below(settings.step)
+  // Noise and the last of a swing may move a window's mean by a third of the tolerance.
+  dirt = settings.min_change - 1 - settings.tolerance / 3 - rig.rng.below(settings.step)
   expect rig.bear(box + dirt, rig.time_to_settle()) == []
 
   weight = settings.min_change * rig.rng.between(4, 20)

@@ -284,3 +284,12 @@ type Peak = Int where 400 <= it <= 2000
 test "no swing about a level far below zero passes for a lifted box" (trough: Trough, peak: Peak) {
   expect uncovered_after(trough, peak) == []
 }
+
+test "crumbs in a box aren't captured for their noise, whenever the container is cleared" {
+  var bench = with_tared_box()
+  bench.hold(800)
+  bench.play(each(1s, 1010ms), time => 320 + time / interval % 2 * 8)
+  bench.scale.set_container(0)
+  bench.hold(324)
+  expect bench.captures() == [300, 500]
+}

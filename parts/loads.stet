@@ -161,6 +161,12 @@ pub fn Loads.follow(edit self, value: Value, rest: Summary, settings: Settings) 
     }
   }
 
+  claim if old @held is some(before) {
+    @held is some(held) and min(before, value) <= held <= max(before, value)
+  } else {
+    @held is none
+  }
+
   if @held is some(held) {
     // It goes only as far as both the reading and the mean have, so as not to follow noise.
     agreed = rest.level.clamp(min(held, value), max(held, value))

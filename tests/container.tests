@@ -215,3 +215,11 @@ test "setting the next container as a far heavier parcel leaves doesn't lose its
   bench.hold(0)
   expect bench.missed_count() == 1
 }
+
+test "a box that's set as the container isn't reported for its own overshoot" {
+  var bench = Bench()
+  for value in [300, 600, 300] { bench.hold(value, 150ms) }
+  bench.scale.set_container(300)
+  bench.hold(300)
+  expect bench.events == []
+}

@@ -1,6 +1,10 @@
 # Notes
 
 ## Open questions
+- **Is a load that creeps undisturbed?** We take any change that's faster than `max_drift` for a real one, so that a slow pour is captured. With the defaults, a slope of three times that can be steady, so a load that takes a minute to creep to its weight is captured several times, against rule 1. Nor is drift followed while the sensor is silent or unsteady. Following any steady slope would stop the first, but a slow pour would then go uncaptured.
+- **Should a parcel that's snatched from on top of a captured load be reported?** It isn't, against rule 6, since it can't be told from a hand that presses on the load. Reporting it would report every press that outlasts `debounce`.
+- **May a hard knock in mid-swing pass for a load that has left or come?** It can keep the readings on one side for longer than `debounce`, or make them turn as a bare pan's would. About 1 in 100 such knocks then gives a report, or gets a load or a tared box captured again, against rules 8 and 9. Waiting for a second swing to agree would need a longer time between loads.
+- **May a heavier container drop the report of a load that has only just come?** It does, against rule 6, if it's set in the load's first 0.4 s or so and the load then leaves within `debounce`. Keeping every report would report a box that's set as the container while it swings.
 - **May a very hard blow pass for a load?** If a parcel is struck or pressed with some 50 times its weight or more before it's captured, the readings can look like a heavy load that was snatched. We then report one, against rule 8, and still capture the parcel once. Ruling that out would need a longer time between loads.
 - **Should a load whose mean wavers across `min_change` count as a load?** It's empty part of the time. It's captured at most once if it's left alone. But a press that outlasts `debounce` may be reported as a missed load, and a press or a knock may get it captured again, against rules 6 and 8. A second one that follows quickly may be taken for the first, against rule 7. Treating it as a load for good would hide the missed loads on a pan with that much dirt on it.
 - **Is a slow sensor worth a better rule for swings?** If the readings are more than 20 ms apart, a heavy load's swing has to die down before the next load, which can take 2 s, and past 25 ms a knock can break rule 8. Doing better would need a setting for how fast the pan swings.
@@ -21,7 +25,6 @@
 - A weight that's exactly between two steps is rounded away from zero. The mean is first rounded to a whole unit.
 - A load that's already on the sensor when the readings begin is captured.
 - A load is reported as missed only if it reads at least `min_change` plus the tolerance at some time after it has outlasted `debounce`. Noise could make a lighter one seem to come and go.
-- While a captured load is on the sensor, something that's added and taken off again before it settles isn't reported. It can't be told from a hand that presses on the load.
 - With few readings in a window, noise now and then passes for a slope, so a scale at rest may be unsteady for a moment and refuse to tare.
 - Drift beyond the limit isn't hidden. It shows as weight, and is captured once it amounts to a load.
 - Changing the container never moves the zero point.

@@ -46,6 +46,8 @@ Set the tolerance a little above the noise, from its lowest reading to its highe
 | `zero_band` | a step | A steady level this near the zero point is drift. It must be less than `min_change`. |
 | `max_drift`, `drift_interval` | half a step, 1 s | How fast the zero point, and a captured load, may drift. Lower the rate if you add material more slowly than this. |
 
+A load that creeps faster than `max_drift` allows, but slowly enough to be steady, is captured again and again, as a slow pour is. To prevent that, set `max_drift` and `drift_interval` to `max_slope` and `window`. The lower those slopes are, the nearer to its final weight the load is captured.
+
 Halves are rounded up. Settings that break a "must" are a mistake in the calling program, and panic.
 
 ## Between loads
@@ -54,12 +56,12 @@ A load has left once the readings have been empty for `debounce`, or are steady 
 **If the pan is still swinging, its load has left once the readings have fallen to empty, haven't been back up to the load for `debounce`, and swing about an empty level.** That level is worked out from the last three turning points, and also counts as empty if it's less than a hundredth of the swing. A knocked load swings back past its own level every time, so it's kept.
 
 **Leave the pan bare for 0.5 s between loads.** That's with the default settings, a reading every 10 ms, and a pan that swings four to seven times a second and loses nine tenths of its swing in half a second.
-- A slower pan needs two whole swings, and one that doesn't swing needs just over `debounce`.
+- A slower pan needs two whole swings, and one that doesn't swing needs just over `debounce` from when its readings have fallen to empty.
 - With a reading every 11 to 20 ms, add two swings. With fewer still, the turning points may be misread, so wait until the swing has shrunk below `min_change`, and then for `debounce` and two readings.
 - A large swing can hide a light load. If a load weighs less than a tenth of the one before it, add 0.5 s for each whole factor of ten. Without that it's still captured if it stays, but may not be reported if it's snatched.
 - If a load was pressed down as it was lifted, add the time that the swing takes to shrink to its weight.
 
-Readings can't settle every case. If a load that hasn't been captured yet is struck or pressed with some 50 times its weight or more, that may be reported as a missed load of its own. And a parcel that's left behind by one that much heavier may count as a new load, so it's reported if it leaves before it settles. If the readings are more than 25 ms apart, a knock can pass for a load that has left. That's rare while there are three readings to a swing, and happens to a few knocks in a hundred when there are one or two. A load whose mean wavers across `min_change` counts as empty part of the time, so a knock or a press can give it a second event.
+Readings can't settle every case. If a load that hasn't been captured yet is struck or pressed with some 50 times its weight or more, that may be reported as a missed load of its own. And a parcel that's left behind by one that much heavier may count as a new load, so it's reported if it leaves before it settles. A hard knock on a pan that's already swinging can pass for a load that has left or come. If the readings are more than 25 ms apart, a knock can pass for a load that has left. That's rare while there are three readings to a swing, and happens to a few knocks in a hundred when there are one or two. A load whose mean wavers across `min_change` counts as empty part of the time, so a knock or a press can give it a second event.
 
 ## What's proved
 These hold for any settings. The laws about many calls are in proved.stet and laws/. Here the *base* is the zero point plus the container, and a *clear load* is at least `min_change` plus the tolerance above it.
@@ -91,7 +93,8 @@ These hold for any settings. The laws about many calls are in proved.stet and la
 ## What's only tested
 - Whatever depends on how a pan swings. That's the time between loads, that a knock or a bounce gives no second event, and that a box is remembered through a swing that reaches the bare level.
 - That a load which a container always hid is captured when it's uncovered, and what's captured when one load is stacked on another or taken off it.
-- That a load isn't captured again when it drifts further than the tolerance.
+- That a load isn't captured again when it drifts further than the tolerance, at a rate that `max_drift` allows.
+- That a load is still captured or reported when the container changes while the pan swings.
 - Loads that are lighter than a clear load, beyond what's said above, the peak and the exact arrival in a report, and the default settings.
 
 The tests run shifts and rushes of parcels over a simulated spring with noise, which swings three to seven times a second. They draw steps from 1 to 640, tolerances of up to four steps, windows of 0.2 to 1.5 s, and loads from `min_change` to some 2000 times that. Drift, and readings every 4 to 100 ms, are drawn only with a step of 10 and a tolerance of 15, and knocks only up to 25 ms. The other settings are changed only in examples. Changes of container are compared with a model that knows each item on the pan, at any weights that noise can't move across `min_change`.

@@ -34,6 +34,11 @@ pub fn swinging(from: Int, to: Int, time: Duration) -> Int {
   to + (left.round().to_int() else panic("a swing is no larger than its start"))
 }
 
+// What's left of an amount that fades without swinging, with a time constant in seconds.
+pub fn fading(amount: Int, lag: F64, time: Duration) -> Int {
+  (F64(amount) * (-time.float_seconds() / lag).exp()).to_int() else panic("it's finite")
+}
+
 pub fn Bench.captures(self) -> List<Int> {
   @events.filter_map(event => if event is :captured(weight) { weight.amount } else { none })
 }

@@ -1,5 +1,5 @@
 import settle { Settings }
-import ./bench { Bench, usual }
+import ./bench { Bench, fading, usual }
 
 test "an empty sensor's drift is corrected quietly, and the next parcel weighs true" {
   sign = each(1, -1)
@@ -75,9 +75,14 @@ test "a load that drifts for minutes is captured once, even if it's then knocked
 test "a load that creeps up to its weight is captured once" {
   lag = each(0.1, 0.5, 1.0, 3.0)
   var bench = Bench()
-  bench.play(40s, time => {
-    2000 - ((2000.0 * (-time.float_seconds() / lag).exp()).to_int() else panic("it's finite"))
-  })
+  bench.play(40s, time => 2000 - fading(2000, lag, time))
+  expect bench.captures().size == 1
+}
 
+test "a load that creeps for minutes is captured once, if it may drift as fast as it may slope" {
+  lag = each(10.0, 20.0)
+  var bench =
+    Bench(Settings { ..usual(), max_drift: usual().max_slope, drift_interval: usual().window })
+  bench.play(200s, time => 2000 - fading(2000, lag, time))
   expect bench.captures().size == 1
 }

@@ -1,6 +1,6 @@
 // Loads that come and go while the pan is still swinging.
 import settle { Settings, Weight }
-import ./bench { Bench, usual }
+import ./bench { Bench, fading, usual }
 
 fn at_rest() -> Bench {
   var bench = Bench()
@@ -92,4 +92,15 @@ test "a swing that comes back to within the tolerance of a load has kept it" {
   for value in [-4000, top, -1000] { bench.hold(value, 110ms) }
   bench.hold(500)
   expect bench.captures().size == captures
+}
+
+test "a sensor that lags needs the debounce after its readings have fallen to empty" {
+  gap = each(830ms, 840ms)
+  var bench = at_rest()
+  bench.hold(12_340)
+
+  // The first empty reading is at 630 ms.
+  bench.play(gap, time => fading(12_340, 0.1, time))
+  bench.hold(12_340)
+  expect bench.captures().size == if gap == 840ms { 2 } else { 1 }
 }

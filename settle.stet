@@ -145,7 +145,7 @@ pub fn Scale.feed(edit self, time: Duration, value: Int) -> Event? fails BadRead
       and distance(@zero, old @zero) <= @settings.max_drift
   }
 
-  // The zero point doesn't move under a container, however light that is.
+  // However light a container is, a level that's as near to it as to zero isn't taken for drift.
   claim if @zero != old @zero and @container != 0 {
     @rest() is some(rest)
       and (rest.level - old @zero).abs() < (rest.level - old @zero - @container).abs()

@@ -1,6 +1,6 @@
 // Tells one load from the next, so that each is captured once, or else reported as missed.
 import ./pile { Pile }
-import ./presence { Presence, Sample, Zone, continued, zone_of }
+import ./presence { Presence, Sample, continued, zone_of }
 import ./settings { Settings }
 import ./units { Base, Value, distance, toward }
 import ./window { Summary }

@@ -1,24 +1,31 @@
 # Notes
 
 ## Open questions
-- **Is a load that creeps undisturbed?** We take any change that's faster than `max_drift` for a real one, so that a slow pour is captured. With the defaults, a slope of three times that can be steady, so a load that takes a minute to creep to its weight is captured several times, against rule 1. Nor is drift followed while the sensor is silent or unsteady. Following any steady slope would stop the first, but a slow pour would then go uncaptured.
-- **Should a parcel that's snatched from on top of a captured load be reported?** It isn't, against rule 6, since it can't be told from a hand that presses on the load. Reporting it would report every press that outlasts `debounce`.
-- **May a hard knock in mid-swing pass for a load that has left or come?** It can keep the readings on one side for longer than `debounce`, or make them turn as a bare pan's would. About 1 in 100 such knocks then gives a report, or gets a load or a tared box captured again, against rules 8 and 9. Waiting for a second swing to agree would need a longer time between loads.
-- **May a heavier container drop the report of a load that has only just come?** It does, against rule 6, if it's set in the load's first 0.4 s or so and the load then leaves within `debounce`. Keeping every report would report a box that's set as the container while it swings.
-- **May a very hard blow pass for a load?** If a parcel is struck or pressed with some 50 times its weight or more before it's captured, the readings can look like a heavy load that was snatched. We then report one, against rule 8, and still capture the parcel once. Ruling that out would need a longer time between loads.
-- **Should a load whose mean wavers across `min_change` count as a load?** It's empty part of the time. It's captured at most once if it's left alone. But a press that outlasts `debounce` may be reported as a missed load, and a press or a knock may get it captured again, against rules 6 and 8. A second one that follows quickly may be taken for the first, against rule 7. Treating it as a load for good would hide the missed loads on a pan with that much dirt on it.
-- **Is a slow sensor worth a better rule for swings?** If the readings are more than 20 ms apart, a heavy load's swing has to die down before the next load, which can take 2 s, and past 25 ms a knock can break rule 8. Doing better would need a setting for how fast the pan swings.
+- **Is a load that creeps undisturbed?** We take any change that's faster than `max_drift` for a real one, so that a slow pour is captured. With the defaults, a slope of three times that can be steady, so a load that takes a minute to creep to its weight is captured several times, against rule 1. Following any steady slope would stop the first, but a slow pour would then go uncaptured.
 
 ## Rules that must always hold
+The limits under a rule are the owner's decisions.
+
 1. A load that nobody disturbs is captured at most once.
+   - A change during a silence may be captured as a new total, since the parcel may have been swapped.
 2. A value is captured only when the readings have stopped swinging and creeping.
 3. A captured value is a whole number of display steps, the nearest to what lies on the sensor, less its container.
 4. The zero point moves only while the readings are steady and near zero. It doesn't move under a tared container, even an empty one.
 5. The zero point is never corrected by more than my limit. The total correction is the distance from the zero point that I gave, so drift that comes and goes doesn't use up the limit.
 6. A load that's taken off before it settles is reported, once, and a load that was captured isn't.
+   - A parcel that's snatched from on top of a captured load isn't reported, since it can't be told from a hand that presses on the load.
+   - A heavier container may drop the report of a load that has only just come, since that load may be the container.
+   - A load whose mean wavers across `min_change` may be reported after its capture, if a press outlasts `debounce`.
 7. A load that follows another after the time that README.md gives is captured or reported in its own right, even if the pan is still swinging. That goes for the contents of a tared container too.
+   - That time is longer if the readings are more than 10 ms apart. Past 20 ms, the swing has to die down first.
+   - A load whose mean wavers across `min_change` may be taken for one like it that has just left.
 8. A load that's only knocked, or that bounces as it lands, is captured once and is never reported as missed.
+   - A hard knock in mid-swing may give a false report or a second capture.
+   - A blow or a press of some 50 times a load's weight or more, before its capture, may be reported as a missed load.
+   - A load whose mean wavers across `min_change` may get a second event if it's touched.
+   - If the readings are more than 25 ms apart, a knock may pass for a load that has left.
 9. Changing the container never captures anything that was captured before and has stayed on the pan.
+   - A hard knock in mid-swing may make a tared box seem to have left, so that it's captured when it's uncovered.
 
 ## Other rules
 - A parcel that's stacked on another is captured as a new total. Taking one off again captures what's left.

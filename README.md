@@ -61,7 +61,15 @@ A load has left once the readings have been empty for `debounce`, or are steady 
 - A large swing can hide a light load. If a load weighs less than a tenth of the one before it, add 0.5 s for each whole factor of ten. Without that it's still captured if it stays, but may not be reported if it's snatched.
 - If a load was pressed down as it was lifted, add the time that the swing takes to shrink to its weight.
 
-Readings can't settle every case. If a load that hasn't been captured yet is struck or pressed with some 50 times its weight or more, that may be reported as a missed load of its own. And a parcel that's left behind by one that much heavier may count as a new load, so it's reported if it leaves before it settles. A hard knock on a pan that's already swinging can pass for a load that has left or come. If the readings are more than 25 ms apart, a knock can pass for a load that has left. That's rare while there are three readings to a swing, and happens to a few knocks in a hundred when there are one or two. A load whose mean wavers across `min_change` counts as empty part of the time, so a knock or a press can give it a second event.
+## Limits
+Readings can't settle every case.
+- A change during a silence may be captured as a new total, since the parcel may have been swapped.
+- A parcel that's snatched from on top of a captured load isn't reported, since it can't be told from a hand that presses on the load.
+- Setting a heavier container may drop the report of a load that has only just come, which is in its first 0.4 s or so with the defaults. That load may have been the container.
+- If a load that hasn't been captured yet is struck or pressed with some 50 times its weight or more, that may be reported as a missed load of its own. And a parcel that's left behind by one that much heavier may count as a new load, so it's reported if it leaves before it settles.
+- A hard knock on a pan that's already swinging can pass for a load that has left or come.
+- Slow sensors need a longer gap between loads, as above. If the readings are more than 25 ms apart, a knock can pass for a load that has left. That's rare while there are three readings to a swing, and happens to a few knocks in a hundred when there are one or two.
+- A load whose mean wavers across `min_change` counts as empty part of the time, so a knock or a press can give it a second event.
 
 ## What's proved
 These hold for any settings. The laws about many calls are in proved.stet and laws/. Here the *base* is the zero point plus the container, and a *clear load* is at least `min_change` plus the tolerance above it.

@@ -1,18 +1,36 @@
 // A scale with a sensor that's read every 10 ms, for tests to put loads on.
 import math { tau }
+import random
 import settle { Event, Scale, Settings }
+import ./rig { far_from_zero }
 
 pub const interval = 10ms
 
 // A step of 10 and a tolerance of 15.
 pub fn usual() -> Settings { Settings(10, 15) }
 
-pub data Bench { scale: Scale, time: Duration = 0s, events: List<Event> = [] }
+pub data Bench {
+  scale: Scale,
+  offset: Int = 0,  // This is added to every reading.
+  time: Duration = 0s,
+  events: List<Event> = [],
+}
 
 pub fn Bench.new(settings: Settings = usual()) -> Bench { Bench { scale: Scale(settings) } }
 
+// The test's values then count from this zero.
+pub fn Bench.with_zero(zero: Int, settings: Settings = usual()) -> Bench {
+  Bench { scale: Scale(Settings { ..settings, zero }), offset: zero }
+}
+
+// Runs the test with a zero of 0, and with a drawn one that's far from it on each side.
+pub fn Bench.with_any_zero(settings: Settings = usual()) -> Bench {
+  var rng = random.new(Random.below(Int.max_value()))
+  Bench.with_zero(each(0, 1, -1) * far_from_zero(edit rng), settings)
+}
+
 pub fn Bench.feed(edit self, value: Int) {
-  if @scale.feed(@time, value) is some(event) { @events.push(event) }
+  if @scale.feed(@time, @offset + value) is some(event) { @events.push(event) }
   @time += interval
 }
 

@@ -1,9 +1,9 @@
-import settle { NotSteady, Settings }
+import settle { Missed, NotSteady, Settings, Weight }
 import ./bench { Bench, interval, swinging, usual }
 
 // The box is captured as a load, since nothing says that it's a container until it's tared.
 fn with_tared_box() -> Bench {
-  var bench = Bench()
+  var bench = Bench.with_any_zero()
   bench.swing(0, 304)
   bench.scale.tare()
   bench
@@ -50,7 +50,7 @@ test "changing the container doesn't capture an undisturbed load again, or repor
 
 test "a container can be set while it's still swinging" {
   (gross, expected): (Int, List<Int>) = each((300, []), (800, [500]))
-  var bench = Bench()
+  var bench = Bench.with_any_zero()
   bench.swing(0, gross, 400ms)
   bench.scale.set_container(300)
   bench.hold(gross)
@@ -121,7 +121,7 @@ test "a report is timed from its own load, however soon that follows a tare" (
 test "a box isn't reported, at whatever point of its swing it's set as the container" {
   was_captured = each(true, false)
   pause = each(0..80)
-  var bench = Bench()
+  var bench = Bench.with_any_zero()
   bench.hold(if was_captured { 300 } else { 0 })
 
   // Neither the knock nor the landing takes the readings back down to empty.
@@ -135,7 +135,7 @@ test "a box isn't reported, at whatever point of its swing it's set as the conta
 }
 
 test "contents aren't reported with the arrival or the peak of a box that was captured" {
-  var bench = Bench()
+  var bench = Bench.with_any_zero()
   bench.hold(2000, 50ms)
   bench.hold(300, 950ms)
   bench.hold(800, 50ms)
@@ -149,7 +149,7 @@ test "contents aren't reported with the arrival or the peak of a box that was ca
 
 test "the lightest contents are captured from a box's first filling, as from its second" {
   contents = each(24, 25, 30, 36)
-  var bench = Bench()
+  var bench = Bench.with_any_zero()
 
   // The noise decides which of the box's readings is held, so try it both ways up.
   sign = each(1, -1)
@@ -174,7 +174,7 @@ test "setting the same container again doesn't lose a report" {
 }
 
 test "a container that's as light as drift isn't taken off twice" {
-  var bench = Bench()
+  var bench = Bench.with_any_zero()
   bench.scale.set_container(10)
   bench.hold(10, 5s)
   bench.hold(510)
@@ -183,14 +183,14 @@ test "a container that's as light as drift isn't taken off twice" {
 
 test "drift is still corrected while a light container is off" {
   drift = each(-4, 4)
-  var bench = Bench()
+  var bench = Bench.with_any_zero()
   bench.scale.set_container(10)
   bench.hold(drift, 2s)
   expect bench.scale.correction() == drift
 }
 
 test "a light container is tared when drift correction is off" {
-  var bench = Bench(Settings { ..usual(), zero_limit: 0 })
+  var bench = Bench.with_any_zero(Settings { ..usual(), zero_limit: 0 })
   bench.hold(10)
   bench.scale.tare()
   bench.hold(10, 5s)
@@ -200,7 +200,7 @@ test "a light container is tared when drift correction is off" {
 
 test "the display comes to 0 after a tare, whatever is left of the limit" {
   (level, zero_limit) = (each(-12..=12), each(0, 3, 100))
-  var bench = Bench(Settings { ..usual(), zero_limit })
+  var bench = Bench.with_any_zero(Settings { ..usual(), zero_limit })
   bench.hold(level)
   bench.scale.tare()
   bench.hold(level, 3s)
@@ -208,7 +208,7 @@ test "the display comes to 0 after a tare, whatever is left of the limit" {
 }
 
 test "setting the next container as a far heavier parcel leaves doesn't lose its report" {
-  var bench = Bench()
+  var bench = Bench.with_any_zero()
   bench.swing(0, 8000, 600ms)
   bench.hold(0, 50ms)
   bench.scale.set_container(300)
@@ -217,9 +217,28 @@ test "setting the next container as a far heavier parcel leaves doesn't lose its
 }
 
 test "a box that's set as the container isn't reported for its own overshoot" {
-  var bench = Bench()
+  var bench = Bench.with_any_zero()
   for value in [300, 600, 300] { bench.hold(value, 150ms) }
   bench.scale.set_container(300)
   bench.hold(300)
   expect bench.events == []
+}
+
+test "a box that's set as the container isn't reported, on a sensor that reads far above 0" {
+  var bench = Bench.with_zero(80_000)
+  bench.hold(0, 2s)
+  bench.hold(300, 400ms)
+  bench.scale.set_container(300)
+  bench.hold(300, 2s)
+  expect bench.events == []
+}
+
+test "a parcel that leaves as a container is set is reported, on a sensor that reads far below 0" {
+  var bench = Bench.with_zero(-80_000)
+  bench.hold(0, 2s)
+  bench.hold(8000, 450ms)
+  bench.scale.set_container(300)
+  bench.hold(0, 2s)
+  expect bench.events
+    == [:missed(Missed { arrived: 2s, peak: Weight { steps: 770, amount: 7700 } })]
 }

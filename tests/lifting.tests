@@ -2,7 +2,7 @@
 import ./bench { Bench }
 
 fn with_box(top: Int = 300, under: Int = 0) -> Bench {
-  var bench = Bench()
+  var bench = Bench.with_any_zero()
   bench.scale.set_container(under)
   bench.hold(top)
   bench.scale.tare()

@@ -15,14 +15,20 @@ pub data Rig {
 }
 
 pub fn Rig.new(seed: u64) -> Rig {
-  var rng = random.new(seed)
+  var rng = random.new(seed), zeros = random.stream(seed, 1)
+  zero = far_from_zero(edit zeros) * if zeros.chance(0.5) { 1 } else { -1 }
   Rig {
-    scale: Scale(Settings { ..Settings(10, 15), zero: 80_000 }),
+    scale: Scale(Settings { ..Settings(10, 15), zero }),
     interval: 1ms * rng.between(4, 25),
     hertz: 3.0 + 4.0 * rng.float(),
     drift_per_second: rng.float() - 0.5,
     rng,
   }
+}
+
+// From 80,000 to some 10^16, with as many small numbers as large ones.
+pub fn far_from_zero(edit rng: random.Rng) -> Int {
+  rng.between(80_000, 800_000) * 10.pow(rng.below(11))
 }
 
 // A rig that's read every 10 ms and doesn't drift.
@@ -36,8 +42,13 @@ pub fn Rig.with_any_settings(seed: u64) -> Rig {
   var rig = Rig.without_drift(seed)
   step = rig.rng.between(1, 5) * 2.pow(rig.rng.below(8))
   settings = Settings(step, rig.rng.between(0, 4 * step))
-  rig.scale = Scale(Settings { ..settings, zero: 80_000, window: 1ms * rig.rng.between(200, 1500) })
+  rig.use_settings(Settings { ..settings, window: 1ms * rig.rng.between(200, 1500) })
   rig
+}
+
+// Starts a new scale with these settings, and the rig's own zero.
+pub fn Rig.use_settings(edit self, settings: Settings) {
+  @scale = Scale(Settings { ..settings, zero: @scale.settings.zero })
 }
 
 // How far the noise goes either way, which is 4 at the usual tolerance.
@@ -97,7 +108,7 @@ pub fn Rig.bear(edit self, load: Int, length: Duration) -> List<Event> {
     @time += gap
     level = @position + @drift_per_second * @time.float_seconds()
     noise = @rng.between(-@noise(), @noise())
-    value = 80_000 + (level.round().to_int() else panic("the pan is stable")) + noise
+    value = @scale.settings.zero + (level.round().to_int() else panic("the pan is stable")) + noise
     if @scale.feed(@time, value) is some(event) { events.push(event) }
   }
 

@@ -1,5 +1,5 @@
 // What's captured when a container is cleared, or set to something lighter.
-import settle { Scale, Settings }
+import settle { Settings }
 import ./bench { Bench, interval, swinging }
 import ./rig { Rig }
 
@@ -8,7 +8,7 @@ fn Bench.hold_each(edit self, values: [Int]) {
 }
 
 fn with_tared_box() -> Bench {
-  var bench = Bench()
+  var bench = Bench.with_any_zero()
   bench.hold_each([0, 300])
   bench.scale.tare()
   bench
@@ -41,7 +41,7 @@ test "a box isn't captured again after many fillings, or under a lighter contain
 }
 
 test "a box that the container always hid is captured, even after its contents were" {
-  var bench = Bench()
+  var bench = Bench.with_any_zero()
   bench.scale.set_container(300)
   bench.hold_each([0, 300, 800, 300])
   bench.scale.set_container(0)
@@ -51,7 +51,7 @@ test "a box that the container always hid is captured, even after its contents w
 
 test "a light box stays known through the swing that heavy contents leave" {
   box = each(25, 100, 300)
-  var bench = Bench()
+  var bench = Bench.with_any_zero()
   bench.hold(box)
   bench.scale.tare()
   bench.swing(box, box + 30_000)
@@ -115,7 +115,7 @@ test "under a heavy container, a box's drift isn't a new load, and a parcel isn'
 }
 
 test "a box isn't forgotten because noise makes it look like an empty sensor" {
-  var bench = Bench()
+  var bench = Bench.with_any_zero()
   bench.play(2s, time => 22 + time / 10ms % 9)
   bench.scale.tare()
   bench.hold_each([526, 26])
@@ -139,7 +139,7 @@ test "a very light box isn't forgotten as the pan swings about it" {
 
 test "the lightest box isn't forgotten because a swing's middle is out by one" {
   var rig = Rig { ..Rig.without_drift(0), hertz: 6.935 }
-  rig.scale = Scale(Settings { ..Settings(5, 0), zero: 80_000 })
+  rig.use_settings(Settings(5, 0))
   expect rig.bear(10, 3s) is [:captured(_)]
   rig.scale.tare()
   for contents in 180..220 {
@@ -152,7 +152,7 @@ test "the lightest box isn't forgotten because a swing's middle is out by one" {
 }
 
 test "a light tray isn't forgotten when a heavy jar that was tared with it is lifted" {
-  var bench = Bench()
+  var bench = Bench.with_any_zero()
   bench.hold_each([60, 30_060])
   bench.scale.tare()
   bench.swing(30_060, 60)
@@ -162,7 +162,7 @@ test "a light tray isn't forgotten when a heavy jar that was tared with it is li
 }
 
 test "a box isn't forgotten under a container that's raised a little at a time" {
-  var bench = Bench()
+  var bench = Bench.with_any_zero()
   bench.hold(60)
   for at in 1..=4 {
     bench.scale.set_container(15 * at)
@@ -209,7 +209,7 @@ test "a slow pour under a heavy container isn't swallowed as the box's drift" {
 }
 
 test "the lightest box isn't forgotten when its readings dip by the tolerance" {
-  var bench = Bench()
+  var bench = Bench.with_any_zero()
   bench.hold(25)
   bench.scale.tare()
   bench.hold(10, 300ms)

@@ -246,6 +246,15 @@ pub fn Scale.set_container(edit self, container: Offset) {
   claim @container == container and @zero == old @zero
   claim identical(@window, old @window) and @loads.pile.size() == (old @loads.pile).size()
 
+  // An unsettled load is still due a report, unless the container is heavier than before and the
+  // load hasn't kept up a clear load above it.
+  claim if old @loads.unsettled is some(visit) and container > old @container {
+    is_clear = visit.sustained - @zero - container >= @settings.min_change + @settings.tolerance
+    @loads.unsettled == if is_clear { visit } else { none }
+  } else {
+    @loads.unsettled == old @loads.unsettled
+  }
+
   // What's swinging on the sensor may be this container, which would now seem to have been taken
   // off.
   if container > @container { @loads.forget_unsettled_under(@zero + container, @settings) }

@@ -1,4 +1,4 @@
-import settle { Missed, NotSteady, Settings, Weight }
+import settle { Event, Missed, NotSteady, Settings, Weight }
 import ./bench { Bench, interval, swinging, usual }
 
 // The box is captured as a load, since nothing says that it's a container until it's tared.
@@ -241,4 +241,15 @@ test "a parcel that leaves as a container is set is reported, on a sensor that r
   bench.hold(0, 2s)
   expect bench.events
     == [:missed(Missed { arrived: 2s, peak: Weight { steps: 770, amount: 7700 } })]
+}
+
+test "a heavier container keeps a load's report only if that was a clear load above it" {
+  gross = each(324, 325, 330, 339, 340)
+  var bench = Bench.with_any_zero()
+  bench.hold(0, 2s)
+  bench.hold(gross, 400ms)
+  bench.scale.set_container(300)
+  bench.hold(300, 2s)
+  report = Event.missed(Missed { arrived: 2s, peak: Weight { steps: 4, amount: 40 } })
+  expect bench.events == if gross == 340 { [report] } else { [] }
 }

@@ -1,12 +1,14 @@
 # Notes
 
 ## Open questions
-- **Is a load that creeps undisturbed?** We take any change that's faster than `max_drift` for a real one, so that a slow pour is captured. With the defaults, a slope of three times that can be steady, so a load that takes a minute to creep to its weight is captured several times, against rule 1. Following any steady slope would stop the first, but a slow pour would then go uncaptured.
+- **Is a slow rise just after a tare the container's creep, or its contents?** The ticket asks both that creep is captured once and that a load in a tared container has its first capture as before, and the readings can be the same. If the mean has moved by more than half of `max_drift` since the last jump, we take the rise for creep, so a slow pour that begins then isn't captured. Otherwise we take it for contents, so a container that's tared before its creep shows may give one false capture.
 
 ## Rules that must always hold
 The limits under a rule are the owner's decisions.
 
-1. A load that nobody disturbs is captured at most once.
+1. A load that nobody disturbs is captured at most once, even if it creeps. After a jump, a load is captured at most once until there's another jump or the readings have stood still, as README.md defines those.
+   - Noise can make a jump.
+   - Once the readings have stood still, a change that's faster than `max_drift` is a real one.
    - A change during a silence may be captured as a new total, since the parcel may have been swapped.
 2. A value is captured only when the readings have stopped swinging and creeping.
 3. A captured value is a whole number of display steps, the nearest to what lies on the sensor, less its container.
@@ -20,16 +22,23 @@ The limits under a rule are the owner's decisions.
    - That time is longer if the readings are more than 10 ms apart. Past 20 ms, the swing has to die down first.
    - A load whose mean wavers across `min_change` may be taken for one like it that has just left.
 8. A load that's only knocked, or that bounces as it lands, is captured once and is never reported as missed.
+   - A knock is a jump, so a load that's still creeping may be captured once more.
    - A hard knock in mid-swing may give a false report or a second capture.
    - A blow or a press of some 50 times a load's weight or more, before its capture, may be reported as a missed load.
    - A load whose mean wavers across `min_change` may get a second event if it's touched.
    - If the readings are more than 25 ms apart, a knock may pass for a load that has left.
 9. Changing the container never captures anything that was captured before and has stayed on the pan.
    - A hard knock in mid-swing may make a tared box seem to have left, so that it's captured when it's uncovered.
+10. Something that's put on a creeping load is captured, as a new total. Changes are measured from where the load had crept to, and all that it crept counts as captured.
+    - A slow pour that begins before the readings have stood still passes for creep.
+11. The rule for creep never delays a load's first capture, even in a tared container, or any capture of a pour that starts from standing still and makes no jump.
+12. What the bare sensor reads makes no difference to the events, if I've given it as `zero`.
 
 ## Other rules
 - A parcel that's stacked on another is captured as a new total. Taking one off again captures what's left.
 - A weight that's exactly between two steps is rounded away from zero. The mean is first rounded to a whole unit.
+- A load that's taken off too gently for a jump has still left, so the next one has its own capture.
+- Once the readings have stood still, a tared container that drifts by `min_change` may be captured as contents. That takes a touch, or a tolerance that's less than `max_drift` plus the noise.
 - A load that's already on the sensor when the readings begin is captured.
 - A load is reported as missed only if it reads at least `min_change` plus the tolerance at some time after it has outlasted `debounce`. Noise could make a lighter one seem to come and go.
 - With few readings in a window, noise now and then passes for a slope, so a scale at rest may be unsteady for a moment and refuse to tare.

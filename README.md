@@ -39,16 +39,27 @@ Set the tolerance a little above the noise, from its lowest reading to its highe
 |-|-|-|
 | `window` | 500 ms | Steady readings have stayed within the tolerance for at least this long, and for at least five readings. A silence counts for no more than a quarter of it. |
 | `max_slope` | half the tolerance | They also rise or fall by no more than this across the window. |
-| `min_change` | a step, plus the tolerance or another step if that's more | The lightest load. A captured load is captured again, as a new total, if all of a steady window is this far from it. If it has become the container, its contents only have to be this heavy, and more than the tolerance from it. It must be at least the tolerance plus a step. |
+| `min_change` | a step, plus the tolerance or another step if that's more | The lightest load. A captured load is captured again, as a new total, if all of a steady window is this far from it, unless that's creep. If it has become the container, its contents only have to be this heavy, and more than the tolerance from it. It must be at least the tolerance plus a step. |
 | `debounce` | 200 ms | A load has come or gone once the readings have said so for this long, or are steady. Make it longer than half a swing of your sensor. A swinging pan needs more than this between loads, as below. |
 | `zero` | 0 | What the bare sensor reads. |
 | `zero_limit` | 10 steps | The zero point is never corrected by more than this. 0 turns correction off. |
 | `zero_band` | a step | A steady level this near the zero point is drift. It must be less than `min_change`. |
-| `max_drift`, `drift_interval` | half a step, 1 s | How fast the zero point, and a captured load, may drift. Lower the rate if you add material more slowly than this. |
+| `max_drift`, `drift_interval` | half a step, 1 s | How fast the zero point, and a captured load, may drift. Lower the rate if you add material more slowly than this. They also say when the readings have stood still, as below. |
 
-A load that creeps faster than `max_drift` allows, but slowly enough to be steady, is captured again and again, as a slow pour is. To prevent that, set `max_drift` and `drift_interval` to `max_slope` and `window`. The lower those slopes are, the nearer to its final weight the load is captured.
+Halves in the defaults are rounded up. Settings that break a "must" are a mistake in the calling program, and panic.
 
-Halves are rounded up. Settings that break a "must" are a mistake in the calling program, and panic.
+## Creep
+Some loads go on creeping after they're steady enough to capture. **After a jump, a load is captured at most once, until there's another jump or the readings have stood still.**
+- A *jump* is when the readings in the window spread by at least `min_change`. The start of the readings counts as one.
+- They've *stood still* once they're steady, and their mean has moved by no more than half of `max_drift` over at least `drift_interval`. With the defaults, that's within 2 s of when they stop.
+- Later changes are measured from where the load had crept to, and all that it crept counts as captured. Something that's put on it makes a jump, and is captured as a new total.
+- A load is still first captured as soon as it's steady. The lower `max_slope` is, the nearer that is to its final weight.
+
+Readings can't always tell creep from a pour, so the rule has limits.
+- **A slow pour that begins before the readings have stood still passes for creep,** and isn't captured. Pause before you pour, or shorten `drift_interval` so that they stand still sooner, and lower `max_drift` in proportion.
+- **Noise can make a jump,** and so allow another capture, as a knock does. Raise `min_change`, or lower `max_slope` so that the first capture waits until the creep adds less to the spread. That matters most if the tolerance is several steps, or the window has few readings.
+- A change that begins from standing still with no jump is taken for a pour, even if it's creep. It's captured again and again if it's faster than `max_drift`.
+- If a container is tared before the readings have stood still, a slow rise is taken for its creep if the mean has moved by more than half of `max_drift` since the jump. Otherwise it's taken for contents.
 
 ## Between loads
 A load has left once the readings have been empty for `debounce`, or are steady and empty. Empty means less than `min_change` above the zero point and the container.

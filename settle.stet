@@ -166,17 +166,19 @@ pub fn Scale.feed(edit self, time: Duration, value: Int) -> Event? fails BadRead
   @window.add(time, reading.value)
   swing = @swings.add(reading.value, @settings.tolerance)
 
+  summary = @window.summary()
   sample = Sample {
     time,
     value: reading.value,
     zero: @zero,
     base: @base(),
-    rest: @rest(),
+    rest: @if_steady(summary),
     floor: @window.lowest(),
     swing,
     sustained: @window.floor_since(time - @settings.debounce),
   }
 
+  if summary is some(window) { @loads.follow_creep(sample, window, @settings) }
   change = @loads.watch(sample, @settings) else {
     @follow_drift(sample)
     return none
@@ -287,8 +289,10 @@ fn Scale.is_near_zero(self, rest: Summary) -> Bool {
 fn Scale.is_past(self, time: Duration) -> Bool { @latest is some(latest) and time < latest.time }
 
 // The window's summary, if it's steady.
-fn Scale.rest(self) -> Summary? {
-  summary = try @window.summary()
+fn Scale.rest(self) -> Summary? { @if_steady(@window.summary()) }
+
+fn Scale.if_steady(self, window: Summary?) -> Summary? {
+  summary = try window
   is_small =
     summary.high - summary.low <= @settings.tolerance and summary.slope <= @settings.max_slope
   if is_small { summary } else { none }

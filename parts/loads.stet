@@ -1,4 +1,5 @@
 // Tells one load from the next, so that each is captured once, or else reported as missed.
+import ./creep { Creep }
 import ./pile { Pile }
 import ./presence { Presence, Sample, continued, zone_of }
 import ./settings { Settings }
@@ -25,13 +26,14 @@ pub type Loads {
   pub readonly unsettled: Visit? = none,
   pub readonly pile: Pile,
   pub readonly presence: Presence,
+  pub readonly creep: Creep,
 
   // This watches for a load that's more than a lighter container could uncover.
   above_pile: Presence,
 }
 
 pub fn Loads.new(base: Base) -> Loads {
-  Loads { pile: Pile(base), presence: Presence(), above_pile: Presence() }
+  Loads { pile: Pile(base), presence: Presence(), creep: Creep(), above_pile: Presence() }
 }
 
 pub fn Loads.watch(edit self, sample: Sample, settings: Settings) -> Change? {
@@ -118,13 +120,14 @@ pub fn Loads.watch(edit self, sample: Sample, settings: Settings) -> Change? {
     @held = sample.value
     @unsettled = none
     @pile.add(sample, settings)
+    @creep.note_capture(sample.base)
     return :settled(rest)
   }
 
   may_be_pile = @pile.is_uncovering(sample.base) and on_top is not some(:loaded(_))
   match try finding {
     :empty => return :left_early(try @leave(sample, settings))
-    :loaded(run) => if load is none and not may_be_pile {
+    :loaded(run) => if load is none and not may_be_pile and not @creep.is_creeping() {
       @unsettled = Visit {
         since: run.since,
         peak: run.peak,
@@ -149,6 +152,23 @@ pub fn Loads.uncover(
   was_captured = @pile.uncover(rest.borne_out(value), base, settings)
   if was_captured { @held = value }
   was_captured
+}
+
+// Keeps a creeping load inside the window, where it can't seem to have changed. It's moved no
+// further than that, so as not to follow noise, or the start of a jump.
+pub fn Loads.follow_creep(edit self, sample: Sample, window: Summary, settings: Settings) {
+  proved require @pile.is_spaced(settings)
+
+  @creep.watch(sample.time, window, sample.rest is not none, settings)
+  if not @creep.is_creeping() { return }
+
+  if @held?.clamp(window.low, window.high) is some(crept_to)
+      and @creep.goes_on_at(crept_to, sample.base, settings) {
+    @held = crept_to
+    @pile.raise_to(window.low, settings)
+  } else {
+    @creep.end()
+  }
 }
 
 // Keeps up with a captured load's drift, which would otherwise add up to a real change.
@@ -205,8 +225,14 @@ fn Loads.captured_load(self, base: Base, settings: Settings) -> Value? {
 fn Loads.leave(edit self, sample: Sample, settings: Settings) -> Visit? {
   proved require @pile.is_spaced(settings)
 
-  // Noise alone can make a very light load look like an empty sensor.
-  if @held is some(held) and distance(held, sample.value) > settings.tolerance { @held = none }
+  // Noise alone can make a very light load look like an empty sensor, and a container can hide one
+  // that's creeping.
+  if @held is some(held)
+      and distance(held, sample.value) > settings.tolerance
+      and not @creep.goes_on_at(sample.value, sample.base, settings) {
+    @held = none
+  }
+
   @pile.cut_to(max(@pile.cover, @held else @pile.cover), settings)
   @unsettled.take()
 }

@@ -153,6 +153,19 @@ pub fn Pile.follow(edit self, value: Value, settings: Settings) {
   }
 }
 
+// Notes that the top of the pile has crept up to this level, if it was lower.
+pub fn Pile.raise_to(edit self, level: Value, settings: Settings) {
+  proved require @is_spaced(settings)
+
+  claim @is_spaced(settings) and @size() == (old self).size()
+  claim every at, layer in @layers {
+    before = (old @layers)[at]
+    layer.bottom == before.bottom and before.top <= layer.top <= max(before.top, level)
+  }
+
+  if edit @layers.last() is some(layer) { layer.top = max(layer.top, level) }
+}
+
 // The base that a load has to be above, to be sure that it's no part of the pile coming into view.
 pub spec fn Pile.hidden_up_to(self, base: Base) -> Int {
   if @is_uncovering(base) { @cover } else { base }

@@ -1,7 +1,7 @@
 // Loads that go on creeping after they've landed.
 import random
-import settle { Event, Weight }
-import ./bench { Bench, interval }
+import settle { Event, Settings, Weight }
+import ./bench { Bench, interval, swinging, usual }
 
 // What a load reads as it creeps up to 2000, with a time constant in seconds.
 fn creep(time: Duration, lag: F64 = 8.0) -> Int {
@@ -55,4 +55,138 @@ test "a pour onto a load that has stood still is captured" {
   bench.play(5s, time => 1000 + time / 50ms)
   bench.hold(1100, 3s)
   expect bench.captures() == [1000, 1100] and bench.missed_count() == 0
+}
+
+// Adds 40 in two halves, each of which is too much to be steady and too little for a jump.
+fn Bench.sprinkle_on(edit self, level: Int) {
+  @hold(level + 20, 700ms)
+  @hold(level + 40, 700ms)
+}
+
+test "the start of the readings is a jump, and standing still takes a whole interval" {
+  length = each(1520ms, 1530ms)
+  var bench = Bench()
+
+  // The window is first full at 520 ms.
+  bench.hold(1000, length)
+  bench.sprinkle_on(1000)
+  expect bench.captures() == if length == 1530ms { [1000, 1040] } else { [1000] }
+}
+
+test "readings have stood still if their mean has moved by no more than half of max_drift" {
+  (moved, max_drift) = (each(-3, -2, 2, 3), each(3, 4, 5, 6))
+  var bench = Bench(Settings { ..usual(), max_drift })
+  bench.hold(1000 - moved, 530ms)
+  bench.hold(1000)
+  bench.sprinkle_on(1000)
+  expect bench.captures().size == if 2 * moved.abs() <= max_drift { 2 } else { 1 }
+}
+
+test "readings that aren't steady haven't stood still, whatever their mean does" {
+  wobble = each(7, 8)
+  var bench = Bench()
+  bench.hold(1000, 700ms)
+  bench.play(3s, time => 1000 + wobble - time / interval % 2 * 2 * wobble)
+  bench.hold(1010, 100ms)
+  bench.sprinkle_on(995)
+  bench.sprinkle_on(1035)
+  expect bench.captures().size == if wobble == 7 { 3 } else { 1 }
+}
+
+test "readings stand still within two seconds of when a creep stops" {
+  length = 10ms * each(300..400)
+  var bench = bare()
+  bench.play(length, time => 1000 + time / 80ms)
+  level = 1000 + length / 80ms
+  bench.hold(level, 2s)
+  expect bench.captures().size == 1
+  bench.sprinkle_on(level)
+  expect bench.captures().size == 2
+}
+
+test "a spread of min_change is a jump, which allows just one more capture" {
+  spike = each(24, 25)
+  var bench = bare()
+  bench.hold(1000, 700ms)
+  bench.feed(1000 + spike)
+  bench.play(30s, time => 1000 + time / 80ms)
+  expect bench.captures().size == if spike == 25 { 2 } else { 1 }
+}
+
+test "a change is measured from where the load had crept to, before or after it stands still" {
+  (direction, change, pause) = (each(1, -1), each(-25, -24, 24, 25), each(700ms, 3s))
+  var bench = bare()
+  bench.play(10s, time => 1000 + direction * (time / 100ms))
+  bench.hold(1000 + direction * 100, pause)
+  bench.hold(1000 + direction * 100 + change)
+  expect bench.captures().size == if change.abs() == 25 { 2 } else { 1 }
+}
+
+test "parcels that creep alike are each captured once, with no rest between them" {
+  var bench = bare()
+  for _ in 0..3 {
+    bench.play(each(1s, 6s), time => 1000 + time / 80ms)
+    bench.hold(0, 300ms)
+  }
+
+  expect bench.captures() == [1000, 1000, 1000] and bench.missed_count() == 0
+}
+
+test "a creep that's tared as it's captured isn't taken for contents, or reported" {
+  var bench = bare()
+  while bench.events.is_empty() { bench.feed(creep(bench.time - 2s)) }
+  bench.scale.tare()
+
+  // This is too fast to be steady, and too slow for a jump.
+  level = creep(bench.time - 2s)
+  bench.play(3s, time => level + time / 30ms)
+  bench.hold(level + 100, 3s)
+  bench.hold(0)
+  expect bench.events == [first_capture]
+}
+
+test "a slow pour has its first capture on time, though the box was tared as soon as it could be" {
+  var bench = bare()
+  while bench.events.is_empty() { bench.feed(swinging(0, 300, bench.time - 2s)) }
+  bench.scale.tare()
+  while bench.scale.weight()?.amount != 30 and bench.time < 1m {
+    bench.feed(300 + (bench.time - 3s) / 80ms)
+  }
+
+  expect bench.captures() == [300, 30]
+}
+
+test "a light load that gently takes the place of another is captured" {
+  var bench = bare()
+  bench.hold(40, 700ms)
+  for level in [20, 0, 20, 40] { bench.hold(level, 700ms) }
+  expect bench.captures() == [40, 40]
+}
+
+test "each capture of a pour from standing still comes as if nothing could creep" {
+  (under, expected): (Int, List<Int>) = each((0, [30, 70, 110]), (1000, [1000, 1050, 1100]))
+  var bench = bare()
+  bench.hold(under, 2s)
+  bench.play(12s, time => under + time / 80ms)
+  expect bench.captures() == expected
+}
+
+test "a shorter interval lets a pour begin sooner" {
+  drift_interval = each(400ms, 1s)
+  var bench = Bench(Settings { ..usual(), max_drift: 2, drift_interval })
+  bench.hold(1000)
+  bench.sprinkle_on(1000)
+  expect bench.captures().size == if drift_interval == 400ms { 2 } else { 1 }
+}
+
+test "a higher min_change or a lower max_slope keeps noise from making a jump" {
+  (min_change, max_slope, captures) = each((25, 8, 2), (35, 8, 1), (25, 3, 1))
+  var bench = Bench(Settings { ..usual(), min_change, max_slope })
+
+  // There's a burst of noise just after the load would usually be captured.
+  bench.play(
+    100s,
+    time => creep(time) + if 23s <= time < 24s { time / interval % 2 * 18 } else { 0 },
+  )
+  expect bench.captures().size == captures
 }

@@ -29,7 +29,7 @@ The limits under a rule are the owner's decisions.
    - If the readings are more than 25 ms apart, a knock may pass for a load that has left.
 9. Changing the container never captures anything that was captured before and has stayed on the pan.
    - A hard knock in mid-swing may make a tared box seem to have left, so that it's captured when it's uncovered.
-10. Something that's put on a creeping load is captured, as a new total. Changes are measured from where the load had crept to, and all that it crept counts as captured.
+10. Something that's put on a creeping load is captured, as a new total. Changes are measured from where the load had crept to when it was last steady, and all that it crept counts as captured.
     - A slow pour that begins before the readings have stood still passes for creep.
 11. The rule for creep never delays a load's first capture, even in a tared container, or any capture of a pour that starts from standing still and makes no jump.
 12. What the bare sensor reads makes no difference to the events, if I've given it as `zero`.

@@ -52,7 +52,7 @@ Halves in the defaults are rounded up. Settings that break a "must" are a mistak
 Some loads go on creeping after they're steady enough to capture. **After a jump, a load is captured at most once, until there's another jump or the readings have stood still.**
 - A *jump* is when the readings in the window spread by at least `min_change`. The start of the readings counts as one.
 - They've *stood still* once they're steady, and their mean has moved by no more than half of `max_drift` over at least `drift_interval`. With the defaults, that's within 2 s of when they stop.
-- Later changes are measured from where the load had crept to, and all that it crept counts as captured. Something that's put on it makes a jump, and is captured as a new total.
+- Later changes are measured from where the load had crept to when it was last steady, and all that it crept counts as captured. Something that's put on it makes a jump, and is captured as a new total.
 - A load is still first captured as soon as it's steady. The lower `max_slope` is, the nearer that is to its final weight.
 
 Readings can't always tell creep from a pour, so the rule has limits.
@@ -95,7 +95,7 @@ These hold for any settings. The laws about many calls are in proved.stet and la
 - **An undisturbed load is captured at most once.** That covers any readings that stay within one tolerance of each other, whatever came before them, and however the container is changed meanwhile.
 - **A box that stays isn't captured again,** however it's filled, emptied or knocked, and however the container is changed. The exception is unstacking, when something has rested on it since it was last captured or hidden by a container. The box alone has to read at least `min_change`, and within one tolerance. The proof stops if the pan rests below that, if a reading falls to what was empty before the box came, or if one is empty while no container hides the box.
 - A steady load is captured if the reading and the mean are both at least `min_change` above the base, unless the scale is still holding an earlier capture, or a lighter container has uncovered one since it was last steady. A pan that's steady and empty lets go of that capture, unless it's within the tolerance of the reading.
-- **Once the pan has been bare, a clear load is captured if it comes to rest, and reported if it stays for `debounce` and leaves first.** It has stayed if a reading shows it after `debounce` with no empty one. Bare means more than the tolerance short of `min_change`, with readings that are steady or have been empty for `debounce`. The report comes no later than when the readings are next steady and empty, or have been empty for `debounce`. The proof starts at any steady reading, and stops where the container changes or the zero point moves. It leaves out a load that first rests at less than a clear load.
+- **Once the pan has been bare, a clear load is captured if it comes to rest, and reported if it stays for `debounce` and leaves first.** It has stayed if a reading shows it after `debounce` with no empty one. Bare means more than the tolerance short of `min_change`, with readings that are steady or have been empty for `debounce`. The report comes no later than when the readings are next steady and empty, or have been empty for `debounce`. The proof starts at any steady reading, and stops where the container changes or the zero point moves. It leaves out a load that first rests at less than a clear load, and a start under a container that was set or tared while its load was still creeping.
 
 **Missed loads**
 - **A load is reported at most once, and a captured one isn't.** That is, a reported load arrived after the last capture, later than the last reported load did, and at least `debounce` before its report. Since the last event, the readings have shown a clear load, and then fallen to empty or come to rest. This covers any changes of container, and readings whose times all differ. That a knock or a swing doesn't pass for a new load is only tested.

@@ -76,8 +76,11 @@ pub type Scale {
   claim distance(@zero, @settings.zero) <= @settings.zero_limit
   claim @window.length == @settings.window
   claim @loads.pile.is_spaced(@settings)
+  claim if @loads.creep.is_creeping() { @window.is_full() }
   claim if @latest is some(latest) {
-    @window.has_nothing_after(latest.time) and @loads.has_nothing_after(latest.time, @settings)
+    @window.ends_with(latest.value)
+      and @window.has_nothing_after(latest.time)
+      and @loads.has_nothing_after(latest.time, @settings)
   } else {
     @window.is_empty() and @loads.presence.run is none and @loads.unsettled is none
   }
@@ -137,6 +140,15 @@ pub fn Scale.feed(edit self, time: Duration, value: Int) -> Event? fails BadRead
   }
 
   claim if succeeds and @rest() is some(rest) { @loads.pile.has_nothing_above(rest.high) }
+
+  // Creep begins only with a capture.
+  claim if succeeds and @loads.creep.phase is :creeping(above) {
+    if result is some(:captured(_)) {
+      above == @base()
+    } else {
+      old @loads.creep.phase == :creeping(above)
+    }
+  }
 
   claim if @zero != old @zero {
     @rest() is some(rest)
@@ -340,6 +352,10 @@ internal spec fn Scale.has_followed_drift_since(self, time: Duration) -> Bool {
 }
 
 internal spec fn Scale.latest_time(self) -> Duration? { @latest?.time }
+
+internal spec fn Scale.reads_empty(self) -> Bool {
+  @latest is some(latest) and latest.value - @zero - @container < @settings.min_change
+}
 
 internal spec fn Scale.window_now(self) -> Window { @window }
 

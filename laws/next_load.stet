@@ -8,12 +8,15 @@ part of proved
 // A load has come if a reading is at least `min_change` plus the tolerance, and none has been empty
 // for `debounce`. It has gone once they've all been empty for that long. Steady readings needn't
 // wait. Before it comes, the pan has to be bare in the same way, and more than the tolerance short
-// of `min_change`.
+// of `min_change`. The readings mustn't begin under a container that's still creeping, since a slow
+// pour into that passes for creep.
 pub fn is_each_load_noticed(
   edit scale: Scale,
   first: (Duration, Value),
   readings: [(Duration, Value)],
 ) -> Bool {
+  proved require not scale.loads_now().creep.is_hidden_by(scale.zero + scale.container)
+
   claim if succeeds { result }
 
   zero = scale.zero
@@ -86,5 +89,7 @@ spec fn Onlooker.agrees_with(self, scale: Scale) -> Bool {
     and loads.pile.cover == base
     and (if @is_empty is some(is_empty) { loads.has_run(is_empty, @since, base, scale.settings) })
     and (@stage == :unknown or loads.holds_no_load(base, scale.settings))
+    and not loads.creep.is_hidden_by(base)
+    and (@stage == :unknown or not loads.creep.is_creeping() or scale.reads_empty())
     and (@stage != :loaded or loads.unsettled is not none)
 }

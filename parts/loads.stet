@@ -48,7 +48,9 @@ pub fn Loads.watch(edit self, sample: Sample, settings: Settings) -> Change? {
 
   // A load is found when it has outlasted the debounce, and is kept until there's an event.
   spec zone = zone_of(sample.value, sample.base, settings)
-  spec is_ready = old @pile.cover == sample.base and (old self).holds_no_load(sample.base, settings)
+  spec is_ready = old @pile.cover == sample.base
+    and (old self).holds_no_load(sample.base, settings)
+    and not (old @creep).is_creeping()
   claim @presence.run == continued(old @presence.run, sample, settings)
   claim if is_ready and result is not some(:settled(_)) {
     @holds_no_load(sample.base, settings) and (zone != :heavy or sample.rest is none)
@@ -60,9 +62,17 @@ pub fn Loads.watch(edit self, sample: Sample, settings: Settings) -> Change? {
     @unsettled is not none
   }
 
-  // An empty pan lets go of its load.
+  // An empty pan lets go of its load, unless that's creeping under the container.
   claim if zone == :empty and @has_lasted(sample, settings) {
-    @unsettled is none and @holds_nothing_but(sample.value, settings)
+    @unsettled is none
+      and (@holds_nothing_but(sample.value, settings)
+        or (@held == old @held and @creep.is_hidden_by(sample.base)))
+  }
+
+  claim if result is some(:settled(_)) and old @creep.phase == :landing {
+    @creep.phase == :creeping(sample.base)
+  } else {
+    @creep.phase == old @creep.phase
   }
 
   claim @pile.cover
@@ -154,18 +164,39 @@ pub fn Loads.uncover(
   was_captured
 }
 
-// Keeps a creeping load inside the window, where it can't seem to have changed. It's moved no
+// Keeps a creeping load inside a steady window, where it can't seem to have changed. It's moved no
 // further than that, so as not to follow noise, or the start of a jump.
 pub fn Loads.follow_creep(edit self, sample: Sample, window: Summary, settings: Settings) {
-  proved require @pile.is_spaced(settings)
+  proved require @pile.is_spaced(settings), window.low <= sample.value <= window.high
+
+  claim @pile.is_spaced(settings) and @pile.size() == (old @pile).size()
+  claim every bottom: Int {
+    every top: Int {
+      if (old self).remembers(bottom, top) { @remembers(bottom, top) }
+    }
+  }
+
+  claim if old @held is some(before) {
+    @held is some(held) and min(before, sample.value) <= held <= max(before, sample.value)
+  } else {
+    @held is none
+  }
+
+  claim if @creep.is_creeping() { @creep.phase == old @creep.phase }
+  claim if @creep.is_creeping() and sample.rest is not none {
+    @held is some(held) and window.low <= held <= window.high
+  } else {
+    @held == old @held
+  }
 
   @creep.watch(sample.time, window, sample.rest is not none, settings)
   if not @creep.is_creeping() { return }
 
-  if @held?.clamp(window.low, window.high) is some(crept_to)
-      and @creep.goes_on_at(crept_to, sample.base, settings) {
-    @held = crept_to
-    @pile.raise_to(window.low, settings)
+  // Readings that aren't steady may be a hand on the load, and say nothing of where it would rest.
+  crept_to = if sample.rest is none { @held } else { @held?.clamp(window.low, window.high) }
+  if crept_to is some(level) and @creep.goes_on_at(level, sample.base, settings) {
+    @held = level
+    if sample.rest is not none { @pile.raise_to(window.low, settings) }
   } else {
     @creep.end()
   }

@@ -133,6 +133,12 @@ pub spec fn Window.has_nothing_after(self, time: Duration) -> Bool {
   every slice in @slices { slice.start <= time }
 }
 
+pub spec fn Window.ends_with(self, value: Int) -> Bool {
+  @slices.last() is some(open) and open.low <= value <= open.high
+}
+
+pub spec fn Window.is_full(self) -> Bool { @slices.size == slice_count }
+
 pub spec fn Window.is_empty(self) -> Bool { @slices.size == 0 }
 
 // Whether slices have been opened on time from `start` until `now`, for readings that were at most

@@ -122,6 +122,15 @@ test "a change is measured from where the load had crept to, before or after it 
   expect bench.captures().size == if change.abs() == 25 { 2 } else { 1 }
 }
 
+test "a hand that slowly presses or lifts a load just after its capture isn't taken for creep" {
+  direction = each(1, -1)
+  var bench = bare()
+  bench.hold(1000, 700ms)
+  bench.play(3s, time => 1000 + direction * (time / 30ms))
+  bench.hold(1000)
+  expect bench.captures() == [1000]
+}
+
 test "parcels that creep alike are each captured once, with no rest between them" {
   var bench = bare()
   for _ in 0..3 {

@@ -93,6 +93,8 @@ These hold for any settings. The laws about many calls are in proved.stet and la
 **Captures**
 - **A value is captured only while the scale is steady.** It's a whole number of steps, at least one, and the nearest to the mean of the window, less the base. That mean is at least `min_change` above the base.
 - **An undisturbed load is captured at most once.** That covers any readings that stay within one tolerance of each other, whatever came before them, and however the container is changed meanwhile.
+- **After a jump, a load is captured at most once, until there's another jump or the readings have stood still.** That covers any calls on a new scale, and is judged from a list of the window's means. The count starts again if a reading is empty, or if the base is raised above what it was at the capture.
+- **Something that's put on a creeping load is captured as soon as it's steady.** That's if the readings go straight to `min_change` plus the tolerance above the highest since the capture, and stay at least that high. The proof stops where the container changes or the zero point moves.
 - **A box that stays isn't captured again,** however it's filled, emptied or knocked, and however the container is changed. The exception is unstacking, when something has rested on it since it was last captured or hidden by a container. The box alone has to read at least `min_change`, and within one tolerance. The proof stops if the pan rests below that, if a reading falls to what was empty before the box came, or if one is empty while no container hides the box.
 - A steady load is captured if the reading and the mean are both at least `min_change` above the base, unless the scale is still holding an earlier capture, or a lighter container has uncovered one since it was last steady. A pan that's steady and empty lets go of that capture, unless it's within the tolerance of the reading.
 - **Once the pan has been bare, a clear load is captured if it comes to rest, and reported if it stays for `debounce` and leaves first.** It has stayed if a reading shows it after `debounce` with no empty one. Bare means more than the tolerance short of `min_change`, with readings that are steady or have been empty for `debounce`. The report comes no later than when the readings are next steady and empty, or have been empty for `debounce`. The proof starts at any steady reading, and stops where the container changes or the zero point moves. It leaves out a load that first rests at less than a clear load, and a start under a container that was set or tared while its load was still creeping.
@@ -101,6 +103,7 @@ These hold for any settings. The laws about many calls are in proved.stet and la
 - **A load is reported at most once, and a captured one isn't.** That is, a reported load arrived after the last capture, later than the last reported load did, and at least `debounce` before its report. Since the last event, the readings have shown a clear load, and then fallen to empty or come to rest. This covers any changes of container, and readings whose times all differ. That a knock or a swing doesn't pass for a new load is only tested.
 
 **The zero point and the container**
+- A change of container keeps the report that an unsettled load is due, unless the container is heavier and the load hasn't been seen to keep up a clear load above it. Working out the level that it has kept up is only tested.
 - **The zero point moves only while the scale is steady and its level is within `zero_band`,** and nearer to the zero point than to any container. It moves at most once in each `drift_interval`. When it's due, it moves as far toward that level as `max_drift` and the limit allow, unless that reading has an event.
 - **It's never further than `zero_limit` from the one that you gave,** and no change of container moves it.
 - `tare` takes the window's mean, less the zero point, as the container, and the display then shows 0. Within `zero_band`, it clears the container instead, if `zero_limit` leaves room to correct the display to 0.
@@ -112,10 +115,12 @@ These hold for any settings. The laws about many calls are in proved.stet and la
 ## What's only tested
 - Whatever depends on how a pan swings. That's the time between loads, that a knock or a bounce gives no second event, and that a box is remembered through a swing that reaches the bare level.
 - That a load which a container always hid is captured when it's uncovered, and what's captured when one load is stacked on another or taken off it.
+- That the readings are seen to stand still, so that a slow pour is then captured. That lighter changes are measured from where a load had crept to, that all it crept counts as captured, and what happens when it's tared as it creeps.
+- That the events are the same at any `zero`.
 - That a load isn't captured again when it drifts further than the tolerance, at a rate that `max_drift` allows.
 - That a load is still captured or reported when the container changes while the pan swings.
 - Loads that are lighter than a clear load, beyond what's said above, the peak and the exact arrival in a report, and the default settings.
 
-The tests run shifts and rushes of parcels over a simulated spring with noise, which swings three to seven times a second. They draw steps from 1 to 640, tolerances of up to four steps, windows of 0.2 to 1.5 s, and loads from `min_change` to some 2000 times that. Drift, and readings every 4 to 100 ms, are drawn only with a step of 10 and a tolerance of 15, and knocks only up to 25 ms. The other settings are changed only in examples. Changes of container are compared with a model that knows each item on the pan, at any weights that noise can't move across `min_change`.
+The tests run shifts and rushes of parcels over a simulated spring with noise, which swings three to seven times a second. They draw steps from 1 to 640, tolerances of up to four steps, windows of 0.2 to 1.5 s, and loads from `min_change` to some 2000 times that. Drift, and readings every 4 to 100 ms, are drawn only with a step of 10 and a tolerance of 15, and knocks only up to 25 ms. Creep is drawn up and down, with time constants of 1 to 20 s, and with `min_change` doubled unless the settings are the usual ones and the readings 10 ms apart. The zero is drawn far from 0, on either side. The other settings are changed only in examples. Changes of container are compared with a model that knows each item on the pan, at any weights that noise can't move across `min_change`.
 
 The rules for settings, and that a window has fewer than 2^56 readings, are checked at run time.

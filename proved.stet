@@ -1,11 +1,12 @@
 // Laws about many calls, each as a function that makes them. This file is only here for its proofs,
 // and the package's users can't import it.
-part laws/containers, laws/next_load, laws/reports, laws/rest
+part laws/containers, laws/creep, laws/next_load, laws/reports, laws/rest
 
+import ./parts/creep { Mark }
 import ./parts/presence { Zone }
 import ./parts/units { Base, distance }
 import ./parts/weight { is_nearest }
-import ./parts/window { Quarter }
+import ./parts/window { Quarter, Window }
 import ./settle { Event, Offset, Period, Scale, Settings, Value, Weight, max_value }
 
 pub type Call = feed(Duration, Value) | tare | set_container(Offset)

@@ -53,3 +53,30 @@ test "the onlooker follows a load that's snatched, and then one that's weighed" 
   stages.dedup()
   expect stages == [:unknown, :bare, :loaded, :bare, :loaded, :unknown]
 }
+
+// This rises by 10 a second, from 1000 to 1100.
+fn creep(from: Duration) -> List<(Duration, Value)> {
+  List.filled_by(1000, at => (from + 10ms * at, 1000 + at / 10))
+}
+
+test "the recorder holds a creeping load to one capture, until it stands still" {
+  var scale = Scale(usual), recorder = Recorder { window: Window(usual.window) }
+  for (time, value) in creep(0s) { expect recorder.is_content_with(edit scale, time, value) }
+  expect recorder.captured_above == 0 and not recorder.has_stood_still
+
+  for (time, value) in holding([1100, 1100], 10s) {
+    expect recorder.is_content_with(edit scale, time, value)
+  }
+
+  expect recorder.has_stood_still
+}
+
+test "a parcel on a creeping load comes to rest" {
+  var scale = Scale(usual)
+
+  // The window is first full at 520 ms.
+  readings = creep(0s)
+  for (time, value) in readings[..52] { expect scale.feed(time, value) is none }
+  expect is_addition_captured(edit scale, 1100, readings[52], readings[53..], holding([1140], 10s))
+  expect scale.is_steady() and scale.weight()?.amount == 1140
+}

@@ -113,12 +113,15 @@ pub fn Scale.feed(edit self, time: Duration, value: Int) -> Event? fails BadRead
     @rest() is some(rest) and rest.level - @zero - @container >= @settings.min_change
   }
 
-  // A load that comes to rest on an empty sensor is captured. The exception is one that may have
-  // been captured before, and that a lighter container uncovered while it swung.
+  // A load that comes to rest on an empty sensor is captured, and so is one on a captured load that
+  // isn't creeping. The exception is one that may have been captured before, and that a lighter
+  // container uncovered while it swung.
   spec base = (old @loads.pile).hidden_up_to((old self).base())
   claim if succeeds
-      and old @loads.held is none
       and @rest() is some(rest)
+      and (if old @loads.held is some(held) {
+        not (old @loads.creep).is_creeping() and rest.low - held >= @settings.min_change
+      })
       and min(value, rest.level) - base >= @settings.min_change {
     result is some(:captured(_))
   }
@@ -141,7 +144,32 @@ pub fn Scale.feed(edit self, time: Duration, value: Int) -> Event? fails BadRead
 
   claim if succeeds and @rest() is some(rest) { @loads.pile.has_nothing_above(rest.high) }
 
-  // Creep begins only with a capture.
+  // A captured load is followed only while it's steady.
+  claim if not @is_steady() { @loads.held is none or @loads.held == old @loads.held }
+
+  claim if succeeds and @window.summary() is some(now) {
+    @loads.creep.follows_from(old @loads.creep, time, now, @is_steady(), @settings)
+  } else {
+    identical(@loads.creep, old @loads.creep)
+  }
+
+  // Creep goes on, with no capture, until the readings jump or stand still, or the load may be
+  // gone.
+  claim if succeeds
+      and old @loads.creep.phase is :creeping(above)
+      and (old self).is_creeping_above(above)
+      and (old self).base() <= above <= value - @settings.min_change
+      and @window.summary() is some(now)
+      and now.high - now.low < @settings.min_change
+      and @loads.creep.phase != :still {
+    @is_creeping_above(above) and result is not some(:captured(_))
+  }
+
+  // Creep begins with a capture, unless the readings have stood still, and in no other way.
+  claim if succeeds and result is some(:captured(_)) and @loads.creep.phase != :still {
+    @is_creeping_above(@base())
+  }
+
   claim if succeeds and @loads.creep.phase is :creeping(above) {
     if result is some(:captured(_)) {
       above == @base()
@@ -355,6 +383,24 @@ internal spec fn Scale.latest_time(self) -> Duration? { @latest?.time }
 
 internal spec fn Scale.reads_empty(self) -> Bool {
   @latest is some(latest) and latest.value - @zero - @container < @settings.min_change
+}
+
+internal spec fn Scale.reads_up_to(self, top: Int) -> Bool {
+  @latest is some(latest) and latest.value <= top
+}
+
+// Whether neither the load that's held nor any container is above this.
+internal spec fn Scale.has_seen_only_up_to(self, top: Int) -> Bool {
+  @zero + @container == @loads.pile.cover
+    and @loads.pile.cover <= top
+    and if @loads.held is some(held) { held <= top }
+}
+
+// Whether a load that was captured above this base is creeping, and still reads as a load.
+internal spec fn Scale.is_creeping_above(self, base: Int) -> Bool {
+  @loads.creep.phase is :creeping(captured_above)
+    and captured_above == base
+    and @holds_between(base + @settings.min_change, max_value)
 }
 
 internal spec fn Scale.window_now(self) -> Window { @window }

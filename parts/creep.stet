@@ -11,7 +11,7 @@ pub type Phase =
   | still           // The readings have stood still since the last jump.
 
 // The window's mean at some time.
-data Mark { time: Duration, level: Value }
+pub data Mark { time: Duration, level: Value }
 
 pub type Creep {
   pub readonly phase: Phase = :landing,
@@ -34,6 +34,8 @@ pub fn Creep.watch(
   is_steady: Bool,
   settings: Settings,
 ) {
+  claim @follows_from(old self, time, window, is_steady, settings)
+
   if window.high - window.low >= settings.min_change {
     @phase = :landing
     @marks.clear()
@@ -77,3 +79,34 @@ pub fn Creep.end(edit self) { @phase = :landing }
 pub spec fn Creep.is_hidden_by(self, base: Int) -> Bool {
   @phase is :creeping(captured_above) and captured_above < base
 }
+
+pub spec fn Creep.has_only(self, marks: [Mark]) -> Bool {
+  every mark in @marks { marks.has(mark) }
+}
+
+// Whether a jump has begun everything again, or else this window has added no mark but its own, and
+// is level with an old one if the readings have now stood still.
+pub spec fn Creep.follows_from(
+  self,
+  before: Creep,
+  time: Duration,
+  window: Summary,
+  is_steady: Bool,
+  settings: Settings,
+) -> Bool {
+  if window.high - window.low >= settings.min_change {
+    return @phase == :landing and @marks.size == 0
+  }
+
+  (every mark in @marks {
+    before.marks.has(mark) or (mark.time == time and mark.level == window.level)
+  })
+    and if @phase == :still and before.phase != :still {
+      is_steady
+        and @marks.size > 0
+        and time - @marks[0].time >= settings.drift_interval
+        and 2 * (@marks[0].level - window.level).abs() <= settings.max_drift
+    }
+}
+
+pub spec fn Creep.has_marks_of(self, other: Creep) -> Bool { identical(@marks, other.marks) }

@@ -40,8 +40,8 @@ pub fn Loads.watch(edit self, sample: Sample, settings: Settings) -> Change? {
   proved require @pile.is_spaced(settings), sample.is_in_window(settings)
 
   spec base = (old @pile).hidden_up_to(sample.base)
-  claim if old @held is none
-      and sample.rest is some(rest)
+  claim if sample.rest is some(rest)
+      and (if old @held is some(held) { rest.low - held >= settings.min_change })
       and min(sample.value, rest.level) - base >= settings.min_change {
     result is some(:settled(_))
   }
@@ -69,6 +69,15 @@ pub fn Loads.watch(edit self, sample: Sample, settings: Settings) -> Change? {
         or (@held == old @held and @creep.is_hidden_by(sample.base)))
   }
 
+  // A creeping load that's held inside the window is neither captured nor let go of.
+  claim if old @held is some(held)
+      and (old @creep).goes_on_at(sample.value, sample.base, settings)
+      and (if sample.rest is some(rest) { rest.low <= held <= rest.high }) {
+    result is not some(:settled(_)) and (@held == held or @held == sample.value)
+  }
+
+  claim @creep.has_marks_of(old @creep)
+  claim if sample.rest is none { @held is none or @held == old @held }
   claim if result is some(:settled(_)) and old @creep.phase == :landing {
     @creep.phase == :creeping(sample.base)
   } else {
@@ -180,6 +189,14 @@ pub fn Loads.follow_creep(edit self, sample: Sample, window: Summary, settings: 
     @held is some(held) and min(before, sample.value) <= held <= max(before, sample.value)
   } else {
     @held is none
+  }
+
+  claim @creep.follows_from(old @creep, sample.time, window, sample.rest is not none, settings)
+  claim if old @creep.phase is :creeping(above)
+      and old @held is some(held)
+      and sample.base <= above <= min(held, sample.value) - settings.min_change
+      and window.high - window.low < settings.min_change {
+    @creep.phase != :landing
   }
 
   claim if @creep.is_creeping() { @creep.phase == old @creep.phase }

@@ -1,0 +1,126 @@
+// Creep isn't captured, and hides nothing that's put on it.
+part of proved
+
+// After a jump, a load is captured at most once, until there's another jump or the readings have
+// stood still. This makes any calls on a new scale, and returns whether that was so. A reading that
+// shows no load, or a base that's higher than at the capture, may mean that another load follows.
+pub fn is_creep_captured_once(settings: Settings, calls: [Call]) -> Bool {
+  claim result
+
+  var scale = Scale(settings), recorder = Recorder { window: Window(settings.window) }
+  for call in calls {
+    invariant recorder.agrees_with(scale)
+
+    :feed(time, value) = call else {
+      _ = make(edit scale, call)
+      continue
+    }
+
+    if not recorder.is_content_with(edit scale, time, value) { return false }
+  }
+
+  true
+}
+
+// Someone who has a window of their own, and writes down its mean at every reading since a jump.
+type Recorder {
+  window: Window,
+  means: List<Mark> = [],
+  has_stood_still: Bool = false,
+
+  // The base at the last capture since the jump, if its load has stayed in view.
+  captured_above: Base? = none,
+}
+
+// Feeds a reading, and returns false if that captured a load again too soon.
+fn Recorder.is_content_with(edit self, edit scale: Scale, time: Duration, value: Value) -> Bool {
+  proved require @agrees_with(scale)
+
+  claim result and @agrees_with(scale)
+
+  settings = scale.settings
+  base = scale.zero + scale.container
+  event = scale.feed(time, value) catch _ { return true }
+  @window.add(time, value)
+  now = @window.summary() else return event is not some(:captured(_))
+
+  if now.high - now.low >= settings.min_change {
+    self = Recorder { window: @window }
+    return event is not some(:captured(_))
+  }
+
+  @means.push(Mark { time, level: now.level })
+  is_level = @means.any(mark => {
+    time - mark.time >= settings.drift_interval
+      and 2 * (now.level - mark.level).abs() <= settings.max_drift
+  })
+
+  if is_level and scale.is_steady() { @has_stood_still = true }
+  if @captured_above is some(above) and (base > above or value - above < settings.min_change) {
+    @captured_above = none
+  }
+
+  if event is not some(:captured(_)) or @has_stood_still { return true }
+  is_first = @captured_above is none
+  @captured_above = base
+  is_first
+}
+
+spec fn Recorder.agrees_with(self, scale: Scale) -> Bool {
+  creep = scale.loads_now().creep
+  identical(@window, scale.window_now())
+    and (@window.is_full() or @captured_above is none)
+    and (@has_stood_still
+      or (creep.phase != :still
+        and creep.has_only(@means)
+        and if @captured_above is some(above) { scale.is_creeping_above(above) }))
+}
+
+// Something that's put on a creeping load is captured as soon as it's steady. This captures a load
+// on a scale in any state, and feeds it any readings up to `top`. It then feeds it any that are a
+// clear load above that, and returns whether the first steady one was captured.
+pub fn is_addition_captured(
+  edit scale: Scale,
+  top: Value,
+  weighing: (Duration, Value),
+  creeping: [(Duration, Value)],
+  added: [(Duration, Value)],
+) -> Bool {
+  require weighing.1 <= top, every reading in creeping { reading.1 <= top }
+  require every reading in added {
+    reading.1 - top - scale.settings.tolerance >= scale.settings.min_change
+  }
+
+  claim if succeeds { result }
+
+  if scale.feed(weighing.0, weighing.1) is not some(:captured(_)) { return true }
+  zero = scale.zero
+  for (time, value) in creeping {
+    invariant scale.zero == zero and scale.has_seen_only_up_to(top) and scale.reads_up_to(top)
+
+    _ = scale.feed(time, value)
+    if scale.zero != zero { return true }
+  }
+
+  for (time, value) in added {
+    invariant scale.has_seen_only_up_to(top)
+    invariant scale.reads_up_to(top) or not scale.loads_now().creep.is_creeping()
+
+    spec before = scale
+    event = scale.feed(time, value)
+    prove before.window_now().is_full() or not before.loads_now().creep.is_creeping()
+    prove if before.reads_up_to(top) and scale.window_now().summary() is some(now) {
+      now.low <= top and value <= now.high
+    }
+
+    prove if not scale.is_steady() { scale.zero == before.zero }
+    prove if not scale.is_steady() {
+      scale.loads_now().pile.cover == before.loads_now().pile.cover
+    }
+
+    prove if not scale.is_steady() { scale.has_seen_only_up_to(top) }
+    if scale.is_steady() { return event is some(:captured(_)) }
+  }
+
+  true
+}

@@ -69,6 +69,8 @@ fn read_box(
   }
 
   is_alone = value <= low + scale.settings.tolerance
+
+  // These steps keep the proof quick.
   prove if event is some(:captured(_)) { scale.is_steady() }
   prove scale.loads_now().remembers(bare, low)
   prove if is_alone and is_hidden { event is not some(:captured(_)) }

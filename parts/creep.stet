@@ -64,8 +64,7 @@ pub fn Creep.is_creeping(self) -> Bool { @phase is :creeping(_) }
 // if the mean hadn't moved by then, what comes next is taken for its contents.
 pub fn Creep.goes_on_at(self, level: Value, base: Base, settings: Settings) -> Bool {
   :creeping(captured_above) = @phase else return false
-  under = if @has_moved { captured_above } else { max(captured_above, base) }
-  zone_of(level, under, settings) != :empty
+  zone_of(level, if @has_moved { captured_above } else { base }, settings) != :empty
 }
 
 pub fn Creep.note_capture(edit self, base: Base) {

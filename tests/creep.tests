@@ -49,6 +49,16 @@ test "all that a load crept counts as captured, when it's knocked, tared and unc
   expect bench.events == [first_capture]
 }
 
+test "a box that crept isn't captured again when it's tared, filled, emptied and uncovered" {
+  var bench = bare()
+  bench.play(100s, time => creep(time))
+  bench.scale.tare()
+  for value in [2500, 2000] { bench.hold(value) }
+  bench.scale.set_container(0)
+  bench.hold(2000)
+  expect bench.captures() == [1880, 500] and bench.missed_count() == 0
+}
+
 test "a pour onto a load that has stood still is captured" {
   var bench = bare()
   bench.hold(1000, 3s)
@@ -122,6 +132,14 @@ test "a change is measured from where the load had crept to, before or after it 
   expect bench.captures().size == if change.abs() == 25 { 2 } else { 1 }
 }
 
+test "the first readings of the lightest parcel aren't taken for creep" {
+  var bench = bare()
+  bench.hold(1000, 700ms)
+  bench.play(250ms, time => 1000 + time / 10ms)
+  bench.hold(1025)
+  expect bench.captures() == [1000, 1030]
+}
+
 test "a hand that slowly presses or lifts a load just after its capture isn't taken for creep" {
   direction = each(1, -1)
   var bench = bare()
@@ -155,11 +173,18 @@ test "a creep that's tared as it's captured isn't taken for contents, or reporte
 }
 
 test "a slow pour has its first capture on time, though the box was tared as soon as it could be" {
-  var bench = bare()
-  while bench.events.is_empty() { bench.feed(swinging(0, 300, bench.time - 2s)) }
+  var bench = Bench.with_any_zero()
+
+  // An earlier load's creep says nothing of the box.
+  bench.play(2s, time => 1000 + time / 80ms)
+  bench.hold(0, 2s)
+  bench.events.clear()
+
+  while bench.events.is_empty() { bench.feed(swinging(0, 300, bench.time - 4s)) }
   bench.scale.tare()
+  tared = bench.time
   while bench.scale.weight()?.amount != 30 and bench.time < 1m {
-    bench.feed(300 + (bench.time - 3s) / 80ms)
+    bench.feed(300 + (bench.time - tared) / 80ms)
   }
 
   expect bench.captures() == [300, 30]

@@ -52,6 +52,11 @@ fn Onlooker.is_content_with(edit self, edit scale: Scale, time: Duration, value:
   event = scale.feed(time, value)
   is_captured = event is some(:captured(_))
 
+  // These steps keep the proof quick.
+  spec creep = scale.loads_now().creep
+  prove not creep.is_hidden_by((old scale).zero + scale.container)
+  prove if @stage != :unknown and not is_captured { not creep.is_creeping() }
+
   zone = zone_for(net, settings)
   is_empty = zone == :empty
   if @is_empty != is_empty { @since = time }

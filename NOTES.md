@@ -4,13 +4,13 @@
 - **Is a slow rise just after a tare the container's creep, or its contents?** The ticket asks both that creep is captured once and that a load in a tared container has its first capture as before, and the readings can be the same. If the mean has moved by more than half of `max_drift` since the last jump, we take the rise for creep, so a slow pour that begins then isn't captured. Otherwise we take it for contents, so a container that's tared before its creep shows may give one false capture.
 
 ## Rules that must always hold
-The limits under a rule are the owner's decisions.
+Each rule's limits are listed under it.
 
 1. A load that nobody disturbs is captured at most once, even if it creeps. After a jump, a load is captured at most once until there's another jump or the readings have stood still, as README.md defines those.
    - Noise can make a jump.
    - Once the readings have stood still, a change that's faster than `max_drift` is a real one.
    - A change during a silence may be captured as a new total, since the parcel may have been swapped.
-2. A value is captured only when the readings have stopped swinging and creeping.
+2. A value is captured only when the readings have stopped swinging, and creep by no more than `max_slope`.
 3. A captured value is a whole number of display steps, the nearest to what lies on the sensor, less its container.
 4. The zero point moves only while the readings are steady and near zero. It doesn't move under a tared container, even an empty one.
 5. The zero point is never corrected by more than my limit. The total correction is the distance from the zero point that I gave, so drift that comes and goes doesn't use up the limit.
@@ -31,7 +31,9 @@ The limits under a rule are the owner's decisions.
    - A hard knock in mid-swing may make a tared box seem to have left, so that it's captured when it's uncovered.
 10. Something that's put on a creeping load is captured, as a new total. Changes are measured from where the load had crept to when it was last steady, and all that it crept counts as captured.
     - A slow pour that begins before the readings have stood still passes for creep.
+    - Creep in the other direction counts against a change until that's steady, and can hide a light one.
 11. The rule for creep never delays a load's first capture, even in a tared container, or any capture of a pour that starts from standing still and makes no jump.
+    - A slow pour into a container that's still creeping passes for its creep, as the open question says.
 12. What the bare sensor reads makes no difference to the events, if I've given it as `zero`.
 
 ## Other rules

@@ -58,7 +58,8 @@ Some loads go on creeping after they're steady enough to capture. **After a jump
 Readings can't always tell creep from a pour, so the rule has limits.
 - **A slow pour that begins before the readings have stood still passes for creep,** and isn't captured. Pause before you pour, or shorten `drift_interval` so that they stand still sooner, and lower `max_drift` in proportion.
 - **Noise can make a jump,** and so allow another capture, as a knock does. Raise `min_change`, or lower `max_slope` so that the first capture waits until the creep adds less to the spread. That matters most if the tolerance is several steps, or the window has few readings.
-- A change that begins from standing still with no jump is taken for a pour, even if it's creep. It's captured again and again if it's faster than `max_drift`.
+- A change that begins from standing still with no jump is taken for a pour, even if it's creep. It's captured again and again if it's faster than `max_drift`. Where the mean is noisy, a creep that's only a little faster than that can seem to stand still.
+- Creep in the other direction counts against a change until that's steady. So a light parcel on a load that's creeping down may be captured late, or not at all.
 - If a container is tared before the readings have stood still, a slow rise is taken for its creep if the mean has moved by more than half of `max_drift` since the jump. Otherwise it's taken for contents.
 
 ## Between loads
@@ -97,7 +98,7 @@ These hold for any settings. The laws about many calls are in proved.stet and la
 - **Something that's put on a creeping load is captured as soon as it's steady.** That's if the readings go straight to `min_change` plus the tolerance above the highest since the capture, and stay at least that high. The proof stops where the container changes or the zero point moves.
 - **A box that stays isn't captured again,** however it's filled, emptied or knocked, and however the container is changed. The exception is unstacking, when something has rested on it since it was last captured or hidden by a container. The box alone has to read at least `min_change`, and within one tolerance. The proof stops if the pan rests below that, if a reading falls to what was empty before the box came, or if one is empty while no container hides the box.
 - A steady load is captured if the reading and the mean are both at least `min_change` above the base, unless the scale is still holding an earlier capture, or a lighter container has uncovered one since it was last steady. A pan that's steady and empty lets go of that capture, unless it's within the tolerance of the reading.
-- **Once the pan has been bare, a clear load is captured if it comes to rest, and reported if it stays for `debounce` and leaves first.** It has stayed if a reading shows it after `debounce` with no empty one. Bare means more than the tolerance short of `min_change`, with readings that are steady or have been empty for `debounce`. The report comes no later than when the readings are next steady and empty, or have been empty for `debounce`. The proof starts at any steady reading, and stops where the container changes or the zero point moves. It leaves out a load that first rests at less than a clear load, and a start under a container that was set or tared while its load was still creeping.
+- **Once the pan has been bare, a clear load is captured if it comes to rest, and reported if it stays for `debounce` and leaves first.** It has stayed if a reading shows it after `debounce` with no empty one. Bare means more than the tolerance short of `min_change`, with readings that are steady or have been empty for `debounce`. The report comes no later than when the readings are next steady and empty, or have been empty for `debounce`. The proof starts at any steady reading, and stops where the container changes or the zero point moves. It leaves out a load that first rests at less than a clear load, and a start at which the scale is still following the creep of a load under the container.
 
 **Missed loads**
 - **A load is reported at most once, and a captured one isn't.** That is, a reported load arrived after the last capture, later than the last reported load did, and at least `debounce` before its report. Since the last event, the readings have shown a clear load, and then fallen to empty or come to rest. This covers any changes of container, and readings whose times all differ. That a knock or a swing doesn't pass for a new load is only tested.

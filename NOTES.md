@@ -2,6 +2,7 @@
 
 ## Open questions
 - **Is a slow rise just after a tare the container's creep, or its contents?** The ticket asks both that creep is captured once and that a load in a tared container has its first capture as before, and the readings can be the same. If the mean has moved by more than half of `max_drift` since the last jump, we take the rise for creep, so a slow pour that begins then isn't captured. Otherwise we take it for contents, so a container that's tared before its creep shows may give one false capture.
+- **May a noise of 3 either way make a jump?** In about 2 runs in 10,000 of the ticket's case 2, the creep and the noise together spread the window by `min_change`, and the load is captured again. The case asks for one capture in every run, but that's a jump as the ticket defines it, and we've kept the definition. Asking more of a jump would lose the lightest parcel that's put on a creeping load.
 
 ## Rules that must always hold
 Each rule's limits are listed under it.

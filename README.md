@@ -57,7 +57,7 @@ Some loads go on creeping after they're steady enough to capture. **After a jump
 
 Readings can't always tell creep from a pour, so the rule has limits.
 - **A slow pour that begins before the readings have stood still passes for creep,** and isn't captured. Pause before you pour, or shorten `drift_interval` so that they stand still sooner, and lower `max_drift` in proportion.
-- **Noise can make a jump,** and so allow another capture, as a knock does. Raise `min_change`, or lower `max_slope` so that the first capture waits until the creep adds less to the spread. That matters most if the tolerance is several steps, or the window has few readings.
+- **Noise can make a jump,** and so allow another capture, as a knock does. Raise `min_change`, or lower `max_slope` so that the first capture waits until the creep adds less to the spread. That matters most if the tolerance is several steps, or the window has few readings. With a step of 10, a tolerance of 15, a reading every 100 ms and a noise of 3 either way, it happens to about 2 in 10,000 loads that creep up to 2000 with a time constant of 20 s.
 - A change that begins from standing still with no jump is taken for a pour, even if it's creep. It's captured again and again if it's faster than `max_drift`. Where the mean is noisy, a creep that's only a little faster than that can seem to stand still.
 - Creep in the other direction counts against a change until that's steady. So a light parcel on a load that's creeping down may be captured late, or not at all.
 - If a container is tared before the readings have stood still, a slow rise is taken for its creep if the mean has moved by more than half of `max_drift` since the jump. Otherwise it's taken for contents.

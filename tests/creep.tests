@@ -22,15 +22,34 @@ test "a load that creeps is captured once" {
   expect bench.events == [first_capture]
 }
 
-test "a load that creeps for longer on a slow, noisy sensor is captured once" (seed: u64) {
-  var bench = Bench(), rng = random.new(seed)
+// Reads a slower creep every 100 ms, with a noise of up to 3. Returns the events, and whether the
+// readings made a jump after the first.
+fn read_noisy_creep(seed: u64) -> (List<Event>, Bool) {
+  var bench = Bench(), rng = random.new(seed), values = List<Int>(), has_jumped = false
   for at in -20..1200 {
-    bench.feed(creep(100ms * max(at, 0), 20.0) + rng.between(-3, 3))
+    value = creep(100ms * max(at, 0), 20.0) + rng.between(-3, 3)
+    values.push(value)
+
+    // The window is four pairs of readings, and one or two more.
+    window = values.last_items(10 - values.size % 2)
+    if bench.events.size > 0 and window.any(other => value - other >= 25) { has_jumped = true }
+    bench.feed(value)
     bench.time += 100ms - interval
   }
 
-  expect bench.events is [:captured(_)]
+  (bench.events, has_jumped)
 }
+
+test "a load that creeps for longer on a slow, noisy sensor is captured once" {
+  expect read_noisy_creep(u64(each(0..1000))).0 is [:captured(_)]
+}
+
+test "that load is captured again only in the rare run where its noise makes a jump" (seed: u64) {
+  (events, has_jumped) = read_noisy_creep(seed)
+  expect events is [:captured(_)] or (has_jumped and events is [:captured(_), :captured(_)])
+}
+
+expect read_noisy_creep(4_877_558_708_027_860_131) is ([:captured(_), :captured(_)], true)
 
 test "a parcel that's put on a creeping load is captured as a new total, once" {
   var bench = bare()

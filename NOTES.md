@@ -1,23 +1,22 @@
 # Notes
 
 ## Open questions
-- **Is a slow rise just after a tare the container's creep, or its contents?** The ticket asks both that creep is captured once and that a load in a tared container has its first capture as before, and the readings can be the same. If the mean has moved by more than half of `max_drift` since the last jump, we take the rise for creep, so a slow pour that begins then isn't captured. Otherwise we take it for contents, so a container that's tared before its creep shows may give one false capture.
-- **May a noise of 3 either way make a jump?** In about 2 runs in 10,000 of the ticket's case 2, the creep and the noise together spread the window by `min_change`, and the load is captured again. The case asks for one capture in every run, but that's a jump as the ticket defines it, and we've kept the definition. Asking more of a jump would lose the lightest parcel that's put on a creeping load.
+None.
 
 ## Rules that must always hold
 Each rule's limits are listed under it.
 
 1. A load that nobody disturbs is captured at most once, even if it creeps. After a jump, a load is captured at most once until there's another jump or the readings have stood still, as README.md defines those.
-   - Noise can make a jump.
+   - Noise can make a jump, alone or with the creep, and so allow another capture. Asking more of a jump would lose the lightest parcel that's put on a creeping load.
    - Once the readings have stood still, a change that's faster than `max_drift` is a real one.
    - A change during a silence may be captured as a new total, since the parcel may have been swapped.
 2. A value is captured only when the readings have stopped swinging, and creep by no more than `max_slope`.
 3. A captured value is a whole number of display steps, the nearest to what lies on the sensor, less its container.
-4. The zero point moves only while the readings are steady and near zero. It doesn't move under a tared container, even an empty one.
-5. The zero point is never corrected by more than my limit. The total correction is the distance from the zero point that I gave, so drift that comes and goes doesn't use up the limit.
+4. The zero point moves only while the readings are steady and near zero. That means within `zero_band` for drift, and in range for zeroing. Only the zero key moves it under a tared container, even an empty one.
+5. However the zero point moves, it's never corrected by more than my limit. The total correction is the distance from the zero point that I gave, so drift that comes and goes doesn't use up the limit.
 6. A load that's taken off before it settles is reported, once, and a load that was captured isn't.
    - A parcel that's snatched from on top of a captured load isn't reported, since it can't be told from a hand that presses on the load.
-   - A heavier container may drop the report of a load that has only just come, since that load may be the container.
+   - A heavier container may drop the report of a load that has only just come, since that load may be the container. So may zeroing that raises the zero point.
    - A load whose mean wavers across `min_change` may be reported after its capture, if a press outlasts `debounce`.
 7. A load that follows another after the time that README.md gives is captured or reported in its own right, even if the pan is still swinging. That goes for the contents of a tared container too.
    - That time is longer if the readings are more than 10 ms apart. Past 20 ms, the swing has to die down first.
@@ -34,20 +33,28 @@ Each rule's limits are listed under it.
     - A slow pour that begins before the readings have stood still passes for creep.
     - Creep in the other direction counts against a change until that's steady, and can hide a light one.
 11. The rule for creep never delays a load's first capture, even in a tared container, or any capture of a pour that starts from standing still and makes no jump.
-    - A slow pour into a container that's still creeping passes for its creep, as the open question says.
+    - If a container is tared before the readings have stood still, a slow rise is taken for its creep if the mean has moved by more than half of `max_drift` since the last jump. So a slow pour that begins then isn't captured.
+    - Otherwise the rise is taken for contents, so a container that's tared before its creep shows may give one false capture.
 12. What the bare sensor reads makes no difference to the events, if I've given it as `zero`.
+13. Apart from once at the start, the scale never raises its zero point by itself, except as drift.
+14. What's zeroed counts as bare pan, and is neither captured nor reported. The next load is captured or reported once, at its own weight, as on any bare pan.
+    - A load that's in range at the start is zeroed away.
+    - A container that was tared while the zero point was wrong needs taring again.
 
 ## Other rules
 - A parcel that's stacked on another is captured as a new total. Taking one off again captures what's left.
 - A weight that's exactly between two steps is rounded away from zero. The mean is first rounded to a whole unit.
 - A load that's taken off too gently for a jump has still left, so the next one has its own capture.
 - Once the readings have stood still, a tared container that drifts by `min_change` may be captured as contents. That takes a touch, or a tolerance that's less than `max_drift` plus the noise.
-- A load that's already on the sensor when the readings begin is captured.
+- A load that's already on the sensor when the readings begin is captured, unless it's zeroed at the start.
 - A load is reported as missed only if it reads at least `min_change` plus the tolerance at some time after it has outlasted `debounce`. Noise could make a lighter one seem to come and go.
 - With few readings in a window, noise now and then passes for a slope, so a scale at rest may be unsteady for a moment and refuse to tare.
 - Drift beyond the limit isn't hidden. It shows as weight, and is captured once it amounts to a load.
 - Changing the container never moves the zero point.
-- A level that's at least halfway from the zero point to the container is taken for the container, and not for drift.
+- Zeroing and the state of the zero point go by the mean, rounded to a whole unit.
+- Recovery's wait runs while the mean is out of range, or is taken for the container. It can still be called off once it's over. Any zeroing ends it, and a tare doesn't.
+- Zeroing doesn't change when drift is next followed.
+- A level that's at least halfway from the zero point to the container is taken for the container. It isn't followed as drift, and only the key zeroes it.
 - Every part of a captured total counts as captured. So a box that was only weighed full isn't captured when it's emptied under its container and then uncovered.
 - A hidden load that lies on a captured one is captured as a new total when it's uncovered.
 - Under the container, the scale sees something leave only if the pan comes to rest without it, or if all that was captured leaves with it. A tray in a box that's swapped for another any faster is taken to have stayed, as is a box that's swapped quickly, if what was lifted weighs some 50 times as much as the old box or the new one.

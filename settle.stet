@@ -52,6 +52,17 @@ NotSteady is Shown {
   fn text(self) -> Text { "the readings aren't steady" }
 }
 
+pub type CantZero = unsteady | out_of_range
+
+CantZero is Shown {
+  fn text(self) -> Text {
+    match self {
+      :unsteady => "the readings aren't steady"
+      :out_of_range => "the readings are too far from zero"
+    }
+  }
+}
+
 // The difference between two readings.
 pub type Offset = Int where -2 * max_value <= it <= 2 * max_value
 
@@ -308,6 +319,26 @@ pub fn Scale.set_container(edit self, container: Offset) {
   }
 }
 
+// The zero key. Takes whatever is on the sensor as bare pan, and clears the container. The mean has
+// to be in range, which is within `zero_limit` of the zero in the settings.
+pub fn Scale.set_zero(edit self) fails CantZero {
+  rest = @rest() else fail :unsteady
+  if not @is_in_range(rest) { fail :out_of_range }
+  @zero_at(rest, container: 0)
+}
+
+fn Scale.zero_at(edit self, rest: Summary, container: Offset) {
+  latest = @latest else panic("a steady scale has had a reading")
+
+  // An unsettled load may be just what's zeroed, which would now seem to have been taken off.
+  empty = rest.level + max(container, 0)
+  if empty > @base() { @loads.forget_unsettled_under(empty, @settings) }
+
+  @zero = rest.level
+  @container = container
+  @loads.take_as_bare(latest.value, rest, @base(), @settings)
+}
+
 fn Scale.follow_drift(edit self, sample: Sample) {
   rest = sample.rest else return
   if @followed_at is some(last) and sample.time - last < @settings.drift_interval { return }
@@ -324,6 +355,10 @@ fn Scale.follow_drift(edit self, sample: Sample) {
 
 fn Scale.is_near_zero(self, rest: Summary) -> Bool {
   distance(rest.level, @zero) <= @settings.zero_band
+}
+
+fn Scale.is_in_range(self, rest: Summary) -> Bool {
+  distance(rest.level, @settings.zero) <= @settings.zero_limit
 }
 
 fn Scale.is_past(self, time: Duration) -> Bool { @latest is some(latest) and time < latest.time }

@@ -75,7 +75,7 @@ pub fn Creep.note_capture(edit self, base: Base) {
 pub fn Creep.end(edit self) { @phase = :landing }
 
 // Whether a load is creeping that was captured above a lower base than this.
-pub spec fn Creep.is_hidden_by(self, base: Int) -> Bool {
+pub fn Creep.is_hidden_by(self, base: Int) -> Bool {
   @phase is :creeping(captured_above) and captured_above < base
 }
 

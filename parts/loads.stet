@@ -20,7 +20,7 @@ pub type Change = settled(Summary) | left_early(Visit)
 
 pub type Loads {
   // A reading of the load that was captured last, for as long as that lies on the sensor. It's a
-  // raw reading, so that a new zero point or container can't make the same load look like another.
+  // raw reading, so that drift or a new container can't make the same load look like another.
   pub readonly held: Value? = none,
 
   pub readonly unsettled: Visit? = none,
@@ -250,6 +250,16 @@ pub fn Loads.forget_unsettled_under(edit self, base: Base, settings: Settings) {
   if @unsettled is some(visit) and zone_of(visit.sustained, base, settings) != :heavy {
     @unsettled = none
   }
+}
+
+// Takes a reading at rest that has been zeroed, and forgets all that was captured.
+pub fn Loads.take_as_bare(edit self, value: Value, rest: Summary, base: Base, settings: Settings) {
+  // A container below 0 can make even the bare pan read as a load, which mustn't be captured.
+  @held = if zone_of(rest.high, base, settings) == :empty { none } else { value }
+  @pile = Pile(base)
+  @presence = Presence()
+  @above_pile = Presence()
+  if @creep.is_hidden_by(base) { @creep.end() }
 }
 
 // Whether a load at rest is a real change since the last capture.

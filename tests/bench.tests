@@ -41,6 +41,10 @@ pub fn Bench.play(edit self, length: Duration, signal: fn(Duration) -> Int) {
 
 pub fn Bench.hold(edit self, value: Int, length: Duration = 1s) { @play(length, _ => value) }
 
+pub fn Bench.hold_each(edit self, values: [Int]) {
+  for value in values { @hold(value, 2s) }
+}
+
 pub fn Bench.swing(edit self, from: Int, to: Int, length: Duration = 3s) {
   @play(length, time => swinging(from, to, time))
 }
@@ -59,6 +63,11 @@ pub fn fading(amount: Int, lag: F64, time: Duration) -> Int {
 
 pub fn Bench.captures(self) -> List<Int> {
   @events.filter_map(event => if event is :captured(weight) { weight.amount } else { none })
+}
+
+// Whether the only events were captures of these numbers of steps.
+pub fn Bench.has_only_captured(self, steps: [Int]) -> Bool {
+  @missed_count() == 0 and @captures() == steps.map(count => count * @scale.settings.step)
 }
 
 pub fn Bench.missed_count(self) -> Int { @events.count(event => event is :missed(_)) }

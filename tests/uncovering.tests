@@ -3,10 +3,6 @@ import settle { Settings }
 import ./bench { Bench, interval, swinging }
 import ./rig { Rig }
 
-fn Bench.hold_each(edit self, values: [Int]) {
-  for value in values { @hold(value, 2s) }
-}
-
 fn with_tared_box() -> Bench {
   var bench = Bench.with_any_zero()
   bench.hold_each([0, 300])

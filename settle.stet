@@ -15,6 +15,7 @@ import ./parts/swings { Swings }
 import ./parts/units { distance, toward }
 import ./parts/weight { is_nearest, rounded }
 import ./parts/window { Summary, Window }
+import ./parts/zeroing { is_in_range, is_low }
 
 pub type Settings = settings.Settings
 pub type Weight = weight.Weight
@@ -62,6 +63,14 @@ CantZero is Shown {
     }
   }
 }
+
+// Where the mean is, compared with the zero point. The first of these that applies is given.
+pub type ZeroState =
+  | unsteady
+  | at_zero  // It's within a quarter of a step.
+  | low      // It's more than `zero_band` below, and in range for the zero key.
+  | too_low  // It's that low and out of range, as when the pan is missing.
+  | off_zero
 
 // The difference between two readings.
 pub type Offset = Int where -2 * max_value <= it <= 2 * max_value
@@ -262,6 +271,14 @@ pub fn Scale.correction(self) -> Int {
   @zero - @settings.zero
 }
 
+// What a display's lamps should show. The container makes no difference.
+pub fn Scale.zero_state(self) -> ZeroState {
+  rest = @rest() else return :unsteady
+  if 4 * distance(rest.level, @zero) <= @settings.step { return :at_zero }
+  if not is_low(rest, @zero, @settings) { return :off_zero }
+  if is_in_range(rest, @settings) { :low } else { :too_low }
+}
+
 // Takes whatever is on the sensor as the container, so that the display shows 0. On a bare sensor,
 // it clears the container instead, and leaves any drift to be corrected as usual, if the limit
 // allows.
@@ -323,7 +340,7 @@ pub fn Scale.set_container(edit self, container: Offset) {
 // to be in range, which is within `zero_limit` of the zero in the settings.
 pub fn Scale.set_zero(edit self) fails CantZero {
   rest = @rest() else fail :unsteady
-  if not @is_in_range(rest) { fail :out_of_range }
+  if not is_in_range(rest, @settings) { fail :out_of_range }
   @zero_at(rest, container: 0)
 }
 
@@ -355,10 +372,6 @@ fn Scale.follow_drift(edit self, sample: Sample) {
 
 fn Scale.is_near_zero(self, rest: Summary) -> Bool {
   distance(rest.level, @zero) <= @settings.zero_band
-}
-
-fn Scale.is_in_range(self, rest: Summary) -> Bool {
-  distance(rest.level, @settings.zero) <= @settings.zero_limit
 }
 
 fn Scale.is_past(self, time: Duration) -> Bool { @latest is some(latest) and time < latest.time }

@@ -7,6 +7,7 @@ test "the key brings back a zero point that's outside the band" {
   expect bench.has_only_captured([3])
   bench.scale.set_zero()
   expect bench.scale.weight()?.steps == 0 and bench.scale.correction() == 30
+  expect bench.scale.zero_state() == :at_zero
   bench.hold_each([2030, 30, 55])
   expect bench.has_only_captured([3, 200, 3])
 }

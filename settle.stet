@@ -15,7 +15,7 @@ import ./parts/swings { Swings }
 import ./parts/units { distance, toward }
 import ./parts/weight { is_nearest, rounded }
 import ./parts/window { Summary, Window }
-import ./parts/zeroing { is_in_range, is_low }
+import ./parts/zeroing { AutoZero, is_in_range, is_low }
 
 pub type Settings = settings.Settings
 pub type Weight = weight.Weight
@@ -90,6 +90,7 @@ pub type Scale {
   window: Window,
   swings: Swings,
   loads: Loads,
+  auto_zero: AutoZero,
   latest: Reading? = none,
   followed_at: Duration? = none,
 }
@@ -112,6 +113,7 @@ pub fn Scale.new(settings: Settings) -> Scale {
     window: Window(settings.window),
     swings: Swings(settings.zero),
     loads: Loads(settings.zero),
+    auto_zero: AutoZero(settings),
   }
 }
 
@@ -227,25 +229,32 @@ pub fn Scale.feed(edit self, time: Duration, value: Int) -> Event? fails BadRead
   swing = @swings.add(reading.value, @settings.tolerance)
 
   summary = @window.summary()
+  rest = @if_steady(summary)
+  is_zeroed = rest is some(window) and @zero_if_due(window)
+
   sample = Sample {
     time,
     value: reading.value,
     zero: @zero,
     base: @base(),
-    rest: @if_steady(summary),
+    rest,
     floor: @window.lowest(),
     swing,
     sustained: @window.floor_since(time - @settings.debounce),
   }
 
   if summary is some(window) { @loads.follow_creep(sample, window, @settings) }
-  change = @loads.watch(sample, @settings) else {
+  var found = @loads.watch(sample, @settings)
+
+  // Any load has left a pan that's zeroed, even if a container below 0 keeps it from reading empty.
+  if is_zeroed and found is none { found = @loads.give_up_unsettled() }
+  change = found else {
     @follow_drift(sample)
     return none
   }
 
   match change {
-    :settled(rest) => :captured(@weight_of(rest.level))
+    :settled(window) => :captured(@weight_of(window.level))
     :left_early(visit) => :missed(Missed { arrived: visit.since, peak: @weight_of(visit.peak) })
   }
 }
@@ -309,6 +318,7 @@ pub fn Scale.tare(edit self) fails NotSteady {
   past_limit = distance(rest.level, @settings.zero) - @settings.zero_limit
   will_be_corrected = @is_near_zero(rest) and 2 * past_limit < @settings.step
   @set_container(if will_be_corrected { 0 } else { rest.level - @zero })
+  @auto_zero.call_off_start()
 }
 
 // Sets a container whose weight is known, or clears it with 0. It needn't be on the sensor yet.
@@ -344,6 +354,13 @@ pub fn Scale.set_zero(edit self) fails CantZero {
   @zero_at(rest, container: 0)
 }
 
+// Returns whether it zeroed.
+fn Scale.zero_if_due(edit self, rest: Summary) -> Bool {
+  should_zero = @auto_zero.is_due() and is_in_range(rest, @settings) and not @is_container(rest)
+  if should_zero { @zero_at(rest, @container) }
+  should_zero
+}
+
 fn Scale.zero_at(edit self, rest: Summary, container: Offset) {
   latest = @latest else panic("a steady scale has had a reading")
 
@@ -354,6 +371,7 @@ fn Scale.zero_at(edit self, rest: Summary, container: Offset) {
   @zero = rest.level
   @container = container
   @loads.take_as_bare(latest.value, rest, @base(), @settings)
+  @auto_zero.call_off_start()
 }
 
 fn Scale.follow_drift(edit self, sample: Sample) {
@@ -363,8 +381,7 @@ fn Scale.follow_drift(edit self, sample: Sample) {
   @loads.follow(sample.value, rest, @settings)
 
   // A container may be light enough to lie inside the band.
-  is_bare = @container == 0 or distance(rest.level, @zero) < (rest.level - @base()).abs()
-  if is_bare and @is_near_zero(rest) {
+  if @is_near_zero(rest) and not @is_container(rest) {
     allowed = toward(@settings.zero, rest.level, @settings.zero_limit)
     @zero = toward(@zero, allowed, @settings.max_drift)
   }
@@ -372,6 +389,11 @@ fn Scale.follow_drift(edit self, sample: Sample) {
 
 fn Scale.is_near_zero(self, rest: Summary) -> Bool {
   distance(rest.level, @zero) <= @settings.zero_band
+}
+
+// Whether the mean is at least halfway from the zero point to a container.
+fn Scale.is_container(self, rest: Summary) -> Bool {
+  @container != 0 and (rest.level - @base()).abs() <= distance(rest.level, @zero)
 }
 
 fn Scale.is_past(self, time: Duration) -> Bool { @latest is some(latest) and time < latest.time }

@@ -262,6 +262,9 @@ pub fn Loads.take_as_bare(edit self, value: Value, rest: Summary, base: Base, se
   if @creep.is_hidden_by(base) { @creep.end() }
 }
 
+// Notes that any load that hasn't settled has left.
+pub fn Loads.give_up_unsettled(edit self) -> Change? { :left_early(try @unsettled.take()) }
+
 // Whether a load at rest is a real change since the last capture.
 fn Loads.is_new(self, sample: Sample, rest: Summary, settings: Settings) -> Bool {
   held = @held else return true

@@ -35,6 +35,9 @@ pub data Settings {
   // faster is a real change.
   max_drift: Amount,
   drift_interval: Period,
+
+  // Whether to zero once, at the first steady reading that's within `zero_limit` of `zero`.
+  zero_at_start: Bool = false,
 }
   where min_change >= tolerance + step, "noise alone could pass for a load",
     zero_band < min_change, "a load could pass for drift"

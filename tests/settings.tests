@@ -13,6 +13,7 @@ test "the defaults are those in README.md, with halves rounded up" {
     zero_band: 5,
     max_drift: 3,
     drift_interval: 1s,
+    zero_at_start: false,
   }
 }
 

@@ -230,7 +230,11 @@ pub fn Scale.feed(edit self, time: Duration, value: Int) -> Event? fails BadRead
 
   summary = @window.summary()
   rest = @if_steady(summary)
-  is_zeroed = rest is some(window) and @zero_if_due(window)
+  if summary is some(window) {
+    @auto_zero.watch(time, window, rest is not none, @zero, @settings)
+  }
+
+  is_zeroed = rest is some(window) and @zero_if_due(time, window)
 
   sample = Sample {
     time,
@@ -355,8 +359,9 @@ pub fn Scale.set_zero(edit self) fails CantZero {
 }
 
 // Returns whether it zeroed.
-fn Scale.zero_if_due(edit self, rest: Summary) -> Bool {
-  should_zero = @auto_zero.is_due() and is_in_range(rest, @settings) and not @is_container(rest)
+fn Scale.zero_if_due(edit self, time: Duration, rest: Summary) -> Bool {
+  should_zero =
+    @auto_zero.is_due(time, @settings) and is_in_range(rest, @settings) and not @is_container(rest)
   if should_zero { @zero_at(rest, @container) }
   should_zero
 }
@@ -371,7 +376,7 @@ fn Scale.zero_at(edit self, rest: Summary, container: Offset) {
   @zero = rest.level
   @container = container
   @loads.take_as_bare(latest.value, rest, @base(), @settings)
-  @auto_zero.call_off_start()
+  @auto_zero.call_off_both()
 }
 
 fn Scale.follow_drift(edit self, sample: Sample) {

@@ -36,7 +36,7 @@ pub fn Creep.watch(
 ) {
   claim @follows_from(old self, time, window, is_steady, settings)
 
-  if window.high - window.low >= settings.min_change {
+  if is_jump(window, settings) {
     @phase = :landing
     @marks.clear()
     @has_moved = false
@@ -56,6 +56,10 @@ pub fn Creep.watch(
   } else if is_steady and time - oldest.time >= interval {
     @phase = :still
   }
+}
+
+pub fn is_jump(window: Summary, settings: Settings) -> Bool {
+  window.high - window.low >= settings.min_change
 }
 
 pub fn Creep.is_creeping(self) -> Bool { @phase is :creeping(_) }

@@ -38,6 +38,10 @@ pub data Settings {
 
   // Whether to zero once, at the first steady reading that's within `zero_limit` of `zero`.
   zero_at_start: Bool = false,
+
+  // If there's one, the scale zeroes once it has rested this long more than `zero_band` below the
+  // zero point, and is within `zero_limit` of `zero`.
+  recovery_wait: Period? = none,
 }
   where min_change >= tolerance + step, "noise alone could pass for a load",
     zero_band < min_change, "a load could pass for drift"

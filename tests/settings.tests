@@ -14,6 +14,7 @@ test "the defaults are those in README.md, with halves rounded up" {
     max_drift: 3,
     drift_interval: 1s,
     zero_at_start: false,
+    recovery_wait: none,
   }
 }
 

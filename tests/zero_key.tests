@@ -93,3 +93,13 @@ test "the key keeps the report of a load that left something behind" {
   bench.hold(20)
   expect bench.events is [:missed(missed)] and missed.peak.steps == 798
 }
+
+test "after zeroing near the limit, a tare takes off what drift correction can't" {
+  var bench = Bench.with_any_zero()
+  bench.hold(-98)
+  bench.scale.set_zero()
+  bench.feed(0)
+  while not bench.scale.is_steady() { bench.feed(-105) }
+  bench.scale.tare()
+  expect bench.scale.correction() + bench.scale.container == -105
+}

@@ -1,6 +1,6 @@
 // Laws about many calls, each as a function that makes them. This file is only here for its proofs,
 // and the package's users can't import it.
-part laws/containers, laws/creep, laws/next_load, laws/reports, laws/rest
+part laws/containers, laws/creep, laws/next_load, laws/reports, laws/rest, laws/zeroing
 
 import ./parts/creep { Mark }
 import ./parts/presence { Zone }
@@ -9,7 +9,7 @@ import ./parts/weight { is_nearest }
 import ./parts/window { Quarter, Window }
 import ./settle { Event, Offset, Period, Scale, Settings, Value, Weight, max_value }
 
-pub type Call = feed(Duration, Value) | tare | set_container(Offset)
+pub type Call = feed(Duration, Value) | tare | set_container(Offset) | set_zero
 
 // Makes a call as a program would that ignores failures, and returns the event, if there is one.
 inline fn make(edit scale: Scale, call: Call) -> Event? {
@@ -17,14 +17,28 @@ inline fn make(edit scale: Scale, call: Call) -> Event? {
     :feed(time, value) => return scale.feed(time, value) catch _ { none }
     :tare => scale.tare() catch _ {}
     :set_container(container) => scale.set_container(container)
+    :set_zero => scale.set_zero() catch _ {}
   }
 
   none
 }
 
+// The same, but it also returns whether the call zeroed the scale.
+inline fn make_noting_zeroing(edit scale: Scale, call: Call) -> (Event?, Bool) {
+  if call is :set_zero {
+    scale.set_zero() catch _ { return (none, false) }
+    return (none, true)
+  }
+
+  before = ZeroPoint.of(scale)
+  event = make(edit scale, call)
+  (event, call is :feed(_, _) and has_zeroed_itself(scale, before))
+}
+
 // An undisturbed load is captured at most once. Its readings are any that stay within one
 // tolerance. They may begin in any state of the scale, and come at any times, with any changes of
-// container.
+// container. If it's zeroed away, it counts as bare pan, so the count ends if those readings could
+// be a new load on that.
 pub fn count_captures(edit scale: Scale, low: Value, calls: [Call]) -> Int {
   require every call in calls {
     if call is :feed(_, value) { low <= value <= low + scale.settings.tolerance }
@@ -32,12 +46,19 @@ pub fn count_captures(edit scale: Scale, low: Value, calls: [Call]) -> Int {
 
   claim result <= 1
 
-  var captures = 0
+  var captures = 0, is_zeroed_away = false
+  high = low + scale.settings.tolerance
   for call in calls {
     invariant captures == 0
-      or (captures == 1 and scale.holds_between(low, low + scale.settings.tolerance))
+      or (captures == 1 and (is_zeroed_away or scale.holds_between(low, high)))
+    invariant if is_zeroed_away {
+      high - scale.zero - scale.container < scale.settings.min_change
+    }
 
-    if make(edit scale, call) is some(:captured(_)) { captures += 1 }
+    (event, is_zeroed) = make_noting_zeroing(edit scale, call)
+    if event is some(:captured(_)) { captures += 1 }
+    if is_zeroed and captures > 0 { is_zeroed_away = true }
+    if is_zeroed_away and high - scale.zero - scale.container >= scale.settings.min_change { break }
   }
 
   captures
@@ -70,22 +91,4 @@ pub fn is_steady_after(
   }
 
   scale.is_steady()
-}
-
-// The zero point moves at most once in each `drift_interval`, and only on a reading. This returns
-// the times at which it moved.
-pub fn corrections(edit scale: Scale, calls: [Call]) -> List<Duration> {
-  claim every at in 1..result.size { result[at] - result[at - 1] >= scale.settings.drift_interval }
-  claim distance(scale.zero, (old scale).zero) <= result.size * scale.settings.max_drift
-
-  var times = List<Duration>()
-  for call in calls {
-    invariant if times.last() is some(last) { scale.has_followed_drift_since(last) }
-
-    zero = scale.zero
-    _ = make(edit scale, call)
-    if call is :feed(time, _) and scale.zero != zero { times.push(time) }
-  }
-
-  times
 }

@@ -26,7 +26,7 @@ test "a noisy load comes to rest, and shows its weight" {
 
 test "the zero point follows drift" {
   var scale = Scale(usual)
-  expect corrections(edit scale, feeds(holding([5, 10, 15]))) == [520ms, 1520ms, 2520ms]
+  expect corrections(edit scale, feeds(holding([5, 10, 15]))).times == [520ms, 1520ms, 2520ms]
 }
 
 test "a tared box counts as staying while it's filled, knocked, emptied and uncovered" {

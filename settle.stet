@@ -95,6 +95,7 @@ pub type Scale {
   followed_at: Duration? = none,
 }
   claim distance(@zero, @settings.zero) <= @settings.zero_limit
+  claim if @auto_zero.awaits_start { @settings.zero_at_start }
   claim @window.length == @settings.window
   claim @loads.pile.is_spaced(@settings)
   claim if @loads.creep.is_creeping() { @window.is_full() }
@@ -126,6 +127,7 @@ pub fn Scale.feed(edit self, time: Duration, value: Int) -> Event? fails BadRead
   }
 
   claim if fails { identical(self, old self) }
+  claim @container == old @container
   claim if succeeds and result is some(:captured(captured)) {
     @is_steady() and captured == @weight() and captured.steps >= 1
   }
@@ -135,11 +137,41 @@ pub fn Scale.feed(edit self, time: Duration, value: Int) -> Event? fails BadRead
     @rest() is some(rest) and rest.level - @zero - @container >= @settings.min_change
   }
 
+  // The scale zeroes by itself just when it's due to, and what it zeroes gives no event.
+  claim if succeeds and @was_zeroed(old self) {
+    @has_just_zeroed() and @loads.unsettled is none and result is not some(:captured(_))
+  } else {
+    @auto_zero.awaits_start == old @auto_zero.awaits_start
+  }
+
+  // Zeroing still reports a load that had kept up a clear load above the new zero point and the
+  // container. A lighter one is reported only if the pan is no higher than the old base.
+  claim if succeeds and @was_zeroed(old self) {
+    empty = max(@zero, @zero + @container)
+    (result is some(:missed(_)))
+      == (old @loads.unsettled is some(visit)
+        and (visit.sustained - empty >= @settings.min_change + @settings.tolerance
+          or empty <= (old self).base()))
+  }
+
+  // The wait for recovery begins at a steady, low reading. A jump calls it off, as does any other
+  // steady reading.
+  claim if succeeds and not @was_zeroed(old self) and @window.summary() is some(now) {
+    if @is_steady() and old @zero - now.level > @settings.zero_band {
+      @auto_zero.low_since == (old @auto_zero.low_since else time)
+    } else if @is_steady() or now.high - now.low >= @settings.min_change {
+      @auto_zero.low_since is none
+    } else {
+      @auto_zero.low_since == old @auto_zero.low_since
+    }
+  }
+
   // A load that comes to rest on an empty sensor is captured, and so is one on a captured load that
   // isn't creeping. The exception is one that may have been captured before, and that a lighter
   // container uncovered while it swung.
   spec base = (old @loads.pile).hidden_up_to((old self).base())
   claim if succeeds
+      and not @was_zeroed(old self)
       and @rest() is some(rest)
       and (if old @loads.held is some(held) {
         not (old @loads.creep).is_creeping() and rest.low - held >= @settings.min_change
@@ -166,7 +198,26 @@ pub fn Scale.feed(edit self, time: Duration, value: Int) -> Event? fails BadRead
 
   claim if succeeds and @rest() is some(rest) { @loads.pile.has_nothing_above(rest.high) }
 
-  // A captured load is followed only while it's steady.
+  // What a container may have hidden is settled at rest.
+  claim if succeeds and not @was_zeroed(old self) {
+    @loads.pile.cover
+      == if @is_steady() {
+        (old self).base()
+      } else {
+        max(old @loads.pile.cover, (old self).base())
+      }
+  }
+
+  // Two readings in a row share a window.
+  claim if succeeds and old @latest is some(last) and @window.summary() is some(now) {
+    now.low <= min(last.value, value) and max(last.value, value) <= now.high
+  }
+
+  // A captured load is followed only while it's steady, and only toward the reading.
+  claim if @loads.held is some(held) and held != value {
+    old @loads.held is some(before) and min(before, value) <= held <= max(before, value)
+  }
+
   claim if not @is_steady() { @loads.held is none or @loads.held == old @loads.held }
 
   claim if succeeds and @window.summary() is some(now) {
@@ -179,6 +230,7 @@ pub fn Scale.feed(edit self, time: Duration, value: Int) -> Event? fails BadRead
   // gone.
   claim if succeeds
       and old @loads.creep.phase is :creeping(above)
+      and (not @was_zeroed(old self) or @base() <= above)
       and (old self).is_creeping_above(above)
       and (old self).base() <= above <= value - @settings.min_change
       and @window.summary() is some(now)
@@ -200,14 +252,15 @@ pub fn Scale.feed(edit self, time: Duration, value: Int) -> Event? fails BadRead
     }
   }
 
-  claim if @zero != old @zero {
+  claim if @zero != old @zero and not @was_zeroed(old self) {
     @rest() is some(rest)
       and distance(rest.level, old @zero) <= @settings.zero_band
       and distance(rest.level, @zero) < distance(rest.level, old @zero)
       and distance(@zero, old @zero) <= @settings.max_drift
   }
 
-  // However light a container is, a level that's as near to it as to zero isn't taken for drift.
+  // However light a container is, a level that's as near to it as to zero isn't taken for drift,
+  // or zeroed.
   claim if @zero != old @zero and @container != 0 {
     @rest() is some(rest)
       and (rest.level - old @zero).abs() < (rest.level - old @zero - @container).abs()
@@ -216,9 +269,11 @@ pub fn Scale.feed(edit self, time: Duration, value: Int) -> Event? fails BadRead
   // Drift is followed at the first steady reading in each interval that has no event.
   spec is_due = (old self).is_due_to_follow_drift(time)
   claim if is_due and succeeds and result is none and @rest() is some(rest) {
-    @followed_at == time and @zero == corrected(old @zero, @container, rest.level, @settings)
+    @followed_at == time
+      and (@was_zeroed(old self)
+        or @zero == corrected(old @zero, @container, rest.level, @settings))
   } else {
-    @followed_at == old @followed_at and @zero == old @zero
+    @followed_at == old @followed_at and (@was_zeroed(old self) or @zero == old @zero)
   }
 
   reading = Reading { time, value: Value.of(value) else fail :out_of_range }
@@ -229,36 +284,36 @@ pub fn Scale.feed(edit self, time: Duration, value: Int) -> Event? fails BadRead
   swing = @swings.add(reading.value, @settings.tolerance)
 
   summary = @window.summary()
-  rest = @if_steady(summary)
-  if summary is some(window) {
-    @auto_zero.watch(time, window, rest is not none, @zero, @settings)
-  }
-
-  is_zeroed = rest is some(window) and @zero_if_due(time, window)
-
   sample = Sample {
     time,
     value: reading.value,
     zero: @zero,
     base: @base(),
-    rest,
+    rest: @if_steady(summary),
     floor: @window.lowest(),
     swing,
     sustained: @window.floor_since(time - @settings.debounce),
   }
 
-  if summary is some(window) { @loads.follow_creep(sample, window, @settings) }
-  var found = @loads.watch(sample, @settings)
+  if summary is some(window) {
+    @loads.follow_creep(sample, window, @settings)
+    @auto_zero.watch(sample, window, @settings)
+  }
 
-  // Any load has left a pan that's zeroed, even if a container below 0 keeps it from reading empty.
-  if is_zeroed and found is none { found = @loads.give_up_unsettled() }
+  found = if sample.rest is some(rest) and @should_zero(time, rest) {
+    @zero_at(rest, @container)
+    @loads.give_up_unsettled()
+  } else {
+    @loads.watch(sample, @settings)
+  }
+
   change = found else {
     @follow_drift(sample)
     return none
   }
 
   match change {
-    :settled(window) => :captured(@weight_of(window.level))
+    :settled(rest) => :captured(@weight_of(rest.level))
     :left_early(visit) => :missed(Missed { arrived: visit.since, peak: @weight_of(visit.peak) })
   }
 }
@@ -286,6 +341,19 @@ pub fn Scale.correction(self) -> Int {
 
 // What a display's lamps should show. The container makes no difference.
 pub fn Scale.zero_state(self) -> ZeroState {
+  claim (result == :unsteady) == not @is_steady()
+
+  // A scale that's at zero shows 0, unless it has a container.
+  claim if result == :at_zero and @container == 0 { @weight() is some(shown) and shown.steps == 0 }
+
+  claim if @rest() is some(rest) {
+    is_at_zero = -@settings.step <= 4 * (rest.level - @zero) <= @settings.step
+    is_below = not is_at_zero and rest.level < @zero - @settings.zero_band
+    (result == :at_zero) == is_at_zero
+      and (result == :low) == (is_below and @can_zero())
+      and (result == :too_low) == (is_below and not @can_zero())
+  }
+
   rest = @rest() else return :unsteady
   if 4 * distance(rest.level, @zero) <= @settings.step { return :at_zero }
   if not is_low(rest, @zero, @settings) { return :off_zero }
@@ -353,20 +421,27 @@ pub fn Scale.set_container(edit self, container: Offset) {
 // The zero key. Takes whatever is on the sensor as bare pan, and clears the container. The mean has
 // to be in range, which is within `zero_limit` of the zero in the settings.
 pub fn Scale.set_zero(edit self) fails CantZero {
+  claim succeeds == (old self).can_zero()
+  claim (fails :unsteady) == not (old self).is_steady()
+  claim if fails { identical(self, old self) } else { @has_just_zeroed() and @container == 0 }
+  claim identical(@window, old @window)
+  claim if old @loads.unsettled is some(visit)
+      and visit.sustained - @zero >= @settings.min_change + @settings.tolerance {
+    @loads.unsettled == visit
+  }
+
   rest = @rest() else fail :unsteady
   if not is_in_range(rest, @settings) { fail :out_of_range }
   @zero_at(rest, container: 0)
 }
 
-// Returns whether it zeroed.
-fn Scale.zero_if_due(edit self, time: Duration, rest: Summary) -> Bool {
-  should_zero =
-    @auto_zero.is_due(time, @settings) and is_in_range(rest, @settings) and not @is_container(rest)
-  if should_zero { @zero_at(rest, @container) }
-  should_zero
+fn Scale.should_zero(self, time: Duration, rest: Summary) -> Bool {
+  @auto_zero.is_due(time, @settings) and is_in_range(rest, @settings) and not @is_container(rest)
 }
 
 fn Scale.zero_at(edit self, rest: Summary, container: Offset) {
+  proved require is_in_range(rest, @settings)
+
   latest = @latest else panic("a steady scale has had a reading")
 
   // An unsettled load may be just what's zeroed, which would now seem to have been taken off.
@@ -422,17 +497,54 @@ spec fn Scale.is_due_to_follow_drift(self, time: Duration) -> Bool {
   time.micros() - last.micros() >= @settings.drift_interval.micros()
 }
 
+spec fn Scale.can_zero(self) -> Bool {
+  @rest() is some(rest) and (rest.level - @settings.zero).abs() <= @settings.zero_limit
+}
+
+// Whether the scale had to zero by itself at its latest reading, given its state before that.
+internal spec fn Scale.was_zeroed(self, before: Scale) -> Bool {
+  @latest is some(latest) and @rest() is some(rest) and before.zeroes_at(latest.time, rest.level)
+}
+
+// Whether the scale has to zero by itself, if its next reading is steady with this mean.
+spec fn Scale.zeroes_at(self, time: Duration, level: Int) -> Bool {
+  if (level - @settings.zero).abs() > @settings.zero_limit { return false }
+  if is_halfway(level - @zero, @container) { return false }
+  @auto_zero.awaits_start
+    or (@settings.recovery_wait is some(wait)
+      and level < @zero - @settings.zero_band
+      and time - (@auto_zero.low_since else time) >= wait)
+}
+
+// Whether the zero point is at the mean, no more zeroing is due, and no capture is remembered. Only
+// a container below 0 can make the bare pan count as a load.
+spec fn Scale.has_just_zeroed(self) -> Bool {
+  @rest() is some(rest)
+    and @zero == rest.level
+    and not @auto_zero.awaits_start
+    and @auto_zero.low_since is none
+    and @loads.pile.size() == 0
+    and @loads.pile.cover == @base()
+    and (@loads.held is none or @container < 0)
+}
+
+spec fn is_halfway(net: Int, container: Int) -> Bool {
+  0 < container <= 2 * net or 2 * net <= container < 0
+}
+
 // If this level is in the band, and less than halfway to any container, the zero point that's as
 // near to it as the limit and `max_drift` allow.
 spec fn corrected(zero: Int, container: Int, level: Int, settings: Settings) -> Int {
   if (level - zero).abs() > settings.zero_band { return zero }
-  if 0 < container <= 2 * (level - zero) or 2 * (level - zero) <= container < 0 { return zero }
+  if is_halfway(level - zero, container) { return zero }
   lowest = max(zero - settings.max_drift, settings.zero - settings.zero_limit)
   highest = min(zero + settings.max_drift, settings.zero + settings.zero_limit)
   min(max(level, lowest), highest)
 }
 
-// The laws in proved.stet are written in terms of these, which are never compiled.
+// The laws in proved.stet are written in terms of these.
+
+internal fn Scale.awaits_start(self) -> Bool { @auto_zero.awaits_start }
 
 // Whether the load that was captured last is still there, and it and the latest reading are between
 // these.
@@ -485,8 +597,7 @@ internal spec fn Scale.loads_now(self) -> Loads { @loads }
 internal spec fn Scale.is_done_with_loads_until(self, done: Duration?) -> Bool {
   latest = @latest else return done is none
   (if done is some(time) { time <= latest.time })
-    and @loads.presence.run is some(run)
-    and run.low <= latest.value
+    and (if @loads.presence.run is some(run) { run.low <= latest.value })
     and @loads.is_done_until(done)
 }
 

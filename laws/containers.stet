@@ -2,7 +2,7 @@
 part of proved
 
 // This captures a box on a scale in any state, and then makes any calls for as long as the box
-// stays. At rest, the box alone reads from `low` to a tolerance above that.
+// stays and isn't zeroed away. At rest, the box alone reads from `low` to a tolerance above that.
 //
 // It returns whether the box alone was captured again. That's allowed in one case, which is
 // unstacking: something has rested on the box since it was last captured or hidden by a container.
@@ -26,12 +26,12 @@ pub fn is_box_captured_again(
     invariant is_box_remembered(scale, bare, low, may_be_unstacked)
 
     :feed(time, value) = call else {
-      change_container(edit scale, call, bare, low, may_be_unstacked)
+      if not change_container(edit scale, call, bare, low, may_be_unstacked) { return false }
       continue
     }
 
     match read_box(edit scale, time, value, bare, low, edit may_be_unstacked) {
-      :may_have_left => return false
+      :may_have_left | :zeroed_away => return false
       :captured_again => return true
       :stays => {}
     }
@@ -40,7 +40,7 @@ pub fn is_box_captured_again(
   false
 }
 
-type BoxNews = stays | may_have_left | captured_again
+type BoxNews = stays | may_have_left | zeroed_away | captured_again
 
 fn read_box(
   edit scale: Scale,
@@ -57,7 +57,9 @@ fn read_box(
   claim if result == :stays { is_box_remembered(scale, bare, low, may_be_unstacked) }
 
   base = scale.zero + scale.container
+  before = ZeroPoint.of(scale)
   event = scale.feed(time, value) catch _ { return :stays }
+  if has_zeroed_itself(scale, before) { return :zeroed_away }
 
   // The box may have left if the pan rests below it, or a reading is as low as an empty one was
   // before it came, or a reading is empty though no container hides it.
@@ -85,14 +87,22 @@ fn read_box(
   :stays
 }
 
-fn change_container(edit scale: Scale, call: Call, bare: Base, low: Value, may_be_unstacked: Bool) {
+// Returns false if the call was a key that zeroed the box away.
+fn change_container(
+  edit scale: Scale,
+  call: Call,
+  bare: Base,
+  low: Value,
+  may_be_unstacked: Bool,
+) -> Bool {
   proved require call is not :feed(_, _) and low - bare >= scale.settings.min_change
   proved require is_box_remembered(scale, bare, low, may_be_unstacked)
 
   claim scale.settings == (old scale).settings
-  claim is_box_remembered(scale, bare, low, may_be_unstacked)
+  claim if result { is_box_remembered(scale, bare, low, may_be_unstacked) }
 
-  _ = make(edit scale, call)
+  (_, is_zeroed) = make_noting_zeroing(edit scale, call)
+  not is_zeroed
 }
 
 // `bare` is the zero point plus any container, as they were when the box was captured.

@@ -12,7 +12,9 @@ pub fn is_creep_captured_once(settings: Settings, calls: [Call]) -> Bool {
     invariant recorder.agrees_with(scale)
 
     :feed(time, value) = call else {
-      _ = make(edit scale, call)
+      // The key raises the base to the load.
+      (_, is_zeroed) = make_noting_zeroing(edit scale, call)
+      if is_zeroed { recorder.captured_above = none }
       continue
     }
 
@@ -39,9 +41,16 @@ fn Recorder.is_content_with(edit self, edit scale: Scale, time: Duration, value:
   claim result and @agrees_with(scale)
 
   settings = scale.settings
-  base = scale.zero + scale.container
+  before = ZeroPoint.of(scale)
   event = scale.feed(time, value) catch _ { return true }
+
+  // Zeroing comes before a reading's event, and drift after it.
+  zero = if has_zeroed_itself(scale, before) { max(before.zero, scale.zero) } else { before.zero }
+  base = zero + scale.container
   @window.add(time, value)
+
+  // This step keeps the proof quick.
+  prove identical(@window, scale.window_now())
   now = @window.summary() else return event is not some(:captured(_))
 
   if now.high - now.low >= settings.min_change {
@@ -78,7 +87,7 @@ spec fn Recorder.agrees_with(self, scale: Scale) -> Bool {
 
 // Something that's put on a creeping load is captured as soon as it's steady. This captures a load
 // on a scale in any state, and feeds it any readings up to `top`. It then feeds it any that are a
-// clear load above that, and returns whether the first steady one was captured.
+// clear load above that, and returns whether the first steady one was captured, or else zeroed.
 pub fn is_addition_captured(
   edit scale: Scale,
   top: Value,
@@ -107,6 +116,7 @@ pub fn is_addition_captured(
     invariant scale.reads_up_to(top) or not scale.loads_now().creep.is_creeping()
 
     spec before = scale
+    zero_point = ZeroPoint.of(scale)
     event = scale.feed(time, value)
 
     // The first of these readings shares a window with the last of the creep, so it makes a jump.
@@ -118,7 +128,9 @@ pub fn is_addition_captured(
       scale.loads_now().pile.cover == before.loads_now().pile.cover
     }
 
-    if scale.is_steady() { return event is some(:captured(_)) }
+    if scale.is_steady() {
+      return event is some(:captured(_)) or has_zeroed_itself(scale, zero_point)
+    }
   }
 
   true

@@ -3,7 +3,7 @@ part of proved
 
 // A load is captured if it comes to rest, and reported if it leaves first. This takes a scale in
 // any state, and any readings that begin with a steady one. It returns whether that was so of each
-// load, up to any move of the zero point.
+// load that isn't zeroed away, up to any correction of drift.
 //
 // A load has come if a reading is at least `min_change` plus the tolerance, and none has been empty
 // for `debounce`. It has gone once they've all been empty for that long. Steady readings needn't
@@ -19,37 +19,75 @@ pub fn is_each_load_noticed(
 
   claim if succeeds { result }
 
-  zero = scale.zero
+  before = ZeroPoint.of(scale)
   _ = scale.feed(first.0, first.1)
-  if not scale.is_steady() { return true }
+  if not scale.is_steady() or has_drifted(scale, before) { return true }
 
-  var onlooker = Onlooker { since: first.0 }
-  for (time, value) in readings {
-    invariant scale.zero != zero or onlooker.agrees_with(scale)
-
-    if scale.zero != zero { break }
-    if not onlooker.is_content_with(edit scale, time, value) { return false }
+  var onlooker = if has_zeroed_itself(scale, before) {
+    Onlooker.of_zeroed(scale)
+  } else {
+    Onlooker {}
   }
 
-  true
+  onlooker.is_content_with_all(edit scale, readings)
+}
+
+// The same is so from a press of the zero key, on a scale in any state.
+pub fn is_each_load_noticed_after_key(edit scale: Scale, readings: [(Duration, Value)]) -> Bool {
+  claim if succeeds { result }
+
+  scale.set_zero()
+  var onlooker = Onlooker.of_zeroed(scale)
+  onlooker.is_content_with_all(edit scale, readings)
 }
 
 type Stage = unknown | bare | loaded
 
 // Someone who sees only the readings, whether they're steady, and the events.
-type Onlooker { stage: Stage = :unknown, is_empty: Bool? = none, since: Duration }
+type Onlooker { stage: Stage = :unknown, is_empty: Bool? = none, since: Duration = 0s }
+
+// A pan that has been zeroed is bare at once, unless a container below 0 makes it weigh something.
+fn Onlooker.of_zeroed(scale: Scale) -> Onlooker {
+  Onlooker { stage: if scale.container >= 0 { :bare } else { :unknown } }
+}
+
+fn Onlooker.is_content_with_all(
+  edit self,
+  edit scale: Scale,
+  readings: [(Duration, Value)],
+) -> Bool {
+  proved require @agrees_with(scale)
+
+  claim if succeeds { result }
+
+  for (time, value) in readings {
+    invariant @agrees_with(scale)
+
+    before = ZeroPoint.of(scale)
+    if not @is_content_with(edit scale, time, value) { return false }
+    if has_drifted(scale, before) { break }
+  }
+
+  true
+}
 
 // Feeds a reading, and returns false if that should have given an event and didn't.
 fn Onlooker.is_content_with(edit self, edit scale: Scale, time: Duration, value: Value) -> Bool {
   proved require @agrees_with(scale)
 
   claim if succeeds {
-    result and (scale.zero != (old scale).zero or @agrees_with(scale))
+    result and (has_drifted(scale, ZeroPoint.of(old scale)) or @agrees_with(scale))
   }
 
   settings = scale.settings
   net = value - scale.zero - scale.container
+  before = ZeroPoint.of(scale)
   event = scale.feed(time, value)
+  if has_zeroed_itself(scale, before) {
+    self = Onlooker.of_zeroed(scale)
+    return true
+  }
+
   is_captured = event is some(:captured(_))
 
   // These steps keep the proof quick.

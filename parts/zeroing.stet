@@ -1,5 +1,6 @@
 // Says when the zero point may be put at the window's mean, all at once.
 import ./creep { is_jump }
+import ./presence { Sample }
 import ./settings { Settings }
 import ./units { Value, distance }
 import ./window { Summary }
@@ -15,16 +16,13 @@ pub fn AutoZero.new(settings: Settings) -> AutoZero {
 }
 
 // Takes the window as it is after a reading.
-pub fn AutoZero.watch(
-  edit self,
-  time: Duration,
-  window: Summary,
-  is_steady: Bool,
-  zero: Value,
-  settings: Settings,
-) {
-  if is_steady {
-    @low_since = if is_low(window, zero, settings) { @low_since else time } else { none }
+pub fn AutoZero.watch(edit self, sample: Sample, window: Summary, settings: Settings) {
+  if sample.rest is not none {
+    @low_since = if is_low(window, sample.zero, settings) {
+      @low_since else sample.time
+    } else {
+      none
+    }
   } else if is_jump(window, settings) {
     @low_since = none
   }

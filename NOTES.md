@@ -21,6 +21,7 @@ Each rule's limits are listed under it.
 7. A load that follows another after the time that README.md gives is captured or reported in its own right, even if the pan is still swinging. That goes for the contents of a tared container too.
    - That time is longer if the readings are more than 10 ms apart. Past 20 ms, the swing has to die down first.
    - A load whose mean wavers across `min_change` may be taken for one like it that has just left.
+   - If a tared container has crept up by `min_change` and back down with no jump, it has to be steady again first. Until then, contents that weigh what it had crept pass for that creep, and any that are snatched aren't reported.
 8. A load that's only knocked, or that bounces as it lands, is captured once and is never reported as missed.
    - A knock is a jump, so a load that's still creeping may be captured once more.
    - A hard knock in mid-swing may give a false report or a second capture.

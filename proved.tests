@@ -42,15 +42,20 @@ test "a tared box counts as staying while it's filled, knocked, emptied and unco
   expect not may_be_unstacked
 }
 
-test "the onlooker follows a load that's snatched, and then one that's weighed" {
-  var scale = Scale(Settings { ..usual, zero_limit: 0 }), onlooker = Onlooker { since: 0s }
+fn Onlooker.stages_of(edit self, edit scale: Scale, readings: [(Duration, Value)]) -> List<Stage> {
   var stages = List<Stage>()
-  for (time, value) in holding([0, 500])[..140] + holding([0, 500], 2s) {
-    expect onlooker.is_content_with(edit scale, time, value)
-    stages.push(onlooker.stage)
+  for (time, value) in readings {
+    expect @is_content_with(edit scale, time, value)
+    stages.push(@stage)
   }
 
   stages.dedup()
+  stages
+}
+
+test "the onlooker follows a load that's snatched, and then one that's weighed" {
+  var scale = Scale(Settings { ..usual, zero_limit: 0 }), onlooker = Onlooker {}
+  stages = onlooker.stages_of(edit scale, holding([0, 500])[..140] + holding([0, 500], 2s))
   expect stages == [:unknown, :bare, :loaded, :bare, :loaded, :unknown]
 }
 
@@ -79,4 +84,29 @@ test "a parcel on a creeping load comes to rest" {
   for (time, value) in readings[..52] { expect scale.feed(time, value) is none }
   expect is_addition_captured(edit scale, 1100, readings[52], readings[53..], holding([1140], 10s))
   expect scale.is_steady() and scale.weight()?.amount == 1140
+}
+
+test "the onlooker follows a load that jumps into a container that was tared as it crept" {
+  var scale = Scale(usual)
+  for (time, value) in creep(0s)[..200] { _ = scale.feed(time, value) }
+  scale.tare()
+  expect scale.is_container_creeping()
+
+  var onlooker = Onlooker { awaits_jump: true }
+  readings = holding([1020, 1500], 2s)[..140] + holding([1020, 1500], 4s)
+  expect onlooker.stages_of(edit scale, readings) == [:bare, :loaded, :bare, :loaded, :unknown]
+}
+
+test "the onlooker follows a load after the scale has zeroed itself" {
+  var scale = Scale(Settings { ..usual, max_drift: 0, zero_at_start: true }), onlooker = Onlooker {}
+  expect onlooker.stages_of(edit scale, holding([60, 500])) == [:unknown, :bare, :loaded, :unknown]
+}
+
+test "the laws tell zeroing from drift" {
+  settings = Settings { ..usual, zero_at_start: true, recovery_wait: 0s }
+  calls = feeds(holding([60, 20, 25, 90])) + [:set_zero]
+  var one = Scale(settings), other = Scale(settings)
+  expect count_raises(edit one, calls) == 1
+  moves = corrections(edit other, calls)
+  expect moves.zeroings.size == 3 and moves.times.size == 1
 }

@@ -546,6 +546,10 @@ spec fn corrected(zero: Int, container: Int, level: Int, settings: Settings) -> 
 
 internal fn Scale.awaits_start(self) -> Bool { @auto_zero.awaits_start }
 
+internal fn Scale.is_container_creeping(self) -> Bool { @loads.creep.is_hidden_by(@base()) }
+
+internal fn Scale.summary_now(self) -> Summary? { @window.summary() }
+
 // Whether the load that was captured last is still there, and it and the latest reading are between
 // these.
 internal spec fn Scale.holds_between(self, low: Int, high: Int) -> Bool {

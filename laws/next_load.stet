@@ -8,15 +8,15 @@ part of proved
 // A load has come if a reading is at least `min_change` plus the tolerance, and none has been empty
 // for `debounce`. It has gone once they've all been empty for that long. Steady readings needn't
 // wait. Before it comes, the pan has to be bare in the same way, and more than the tolerance short
-// of `min_change`. The readings mustn't begin under a container that's still creeping, since a slow
-// pour into that passes for creep.
+// of `min_change`.
+//
+// A container that has only just been tared may still be creeping, and a slow change then passes
+// for its creep. So until the next jump, no load counts, and the pan is bare only if it's steady.
 pub fn is_each_load_noticed(
   edit scale: Scale,
   first: (Duration, Value),
   readings: [(Duration, Value)],
 ) -> Bool {
-  proved require not scale.loads_now().creep.is_hidden_by(scale.zero + scale.container)
-
   claim if succeeds { result }
 
   before = ZeroPoint.of(scale)
@@ -26,7 +26,7 @@ pub fn is_each_load_noticed(
   var onlooker = if has_zeroed_itself(scale, before) {
     Onlooker.of_zeroed(scale)
   } else {
-    Onlooker {}
+    Onlooker { awaits_jump: scale.is_container_creeping() }
   }
 
   onlooker.is_content_with_all(edit scale, readings)
@@ -43,8 +43,13 @@ pub fn is_each_load_noticed_after_key(edit scale: Scale, readings: [(Duration, V
 
 type Stage = unknown | bare | loaded
 
-// Someone who sees only the readings, whether they're steady, and the events.
-type Onlooker { stage: Stage = :unknown, is_empty: Bool? = none, since: Duration = 0s }
+// Someone who sees only the readings, whether they're steady or jump, and the events.
+type Onlooker {
+  stage: Stage = :unknown,
+  is_empty: Bool? = none,
+  since: Duration = 0s,
+  awaits_jump: Bool = false,
+}
 
 // A pan that has been zeroed is bare at once, unless a container below 0 makes it weigh something.
 fn Onlooker.of_zeroed(scale: Scale) -> Onlooker {
@@ -89,11 +94,14 @@ fn Onlooker.is_content_with(edit self, edit scale: Scale, time: Duration, value:
   }
 
   is_captured = event is some(:captured(_))
+  if scale.summary_now() is some(now) and now.high - now.low >= settings.min_change {
+    @awaits_jump = false
+  }
 
   // These steps keep the proof quick.
   spec creep = scale.loads_now().creep
-  prove not creep.is_hidden_by((old scale).zero + scale.container)
-  prove if @stage != :unknown and not is_captured { not creep.is_creeping() }
+  prove @awaits_jump or not creep.is_hidden_by((old scale).zero + scale.container)
+  prove if @stage != :unknown and not is_captured { @awaits_jump or not creep.is_creeping() }
 
   zone = zone_for(net, settings)
   is_empty = zone == :empty
@@ -102,18 +110,18 @@ fn Onlooker.is_content_with(edit self, edit scale: Scale, time: Duration, value:
 
   if @stage != :unknown and zone == :heavy and scale.is_steady() {
     @stage = :unknown
-    return is_captured
+    return is_captured or @awaits_jump
   }
 
   if is_captured { @stage = :unknown }
   if event is some(:missed(_)) and @stage == :loaded { @stage = :bare }
-  if not scale.is_steady() and time - @since < settings.debounce { return true }
+  if not scale.is_steady() and (@awaits_jump or time - @since < settings.debounce) { return true }
 
   match zone {
     :empty if @stage == :loaded => return false
     :empty => if net + settings.tolerance < settings.min_change { @stage = :bare }
     :light => if scale.is_steady() { @stage = :unknown }
-    :heavy => if @stage == :bare and event is none { @stage = :loaded }
+    :heavy => if @stage == :bare and event is none and not @awaits_jump { @stage = :loaded }
   }
 
   true
@@ -132,7 +140,11 @@ spec fn Onlooker.agrees_with(self, scale: Scale) -> Bool {
     and loads.pile.cover == base
     and (if @is_empty is some(is_empty) { loads.has_run(is_empty, @since, base, scale.settings) })
     and (@stage == :unknown or loads.holds_no_load(base, scale.settings))
-    and not loads.creep.is_hidden_by(base)
-    and (@stage == :unknown or not loads.creep.is_creeping() or scale.reads_empty())
     and (@stage != :loaded or loads.unsettled is not none)
+    and if @awaits_jump {
+      @stage != :loaded
+    } else {
+      not loads.creep.is_hidden_by(base)
+        and (@stage == :unknown or not loads.creep.is_creeping() or scale.reads_empty())
+    }
 }

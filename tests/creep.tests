@@ -243,3 +243,17 @@ test "a higher min_change or a lower max_slope keeps noise from making a jump" {
   )
   expect bench.captures().size == captures
 }
+
+test "contents can pass for a container's creep, if that has ebbed away with no rest since" {
+  pause = each(0ms, 700ms)
+  var bench = bare()
+  bench.play(2s, time => 300 + time / 100ms)
+  bench.scale.tare()
+  bench.play(10s, time => 320 + time / 100ms)
+
+  // This is too fast to be steady, and too slow for a jump.
+  bench.play(3s, time => 420 - time / 30ms)
+  bench.hold(320, pause)
+  bench.hold(420)
+  expect bench.captures().size == if pause == 700ms { 2 } else { 1 }
+}

@@ -1,4 +1,4 @@
-// Half a minute at a parcel counter. The sensor reads in tenths of a gram, and the display shows
+// A short shift at a parcel counter. The sensor reads in tenths of a gram, and the display shows
 // whole grams. To use a real sensor, replace `Sensor`, and pass `feed` the time since you started.
 import math { tau }
 import random
@@ -6,8 +6,10 @@ import settle { Scale, Settings }
 
 const interval = 10ms
 
-// What lies on the pan, and for how long. A scene may end with a press of the tare button.
-data Scene { story: Text, load: Int, length: Duration, ends_with_tare: Bool = false }
+type Button = tare | zero
+
+// What lies on the pan, and for how long. A scene may end with a press of a button.
+data Scene { story: Text, load: Int, length: Duration, ends_with: Button? = none }
 
 const scenes: List<Scene> = [
   Scene { story: "The pan is empty.", load: 0, length: 2s },
@@ -17,9 +19,11 @@ const scenes: List<Scene> = [
   Scene { story: "It's taken off.", load: 0, length: 4s },
   Scene { story: "A parcel of 800 g goes on.", load: 8000, length: 600ms },
   Scene { story: "It's snatched away.", load: 0, length: 4s },
-  Scene { story: "A box of 150 g goes on.", load: 1500, length: 3s, ends_with_tare: true },
+  Scene { story: "A box of 150 g goes on.", load: 1500, length: 3s, ends_with: :tare },
   Scene { story: "The box is filled with 425 g.", load: 5750, length: 4s },
   Scene { story: "The box is taken off.", load: 0, length: 5s },
+  Scene { story: "Some 4 g of tape sticks to the pan.", load: 40, length: 3s, ends_with: :zero },
+  Scene { story: "A parcel of 600 g goes on.", load: 6040, length: 4s, ends_with: :zero },
 ]
 
 fn main() {
@@ -34,17 +38,25 @@ fn main() {
       }
     }
 
-    if scene.ends_with_tare {
-      scale.tare() catch e {
-        say(sensor.time, "  Can't tare, as {e}.")
-        continue
-      }
-
-      say(sensor.time, "  Tared.")
-    }
+    if scene.ends_with is some(button) { say(sensor.time, "  " + press(edit scale, button)) }
   }
 
   say(sensor.time, "The zero point has been corrected by {scale.correction()} tenths of a gram.")
+}
+
+// Returns what the display says.
+fn press(edit scale: Scale, button: Button) -> Text {
+  match button {
+    :tare => {
+      scale.tare() catch e { return "Can't tare, as {e}." }
+      "Tared."
+    }
+    :zero => {
+      before = scale.zero_state()
+      scale.set_zero() catch e { return "Can't zero, as {e}." }
+      "Zeroed. The lamps went from {before.name} to {scale.zero_state().name}."
+    }
+  }
 }
 
 fn say(time: Duration, text: Str) {

@@ -1,6 +1,6 @@
 import system { FakeLog, FakeStdout }
 
-test "the demo captures each load once, and reports the one that's snatched" {
+test "the demo captures each load once, reports the one that's snatched, and zeroes" {
   var stdout = FakeStdout.new()
   code = with Console = edit stdout, Log = FakeLog.new() { main() }
   expect code == 0
@@ -13,5 +13,8 @@ test "the demo captures each load once, and reports the one that's snatched" {
     "Captured 150 g.",
     "Tared.",
     "Captured 425 g.",
+    "Zeroed. The lamps went from off_zero to at_zero.",
+    "Captured 600 g.",
+    "Can't zero, as the readings are too far from zero.",
   ]
 }

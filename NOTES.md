@@ -1,7 +1,7 @@
 # Notes
 
 ## Open questions
-None.
+- **Is a zeroed pan a load, if the container is below 0?** The automatic ways keep the container, so with one of −300 the bare pan shows 300. On any other bare pan that's captured, but the ticket says that what's zeroed isn't. We show it and don't capture it, so the next load is captured as a new total, and isn't reported if it's snatched. If such a container is set after the zeroing, the bare pan is captured as it always was.
 
 ## Rules that must always hold
 Each rule's limits are listed under it.
@@ -54,6 +54,7 @@ Each rule's limits are listed under it.
 - Changing the container never moves the zero point.
 - Zeroing and the state of the zero point go by the mean, rounded to a whole unit.
 - Recovery's wait runs while the mean is out of range, or is taken for the container. It can still be called off once it's over. Any zeroing ends it, and a tare doesn't.
+- The key keeps the report of a load that has left, as the automatic ways do. A report that comes before the zeroing has its peak from the old zero point.
 - Zeroing doesn't change when drift is next followed.
 - A level that's at least halfway from the zero point to the container is taken for the container. It isn't followed as drift, and only the key zeroes it.
 - Every part of a captured total counts as captured. So a box that was only weighed full isn't captured when it's emptied under its container and then uncovered.

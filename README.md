@@ -1,5 +1,5 @@
 # settle
-Put a parcel on a scale, and the number swings before it means anything. This package takes the timed readings of any such sensor, and decides when they've come to rest. It captures one value per load, reports loads that were taken off too soon, takes off containers, and corrects slow drift of the zero point.
+Put a parcel on a scale, and the number swings before it means anything. This package takes the timed readings of any such sensor, and decides when they've come to rest. It captures one value per load, reports loads that were taken off too soon, takes off containers, corrects slow drift of the zero point, and brings a lost one back.
 
 Add it to your program with `stet add DIR lab/settle`, where DIR is this folder.
 
@@ -30,6 +30,8 @@ Readings are whole numbers in one unit of your choice, up to 10^17 either way, a
 | `is_steady()` | Whether the readings are at rest. |
 | `tare()` | Takes what's on the sensor as the container. On a bare sensor it clears the container. It fails unless the readings are steady. |
 | `set_container(amount)` | Sets a known container, or clears it with 0. What that uncovers is captured only if it never has been, or has left the pan since. |
+| `set_zero()` | The zero key. It takes what's on the sensor as bare pan, and clears the container. It fails as `:unsteady`, or else `:out_of_range`, and then changes nothing. |
+| `zero_state()` | What a display's lamps should show, as below. |
 | `correction()` | How far the zero point has been moved. At `zero_limit`, it's time to clean or calibrate. |
 
 ## Settings
@@ -42,11 +44,36 @@ Set the tolerance a little above the noise, from its lowest reading to its highe
 | `min_change` | a step, plus the tolerance or another step if that's more | The lightest load. A captured load is captured again, as a new total, if all of a steady window is this far from it, unless that's creep. If it has become the container, its contents only have to be this heavy, and more than the tolerance from it. It must be at least the tolerance plus a step. |
 | `debounce` | 200 ms | A load has come or gone once the readings have said so for this long, or are steady. Make it longer than half a swing of your sensor. A swinging pan needs more than this between loads, as below. |
 | `zero` | 0 | What the bare sensor reads. |
-| `zero_limit` | 10 steps | The zero point is never corrected by more than this. 0 turns correction off. |
+| `zero_limit` | 10 steps | The zero point is never corrected by more than this. That goes for drift and zeroing together, and 0 turns correction off. |
 | `zero_band` | a step | A steady level this near the zero point is drift. It must be less than `min_change`. |
 | `max_drift`, `drift_interval` | half a step, 1 s | How fast the zero point, and a captured load, may drift. Lower the rate if you add material more slowly than this. They also say when the readings have stood still, as below. |
+| `zero_at_start` | false | Whether to zero once at the start. |
+| `recovery_wait` | none | How long to wait before zeroing a pan that reads below zero. With none, it never does. |
 
 Halves in the defaults are rounded up. Settings that break a "must" are a mistake in the calling program, and panic.
+
+## Zeroing
+Drift is followed only inside `zero_band`, so a bare pan that's outside it has to be *zeroed*. That puts the zero point at a steady window's mean, all at once. The mean has to be *in range*, which is no further than `zero_limit` from the `zero` that you gave. What lies on the pan then counts as bare pan, and is neither captured nor reported. Drift is followed from there, under the same limit.
+- **The key,** `set_zero()`, zeroes and clears the container.
+- **At the start,** with `zero_at_start`, the scale zeroes once, at the first steady reading that allows it. A heavier load before that is captured. A tare or any other zeroing that succeeds first calls this off.
+- **Recovery from below zero,** with a `recovery_wait`, begins its wait at a steady reading whose mean is more than `zero_band` below the zero point. A jump calls it off, as does a steady reading that isn't that low. Once it's over, the scale zeroes at the first steady reading that allows it.
+
+The two automatic ways keep the container, and pass over a level that's at least halfway from the zero point to it. They act before that reading's event is decided. A load that came and left too soon is still reported, if it had kept up `min_change` plus the tolerance above the new zero point and the container.
+
+`zero_state()` ignores the container, and gives the first of these that applies.
+
+| State | When |
+|-|-|
+| `:unsteady` | The readings aren't steady. |
+| `:at_zero` | The mean is no more than a quarter of a step from the zero point. |
+| `:low` | It's more than `zero_band` below the zero point, and in range. |
+| `:too_low` | It's that low and out of range, as when the pan is missing. |
+| `:off_zero` | Otherwise. |
+
+Zeroing has limits.
+- **A load that's in range at the start is zeroed away.** The pan reads low once that's taken off, until the key or recovery zeroes it again.
+- **A container that was tared while the zero point was wrong needs taring again,** since its weight includes the error.
+- Until it's zeroed, a bare pan that reads `min_change` or more is a load. One that's snatched from it before it settles is timed from when the pan first read that much, and may need a quarter of the window longer than `debounce` to be reported.
 
 ## Creep
 Some loads go on creeping after they're steady enough to capture. **After a jump, a load is captured at most once, until there's another jump or the readings have stood still.**
@@ -93,20 +120,26 @@ These hold for any settings. The laws about many calls are in proved.stet and la
 
 **Captures**
 - **A value is captured only while the scale is steady.** It's a whole number of steps, at least one, and the nearest to the mean of the window, less the base. That mean is at least `min_change` above the base.
-- **An undisturbed load is captured at most once.** That covers any readings that stay within one tolerance of each other, whatever came before them, and however the container is changed meanwhile.
-- **After a jump, a load is captured at most once, until there's another jump or the readings have stood still.** That covers any calls on a new scale, and is judged from a list of the window's means. The count starts again if a reading is empty, or if the base is raised above what it was at the capture.
-- **Something that's put on a creeping load is captured as soon as it's steady.** That's if the readings go straight to `min_change` plus the tolerance above the highest since the capture, and stay at least that high. The proof stops where the container changes or the zero point moves.
-- **A box that stays isn't captured again,** however it's filled, emptied or knocked, and however the container is changed. The exception is unstacking, when something has rested on it since it was last captured or hidden by a container. The box alone has to read at least `min_change`, and within one tolerance. The proof stops if the pan rests below that, if a reading falls to what was empty before the box came, or if one is empty while no container hides the box.
-- A steady load is captured if the reading and the mean are both at least `min_change` above the base, unless the scale is still holding an earlier capture, or a lighter container has uncovered one since it was last steady. A pan that's steady and empty lets go of that capture, unless it's within the tolerance of the reading.
-- **Once the pan has been bare, a clear load is captured if it comes to rest, and reported if it stays for `debounce` and leaves first.** It has stayed if a reading shows it after `debounce` with no empty one. Bare means more than the tolerance short of `min_change`, with readings that are steady or have been empty for `debounce`. The report comes no later than when the readings are next steady and empty, or have been empty for `debounce`. The proof starts at any steady reading, and stops where the container changes or the zero point moves. It leaves out a load that first rests at less than a clear load, and a start at which the scale is still following the creep of a load under the container.
+- **An undisturbed load is captured at most once.** That covers any readings that stay within one tolerance of each other, whatever came before them, and however the container is changed meanwhile. If it's zeroed away, the proof goes on for as long as that range is empty above the new base.
+- **After a jump, a load is captured at most once, until there's another jump or the readings have stood still.** That covers any calls on a new scale, and is judged from a list of the window's means. The count starts again if a reading is empty, if the key zeroes the scale, or if the base is raised above what it was at the capture.
+- **Something that's put on a creeping load is captured as soon as it's steady.** That's if the readings go straight to `min_change` plus the tolerance above the highest since the capture, and stay at least that high. The proof stops where the container changes, the zero point moves or the addition is zeroed.
+- **A box that stays isn't captured again,** however it's filled, emptied or knocked, and however the container is changed. The exception is unstacking, when something has rested on it since it was last captured or hidden by a container. The box alone has to read at least `min_change`, and within one tolerance. The proof stops if the scale is zeroed, if the pan rests below that, if a reading falls to what was empty before the box came, or if one is empty while no container hides the box.
+- A steady load is captured if the reading and the mean are both at least `min_change` above the base, unless that reading zeroes it, the scale is still holding an earlier capture, or a lighter container has uncovered one since it was last steady. A pan that's steady and empty lets go of that capture, unless it's within the tolerance of the reading.
+- **Once the pan has been bare, a clear load is captured if it comes to rest, and reported if it stays for `debounce` and leaves first.** It has stayed if a reading shows it after `debounce` with no empty one. Bare means more than the tolerance short of `min_change`, with readings that are steady or have been empty for `debounce`. The report comes no later than when the readings are next steady and empty, or have been empty for `debounce`. The proof starts at any steady reading or any zeroing, and stops where the container changes or drift moves the zero point. It leaves out a load that first rests at less than a clear load, and a reading that zeroes, which is covered below.
+  - **That covers a container that has only just been tared, for a load that makes a jump.** If the container is still creeping, then until that jump, the pan counts as bare only once it's steady.
+  - **A pan that's zeroed is bare at once,** unless the container is below 0.
 
 **Missed loads**
 - **A load is reported at most once, and a captured one isn't.** That is, a reported load arrived after the last capture, later than the last reported load did, and at least `debounce` before its report. Since the last event, the readings have shown a clear load, and then fallen to empty or come to rest. This covers any changes of container, and readings whose times all differ. That a knock or a swing doesn't pass for a new load is only tested.
 
 **The zero point and the container**
 - A change of container keeps the report that an unsettled load is due, unless the container is heavier and the load hasn't been seen to keep up a clear load above it. Working out the level that it has kept up is only tested.
-- **The zero point moves only while the scale is steady and its level is within `zero_band`,** and nearer to the zero point than to any container. It moves at most once in each `drift_interval`. When it's due, it moves as far toward that level as `max_drift` and the limit allow, unless that reading has an event.
-- **It's never further than `zero_limit` from the one that you gave,** and no change of container moves it.
+- **However the zero point moves, the scale is steady, and it's never further than `zero_limit` from the one that you gave.** No change of container moves it.
+- **Apart from once at the start, the scale never raises it by itself, except as drift.** Without `zero_at_start`, there's no such exception.
+- **Apart from zeroing, it moves only while the level is within `zero_band`,** and nearer to the zero point than to any container. It moves at most once in each `drift_interval`. When it's due, it moves as far toward that level as `max_drift` and the limit allow, unless that reading has an event.
+- **The key succeeds, and a reading zeroes the scale, just when the rules above say.** The zero point is then the mean, and no earlier capture is remembered. A key that fails says why, and changes nothing. That a tare calls off zeroing at the start is only tested.
+- A reading that zeroes captures nothing, and leaves no report due. It reports an unsettled load that was seen to keep up a clear load above the new zero point and the container.
+- `zero_state` is as its table says.
 - `tare` takes the window's mean, less the zero point, as the container, and the display then shows 0. Within `zero_band`, it clears the container instead, if `zero_limit` leaves room to correct the display to 0.
 
 **Memory and errors**
@@ -117,7 +150,7 @@ These hold for any settings. The laws about many calls are in proved.stet and la
 - Whatever depends on how a pan swings. That's the time between loads, that a knock or a bounce gives no second event, and that a box is remembered through a swing that reaches the bare level.
 - That a load which a container always hid is captured when it's uncovered, and what's captured when one load is stacked on another or taken off it.
 - That the readings are seen to stand still, so that a slow pour is then captured. That lighter changes are measured from where a load had crept to, that all it crept counts as captured, and what happens when it's tared as it creeps.
-- That the events are the same at any `zero`.
+- That the events are the same at any `zero`, and the same after zeroing as on a pan that was always bare.
 - That a load isn't captured again when it drifts further than the tolerance, at a rate that `max_drift` allows.
 - That a load is still captured or reported when the container changes while the pan swings.
 - Loads that are lighter than a clear load, beyond what's said above, the peak and the exact arrival in a report, and the default settings.

@@ -1,5 +1,5 @@
 // Decides when a wobbling measurement has come to rest and captures one value per load, while
-// following slow drift of the zero point.
+// following slow drift of the zero point and bringing a lost one back.
 //
 // Readings are whole numbers in any one unit, such as milligrams or a converter's counts. The
 // package reads no clock, so a recording gives the same answers as the live sensor did.

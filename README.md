@@ -137,7 +137,7 @@ These hold for any settings. The laws about many calls are in proved.stet and la
 - **However the zero point moves, the scale is steady, and it's never further than `zero_limit` from the one that you gave.** No change of container moves it.
 - **Apart from once at the start, the scale never raises it by itself, except as drift.** Without `zero_at_start`, there's no such exception.
 - **Apart from zeroing, it moves only while the level is within `zero_band`,** and nearer to the zero point than to any container. It moves at most once in each `drift_interval`. When it's due, it moves as far toward that level as `max_drift` and the limit allow, unless that reading has an event.
-- **The key succeeds, and a reading zeroes the scale, just when the rules above say.** The zero point is then the mean, and no earlier capture is remembered. A key that fails says why, and changes nothing. That a tare calls off zeroing at the start is only tested.
+- **The key succeeds, and a reading zeroes the scale, just when the rules above say.** The zero point is then the mean, and no earlier capture is remembered. A key that fails says why, and changes nothing.
 - A reading that zeroes captures nothing, and leaves no report due. It reports an unsettled load that was seen to keep up a clear load above the new zero point and the container.
 - `zero_state` is as its table says.
 - `tare` takes the window's mean, less the zero point, as the container, and the display then shows 0. Within `zero_band`, it clears the container instead, if `zero_limit` leaves room to correct the display to 0.

@@ -108,6 +108,9 @@ pub type Scale {
   }
 
 pub fn Scale.new(settings: Settings) -> Scale {
+  claim result.auto_zero.awaits_start == settings.zero_at_start
+  claim result.auto_zero.low_since is none
+
   Scale {
     settings,
     zero: settings.zero,
@@ -183,6 +186,14 @@ pub fn Scale.feed(edit self, time: Duration, value: Int) -> Event? fails BadRead
   // The exception ends with the swing.
   claim if succeeds and @is_steady() { not @loads.pile.is_uncovering((old self).base()) }
 
+  // A reading that's within the tolerance of a captured load neither captures it nor lets it go.
+  claim if succeeds
+      and not @was_zeroed(old self)
+      and old @loads.held is some(held)
+      and (held - value).abs() <= @settings.tolerance {
+    @loads.held is not none and result is not some(:captured(_))
+  }
+
   // A pan that's at rest and empty lets go of its load, unless noise could be all that has changed.
   claim if succeeds and @is_steady() and value - (old self).base() < @settings.min_change {
     @loads.unsettled is none and @loads.holds_nothing_but(value, @settings)
@@ -206,6 +217,10 @@ pub fn Scale.feed(edit self, time: Duration, value: Int) -> Event? fails BadRead
       } else {
         max(old @loads.pile.cover, (old self).base())
       }
+  }
+
+  claim if succeeds and Value.of(value) is some(added) {
+    identical(@window, (old @window).after(time, added))
   }
 
   // Two readings in a row share a window.
@@ -365,6 +380,10 @@ pub fn Scale.zero_state(self) -> ZeroState {
 // allows.
 pub fn Scale.tare(edit self) fails NotSteady {
   claim fails == not (old self).is_steady()
+  claim if succeeds {
+    not @auto_zero.awaits_start and @auto_zero.low_since == old @auto_zero.low_since
+  }
+
   claim if fails { identical(self, old self) }
   claim @zero == old @zero
   claim identical(@window, old @window) and @loads.pile.size() == (old @loads.pile).size()
@@ -395,7 +414,7 @@ pub fn Scale.tare(edit self) fails NotSteady {
 
 // Sets a container whose weight is known, or clears it with 0. It needn't be on the sensor yet.
 pub fn Scale.set_container(edit self, container: Offset) {
-  claim @container == container and @zero == old @zero
+  claim @container == container and @zero == old @zero and identical(@auto_zero, old @auto_zero)
   claim identical(@window, old @window) and @loads.pile.size() == (old @loads.pile).size()
 
   // An unsettled load is still due a report, unless the container is heavier than before and the

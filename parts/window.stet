@@ -122,6 +122,12 @@ fn whole_units(thousandths: i128) -> Int {
   Int((thousandths + 999) / 1000)
 }
 
+pub spec fn Window.after(self, time: Duration, value: Value) -> Window {
+  var window = self
+  window.add(time, value)
+  window
+}
+
 // Whether a reading is counted in a slice, or else is from before a full window began.
 pub spec fn Window.accounts_for(self, time: Duration, value: Int) -> Bool {
   (@slices.size == slice_count and time <= @slices[0].start) or any at, slice in @slices {

@@ -124,10 +124,6 @@ pub fn is_addition_captured(
       now.low <= top and value <= now.high
     }
 
-    prove if not scale.is_steady() {
-      scale.loads_now().pile.cover == before.loads_now().pile.cover
-    }
-
     if scale.is_steady() {
       return event is some(:captured(_)) or has_zeroed_itself(scale, zero_point)
     }

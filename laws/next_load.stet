@@ -66,6 +66,7 @@ fn Onlooker.is_content_with_all(
   claim if succeeds { result }
 
   for (time, value) in readings {
+    // What the onlooker has seen always fits what the scale holds.
     invariant @agrees_with(scale)
 
     before = ZeroPoint.of(scale)

@@ -565,7 +565,9 @@ spec fn corrected(zero: Int, container: Int, level: Int, settings: Settings) -> 
 
 internal fn Scale.awaits_start(self) -> Bool { @auto_zero.awaits_start }
 
-internal fn Scale.is_container_creeping(self) -> Bool { @loads.creep.is_hidden_by(@base()) }
+internal fn Scale.is_container_creeping(self) -> Bool {
+  @loads.creep.phase is :creeping(captured_above) and captured_above < @base()
+}
 
 internal fn Scale.summary_now(self) -> Summary? { @window.summary() }
 

@@ -78,8 +78,13 @@ pub fn Creep.note_capture(edit self, base: Base) {
 // Notes that whatever comes next is another load.
 pub fn Creep.end(edit self) { @phase = :landing }
 
+// Ends the creep of a load that was captured above a lower base than this.
+pub fn Creep.end_under(edit self, base: Base) {
+  if @phase is :creeping(captured_above) and captured_above < base { @end() }
+}
+
 // Whether a load is creeping that was captured above a lower base than this.
-pub fn Creep.is_hidden_by(self, base: Int) -> Bool {
+pub spec fn Creep.is_hidden_by(self, base: Int) -> Bool {
   @phase is :creeping(captured_above) and captured_above < base
 }
 

@@ -259,7 +259,7 @@ pub fn Loads.take_as_bare(edit self, value: Value, rest: Summary, base: Base, se
   @pile = Pile(base)
   @presence = Presence()
   @above_pile = Presence()
-  if @creep.is_hidden_by(base) { @creep.end() }
+  @creep.end_under(base)
 }
 
 // Notes that any load that hasn't settled has left.

@@ -1,7 +1,7 @@
 # Notes
 
 ## Open questions
-- **Is a zeroed pan a load, if the container is below 0?** The automatic ways keep the container, so with one of −300 the bare pan shows 300. On any other bare pan that's captured, but the ticket says that what's zeroed isn't. We show it and don't capture it, so the next load is captured as a new total, and isn't reported if it's snatched. If such a container is set after the zeroing, the bare pan is captured as it always was.
+- **What if a saved correction is more than `zero_limit`,** as when the limit was lowered after it was saved? The ticket says that the zero point begins there, but rule 5 says that it's never corrected by that much. We keep rule 5, and refuse to make the scale. Cutting the number down to the limit would give wrong weights with no warning. The program can catch the failure and start with no correction.
 
 ## Rules that must always hold
 Each rule's limits are listed under it.
@@ -10,10 +10,11 @@ Each rule's limits are listed under it.
    - Noise can make a jump, alone or with the creep, and so allow another capture. Asking more of a jump would lose the lightest parcel that's put on a creeping load.
    - Once the readings have stood still, a change that's faster than `max_drift` is a real one.
    - A change during a silence may be captured as a new total, since the parcel may have been swapped.
+   - A restart forgets what was captured, so a load that's still on the pan is captured again.
 2. A value is captured only when the readings have stopped swinging, and creep by no more than `max_slope`.
 3. A captured value is a whole number of display steps, the nearest to what lies on the sensor, less its container.
 4. The zero point moves only while the readings are steady and near zero. That means within `zero_band` for drift, and in range for zeroing. Only the zero key moves it under a tared container, even an empty one.
-5. However the zero point moves, it's never corrected by more than my limit. The total correction is the distance from the zero point that I gave, so drift that comes and goes doesn't use up the limit.
+5. However the zero point moves, it's never corrected by more than my limit. The total correction is the distance from the zero point that I gave, so drift that comes and goes doesn't use up the limit. A saved correction counts toward it, and one that's over it is refused.
 6. A load that's taken off before it settles is reported, once, and a load that was captured isn't.
    - A parcel that's snatched from on top of a captured load isn't reported, since it can't be told from a hand that presses on the load.
    - A heavier container may drop the report of a load that has only just come, since that load may be the container. So may zeroing that raises the zero point.
@@ -41,6 +42,9 @@ Each rule's limits are listed under it.
 14. What's zeroed counts as bare pan, and is neither captured nor reported. The next load is captured or reported once, at its own weight, as on any bare pan.
     - A load that's in range at the start is zeroed away.
     - A container that was tared while the zero point was wrong needs taring again.
+    - The automatic ways keep a container that's below 0, so with one of −300 the bare pan shows 300. That isn't captured, so the next load is captured as a new total, and isn't reported if it's snatched. If such a container is set after the zeroing, the bare pan is captured.
+15. A load reads the same after a restart as it did before, given the same readings, container and correction. The new scale's zero point begins at `zero` plus the saved correction, and nothing else is carried over.
+    - Zeroing at the start, if it's on, happens once more on the new scale, and may change the correction.
 
 ## Other rules
 - A parcel that's stacked on another is captured as a new total. Taking one off again captures what's left.

@@ -73,6 +73,7 @@ The two automatic ways keep the container, and pass over a level that's at least
 Zeroing has limits.
 - **A load that's in range at the start is zeroed away.** The pan reads low once that's taken off, until the key or recovery zeroes it again.
 - **A container that was tared while the zero point was wrong needs taring again,** since its weight includes the error.
+- The automatic ways keep a container that's below 0, so the bare pan then shows a weight. That isn't captured, so the next load is captured as a new total, and isn't reported if it's snatched.
 - Until it's zeroed, a bare pan that reads `min_change` or more is a load. One that's snatched from it before it settles is timed from when the pan first read that much, and may need a quarter of the window longer than `debounce` to be reported.
 
 ## Creep

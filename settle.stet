@@ -64,6 +64,17 @@ CantZero is Shown {
   }
 }
 
+pub type BadCorrection = over_limit | out_of_range
+
+BadCorrection is Shown {
+  fn text(self) -> Text {
+    match self {
+      :over_limit => "the correction is more than zero_limit allows"
+      :out_of_range => "the corrected zero point is more than {max_value} from 0"
+    }
+  }
+}
+
 // Where the mean is, compared with the zero point. The first of these that applies is given.
 pub type ZeroState =
   | unsteady
@@ -111,12 +122,41 @@ pub fn Scale.new(settings: Settings) -> Scale {
   claim result.auto_zero.awaits_start == settings.zero_at_start
   claim result.auto_zero.low_since is none
 
+  Scale.starting_at(settings.zero, settings)
+}
+
+// A new scale that starts from what an earlier one's `correction()` gave. That counts toward
+// `zero_limit`, so it's refused if it's over that, as it may be if the limit has been lowered.
+pub fn Scale.with_correction(settings: Settings, correction: Int) -> Scale fails BadCorrection {
+  spec is_over_limit = correction.abs() > settings.zero_limit
+  claim fails == (is_over_limit or (settings.zero + correction).abs() > max_value)
+  claim (fails :over_limit) == is_over_limit
+  claim if succeeds {
+    result.settings == settings and result.correction() == correction
+  }
+
+  // Apart from its range, it's just the scale that you'd get by giving the sum as `zero`.
+  claim if succeeds {
+    identical(result, Scale { ..Scale(Settings { ..settings, zero: result.zero }), settings })
+  }
+
+  // Starting from a correction of 0 is the same as starting from none.
+  claim if correction == 0 { succeeds and identical(result, Scale(settings)) }
+
+  if not (-settings.zero_limit <= correction <= settings.zero_limit) { fail :over_limit }
+  zero = Value.of(settings.zero + correction) else fail :out_of_range
+  Scale.starting_at(zero, settings)
+}
+
+fn Scale.starting_at(zero: Value, settings: Settings) -> Scale {
+  proved require distance(zero, settings.zero) <= settings.zero_limit
+
   Scale {
     settings,
-    zero: settings.zero,
+    zero,
     window: Window(settings.window),
-    swings: Swings(settings.zero),
-    loads: Loads(settings.zero),
+    swings: Swings(zero),
+    loads: Loads(zero),
     auto_zero: AutoZero(settings),
   }
 }
@@ -347,7 +387,7 @@ pub fn Scale.weight(self) -> Weight? {
 }
 
 // How far the zero point has been moved from the one in the settings. If this reaches `zero_limit`,
-// the sensor needs cleaning or calibrating.
+// the sensor needs cleaning or calibrating. Save it to give to `with_correction` after a restart.
 pub fn Scale.correction(self) -> Int {
   claim @settings.zero + result == @zero and result.abs() <= @settings.zero_limit
 

@@ -1,6 +1,6 @@
-// What the bare sensor reads makes no difference, if it's given as `zero` or has been zeroed.
+// What the bare sensor reads makes no difference, if it's given as `zero`, zeroed or saved.
 import random
-import settle { Settings }
+import settle { Scale, Settings }
 import ./bench { Bench, fading, swinging, usual }
 import ./rig { Rig }
 
@@ -126,4 +126,48 @@ test "on a noisy spring, each parcel after zeroing is weighed true or reported" 
       expect rig.bear(dirt, rig.time_to_settle()) is [:missed(_)]
     }
   }
+}
+
+type Correction = Int where -100 <= it <= 100
+
+test "a scale that starts from a correction is like one that was given the sum as its zero" (
+  seed: u64,
+  correction: Correction,
+  steps: Steps,
+) {
+  // The two have different ranges, so the limit is one that neither can reach.
+  wide = Settings { ..usual(), zero_limit: 10_000 }
+  settings = each(wide, Settings { ..wide, zero_at_start: true, recovery_wait: 500ms })
+  var plain = Bench.with_any_zero(settings)
+  given = Settings { ..settings, zero: plain.offset - correction }
+  var restarted = Bench { ..plain, scale: Scale.with_correction(given, correction) }
+
+  plain.work_through(steps, seed)
+  restarted.work_through(steps, seed)
+  expect restarted.events == plain.events
+  expect restarted.scale.weight() == plain.scale.weight()
+  expect restarted.scale.correction() == plain.scale.correction() + correction
+  expect restarted.scale.zero_state() == plain.scale.zero_state()
+}
+
+test "whatever came before, a load that stays on the pan reads the same after a restart" (
+  seed: u64,
+  steps: Steps,
+) {
+  settings = each(usual(), Settings { ..usual(), zero_at_start: true, recovery_wait: 500ms })
+  var before = Bench.with_any_zero(settings)
+  before.work_through(steps, seed)
+
+  // This is out of range, and a load above any container.
+  load = 2000 + Random.below(1000)
+  before.hold(load)
+
+  scale = Scale.with_correction(before.scale.settings, before.scale.correction())
+  var after = Bench { scale, offset: before.offset }
+  after.scale.set_container(before.scale.container)
+  after.hold(load, 3s)
+
+  shown = before.scale.weight() else panic("it has had a reading")
+  expect after.scale.weight() == shown and after.events == [:captured(shown)]
+  expect after.scale.correction() == before.scale.correction()
 }

@@ -1,6 +1,12 @@
 // Laws about many calls, each as a function that makes them. This file is only here for its proofs,
 // and the package's users can't import it.
-part laws/containers, laws/creep, laws/next_load, laws/reports, laws/rest, laws/zeroing
+part laws/containers
+part laws/creep
+part laws/next_load
+part laws/reports
+part laws/rest
+part laws/restart
+part laws/zeroing
 
 import ./parts/creep { Mark }
 import ./parts/presence { Zone }

@@ -21,7 +21,8 @@ test "a noisy load comes to rest, and shows its weight" {
   var scale = Scale(usual)
   expect is_steady_after(edit scale, holding([0, 300]), 198, 199)
   expect is_steady_at_rest(edit scale, 800, 803, 10ms, holding([800], 2s)[..68])
-  expect weight_at_rest(usual, holding([0, 302]))?.shown.amount == 300
+  expect weight_at_rest(usual, 0, holding([0, 302]))?.shown.amount == 300
+  expect weight_at_rest(usual, 40, holding([40, 342]))?.shown.amount == 300
 }
 
 test "the zero point follows drift" {
@@ -109,4 +110,12 @@ test "the laws tell zeroing from drift" {
   expect count_raises(edit one, calls) == 1
   moves = corrections(edit other, calls)
   expect moves.zeroings.size == 3 and moves.times.size == 1
+}
+
+test "a noisy load in a container is compared over a restart" {
+  var before = Scale(usual)
+  calls = feeds(holding([60])) + [:set_zero, :set_container(300)] + feeds(holding([860], 1s))
+  expect corrections(edit before, calls).zeroings == [62]
+  expect compare_after_restart(before, holding([860])) == :same
+  expect compare_after_restart(before, holding([900])) == :not_comparable
 }

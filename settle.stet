@@ -611,6 +611,11 @@ internal fn Scale.is_container_creeping(self) -> Bool {
 
 internal fn Scale.summary_now(self) -> Summary? { @window.summary() }
 
+// Whether both are steady with the same mean, or both unsteady with the same latest reading.
+internal fn Scale.has_same_readings_as(self, other: Scale) -> Bool {
+  @rest()?.level == other.rest()?.level and (@is_steady() or @latest?.value == other.latest?.value)
+}
+
 // Whether the load that was captured last is still there, and it and the latest reading are between
 // these.
 internal spec fn Scale.holds_between(self, low: Int, high: Int) -> Bool {

@@ -2,12 +2,14 @@
 part of proved
 
 // After a jump, a load is captured at most once, until there's another jump or the readings have
-// stood still. This makes any calls on a new scale, and returns whether that was so. A reading that
-// shows no load, or a base that's higher than at the capture, may mean that another load follows.
-pub fn is_creep_captured_once(settings: Settings, calls: [Call]) -> Bool {
-  claim result
+// stood still. This makes any calls on a new scale, with any saved correction that's accepted, and
+// returns whether that was so. A reading that shows no load, or a base that's higher than at the
+// capture, may mean that another load follows.
+pub fn is_creep_captured_once(settings: Settings, correction: Int, calls: [Call]) -> Bool {
+  claim if succeeds { result }
 
-  var scale = Scale(settings), recorder = Recorder { window: Window(settings.window) }
+  var scale = Scale.with_correction(settings, correction)
+  var recorder = Recorder { window: Window(settings.window) }
   for call in calls {
     invariant recorder.agrees_with(scale)
 

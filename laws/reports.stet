@@ -4,16 +4,17 @@ part of proved
 // What the readings have shown since the last event.
 type Progress = nothing | came | went
 
-// This makes any calls on a new scale, and returns whether every report was of a load of its own:
+// This makes any calls on a new scale, with any saved correction that's accepted, and returns
+// whether every report was of a load of its own:
 // - The load arrived after the last capture, and after the load that was last reported.
 // - It arrived at least `debounce` before its report.
 // - Since the last event, the readings have shown a load, and then fallen to empty or come to rest.
 //
 // Loads are told apart by when they arrived, so it skips a reading that's no later than the last.
-pub fn is_each_report_new(settings: Settings, calls: [Call]) -> Bool {
-  claim result
+pub fn is_each_report_new(settings: Settings, correction: Int, calls: [Call]) -> Bool {
+  claim if succeeds { result }
 
-  var scale = Scale(settings), progress = Progress.nothing
+  var scale = Scale.with_correction(settings, correction), progress = Progress.nothing
   var now: Duration? = none, done_until: Duration? = none
   for call in calls {
     invariant scale.latest_time() == now

@@ -36,15 +36,16 @@ pub fn is_steady_at_rest(
 }
 
 // A scale is steady just when the spread and the slope of its latest readings are small, and then
-// shows their mean. This feeds a new scale any readings, and returns the weight if it's steady.
-pub fn weight_at_rest(settings: Settings, readings: [(Duration, Value)]) -> Rest? {
+// shows their mean. This feeds any readings to a new scale, with any saved correction that's
+// accepted, and returns the weight if it's steady.
+pub fn weight_at_rest(settings: Settings, correction: Int, readings: [(Duration, Value)]) -> Rest? {
   spec quarters = quarters_of(readings, settings.window)
   claim if succeeds { (result is not none) == is_still(quarters, settings) }
   claim if succeeds and result is some(rest) {
     is_nearest(rest.shown, level_of(quarters) - rest.zero, settings.step)
   }
 
-  var scale = Scale(settings)
+  var scale = Scale.with_correction(settings, correction)
   for at, (time, value) in readings {
     invariant scale.settings == settings and scale.container == 0
     invariant scale.window_now().sums_up(quarters_of(readings[..at], settings.window))

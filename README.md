@@ -33,6 +33,7 @@ Readings are whole numbers in one unit of your choice, up to 10^17 either way, a
 | `set_zero()` | The zero key. It takes what's on the sensor as bare pan, and clears the container. It fails as `:unsteady`, or else `:out_of_range`, and then changes nothing. |
 | `zero_state()` | What a display's lamps should show, as below. |
 | `correction()` | How far the zero point has been moved. At `zero_limit`, it's time to clean or calibrate. |
+| `Scale.with_correction(settings, saved)` | Makes a new scale that starts from a saved correction, as below. |
 
 ## Settings
 Set the tolerance a little above the noise, from its lowest reading to its highest. The rest have defaults, which you can change, as in `Settings { ..Settings(10, 15), zero: 80_000, zero_limit: 200 }`.
@@ -44,7 +45,7 @@ Set the tolerance a little above the noise, from its lowest reading to its highe
 | `min_change` | a step, plus the tolerance or another step if that's more | The lightest load. A captured load is captured again, as a new total, if all of a steady window is this far from it, unless that's creep. If it has become the container, its contents only have to be this heavy, and more than the tolerance from it. It must be at least the tolerance plus a step. |
 | `debounce` | 200 ms | A load has come or gone once the readings have said so for this long, or are steady. Make it longer than half a swing of your sensor. A swinging pan needs more than this between loads, as below. |
 | `zero` | 0 | What the bare sensor reads. |
-| `zero_limit` | 10 steps | The zero point is never corrected by more than this. That goes for drift and zeroing together, and 0 turns correction off. |
+| `zero_limit` | 10 steps | The zero point is never corrected by more than this. That goes for drift, zeroing and a saved correction together, and 0 turns correction off. |
 | `zero_band` | a step | A steady level this near the zero point is drift. It must be less than `min_change`. |
 | `max_drift`, `drift_interval` | half a step, 1 s | How fast the zero point, and a captured load, may drift. Lower the rate if you add material more slowly than this. They also say when the readings have stood still, as below. |
 | `zero_at_start` | false | Whether to zero once at the start. |
@@ -75,6 +76,33 @@ Zeroing has limits.
 - **A container that was tared while the zero point was wrong needs taring again,** since its weight includes the error.
 - The automatic ways keep a container that's below 0, so the bare pan then shows a weight. That isn't captured, so the next load is captured as a new total, and isn't reported if it's snatched.
 - Until it's zeroed, a bare pan that reads `min_change` or more is a load. One that's snatched from it before it settles is timed from when the pan first read that much, and may need a quarter of the window longer than `debounce` to be reported.
+
+## Restarting
+The package stores nothing. To carry the zero point over a restart, save `correction()` whenever it changes, and give it to `Scale.with_correction`.
+
+```stet
+import io
+import lab/settle { Scale, Settings }
+
+data NotANumber {}
+
+fn save_correction(scale: Scale) { io.save("correction.txt", "{scale.correction()}") }
+
+fn start_scale(settings: Settings) -> Scale {
+  text = io.read_text("correction.txt") catch e {
+    if e.reason is :missing { return Scale(settings) }
+    fail e
+  }
+
+  saved = text.trim().to_int() else fail NotANumber {}
+  Scale.with_correction(settings, saved)
+}
+```
+The zero point begins at `zero` plus the saved correction, which may be negative. Weights, events and `zero_state()` go by that from the first reading, and drift and zeroing move it on from there. A correction of 0 is the same as none.
+- **It counts toward `zero_limit`,** which is still measured from the `zero` that you gave. One that's over the limit, as it may be if you've lowered that, fails as `:over_limit`. One that would put the zero point more than 10^17 from 0 fails as `:out_of_range`. To go on without it, catch the failure and use `Scale(settings)`.
+- **Nothing else is carried over.** Set any container before the first reading. A load that's on the pan is captured, even if it was before the restart.
+- `zero_at_start` still zeroes once, in place of the saved correction, at the first steady reading that allows it. Leave it off if a light load may be on the pan.
+- A correction counts from `zero`, so discard it when you calibrate and change that.
 
 ## Creep
 Some loads go on creeping after they're steady enough to capture. **After a jump, a load is captured at most once, until there's another jump or the readings have stood still.**
@@ -112,7 +140,7 @@ Readings can't settle every case.
 - A load whose mean wavers across `min_change` counts as empty part of the time, so a knock or a press can give it a second event.
 
 ## What's proved
-These hold for any settings. The laws about many calls are in proved.stet and laws/. Here the *base* is the zero point plus the container, and a *clear load* is at least `min_change` plus the tolerance above it.
+These hold for any settings and any saved correction. The laws about many calls are in proved.stet and laws/. Here the *base* is the zero point plus the container, and a *clear load* is at least `min_change` plus the tolerance above it.
 
 **Rest**
 - **A scale is steady exactly when the spread and the slope of its latest readings are small,** as worked out from a plain list of every reading. The list is cut into groups of at least a quarter of the window, and the last five count. The slope compares the means of the first two groups and the next two, so readings at very uneven times can understate it.
@@ -143,6 +171,11 @@ These hold for any settings. The laws about many calls are in proved.stet and la
 - `zero_state` is as its table says.
 - `tare` takes the window's mean, less the zero point, as the container, and the display then shows 0. Within `zero_band`, it clears the container instead, if `zero_limit` leaves room to correct the display to 0.
 
+**Restarting**
+- **A load reads the same after a restart,** given the same settings, container, correction and readings. The readings are the same if both scales are steady with the same mean, or both unsteady with the same latest reading. That covers a first scale in any state, whose correction is always accepted.
+- A scale that starts from a saved correction gives that number back. It begins just as one would that was given the sum as its `zero`, apart from where its limit is measured from. With a correction of 0, it's identical to `Scale(settings)`.
+- A saved correction is refused just when it's over `zero_limit`, or would put the zero point more than 10^17 from 0.
+
 **Memory and errors**
 - The memory of captured loads is a list of ranges of weight, in order and at least `min_change` apart. Only a capture adds one, and none is above a pan at rest.
 - Only a reading that's out of range or out of order is refused, and it changes nothing. No arithmetic overflows.
@@ -151,7 +184,7 @@ These hold for any settings. The laws about many calls are in proved.stet and la
 - Whatever depends on how a pan swings. That's the time between loads, that a knock or a bounce gives no second event, and that a box is remembered through a swing that reaches the bare level.
 - That a load which a container always hid is captured when it's uncovered, and what's captured when one load is stacked on another or taken off it.
 - That the readings are seen to stand still, so that a slow pour is then captured. That lighter changes are measured from where a load had crept to, that all it crept counts as captured, and what happens when it's tared as it creeps.
-- That the events are the same at any `zero`, and the same after zeroing as on a pan that was always bare.
+- That the events are the same at any `zero`, the same after zeroing as on a pan that was always bare, and the same from a saved correction as with the sum given as `zero`.
 - That a load isn't captured again when it drifts further than the tolerance, at a rate that `max_drift` allows.
 - That a load is still captured or reported when the container changes while the pan swings.
 - Loads that are lighter than a clear load, beyond what's said above, the peak and the exact arrival in a report, and the default settings.

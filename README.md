@@ -143,38 +143,46 @@ Readings can't settle every case.
 These hold for any settings and any saved correction. The laws about many calls are in proved.stet and laws/. Here the *base* is the zero point plus the container, and a *clear load* is at least `min_change` plus the tolerance above it.
 
 **Rest**
-- **A scale is steady exactly when the spread and the slope of its latest readings are small,** as worked out from a plain list of every reading. The list is cut into groups of at least a quarter of the window, and the last five count. The slope compares the means of the first two groups and the next two, so readings at very uneven times can understate it.
+- **A scale is steady exactly when the spread and the slope of its latest readings are small.** The readings are cut into groups of at least a quarter of the window, and the last five groups count. The slope compares the means of the first two and the next two, so readings at very uneven times can understate it.
 - When it's steady, any two readings in the last `window` of time are within the tolerance.
-- **A scale at rest becomes steady,** whatever came before, once a window and a quarter and four gaps between readings have passed. That's for readings that stay within the tolerance, and within half of `max_slope`, of each other. More noise than that can pass for a slope, and is only tested.
+- **A scale at rest becomes steady,** whatever came before. That takes at most a window and a quarter, plus four gaps between readings. It's proved for readings that spread by no more than the tolerance, and no more than half of `max_slope`. More noise than that can pass for a slope, and is only tested.
 
 **Captures**
-- **A value is captured only while the scale is steady.** It's a whole number of steps, at least one, and the nearest to the mean of the window, less the base. That mean is at least `min_change` above the base.
-- **An undisturbed load is captured at most once.** That covers any readings that stay within one tolerance of each other, whatever came before them, and however the container is changed meanwhile. If it's zeroed away, the proof goes on for as long as that range is empty above the new base.
-- **After a jump, a load is captured at most once, until there's another jump or the readings have stood still.** That covers any calls on a new scale, and is judged from a list of the window's means. The count starts again if a reading is empty, if the key zeroes the scale, or if the base is raised above what it was at the capture.
-- **Something that's put on a creeping load is captured as soon as it's steady.** That's if the readings go straight to `min_change` plus the tolerance above the highest since the capture, and stay at least that high. The proof stops where the container changes, the zero point moves or the addition is zeroed.
-- **A box that stays isn't captured again,** however it's filled, emptied or knocked, and however the container is changed. The exception is unstacking, when something has rested on it since it was last captured or hidden by a container. The box alone has to read at least `min_change`, and within one tolerance. The proof stops if the scale is zeroed, if the pan rests below that, if a reading falls to what was empty before the box came, or if one is empty while no container hides the box.
-- A steady load is captured if the reading and the mean are both at least `min_change` above the base, unless that reading zeroes it, the scale is still holding an earlier capture, or a lighter container has uncovered one since it was last steady. A pan that's steady and empty lets go of that capture, unless it's within the tolerance of the reading.
-- **Once the pan has been bare, a clear load is captured if it comes to rest, and reported if it stays for `debounce` and leaves first.** It has stayed if a reading shows it after `debounce` with no empty one. Bare means more than the tolerance short of `min_change`, with readings that are steady or have been empty for `debounce`. The report comes no later than when the readings are next steady and empty, or have been empty for `debounce`. The proof starts at any steady reading or any zeroing, and stops where the container changes or drift moves the zero point. It leaves out a load that first rests at less than a clear load, and a reading that zeroes, which is covered below.
-  - **That covers a container that has only just been tared, for a load that makes a jump.** If the container is still creeping, then until that jump, the pan counts as bare only once it's steady.
-  - **A pan that's zeroed is bare at once,** unless the container is below 0.
+- **A value is captured only while the scale is steady.** It's the window's mean, less the base, to the nearest whole step. That mean is at least `min_change` above the base, so a capture is at least one step.
+- **An undisturbed load is captured at most once, while its readings stay within one tolerance of each other.** That's whatever came before, and however the container is changed. If the load is zeroed away, it holds for as long as those readings count as empty. A load that drifts further isn't covered, as the next section says.
+- **After a jump, a load is captured at most once, until there's another jump or the readings have stood still.** The count also starts again if a reading is empty, if the key zeroes the scale, or if the base is raised above what it was at the capture.
+- **Something that's put on a creeping load is captured as soon as it's steady.** It's proved for readings that go straight to `min_change` plus the tolerance above the highest since the capture, and stay at least that high. The proof stops if the container changes, the zero point moves or the addition is zeroed.
+- **A captured box that stays on the pan isn't captured again,** however it's filled and the container is changed.
+  - The exception is unstacking. If something rests on the box and is taken off while no container hides the box, the box may be captured as what's left.
+  - The box alone has to read at least `min_change`, and within one tolerance.
+  - The proof stops if the scale is zeroed, or if the box seems to have left. It seems to if the pan rests below it, or if even one reading is as low as an empty pan, as in a hard knock. While a container hides the box, that means empty as it was before the box came.
+- **A steady load is captured** if the reading and the mean are both at least `min_change` above the base. That leaves out a reading that zeroes it, a scale that's still holding an earlier capture, and one where a lighter container has uncovered a capture since it was last steady. A pan that's steady and empty lets go of its capture, unless that's within the tolerance of the reading.
+- **Once the pan has been bare, a clear load is captured if it comes to rest, and reported if it stays and then leaves first.**
+  - *Bare* means more than the tolerance short of `min_change`, with readings that are steady or have been empty for `debounce`. A pan that's zeroed is bare at once, unless the container is below 0.
+  - A load has *stayed* if `debounce` passes with no empty reading, and one then shows a clear load. Its report comes no later than when the readings are next steady and empty, or have been empty for `debounce`.
+  - A container that has only just been tared is covered too, for a load that makes a jump. If the container is still creeping, then until that jump, the pan counts as bare only once it's steady.
+  - The proof starts at any steady reading or any zeroing, and stops if the container changes or drift moves the zero point. It leaves out a load that first rests at less than a clear load, and one that's waiting for its report when the scale zeroes.
 
 **Missed loads**
-- **A load is reported at most once, and a captured one isn't.** That is, a reported load arrived after the last capture, later than the last reported load did, and at least `debounce` before its report. Since the last event, the readings have shown a clear load, and then fallen to empty or come to rest. This covers any changes of container, and readings whose times all differ. That a knock or a swing doesn't pass for a new load is only tested.
+- **A load is reported at most once, and a captured one isn't.** Loads are told apart by when they arrived, so it's proved for readings whose times all differ, with any changes of container. That a knock or a swing doesn't pass for a new load is only tested.
+  - A reported load arrived after the last capture, later than the last reported load did, and at least `debounce` before its report.
+  - Since the last event, the readings have shown a clear load, and then fallen to empty or come to rest.
+- A report that's due is kept if the container is made lighter or set to the same weight.
+- A heavier container or zeroing doesn't drop it either, if the scale has seen the readings stay a clear load above the new container and zero point. **Seeing that is only tested, and can fail if `debounce` is longer than `window`.** The report is then lost, however long the load was there (REVIEWS.md, bug 1).
 
 **The zero point and the container**
-- A change of container keeps the report that an unsettled load is due, unless the container is heavier and the load hasn't been seen to keep up a clear load above it. Working out the level that it has kept up is only tested.
 - **However the zero point moves, the scale is steady, and it's never further than `zero_limit` from the one that you gave.** No change of container moves it.
-- **Apart from once at the start, the scale never raises it by itself, except as drift.** Without `zero_at_start`, there's no such exception.
-- **Apart from zeroing, it moves only while the level is within `zero_band`,** and nearer to the zero point than to any container. It moves at most once in each `drift_interval`. When it's due, it moves as far toward that level as `max_drift` and the limit allow, unless that reading has an event.
+- **The scale never raises it by itself, except as drift,** or once if `zero_at_start` is on.
+- **Apart from zeroing, it moves only while the mean is within `zero_band`,** and nearer to the zero point than to any container. It moves at most once in each `drift_interval`. When it's due, it moves as far toward the mean as `max_drift` and the limit allow, unless that reading has an event.
 - **The key succeeds, and a reading zeroes the scale, just when the rules above say.** The zero point is then the mean, and no earlier capture is remembered. A key that fails says why, and changes nothing.
-- A reading that zeroes captures nothing, and leaves no report due. It reports an unsettled load that was seen to keep up a clear load above the new zero point and the container.
+- A reading that zeroes captures nothing, and leaves no report for later.
 - `zero_state` is as its table says.
-- `tare` takes the window's mean, less the zero point, as the container, and the display then shows 0. Within `zero_band`, it clears the container instead, if `zero_limit` leaves room to correct the display to 0.
+- `tare` takes the window's mean, less the zero point, as the container, and the display then shows 0. Within `zero_band`, it clears the container instead, if `zero_limit` leaves room to correct the display to 0. Bringing it to 0 is then left to drift correction, which never happens if `max_drift` is 0 (REVIEWS.md, bug 3).
 
 **Restarting**
-- **A load reads the same after a restart,** given the same settings, container, correction and readings. The readings are the same if both scales are steady with the same mean, or both unsteady with the same latest reading. That covers a first scale in any state, whose correction is always accepted.
-- A scale that starts from a saved correction gives that number back. It begins just as one would that was given the sum as its `zero`, apart from where its limit is measured from. With a correction of 0, it's identical to `Scale(settings)`.
-- A saved correction is refused just when it's over `zero_limit`, or would put the zero point more than 10^17 from 0.
+- **`weight()` is the same after a restart,** given the same settings, container, correction and readings. The readings are the same if both scales are steady with the same mean, or both unsteady with the same latest reading. The events needn't be the same, since a load that's still on the pan is captured again.
+- A correction that a scale has given is always accepted, if the settings are the same. One is refused only if it's over `zero_limit` or would put the zero point more than 10^17 from 0, and then it always is.
+- A scale that starts from a saved correction gives that number back. It begins just like one whose `zero` has the correction added, except that its limit is still measured from your `zero`. With a correction of 0, it's identical to `Scale(settings)`.
 
 **Memory and errors**
 - The memory of captured loads is a list of ranges of weight, in order and at least `min_change` apart. Only a capture adds one, and none is above a pan at rest.
@@ -185,7 +193,7 @@ These hold for any settings and any saved correction. The laws about many calls 
 - That a load which a container always hid is captured when it's uncovered, and what's captured when one load is stacked on another or taken off it.
 - That the readings are seen to stand still, so that a slow pour is then captured. That lighter changes are measured from where a load had crept to, that all it crept counts as captured, and what happens when it's tared as it creeps.
 - That the events are the same at any `zero`, the same after zeroing as on a pan that was always bare, and the same from a saved correction as with the sum given as `zero`.
-- That a load isn't captured again when it drifts further than the tolerance, at a rate that `max_drift` allows.
+- That a load isn't captured again when it drifts further than the tolerance, at a rate that `max_drift` allows. **It can be captured again if the scale is often unsteady meanwhile,** as when the drift is near `max_slope` or the pan hums (REVIEWS.md, bug 2).
 - That a load is still captured or reported when the container changes while the pan swings.
 - Loads that are lighter than a clear load, beyond what's said above, the peak and the exact arrival in a report, and the default settings.
 

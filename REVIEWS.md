@@ -19,7 +19,7 @@ These turned up nothing that README.md doesn't allow:
 **2. An undisturbed load that drifts more slowly than `max_drift` can be captured again and again.** I saw it where the drift is near or over `max_slope`, and where noise keeps the scale unsteady for a while. The defaults allow that if the tolerance is well under a step, or the readings are 300 ms or more apart.
 - *Input:* `Settings(100, 15)`, whose `max_drift` is 50 a second. The pan reads 10,000 for 3 s, rises by 20 a second for 15 s, and reads 10,300 for 3 s.
 - *Right answer:* one capture, of 100. SPEC.md captures an undisturbed load at most once, and rule 1 only excepts a change that's *faster* than `max_drift`. README.md gives that setting as how fast "a captured load may drift".
-- *What it did:* captured 100 and 103. With noise of 4 either way and a rise that lasts 120 s, all of 20 runs had more than one capture, and some had 8.
+- *What it did:* captured 100 and 103. With noise of 4 either way and a rise that lasts 120 s, each of 20 runs had five to seven captures.
 - *With the usual settings too:* read every 300 ms, 1000 for 9 s and then a rise of 4.5 a second for 120 s gives 100 and 132. Read every 10 ms, 1000 for 3 s, a rise of 1 a second for 30 s under a hum of +9 and −9 in turn, and 1030 for 3 s gives 100 and 103.
 
 **3. With `max_drift: 0`, taring a light container succeeds and never takes it off.** That's a natural setting for someone who wants the zero key without drift correction.

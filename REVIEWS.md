@@ -38,3 +38,42 @@ I saw each of these, and each could hurt a user. The first three aren't plain fr
 - **A restart captures the load on the pan again,** so a program that bills by capture bills twice.
 - **With a container of −300 and zeroing at the start,** a parcel of 1000 that's snatched after 0.4 s has no event.
 - Earlier tickets accepted these. A parcel that's snatched from on top of a captured one has no event, and nor has one that leaves after 0.22 s as a heavier container is set. A change of 30 during a silence is a new total. A press gave a second event to 33 of 300 loads of just `min_change`, and a press of 100 times the weight to 4 of 300 loads that hadn't settled. Knocks in mid-swing, and knocks on a sensor that's read every 100 ms, gave no false event in 300 tries each.
+
+## 2027-01-08, a second review, of b9b2aa3
+I looked where the first review didn't: sensors that aren't an ideal spring read at even times, silences, and containers that change in mid-swing. The conventions are the same as above, and the bugs' numbers go on from there. A "swing from A to B" reads B + (A − B) × e^(−5t) × cos(8πt), rounded, for 3 s unless a time is given. That's the pan that README.md describes.
+
+These turned up nothing that README.md doesn't allow:
+- 16,000 loads whose container changed up to three times as they landed, were knocked, were emptied or were lifted, and 3,000 whose container changed as they drifted or crept.
+- 6,000 rushes with a container set at any moment of the gap, where every parcel was well above every container.
+- Rushes read 1,000 and 5,000 times a second, and ones whose times were rounded down to 16 or 50 ms.
+
+### Bugs, worst first
+**4. If the sensor can't read far below zero, or the pan rings a little, parcels that follow after README.md's gap vanish with no event.**
+- *Input:* three times, a swing from 0 to 12,340, and one from 12,340 to 0 for 0.8 s. Any reading below 0 is given as 0, as by an unsigned converter.
+- *Right answer:* three captures of 1234, by rule 7. README.md asks for 0.5 s with this pan, and doesn't say that the sensor has to follow the swing below zero.
+- *What it did:* captured only the first. That's so for gaps of 0.5 to 1.2 s. With `zero: 500`, so that there's 500 of room below the bare pan, it's still so at 0.5 s. Reports are lost too: swings to 5000, to 0 for 0.8 s, to 8000 for 0.6 s and to 0 give the capture of 500 and no missed load.
+- *With a ring:* leave the readings unclipped, use 0.97 cos(8πt) + 0.03 cos(32πt) for the cosine, and make the gap 0.6 s. Again only the first is captured. On drawn pans with a ring of 5% at 12 to 30 Hz and gaps of 0.5 s, 12 of 150 rushes lost parcels.
+
+**5. If readings come some 200 ms apart, or in batches, lifting a captured parcel can report a missed load.** Nothing is knocked, and no other load comes. README.md's first program reads every 200 ms.
+- *Input:* a reading every 200 ms. The pan reads 0 for 3 s, swings to 12,340 for 6 s, and swings to 0 for 6 s.
+- *Right answer:* one capture, of 1234, and nothing else, by rule 6. `debounce` is longer than half a swing, as README.md asks. Its limits for slow sensors are only about knocks and the gap between loads.
+- *What it did:* captured 1234, and then reported a missed load with a peak of 8. On drawn pans of 4 to 7 Hz, that happened to 11 of 300 parcels, and to 8 of 300 at 125 ms. It never did at 100 ms or less, or at 200 ms with `debounce: 400ms`.
+- *In batches:* read every 10 ms, but round each time down to 250 ms, as when a program polls a buffer and stamps what it finds. `feed` allows equal times. The same input, with swings of 5 s, gives the capture and four missed loads, with peaks of 360, 103, 30 and 9. On drawn pans, 141 of 200 parcels had a false report. With batches of 100 ms, 2 of 200 did.
+
+**6. After one silence of about a second, a creeping load that nobody touches is captured again and again.**
+- *Input:* the pan reads 1000 + 8t, at t seconds after the load is put down, for 64 s. There are no readings from t = 3 to t = 4.
+- *Right answer:* one capture, of 100, as it gives without the silence. SPEC.md captures an undisturbed load at most once. Rule 1 lets a change during a silence be a new total, but that change is only 8. The readings never stop rising, and in that second they rise by over three times the 2.5 that standing still allows, though the window's mean doesn't show it yet.
+- *What it did:* eight captures, from 100 to 146, one about every 8 s. Silences of 0.8 and 1.2 s do the same, and so does a creep downward. With noise of 3 either way, it happened in 64 of 100 runs. A creep of 5000 − 600 × e^(−t / 60 s) with that silence is captured four times, and once without it.
+
+**7. If the container is set in the gap between two loads, the second can be taken for the first and never captured.**
+- *Input:* a swing from 0 to 3000, and one from 3000 to 0 for 0.5 s. At 0.3 s into that, the container is set to 3000. Then there's a swing from 0 to 2000, the container is cleared, and the pan reads 2000 for 5 s.
+- *Right answer:* captures of 300 and 200. The pan was bare for README.md's 0.5 s (rule 7), and a load that a container hid is captured when it's uncovered.
+- *What it did:* captured 300, and had no event for the second load, even when that was lifted. It's so if the container is set from 0.19 to 0.38 s into the gap. At any other moment, or with a gap of 0.6 to 0.8 s, both are captured.
+
+**More of bug 2: it reaches the bare pan too.** Read every 300 ms, a bare pan reads 0 for 3 s and then drifts up by 4.8 a second for 18 s, which is within `max_drift` and `zero_limit`. It's captured as 3, and the correction stops at 41 of the 86. Read every 10 ms, all of it is corrected with no event.
+
+### For the owner to decide
+- **A creep that ends under a hum is captured twice.** 2000 × (1 − e^(−t / 8 s)), with a hum of +9 and −9 in turn from 24 s to 60 s, is captured as 188 and 200. There's no jump. Rule 10 measures from where the load was last steady, so it allows this, but rule 1 doesn't list it as a limit.
+- **A heavier container drops the report of any load that weighed less than it, however long that was there.** The pan reads 1900 and 2100 in turn for 10 s, and 0 for 0.1 s, and the container is set to 3000. There's no event. The other rules in NOTES.md allow that, but rule 6 and README.md's limits say only a load that "has only just come".
+- **With a high `min_change`, a parcel that's put down by hand makes no jump, and can pass for creep.** With 500, the pan rises to 1000 over 1 s, rests for 1 s, and rises to 1700 over 1 s. The total is never captured. README.md suggests raising `min_change`, and says that what's put on a load makes a jump.
+- **A short silence just after a knock can give a second event,** on a sensor that's otherwise read every 10 ms. A silence of 0.2 s after a knock of ten times the weight did so in 29 of 300 tries.

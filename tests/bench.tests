@@ -11,7 +11,8 @@ pub fn usual() -> Settings { Settings(10, 15) }
 
 pub data Bench {
   scale: Scale,
-  offset: Int = 0,  // This is added to every reading.
+  offset: Int = 0,      // This is added to every reading.
+  lowest: Int? = none,  // The sensor gives this for any value that's lower.
   time: Duration = 0s,
   events: List<Event> = [],
 }
@@ -30,7 +31,8 @@ pub fn Bench.with_any_zero(settings: Settings = usual()) -> Bench {
 }
 
 pub fn Bench.feed(edit self, value: Int) {
-  if @scale.feed(@time, @offset + value) is some(event) { @events.push(event) }
+  reading = @offset + max(value, @lowest else value)
+  if @scale.feed(@time, reading) is some(event) { @events.push(event) }
   @time += interval
 }
 

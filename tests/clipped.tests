@@ -1,6 +1,7 @@
 // Sensors whose readings stop at or below the bare pan, so that they cut off half of each swing.
 import settle { Weight }
 import ./bench { Bench }
+import ./rig { Rig }
 
 fn clipped() -> Bench {
   var bench = Bench { ..Bench.with_zero(each(0, 80_000)), lowest: 0 }
@@ -34,4 +35,58 @@ test "such a sensor keeps a parcel that's knocked below what it can read" {
   bench.swing(-3000, 200)
   bench.swing(200, 0)
   expect bench.has_only_captured([20])
+}
+
+// The pan that README.md describes, which loses only nine tenths of its swing in half a second.
+fn springiest(seed: u64) -> Rig {
+  var rig = Rig { ..Rig.without_drift(seed), damping: 9.22 }
+  rig.hertz = 4.07 + 3.0 * rig.rng.float()
+  rig.clip()
+  rig
+}
+
+test "on README.md's pan, each parcel has its own event after 0.8 s" (
+  seed: u64,
+  is_snatched: Bool,
+) {
+  var rig = springiest(seed)
+  weight = rig.any_weight()
+  expect rig.bear(0, 1s) == []
+  for _ in 0..3 {
+    stay = if is_snatched { 1ms * rig.rng.between(400, 600) } else { 3s }
+    events = rig.bear(weight, stay) + rig.bear(0, 800ms)
+    expect if is_snatched { events is [:missed(_)] } else { rig.has_weighed(events, weight) }
+  }
+}
+
+test "that's so on the slowest such pan, where a light parcel's last peak is hardly more than noise" {
+  var rig = Rig { ..springiest(u64(each(0..500))), hertz: 4.07, lowest: 0 }
+  weight = rig.rng.between(700, 1100)
+  for _ in 0..5 {
+    expect rig.bear(weight, 1ms * rig.rng.between(450, 550)) + rig.bear(0, 800ms) is [:missed(_)]
+  }
+}
+
+test "a load that's pressed with up to 30 times its weight as it lands is only captured" (
+  seed: u64,
+) {
+  var rig = springiest(seed)
+  weight = rig.any_weight()
+  expect rig.bear(weight * rig.rng.between(2, 30), 1ms * rig.rng.between(200, 500)) == []
+  expect rig.has_weighed(rig.bear(weight, 5s), weight)
+}
+
+test "a tared box is captured when it's uncovered only if it took another's place" (
+  seed: u64,
+  is_swapped: Bool,
+) {
+  var rig = springiest(seed)
+  box = rig.any_weight()
+  _ = rig.bear(box, 3s)
+  rig.tare(box)
+  expect rig.bear(box * rig.rng.between(2, 12), 4s) is [:captured(_)]
+  expect rig.bear(if is_swapped { 0 } else { box }, 800ms) + rig.bear(box, 4s) == []
+  rig.scale.set_container(0)
+  events = rig.bear(box, 1s)
+  expect if is_swapped { rig.has_weighed(events, box) } else { events == [] }
 }

@@ -9,6 +9,8 @@ pub data Rig {
   interval: Duration,
   hertz: F64,
   drift_per_second: F64,
+  damping: F64 = 12.0,
+  lowest: Int? = none,  // How far from its zero the sensor's readings stop, if they do.
   time: Duration = 0s,
   position: F64 = 0.0,
   speed: F64 = 0.0,
@@ -46,6 +48,11 @@ pub fn Rig.with_any_settings(seed: u64) -> Rig {
   rig
 }
 
+// Makes the readings stop at the bare pan, or anywhere below it that a swing can reach.
+pub fn Rig.clip(edit self) {
+  @lowest = if @rng.chance(0.5) { 0 } else { -@any_weight() / 2.pow(@rng.below(8)) }
+}
+
 // Starts a new scale with these settings, and the rig's own zero.
 pub fn Rig.use_settings(edit self, settings: Settings) {
   @scale = Scale(Settings { ..settings, zero: @scale.settings.zero })
@@ -77,7 +84,11 @@ pub fn Rig.least_gap(self, weight: Int) -> Duration {
   }
 
   two_swings = 1ms * ((2000.0 / @hertz).to_int() else panic("the pan swings"))
-  max(500ms, two_swings) + if @interval > 10ms { two_swings } else { 0s }
+  for_fewer_readings = if @interval > 10ms { two_swings } else { 0s }
+  if @lowest is none { return max(500ms, two_swings) + for_fewer_readings }
+
+  // Damping slows the swing, so this is a pan that swings four times a second.
+  (if @hertz >= 4.12 { 800ms } else { two_swings * 2 }) + for_fewer_readings
 }
 
 // The pan loses nine tenths of its swing in just under 0.4 s.
@@ -101,14 +112,15 @@ pub fn Rig.bear(edit self, load: Int, length: Duration) -> List<Event> {
     gap = @interval + 1ms * @rng.between(-2, 2)
     for _ in 0..gap.ms() {
       omega = tau * @hertz
-      @speed += 0.001 * (omega * omega * (F64(load) - @position) - 12.0 * @speed)
+      @speed += 0.001 * (omega * omega * (F64(load) - @position) - @damping * @speed)
       @position += 0.001 * @speed
     }
 
     @time += gap
     level = @position + @drift_per_second * @time.float_seconds()
     noise = @rng.between(-@noise(), @noise())
-    value = @scale.settings.zero + (level.round().to_int() else panic("the pan is stable")) + noise
+    net = (level.round().to_int() else panic("the pan is stable")) + noise
+    value = @scale.settings.zero + max(net, @lowest else net)
     if @scale.feed(@time, value) is some(event) { events.push(event) }
   }
 

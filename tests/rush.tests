@@ -74,6 +74,20 @@ test "a rush is told apart with a reading every 4 to 25 ms" (seed: u64, rush: Ru
   rig.work_through(rush, has_box)
 }
 
+test "a rush is told apart wherever the sensor's readings stop" (
+  seed: u64,
+  rush: Rush,
+  has_box: Bool,
+) {
+  var rig = each(Rig.without_drift(seed), Rig.with_any_settings(seed), Rig {
+    ..Rig(seed),
+    drift_per_second: 0.0,
+  })
+
+  rig.clip()
+  rig.work_through(rush, has_box)
+}
+
 test "a sensor that's slower still tells apart parcels that aren't knocked" (
   seed: u64,
   rush: Rush,
@@ -107,8 +121,10 @@ test "parcels of one weight are told apart by the longer gap that fewer readings
 test "a captured parcel is kept, however hard it's knocked or pressed" (
   seed: u64,
   is_pressed: Bool,
+  is_clipped: Bool,
 ) {
   var rig = Rig(seed)
+  if is_clipped { rig.clip() }
   weight = rig.any_weight()
   expect rig.bear(weight, 3s) is [:captured(_)]
 

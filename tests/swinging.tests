@@ -1,4 +1,5 @@
 // Loads that come and go while the pan is still swinging.
+import math { tau }
 import settle { Settings, Weight }
 import ./bench { Bench, fading, usual }
 
@@ -81,6 +82,37 @@ test "half a second is enough after a parcel of up to ten times the weight" (
     expect bench.events.size == 1 and bench.missed_count() == if stay is none { 0 } else { 1 }
     bench.events.clear()
   }
+}
+
+type Percent = Int where 0 <= it <= 30
+type Pitch = Int where 12 <= it <= 30
+
+// Like `swing`, but that share of it is a ring of so many hertz.
+fn Bench.ring(edit self, from: Int, to: Int, length: Duration, share: Percent, pitch: Pitch) {
+  @play(length, time => {
+    (seconds, part) = (time.float_seconds(), F64(share) / 100.0)
+    wave = (1.0 - part) * (4.0 * tau * seconds).cos() + part * (F64(pitch) * tau * seconds).cos()
+    to
+      + ((F64(from - to) * (-5.0 * seconds).exp() * wave).round().to_int()
+        else panic("it's finite"))
+  })
+}
+
+test "a pan that rings tells parcels apart once its swing has shrunk below min_change" (
+  weight: Mass,
+  share: Percent,
+  pitch: Pitch,
+  is_clipped: Bool,
+) {
+  var bench = Bench { ..at_rest(), lowest: if is_clipped { 0 } else { none } }
+  var gap = 0s
+  while fading(weight, 0.2, gap) >= usual().min_change - 1 { gap += 10ms }
+  for _ in 0..3 {
+    bench.ring(0, weight, 3s, share, pitch)
+    bench.ring(weight, 0, gap + usual().debounce + 20ms, share, pitch)
+  }
+
+  expect bench.captures().size == 3 and bench.missed_count() == 0
 }
 
 test "a swing that comes back to within the tolerance of a load has kept it" {

@@ -19,14 +19,14 @@ Each rule's limits are listed under it.
    - A parcel that's snatched from on top of a captured load isn't reported, since it can't be told from a hand that presses on the load.
    - A heavier container may drop the report of a load that has only just come, since that load may be the container. So may zeroing that raises the zero point.
    - A load whose mean wavers across `min_change` may be reported after its capture, if a press outlasts `debounce`.
-7. A load that follows another after the time that README.md gives is captured or reported in its own right, even if the pan is still swinging. That goes for the contents of a tared container too.
-   - That time is longer if the readings are more than 10 ms apart. Past 20 ms, the swing has to die down first.
+7. A load that follows another after the time that README.md gives is captured or reported in its own right, even if the pan is still swinging. That goes for the contents of a tared container too, and for a sensor that can't read below zero.
+   - That time is longer for such a sensor, or if the readings are more than 10 ms apart. Past 20 ms, or if the pan rings, the swing has to die down first.
    - A load whose mean wavers across `min_change` may be taken for one like it that has just left.
    - If a tared container has crept up by `min_change` and back down with no jump, it has to be steady again first. Until then, contents that weigh what it had crept pass for that creep, and any that are snatched aren't reported.
 8. A load that's only knocked, or that bounces as it lands, is captured once and is never reported as missed.
    - A knock is a jump, so a load that's still creeping may be captured once more.
    - A hard knock in mid-swing may give a false report or a second capture.
-   - A blow or a press of some 50 times a load's weight or more, before its capture, may be reported as a missed load.
+   - A blow or a press of some 50 times a load's weight or more, before its capture, may be reported as a missed load. That's some 20 times if the sensor can't read below zero and its readings are more than 10 ms apart.
    - A load whose mean wavers across `min_change` may get a second event if it's touched.
    - If the readings are more than 25 ms apart, a knock may pass for a load that has left.
 9. Changing the container never captures anything that was captured before and has stayed on the pan.

@@ -121,11 +121,13 @@ Readings can't always tell creep from a pour, so the rule has limits.
 ## Between loads
 A load has left once the readings have been empty for `debounce`, or are steady and empty. Empty means less than `min_change` above the zero point and the container.
 
-**If the pan is still swinging, its load has left once the readings have fallen to empty, haven't been back up to the load for `debounce`, and swing about an empty level.** That level is worked out from the last three turning points, and also counts as empty if it's less than a hundredth of the swing. A knocked load swings back past its own level every time, so it's kept.
+**If the pan is still swinging, its load has left once the readings have fallen to empty, haven't been back up to the load for `debounce`, and swing about an empty level.** That level is worked out from the last three turning points, or from the last three peaks if the sensor cuts off the troughs. It also counts as empty if it's less than a hundredth of the swing. A knocked load swings back past its own level every time, so it's kept.
 
 **Leave the pan bare for 0.5 s between loads.** That's with the default settings, a reading every 10 ms, and a pan that swings four to seven times a second and loses nine tenths of its swing in half a second.
-- A slower pan needs two whole swings, and one that doesn't swing needs just over `debounce` from when its readings have fallen to empty.
-- With a reading every 11 to 20 ms, add two swings. With fewer still, the turning points may be misread, so wait until the swing has shrunk below `min_change`, and then for `debounce` and two readings.
+- **Leave 0.8 s if the sensor can't follow the swing below zero,** as when its readings stop at the bare pan, or a little below it.
+- A slower pan needs two whole swings, or four with such a sensor. One that doesn't swing needs just over `debounce` from when its readings have fallen to empty.
+- With a reading every 11 to 20 ms, add two swings.
+- With fewer still, or a pan that rings with a faster vibration as it swings, the turning points may be misread. So wait until the swing has shrunk below `min_change`, and then for `debounce` and two readings. With the pan above and a load of 500 times `min_change`, that's 1.6 s.
 - A large swing can hide a light load. If a load weighs less than a tenth of the one before it, add 0.5 s for each whole factor of ten. Without that it's still captured if it stays, but may not be reported if it's snatched.
 - If a load was pressed down as it was lifted, add the time that the swing takes to shrink to its weight.
 
@@ -134,7 +136,7 @@ Readings can't settle every case.
 - A change during a silence may be captured as a new total, since the parcel may have been swapped.
 - A parcel that's snatched from on top of a captured load isn't reported, since it can't be told from a hand that presses on the load.
 - Setting a heavier container may drop the report of a load that has only just come, which is in its first 0.4 s or so with the defaults. That load may have been the container.
-- If a load that hasn't been captured yet is struck or pressed with some 50 times its weight or more, that may be reported as a missed load of its own. And a parcel that's left behind by one that much heavier may count as a new load, so it's reported if it leaves before it settles.
+- If a load that hasn't been captured yet is struck or pressed with some 50 times its weight or more, that may be reported as a missed load of its own. Some 20 times can do that if the sensor cuts off the troughs and is read less often than every 10 ms. And a parcel that's left behind by one that much heavier may count as a new load, so it's reported if it leaves before it settles.
 - A hard knock on a pan that's already swinging can pass for a load that has left or come.
 - Slow sensors need a longer gap between loads, as above. If the readings are more than 25 ms apart, a knock can pass for a load that has left. That's rare while there are three readings to a swing, and happens to a few knocks in a hundred when there are one or two.
 - A load whose mean wavers across `min_change` counts as empty part of the time, so a knock or a press can give it a second event.
@@ -197,6 +199,6 @@ These hold for any settings and any saved correction. The laws about many calls 
 - That a load is still captured or reported when the container changes while the pan swings.
 - Loads that are lighter than a clear load, beyond what's said above, the peak and the exact arrival in a report, and the default settings.
 
-The tests run shifts and rushes of parcels over a simulated spring with noise, which swings three to seven times a second. They draw steps from 1 to 640, tolerances of up to four steps, windows of 0.2 to 1.5 s, and loads from `min_change` to some 2000 times that. Drift, and readings every 4 to 100 ms, are drawn only with a step of 10 and a tolerance of 15, and knocks only up to 25 ms. Creep is drawn up and down, with time constants of 1 to 20 s, and with `min_change` doubled unless the settings are the usual ones and the readings 10 ms apart. The zero is drawn far from 0, on either side. The other settings are changed only in examples. Changes of container are compared with a model that knows each item on the pan, at any weights that noise can't move across `min_change`.
+The tests run shifts and rushes of parcels over a simulated spring with noise, which swings three to seven times a second. They draw steps from 1 to 640, tolerances of up to four steps, windows of 0.2 to 1.5 s, and loads from `min_change` to some 2000 times that. Drift, and readings every 4 to 100 ms, are drawn only with a step of 10 and a tolerance of 15, and knocks only up to 25 ms. Rushes are also drawn with readings that stop at or below the bare pan. A ring, of up to 30% at 12 to 30 Hz, is drawn only for parcels that come to rest. Creep is drawn up and down, with time constants of 1 to 20 s, and with `min_change` doubled unless the settings are the usual ones and the readings 10 ms apart. The zero is drawn far from 0, on either side. The other settings are changed only in examples. Changes of container are compared with a model that knows each item on the pan, at any weights that noise can't move across `min_change`.
 
 The rules for settings, and that a window has fewer than 2^56 readings, are checked at run time.

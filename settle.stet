@@ -12,7 +12,7 @@ import ./parts/loads { Loads }
 import ./parts/presence { Sample }
 import ./parts/settings
 import ./parts/swings { Swings }
-import ./parts/units { distance, toward }
+import ./parts/units { Reading, distance, toward }
 import ./parts/weight { is_nearest, rounded }
 import ./parts/window { Summary, Window }
 import ./parts/zeroing { AutoZero, is_in_range, is_low }
@@ -85,8 +85,6 @@ pub type ZeroState =
 
 // The difference between two readings.
 pub type Offset = Int where -2 * max_value <= it <= 2 * max_value
-
-data Reading { time: Duration, value: Value }
 
 // One sensor.
 pub type Scale {
@@ -336,7 +334,7 @@ pub fn Scale.feed(edit self, time: Duration, value: Int) -> Event? fails BadRead
 
   @latest = reading
   @window.add(time, reading.value)
-  swing = @swings.add(reading.value, @settings.tolerance)
+  swing = @swings.add(reading, @settings.tolerance)
 
   summary = @window.summary()
   sample = Sample {

@@ -11,6 +11,8 @@ pub type Period = Duration where it >= 0s
 // The reading that counts as no weight: the zero point, plus any container.
 pub type Base = Int where -7 * max_value <= it <= 7 * max_value
 
+pub data Reading { time: Duration, value: Value }
+
 pub fn distance(a: Value, b: Value) -> Int {
   claim result == max(a - b, b - a)
 

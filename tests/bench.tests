@@ -13,6 +13,7 @@ pub data Bench {
   scale: Scale,
   offset: Int = 0,      // This is added to every reading.
   lowest: Int? = none,  // The sensor gives this for any value that's lower.
+  gap: Duration = interval,
   time: Duration = 0s,
   events: List<Event> = [],
 }
@@ -33,12 +34,12 @@ pub fn Bench.with_any_zero(settings: Settings = usual()) -> Bench {
 pub fn Bench.feed(edit self, value: Int) {
   reading = @offset + max(value, @lowest else value)
   if @scale.feed(@time, reading) is some(event) { @events.push(event) }
-  @time += interval
+  @time += @gap
 }
 
 // Feeds a signal, which is given the time since this call began.
 pub fn Bench.play(edit self, length: Duration, signal: fn(Duration) -> Int) {
-  for at in 0..length / interval { @feed(signal(interval * at)) }
+  for at in 0..length / @gap { @feed(signal(@gap * at)) }
 }
 
 pub fn Bench.hold(edit self, value: Int, length: Duration = 1s) { @play(length, _ => value) }
@@ -61,6 +62,11 @@ pub fn swinging(from: Int, to: Int, time: Duration) -> Int {
 // What's left of an amount that fades without swinging, with a time constant in seconds.
 pub fn fading(amount: Int, lag: F64, time: Duration) -> Int {
   (F64(amount) * (-time.float_seconds() / lag).exp()).to_int() else panic("it's finite")
+}
+
+// How far something has gone at so much a second, to the nearest unit.
+pub fn rising(rate: F64, time: Duration) -> Int {
+  (rate * time.float_seconds()).round().to_int() else panic("it's finite")
 }
 
 pub fn Bench.captures(self) -> List<Int> {

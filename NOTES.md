@@ -6,9 +6,11 @@
 ## Rules that must always hold
 Each rule's limits are listed under it.
 
-1. A load that nobody disturbs is captured at most once, even if it creeps. After a jump, a load is captured at most once until there's another jump or the readings have stood still, as README.md defines those.
+1. A load that nobody disturbs is captured at most once, even if it creeps. That includes one that drifts within `max_drift` with no jump, however far apart or unsteady its readings are. After a jump, a load is captured at most once until there's another jump or the readings have stood still, as README.md defines those.
    - Noise can make a jump, alone or with the creep, and so allow another capture. Asking more of a jump would lose the lightest parcel that's put on a creeping load.
    - Once the readings have stood still, a change that's faster than `max_drift` is a real one.
+   - Noise that's wider than the tolerance can make drift seem faster than it is, mostly if it's a slow sway.
+   - A load that comes to rest as an empty pan has left, however slowly it got there.
    - A change during a silence may be captured as a new total, since the parcel may have been swapped.
    - A restart forgets what was captured, so a load that's still on the pan is captured again.
 2. A value is captured only when the readings have stopped swinging, and creep by no more than `max_slope`.
@@ -31,12 +33,13 @@ Each rule's limits are listed under it.
    - If the readings are more than 25 ms apart, a knock may pass for a load that has left.
 9. Changing the container never captures anything that was captured before and has stayed on the pan.
    - A hard knock in mid-swing may make a tared box seem to have left, so that it's captured when it's uncovered.
-10. Something that's put on a creeping load is captured, as a new total. Changes are measured from where the load had crept to when it was last steady, and all that it crept counts as captured.
+10. Something that's put on a creeping load is captured, as a new total. Changes are measured from where the load had drifted to, or had crept to when it was last steady, and all that it crept counts as captured.
     - A slow pour that begins before the readings have stood still passes for creep.
     - Creep in the other direction counts against a change until that's steady, and can hide a light one.
 11. The rule for creep never delays a load's first capture, even in a tared container, or any capture of a pour that starts from standing still and makes no jump.
     - If a container is tared before the readings have stood still, a slow rise is taken for its creep if the mean has moved by more than half of `max_drift` since the last jump. So a slow pour that begins then isn't captured.
     - Otherwise the rise is taken for contents, so a container that's tared before its creep shows may give one false capture.
+    - A pour is drift until it has outrun `max_drift` by more than the noise. So the first capture of a slow one in a tared container may wait for that.
 12. What the bare sensor reads makes no difference to the events, if I've given it as `zero`.
 13. Apart from once at the start, the scale never raises its zero point by itself, except as drift.
 14. What's zeroed counts as bare pan, and is neither captured nor reported. The next load is captured or reported once, at its own weight, as on any bare pan.
@@ -50,7 +53,7 @@ Each rule's limits are listed under it.
 - A parcel that's stacked on another is captured as a new total. Taking one off again captures what's left.
 - A weight that's exactly between two steps is rounded away from zero. The mean is first rounded to a whole unit.
 - A load that's taken off too gently for a jump has still left, so the next one has its own capture.
-- Once the readings have stood still, a tared container that drifts by `min_change` may be captured as contents. That takes a touch, or a tolerance that's less than `max_drift` plus the noise.
+- A tared container that drifts by `min_change` may be captured as contents if it has been touched, or filled and emptied.
 - A load that's already on the sensor when the readings begin is captured, unless it's zeroed at the start.
 - A load is reported as missed only if it reads at least `min_change` plus the tolerance at some time after it has outlasted `debounce`. Noise could make a lighter one seem to come and go.
 - With few readings in a window, noise now and then passes for a slope, so a scale at rest may be unsteady for a moment and refuse to tare.

@@ -104,6 +104,12 @@ The zero point begins at `zero` plus the saved correction, which may be negative
 - `zero_at_start` still zeroes once, in place of the saved correction, at the first steady reading that allows it. Leave it off if a light load may be on the pan.
 - A correction counts from `zero`, so discard it when you calibrate and change that.
 
+## Drift
+**A load that drifts within `max_drift` with no jump is captured once,** however far it goes, and however far apart or unsteady its readings are. That goes for a tared container too. A pour is a real change once it has outrun that rate by more than the noise. That's the tolerance, or twice as far as the readings have been seen to go back, up to `min_change`.
+- Noise that's wider than the tolerance can make drift seem faster than it is. That's rare unless it's a slow sway, or a hum that the times of the readings turn into one.
+- If the readings are so far apart that drift alone makes a jump, that allows another capture.
+- A load that comes to rest as an empty pan has left, however slowly it got there.
+
 ## Creep
 Some loads go on creeping after they're steady enough to capture. **After a jump, a load is captured at most once, until there's another jump or the readings have stood still.**
 - A *jump* is when the readings in the window spread by at least `min_change`. The start of the readings counts as one.
@@ -195,7 +201,7 @@ These hold for any settings and any saved correction. The laws about many calls 
 - That a load which a container always hid is captured when it's uncovered, and what's captured when one load is stacked on another or taken off it.
 - That the readings are seen to stand still, so that a slow pour is then captured. That lighter changes are measured from where a load had crept to, that all it crept counts as captured, and what happens when it's tared as it creeps.
 - That the events are the same at any `zero`, the same after zeroing as on a pan that was always bare, and the same from a saved correction as with the sum given as `zero`.
-- That a load isn't captured again when it drifts further than the tolerance, at a rate that `max_drift` allows. **It can be captured again if the scale is often unsteady meanwhile,** as when the drift is near `max_slope` or the pan hums (REVIEWS.md, bug 2).
+- That a load isn't captured again when it drifts further than the tolerance, at a rate that `max_drift` allows.
 - That a load is still captured or reported when the container changes while the pan swings.
 - Loads that are lighter than a clear load, beyond what's said above, the peak and the exact arrival in a report, and the default settings.
 

@@ -350,6 +350,7 @@ pub fn Scale.feed(edit self, time: Duration, value: Int) -> Event? fails BadRead
 
   if summary is some(window) {
     @loads.follow_creep(sample, window, @settings)
+    @loads.watch_drift(sample, window, @settings)
     @auto_zero.watch(sample, window, @settings)
   }
 

@@ -1,5 +1,6 @@
 // Tells one load from the next, so that each is captured once, or else reported as missed.
-import ./creep { Creep }
+import ./creep { Creep, is_jump }
+import ./drift { Drift }
 import ./pile { Pile }
 import ./presence { Presence, Sample, continued, zone_of }
 import ./settings { Settings }
@@ -27,6 +28,9 @@ pub type Loads {
   pub readonly pile: Pile,
   pub readonly presence: Presence,
   pub readonly creep: Creep,
+
+  // There's one while the load that was captured last may have done nothing but drift.
+  pub readonly drift: Drift? = none,
 
   // This watches for a load that's more than a lighter container could uncover.
   above_pile: Presence,
@@ -135,18 +139,23 @@ pub fn Loads.watch(edit self, sample: Sample, settings: Settings) -> Change? {
 
   if sample.rest is some(rest)
       and zone_of(rest.borne_out(sample.value), sample.base, settings) != :empty
+      and not @is_drifting()
       and @is_new(sample, rest, settings) {
     @held = sample.value
     @unsettled = none
     @pile.add(sample, settings)
     @creep.note_capture(sample.base)
+    @start_drift(sample, rest, settings)
     return :settled(rest)
   }
 
   may_be_pile = @pile.is_uncovering(sample.base) and on_top is not some(:loaded(_))
   match try finding {
     :empty => return :left_early(try @leave(sample, settings))
-    :loaded(run) => if load is none and not may_be_pile and not @creep.is_creeping() {
+    :loaded(run) => if load is none
+        and not may_be_pile
+        and not @creep.is_creeping()
+        and @drift is none {
       @unsettled = Visit {
         since: run.since,
         peak: run.peak,
@@ -219,6 +228,41 @@ pub fn Loads.follow_creep(edit self, sample: Sample, window: Summary, settings: 
   }
 }
 
+// Notes whether the captured load has still only drifted. If a jump ends that, changes are measured
+// from where it had drifted to. It isn't moved there sooner, since a pour starts out like drift.
+pub fn Loads.watch_drift(edit self, sample: Sample, window: Summary, settings: Settings) {
+  proved require @pile.is_spaced(settings)
+
+  if edit @drift is some(drift) {
+    has_left = sample.rest is not none
+      and zone_of(window.level, min(drift.above, sample.base), settings) == :empty
+    if is_jump(window, settings) {
+      last = drift.window
+      @held = (@held else last.level).clamp(last.low, last.high)
+      @pile.raise_to(last.low, settings)
+      @drift = none
+    } else if has_left or not drift.watch(sample.reading(), window, settings) {
+      @drift = none
+    }
+  }
+
+  // Whatever has happened to it, a load that's at rest where it's held hasn't changed.
+  is_in_place = @held is some(held) and window.low <= held <= window.high
+  if sample.rest is not none and is_in_place and not @is_drifting() {
+    @start_drift(sample, window, settings)
+  }
+}
+
+// Whether the latest reading is just the captured load's drift.
+pub fn Loads.is_drifting(self) -> Bool { @drift is some(drift) and drift.explains_latest }
+
+fn Loads.start_drift(edit self, sample: Sample, rest: Summary, settings: Settings) {
+  if settings.max_drift == 0 { return }
+  is_hidden = zone_of(rest.level, sample.base, settings) == :empty
+  above = if is_hidden { sample.zero } else { sample.base }
+  @drift = Drift(sample.reading(), rest, above, settings)
+}
+
 // Keeps up with a captured load's drift, which would otherwise add up to a real change.
 pub fn Loads.follow(edit self, value: Value, rest: Summary, settings: Settings) {
   proved require @pile.is_spaced(settings)
@@ -260,6 +304,7 @@ pub fn Loads.take_as_bare(edit self, value: Value, rest: Summary, base: Base, se
   @presence = Presence()
   @above_pile = Presence()
   @creep.end_under(base)
+  @drift = none
 }
 
 // Notes that any load that hasn't settled has left.

@@ -1,7 +1,7 @@
 // Tells whether there's a load on the pan, though a knock or a swing can throw a reading anywhere.
 import ./settings { Settings }
 import ./swings { Swing }
-import ./units { Base, Value }
+import ./units { Base, Reading, Value }
 import ./window { Summary }
 
 // A reading, and what the scale knows about it.
@@ -17,6 +17,8 @@ pub data Sample {
   // A level that no reading has been below for `debounce`, if the window is long enough to say.
   sustained: Value?,
 }
+
+pub fn Sample.reading(self) -> Reading { Reading { time: @time, value: @value } }
 
 pub spec fn Sample.is_in_window(self, settings: Settings) -> Bool {
   if @rest is some(rest) {

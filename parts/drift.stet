@@ -1,0 +1,73 @@
+// Tells whether a captured load has done nothing but drift, whether or not its readings are steady.
+// That's so while no reading is further from an earlier one than noise and `max_drift` explain.
+import ./settings { Settings }
+import ./units { Base, Reading, Value, max_value }
+import ./window { Summary }
+
+type Noise = Int where 0 <= it <= 4 * max_value
+
+// Watches for a rise that's too fast for drift. Given each value negated, it watches for a fall.
+type Rise {
+  from: Reading,  // The reading that leaves the least room to rise.
+  peak: Value,    // The highest in the window, apart from any from before the watch began.
+  noise: Noise,   // How far two readings may differ with no drift at all.
+}
+
+pub type Drift {
+  // The base that the load lies on.
+  pub readonly above: Base,
+
+  // Whether the latest reading is just drift, given the noise that has been seen.
+  pub readonly explains_latest: Bool = true,
+
+  // The window at the last reading that was.
+  pub readonly window: Summary,
+
+  up: Rise,
+  down: Rise,
+}
+
+pub fn Drift.new(reading: Reading, window: Summary, above: Base, settings: Settings) -> Drift {
+  Drift { above, window, up: Rise(reading, settings), down: Rise(negated(reading), settings) }
+}
+
+// Takes a reading and its window, and returns false if it's too far for drift with any noise that
+// makes no jump. Short of that, a hum's first rise can't be told from a pour's, so the watch goes
+// on.
+pub fn Drift.watch(edit self, reading: Reading, window: Summary, settings: Settings) -> Bool {
+  @up.watch(reading, window.high, settings)
+  @down.watch(negated(reading), -window.low, settings)
+  @explains_latest = @allows(reading, @up.noise, @down.noise, settings)
+  if @explains_latest { @window = window }
+  @allows(reading, settings.min_change, settings.min_change, settings)
+}
+
+fn Drift.allows(self, reading: Reading, up: Int, down: Int, settings: Settings) -> Bool {
+  @up.allows(reading, up, settings) and @down.allows(negated(reading), down, settings)
+}
+
+fn Rise.new(from: Reading, settings: Settings) -> Rise {
+  Rise { from, peak: from.value, noise: settings.tolerance }
+}
+
+fn Rise.watch(edit self, reading: Reading, high: Value, settings: Settings) {
+  // Noise goes back down, which a pour doesn't. One window may show only part of it, and any that
+  // makes no jump is less than `min_change`.
+  @peak = min(max(@peak, reading.value), high)
+  @noise = max(@noise, min(2 * (@peak - reading.value), settings.min_change))
+  if is_slower_than_drift(reading.value - @from.value, reading.time - @from.time, settings) {
+    @from = reading
+  }
+}
+
+// The extra unit is for rounding.
+fn Rise.allows(self, reading: Reading, noise: Int, settings: Settings) -> Bool {
+  rise: i128 = reading.value - @from.value
+  is_slower_than_drift(rise - noise - 1, reading.time - @from.time, settings)
+}
+
+fn is_slower_than_drift(rise: i128, time: Duration, settings: Settings) -> Bool {
+  rise * max(settings.drift_interval.micros(), 1) < i128(settings.max_drift) * time.micros()
+}
+
+fn negated(reading: Reading) -> Reading { Reading { ..reading, value: -reading.value } }

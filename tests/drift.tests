@@ -1,5 +1,5 @@
 import settle { Settings }
-import ./bench { Bench, fading, usual }
+import ./bench { Bench, fading, rising, usual }
 
 test "an empty sensor's drift is corrected quietly, and the next parcel weighs true" {
   sign = each(1, -1)
@@ -85,4 +85,12 @@ test "a load that creeps for minutes is captured once, if it may drift as fast a
     Bench(Settings { ..usual(), max_drift: usual().max_slope, drift_interval: usual().window })
   bench.play(200s, time => 2000 - fading(2000, lag, time))
   expect bench.captures().size == 1
+}
+
+test "a bare pan that's read every 300 ms keeps its zero point" {
+  var bench = Bench { ..Bench.with_any_zero(), gap: 300ms }
+  bench.hold(0, 3s)
+  bench.play(18s, time => rising(4.8, time))
+  bench.hold(86, 6s)
+  expect bench.events == [] and bench.scale.correction() == 86
 }

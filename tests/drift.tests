@@ -94,3 +94,41 @@ test "a bare pan that's read every 300 ms keeps its zero point" {
   bench.hold(86, 6s)
   expect bench.events == [] and bench.scale.correction() == 86
 }
+
+type Millis = Int where 1 <= it <= 3000
+type Rate = Int where 1 <= it <= 50
+type Gaps = List<Millis> where 1 <= it.size <= 5
+
+test "the zero point moves at the rate that's allowed, give or take an interval's worth" (
+  drift_interval: Millis,
+  max_drift: Rate,
+  gaps: Gaps,
+  is_shaken: Bool,
+) {
+  // The pan is so far from the zero point that this never catches up.
+  far = each(1, -1) * 100_000_000
+  wide = Settings {
+    ..usual(),
+    zero_limit: far.abs(),
+    zero_band: far.abs(),
+    min_change: 2 * far.abs(),
+  }
+
+  var bench = Bench(Settings { ..wide, max_drift, drift_interval: 1ms * drift_interval })
+  while not bench.scale.is_steady() { bench.feed(far) }
+
+  var earlier = List<(Duration, Int)>()
+  for at in 0..100 {
+    time = bench.time
+    bench.gap = 1ms * gaps[at % gaps.size]
+    bench.feed(far - if is_shaken and at % 30 == 10 { 20 * far.sign() } else { 0 })
+    correction = bench.scale.correction().abs()
+    for (then, before) in earlier {
+      ahead = (correction - before) * drift_interval - max_drift * (time - then).ms()
+      expect ahead <= max_drift * drift_interval
+      if not is_shaken { expect -ahead <= max_drift * drift_interval }
+    }
+
+    earlier.push((time, correction))
+  }
+}

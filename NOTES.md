@@ -15,7 +15,8 @@ Each rule's limits are listed under it.
    - A restart forgets what was captured, so a load that's still on the pan is captured again.
 2. A value is captured only when the readings have stopped swinging, and creep by no more than `max_slope`.
 3. A captured value is a whole number of display steps, the nearest to what lies on the sensor, less its container.
-4. The zero point moves only while the readings are steady and near zero. That means within `zero_band` for drift, and in range for zeroing. Only the zero key moves it under a tared container, even an empty one.
+4. The zero point moves only while the readings are steady and near zero. That means within `zero_band` for drift, and in range for zeroing. Only the zero key moves it under a tared container, even an empty one. While they're steady and within the band, it keeps up with the rate that I allowed, and it never outruns that by more than one interval's worth.
+   - A bare pan that leaves the band while it's unsteady loses its zero point.
 5. However the zero point moves, it's never corrected by more than my limit. The total correction is the distance from the zero point that I gave, so drift that comes and goes doesn't use up the limit. A saved correction counts toward it, and one that's over it is refused.
 6. A load that's taken off before it settles is reported, once, and a load that was captured isn't.
    - A parcel that's snatched from on top of a captured load isn't reported, since it can't be told from a hand that presses on the load.
@@ -62,6 +63,7 @@ Each rule's limits are listed under it.
 - Zeroing and the state of the zero point go by the mean, rounded to a whole unit.
 - Recovery's wait runs while the mean is out of range, or is taken for the container. It can still be called off once it's over. Any zeroing ends it, and a tare doesn't.
 - The key keeps the report of a load that has left, as the automatic ways do. A report that comes before the zeroing has its peak from the old zero point.
+- Drift is followed at the first steady reading in each `drift_interval`, by `max_drift` for each interval that has ended since the reading before. If that has had to wait for the readings to be steady, or for an event, the intervals start again from there.
 - Zeroing doesn't change when drift is next followed.
 - A level that's at least halfway from the zero point to the container is taken for the container. It isn't followed as drift, and only the key zeroes it.
 - Every part of a captured total counts as captured. So a box that was only weighed full isn't captured when it's emptied under its container and then uncovered.

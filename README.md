@@ -110,6 +110,8 @@ The zero point begins at `zero` plus the saved correction, which may be negative
 - If the readings are so far apart that drift alone makes a jump, that allows another capture.
 - A load that comes to rest as an empty pan has left, however slowly it got there.
 
+**While a bare pan is steady and within `zero_band`, the zero point keeps up with that rate,** however far apart the readings are. It never outruns it by more than one interval's worth. A pan that leaves the band while it's unsteady isn't followed, and has to be zeroed.
+
 ## Creep
 Some loads go on creeping after they're steady enough to capture. **After a jump, a load is captured at most once, until there's another jump or the readings have stood still.**
 - A *jump* is when the readings in the window spread by at least `min_change`. The start of the readings counts as one.

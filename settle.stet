@@ -12,7 +12,7 @@ import ./parts/loads { Loads }
 import ./parts/presence { Sample }
 import ./parts/settings
 import ./parts/swings { Swings }
-import ./parts/units { Reading, distance, toward }
+import ./parts/units { Allowance, Reading, distance, toward }
 import ./parts/weight { is_nearest, rounded }
 import ./parts/window { Summary, Window }
 import ./parts/zeroing { AutoZero, is_in_range, is_low }
@@ -101,6 +101,8 @@ pub type Scale {
   loads: Loads,
   auto_zero: AutoZero,
   latest: Reading? = none,
+
+  // When the interval began in which drift was last followed.
   followed_at: Duration? = none,
 }
   claim distance(@zero, @settings.zero) <= @settings.zero_limit
@@ -332,6 +334,7 @@ pub fn Scale.feed(edit self, time: Duration, value: Int) -> Event? fails BadRead
   reading = Reading { time, value: Value.of(value) else fail :out_of_range }
   if @is_past(time) { fail :out_of_order }
 
+  previous = @latest?.time else time
   @latest = reading
   @window.add(time, reading.value)
   swing = @swings.add(reading, @settings.tolerance)
@@ -362,7 +365,7 @@ pub fn Scale.feed(edit self, time: Duration, value: Int) -> Event? fails BadRead
   }
 
   change = found else {
-    @follow_drift(sample)
+    @follow_drift(sample, previous)
     return none
   }
 
@@ -512,16 +515,28 @@ fn Scale.zero_at(edit self, rest: Summary, container: Offset) {
   @auto_zero.call_off_both()
 }
 
-fn Scale.follow_drift(edit self, sample: Sample) {
+fn Scale.follow_drift(edit self, sample: Sample, previous: Duration) {
   rest = sample.rest else return
-  if @followed_at is some(last) and sample.time - last < @settings.drift_interval { return }
-  @followed_at = sample.time
-  @loads.follow(sample.value, rest, @settings)
+  interval = @settings.drift_interval
+  if @followed_at is some(last) and sample.time - last < interval { return }
+
+  // Time that's spent waiting for a reading still counts. Time that's spent waiting for a steady
+  // one doesn't, or it would add up to a rush.
+  var most: Allowance = @settings.max_drift
+  if @followed_at is some(last) and 0s <= previous - last < interval {
+    intervals = (sample.time - last) / interval
+    most *= intervals
+    @followed_at = last + interval * intervals
+  } else {
+    @followed_at = sample.time
+  }
+
+  @loads.follow(sample.value, rest, most, @settings)
 
   // A container may be light enough to lie inside the band.
   if @is_near_zero(rest) and not @is_container(rest) {
     allowed = toward(@settings.zero, rest.level, @settings.zero_limit)
-    @zero = toward(@zero, allowed, @settings.max_drift)
+    @zero = toward(@zero, allowed, most)
   }
 }
 

@@ -4,7 +4,7 @@ import ./drift { Drift }
 import ./pile { Pile }
 import ./presence { Presence, Sample, continued, zone_of }
 import ./settings { Settings }
-import ./units { Base, Value, distance, toward }
+import ./units { Allowance, Base, Value, distance, toward }
 import ./window { Summary }
 
 // A load that hasn't been captured.
@@ -264,7 +264,7 @@ fn Loads.start_drift(edit self, sample: Sample, rest: Summary, settings: Setting
 }
 
 // Keeps up with a captured load's drift, which would otherwise add up to a real change.
-pub fn Loads.follow(edit self, value: Value, rest: Summary, settings: Settings) {
+pub fn Loads.follow(edit self, value: Value, rest: Summary, most: Allowance, settings: Settings) {
   proved require @pile.is_spaced(settings)
 
   claim every bottom: Int {
@@ -282,10 +282,10 @@ pub fn Loads.follow(edit self, value: Value, rest: Summary, settings: Settings) 
   if @held is some(held) {
     // It goes only as far as both the reading and the mean have, so as not to follow noise.
     agreed = rest.level.clamp(min(held, value), max(held, value))
-    @held = toward(held, agreed, settings.max_drift)
+    @held = toward(held, agreed, most)
   }
 
-  @pile.follow(value, settings)
+  @pile.follow(value, most, settings)
 }
 
 // Forgets a load that hasn't settled, unless it has clearly been more than this base. If the

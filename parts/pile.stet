@@ -2,7 +2,7 @@
 // that it isn't captured again when a lighter container uncovers it.
 import ./presence { Presence, Sample, zone_of }
 import ./settings { Settings }
-import ./units { Base, Value }
+import ./units { Allowance, Base, Value }
 
 // Captured weight, as the raw readings without it and with it.
 data Layer { bottom: Base, top: Base }
@@ -139,7 +139,7 @@ pub fn Pile.cut_to(edit self, level: Base, settings: Settings) {
 }
 
 // Keeps up with the pile's drift, unless something that the container hides lies on top.
-pub fn Pile.follow(edit self, value: Value, settings: Settings) {
+pub fn Pile.follow(edit self, value: Value, most: Allowance, settings: Settings) {
   proved require @is_spaced(settings)
 
   claim @is_spaced(settings) and @size() == (old self).size()
@@ -149,7 +149,7 @@ pub fn Pile.follow(edit self, value: Value, settings: Settings) {
   }
 
   if edit @layers.last() is some(layer) and 0 < value - layer.top < settings.min_change {
-    layer.top = min(value, layer.top + settings.max_drift)
+    layer.top += Int(min(value - layer.top, most))
   }
 }
 

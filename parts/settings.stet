@@ -31,8 +31,8 @@ pub data Settings {
   // A steady level this near the zero point is taken for drift.
   zero_band: Amount,
 
-  // Drift is followed by up to `max_drift`, at most once in each `drift_interval`. Whatever moves
-  // faster is a real change.
+  // Drift is followed by up to `max_drift` for each `drift_interval`. Whatever moves faster is a
+  // real change.
   max_drift: Amount,
   drift_interval: Period,
 

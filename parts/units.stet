@@ -19,10 +19,14 @@ pub fn distance(a: Value, b: Value) -> Int {
   (a - b).abs()
 }
 
+// How far something may drift in any number of intervals.
+pub type Allowance = i128 where it >= 0
+
 // Moves a number toward a target, by no more than `most`.
-pub fn toward(from: Value, target: Value, most: Amount) -> Value {
+pub fn toward(from: Value, target: Value, most: Allowance) -> Value {
   claim min(from, target) <= result <= max(from, target)
   claim distance(from, result) == min(distance(from, target), most)
 
-  target.clamp(from - most, from + most)
+  move = Int(min(distance(from, target), most))
+  if target < from { from - move } else { from + move }
 }

@@ -6,12 +6,12 @@
 ## Rules that must always hold
 Each rule's limits are listed under it.
 
-1. A load that nobody disturbs is captured at most once, even if it creeps. That includes one that drifts within `max_drift` with no jump, however far apart or unsteady its readings are. After a jump, a load is captured at most once until there's another jump or the readings have stood still, as README.md defines those.
+1. A load that nobody disturbs is captured at most once, even if it creeps. That includes one that drifts within `max_drift` with no jump, however far apart or unsteady its readings are. After a jump, a load is captured at most once until there's another jump or the readings have stood still, as README.md defines those. Readings that go on creeping haven't stood still, whether or not some are missing.
    - Noise can make a jump, alone or with the creep, and so allow another capture. Asking more of a jump would lose the lightest parcel that's put on a creeping load.
    - Once the readings have stood still, a change that's faster than `max_drift` is a real one.
    - Noise that's wider than the tolerance can make drift seem faster than it is, mostly if it's a slow sway.
    - A load that comes to rest as an empty pan has left, however slowly it got there.
-   - A change during a silence may be captured as a new total, since the parcel may have been swapped.
+   - A change during a silence that makes a jump may be captured as a new total, since the parcel may have been swapped.
    - A restart forgets what was captured, so a load that's still on the pan is captured again.
 2. A value is captured only when the readings have stopped swinging, and creep by no more than `max_slope`.
 3. A captured value is a whole number of display steps, the nearest to what lies on the sensor, less its container.

@@ -116,6 +116,7 @@ The zero point begins at `zero` plus the saved correction, which may be negative
 Some loads go on creeping after they're steady enough to capture. **After a jump, a load is captured at most once, until there's another jump or the readings have stood still.**
 - A *jump* is when the readings in the window spread by at least `min_change`. The start of the readings counts as one.
 - They've *stood still* once they're steady, and their mean has moved by no more than half of `max_drift` over at least `drift_interval`. With the defaults, that's within 2 s of when they stop.
+- A silence doesn't hasten that. The mean time of the window's readings has to have moved on by the interval too, less an eighth of the window or half the interval, whichever is shorter.
 - Later changes are measured from where the load had crept to when it was last steady, and all that it crept counts as captured. Something that's put on it makes a jump, and is captured as a new total.
 - A load is still first captured as soon as it's steady. The lower `max_slope` is, the nearer that is to its final weight.
 
@@ -141,7 +142,7 @@ A load has left once the readings have been empty for `debounce`, or are steady 
 
 ## Limits
 Readings can't settle every case.
-- A change during a silence may be captured as a new total, since the parcel may have been swapped.
+- A change during a silence that makes a jump may be captured as a new total, since the parcel may have been swapped.
 - A parcel that's snatched from on top of a captured load isn't reported, since it can't be told from a hand that presses on the load.
 - Setting a heavier container may drop the report of a load that has only just come, which is in its first 0.4 s or so with the defaults. That load may have been the container.
 - If a load that hasn't been captured yet is struck or pressed with some 50 times its weight or more, that may be reported as a missed load of its own. Some 20 times can do that if the sensor cuts off the troughs and is read less often than every 10 ms. And a parcel that's left behind by one that much heavier may count as a new load, so it's reported if it leaves before it settles.

@@ -60,9 +60,12 @@ fn Recorder.is_content_with(edit self, edit scale: Scale, time: Duration, value:
     return event is not some(:captured(_))
   }
 
-  @means.push(Mark { time, level: now.level })
+  // The readings that make up the mean have to be that much later too, or nearly.
+  @means.push(Mark { time, level: now.level, middle: now.middle })
+  nearly = settings.drift_interval - min(settings.window / 8, settings.drift_interval / 2)
   is_level = @means.any(mark => {
     time - mark.time >= settings.drift_interval
+      and now.middle - mark.middle >= nearly
       and 2 * (now.level - mark.level).abs() <= settings.max_drift
   })
 

@@ -10,8 +10,8 @@ pub type Phase =
   | creeping(Base)  // A load has been, above this base.
   | still           // The readings have stood still since the last jump.
 
-// The window's mean at some time.
-pub data Mark { time: Duration, level: Value }
+// The window's mean at some time, and the mean time of its readings.
+pub data Mark { time: Duration, level: Value, middle: Duration }
 
 pub type Creep {
   pub readonly phase: Phase = :landing,
@@ -47,15 +47,28 @@ pub fn Creep.watch(
 
   interval = settings.drift_interval
   is_due = if @marks.last() is some(last) { (time - last.time) * 4 >= interval } else { true }
-  if is_due { @marks.push(Mark { time, level: window.level }) }
+  if is_due {
+    @marks.push(Mark { time, level: window.level, middle: window.middle })
+  }
+
   while @marks.size > 1 and time - @marks[1].time >= interval { @marks.remove(0) }
 
   oldest = @marks[0]
   if 2 * distance(oldest.level, window.level) > settings.max_drift {
     @has_moved = true
-  } else if is_steady and time - oldest.time >= interval {
+  } else if is_steady
+      and time - oldest.time >= interval
+      and has_moved_on(oldest, window, settings) {
     @phase = :still
   }
+}
+
+// Whether the window's readings are an interval later than the mark's, so that creep would show in
+// their mean. After a silence, most of them are still from before it. This allows for how far even
+// regular readings fall behind, while the open slice fills.
+fn has_moved_on(mark: Mark, window: Summary, settings: Settings) -> Bool {
+  interval = settings.drift_interval
+  window.middle - mark.middle >= interval - min(settings.window / 8, interval / 2)
 }
 
 pub fn is_jump(window: Summary, settings: Settings) -> Bool {
@@ -107,12 +120,15 @@ pub spec fn Creep.follows_from(
   }
 
   (every mark in @marks {
-    before.marks.has(mark) or (mark.time == time and mark.level == window.level)
+    before.marks.has(mark)
+      or (mark.time == time and mark.level == window.level and mark.middle == window.middle)
   })
     and if @phase == :still and before.phase != :still {
       is_steady
         and @marks.size > 0
         and time - @marks[0].time >= settings.drift_interval
+        and window.middle - @marks[0].middle
+          >= settings.drift_interval - min(settings.window / 8, settings.drift_interval / 2)
         and 2 * (@marks[0].level - window.level).abs() <= settings.max_drift
     }
 }

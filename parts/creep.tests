@@ -9,7 +9,8 @@ test "no more than five marks are kept, however the readings are timed" (
   for gap in gaps {
     for _ in 0..20 {
       time += 100us * gap
-      creep.watch(time, Summary { low: 0, high: 20, level: 10, slope: 0 }, false, settings)
+      window = Summary { low: 0, high: 20, level: 10, slope: 0, middle: time }
+      creep.watch(time, window, false, settings)
       expect creep.marks.size <= 5
     }
   }

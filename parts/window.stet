@@ -14,16 +14,23 @@ pub data Summary {
   high: Value,
   level: Value,  // The mean, to the nearest unit.
   slope: Int,    // How far the readings rise or fall across the window, rounded up.
+
+  // The mean of the readings' times, which is when a creeping load was at that level.
+  middle: Duration,
 } where low <= level <= high
 
 // As much of a reading as the mean bears out. The rest may be noise, or the start of a load.
 pub fn Summary.borne_out(self, value: Value) -> Value { min(value, @level) }
 
-type Slice { start: Duration, low: Value, high: Value, sum: i128, count: Size }
+// The longest Duration, in microseconds.
+const max_micros = 1 << 60
+
+type Slice { start: Duration, low: Value, high: Value, sum: i128, micros_sum: i128, count: Size }
   claim @count >= 1 and @low <= @high and @low * @count <= @sum <= @high * @count
+  claim -max_micros * @count <= @micros_sum <= max_micros * @count
 
 fn Slice.of(time: Duration, value: Value) -> Slice {
-  Slice { start: time, low: value, high: value, sum: value, count: 1 }
+  Slice { start: time, low: value, high: value, sum: value, micros_sum: time.micros(), count: 1 }
 }
 
 fn Slice.join(self, later: Slice) -> Slice {
@@ -32,6 +39,7 @@ fn Slice.join(self, later: Slice) -> Slice {
     low: min(@low, later.low),
     high: max(@high, later.high),
     sum: @sum + later.sum,
+    micros_sum: @micros_sum + later.micros_sum,
     count: Size.of(@count + later.count) else panic("a window has fewer than 2^56 readings"),
   }
 }
@@ -43,6 +51,12 @@ fn Slice.mean(self) -> Value {
   claim -@count < 2 * (result * @count - @sum) <= @count
 
   Int((2 * @sum + @count).floor_div(2 * @count))
+}
+
+fn Slice.mean_time(self) -> Duration {
+  claim never panics
+
+  1us * Int(@micros_sum.floor_div(@count))
 }
 
 // With a coarse sensor, a slope that came from whole means would be mostly rounding.
@@ -110,7 +124,13 @@ pub fn Window.summary(self) -> Summary? {
   // The middles of the two halves are half a window apart. The open slice is left out, since it may
   // be a single noisy reading.
   thousandths = 2 * (newer.mean_in_thousandths() - older.mean_in_thousandths()).abs()
-  Summary { low: whole.low, high: whole.high, level: whole.mean(), slope: whole_units(thousandths) }
+  Summary {
+    low: whole.low,
+    high: whole.high,
+    level: whole.mean(),
+    slope: whole_units(thousandths),
+    middle: whole.mean_time(),
+  }
 }
 
 // Rounds up.

@@ -9,7 +9,7 @@ fn filled(interval: Duration, values: [Value]) -> Window {
 test "there's no summary until the readings cover the window's length" {
   expect filled(10ms, List.filled(40, 7)).summary() is none
   expect filled(10ms, List.filled(41, 7)).summary()
-    == Summary { low: 7, high: 7, level: 7, slope: 0 }
+    == Summary { low: 7, high: 7, level: 7, slope: 0, middle: 200ms }
 }
 
 test "a slow sensor needs five readings" {
@@ -27,7 +27,7 @@ test "a silence doesn't fill the window" {
 test "old readings are forgotten" {
   expect filled(100ms, [900, 1, 2, 1, 2]).summary()?.high == 900
   expect filled(100ms, [900, 1, 2, 1, 2, 4]).summary()
-    == Summary { low: 1, high: 4, level: 2, slope: 0 }
+    == Summary { low: 1, high: 4, level: 2, slope: 0, middle: 300ms }
 }
 
 test "a floor covers every reading since its time" {
@@ -59,12 +59,14 @@ fn plain_summary(slices: [List<(Duration, Value)>]) -> Summary? {
   if slices.size < 5 { return none }
   values = slices.last_items(5).map(slice => slice.map(reading => Int(reading.1)))
   all = values.join([])
+  times = slices.last_items(5).flat_map(slice => slice.map(reading => reading.0.micros()))
   slope = 2.0 * (mean(values[2] + values[3]) - mean(values[0] + values[1])).abs()
   Summary {
     low: try all.min(),
     high: try all.max(),
     level: try (mean(all) + 0.5).floor().to_int(),
     slope: try (slope - 1e-9).ceil().to_int(),
+    middle: 1us * try mean(times).floor().to_int(),
   }
 }
 

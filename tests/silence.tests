@@ -30,14 +30,18 @@ test "readings that go on creeping haven't stood still, whichever of them are mi
   var bench = Bench { ..Bench(Settings { ..usual(), min_change: 100 }), gap: 1ms * spacing }
   rate = each(1.0, -1.0) * (6.0 + 2.0 * rng.float())
   while bench.events.is_empty() { bench.feed(10_000 + rising(rate, bench.time)) }
-  while bench.time < 3m {
+  while bench.time < 30s {
     for burst in bursts {
       end = bench.time + 1ms * burst.length
       while bench.time < end { bench.feed(10_000 + rising(rate, bench.time)) }
-      if bench.time < 1m { bench.time += 1ms * burst.silence }
+      bench.time += 1ms * burst.silence
     }
   }
 
+  // It speeds up, so that it would soon be captured if it had seemed to stand still.
+  level = 10_000 + rising(rate, bench.time)
+  bench.gap = 10ms
+  bench.play(25s, time => level + rising(2.0 * rate, time))
   expect bench.events is [:captured(_)]
 }
 

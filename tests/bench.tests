@@ -14,6 +14,7 @@ pub data Bench {
   offset: Int = 0,      // This is added to every reading.
   lowest: Int? = none,  // The sensor gives this for any value that's lower.
   gap: Duration = interval,
+  batch: Duration = 1us,  // Times are rounded down to this.
   time: Duration = 0s,
   events: List<Event> = [],
 }
@@ -33,7 +34,7 @@ pub fn Bench.with_any_zero(settings: Settings = usual()) -> Bench {
 
 pub fn Bench.feed(edit self, value: Int) {
   reading = @offset + max(value, @lowest else value)
-  if @scale.feed(@time, reading) is some(event) { @events.push(event) }
+  if @scale.feed(@time.round_down(@batch), reading) is some(event) { @events.push(event) }
   @time += @gap
 }
 

@@ -52,3 +52,29 @@ pub fn is_each_report_new(settings: Settings, correction: Int, calls: [Call]) ->
 
   true
 }
+
+// A load is reported only if it was there without a break for readings at three different times.
+// This makes any calls on a new scale, with any saved correction that's accepted and any times, and
+// returns whether that was so since the event before each report.
+pub fn is_each_report_read_thrice(settings: Settings, correction: Int, calls: [Call]) -> Bool {
+  claim if succeeds { result }
+
+  var scale = Scale.with_correction(settings, correction)
+  var now: Duration? = none, times = 0, was_there = false
+  for call in calls {
+    :feed(time, value) = call else {
+      _ = make(edit scale, call)
+      continue
+    }
+
+    is_empty = value - scale.zero - scale.container < settings.min_change
+    event = scale.feed(time, value) catch _ { continue }
+    times = if is_empty { 0 } else if now == time { max(times, 1) } else { min(times + 1, 3) }
+    now = time
+    if times == 3 { was_there = true }
+    if event is some(:missed(_)) and not was_there { return false }
+    if event is not none { was_there = false }
+  }
+
+  true
+}

@@ -19,6 +19,8 @@ Each rule's limits are listed under it.
    - A bare pan that leaves the band while it's unsteady loses its zero point.
 5. However the zero point moves, it's never corrected by more than my limit. The total correction is the distance from the zero point that I gave, so drift that comes and goes doesn't use up the limit. A saved correction counts toward it, and one that's over it is refused.
 6. A load that's taken off before it settles is reported, once, and a load that was captured isn't.
+   - It's reported only if it was there without a break for readings at three or more different times.
+   - A slow or batched sensor can still take a swing for a load, unless it has the `debounce` that README.md gives.
    - A parcel that's snatched from on top of a captured load isn't reported, since it can't be told from a hand that presses on the load.
    - A heavier container may drop the report of a load that has only just come, since that load may be the container. So may zeroing that raises the zero point.
    - A load whose mean wavers across `min_change` may be reported after its capture, if a press outlasts `debounce`.

@@ -43,7 +43,7 @@ Set the tolerance a little above the noise, from its lowest reading to its highe
 | `window` | 500 ms | Steady readings have stayed within the tolerance for at least this long, and for at least five readings. A silence counts for no more than a quarter of it. |
 | `max_slope` | half the tolerance | They also rise or fall by no more than this across the window. |
 | `min_change` | a step, plus the tolerance or another step if that's more | The lightest load. A captured load is captured again, as a new total, if all of a steady window is this far from it, unless that's creep. If it has become the container, its contents only have to be this heavy, and more than the tolerance from it. It must be at least the tolerance plus a step. |
-| `debounce` | 200 ms | A load has come or gone once the readings have said so for this long, or are steady. Make it longer than half a swing of your sensor. A swinging pan needs more than this between loads, as below. |
+| `debounce` | 200 ms | A load has come or gone once the readings have said so for this long, or are steady. Make it longer than half a swing of your sensor. A swinging pan needs more than this between loads, and a slow or batched sensor may need a longer one, as below. |
 | `zero` | 0 | What the bare sensor reads. |
 | `zero_limit` | 10 steps | The zero point is never corrected by more than this. That goes for drift, zeroing and a saved correction together, and 0 turns correction off. |
 | `zero_band` | a step | A steady level this near the zero point is drift. It must be less than `min_change`. |
@@ -140,6 +140,11 @@ A load has left once the readings have been empty for `debounce`, or are steady 
 - A large swing can hide a light load. If a load weighs less than a tenth of the one before it, add 0.5 s for each whole factor of ten. Without that it's still captured if it stays, but may not be reported if it's snatched.
 - If a load was pressed down as it was lifted, add the time that the swing takes to shrink to its weight.
 
+## Slow and batched sensors
+A few readings can catch an empty pan's swing at its peaks, and look like a load. So **a load is reported only if it was there without a break for readings at three or more different times,** as well as for `debounce`. Two kinds of sensor can still give a false report when a parcel is lifted.
+- **Readings that are more than three quarters of a swing apart,** which is 107 ms for a pan that swings seven times a second. Make `debounce` as long as the heaviest load's swing takes to shrink below `min_change`. With the pan above and a load of 500 times `min_change`, that's 1.4 s. A load that stays for less than that isn't reported.
+- **Times that are stamped in batches less than half a swing apart.** Make `debounce` half a swing plus the time between batches, which is at most 250 ms for the pan above.
+
 ## Limits
 Readings can't settle every case.
 - A change during a silence that makes a jump may be captured as a new total, since the parcel may have been swapped.
@@ -147,7 +152,7 @@ Readings can't settle every case.
 - Setting a heavier container may drop the report of a load that has only just come, which is in its first 0.4 s or so with the defaults. That load may have been the container.
 - If a load that hasn't been captured yet is struck or pressed with some 50 times its weight or more, that may be reported as a missed load of its own. Some 20 times can do that if the sensor cuts off the troughs and is read less often than every 10 ms. And a parcel that's left behind by one that much heavier may count as a new load, so it's reported if it leaves before it settles.
 - A hard knock on a pan that's already swinging can pass for a load that has left or come.
-- Slow sensors need a longer gap between loads, as above. If the readings are more than 25 ms apart, a knock can pass for a load that has left. That's rare while there are three readings to a swing, and happens to a few knocks in a hundred when there are one or two.
+- Slow sensors need a longer gap between loads, as above. If the readings' times are more than 25 ms apart, a knock can pass for a load that has left. That's rare while there are three readings to a swing, and happens to a few knocks in a hundred when there are one or two.
 - A load whose mean wavers across `min_change` counts as empty part of the time, so a knock or a press can give it a second event.
 
 ## What's proved

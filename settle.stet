@@ -102,6 +102,10 @@ pub type Scale {
   auto_zero: AutoZero,
   latest: Reading? = none,
 
+  // The last two different times that readings had before the latest's, newer first.
+  second_time: Duration? = none,
+  third_time: Duration? = none,
+
   // When the interval began in which drift was last followed.
   followed_at: Duration? = none,
 }
@@ -335,6 +339,7 @@ pub fn Scale.feed(edit self, time: Duration, value: Int) -> Event? fails BadRead
   if @is_past(time) { fail :out_of_order }
 
   previous = @latest?.time else time
+  if previous < time { @third_time = replace(edit @second_time, previous) }
   @latest = reading
   @window.add(time, reading.value)
   swing = @swings.add(reading, @settings.tolerance)
@@ -348,7 +353,8 @@ pub fn Scale.feed(edit self, time: Duration, value: Int) -> Event? fails BadRead
     rest: @if_steady(summary),
     floor: @window.lowest(),
     swing,
-    sustained: @window.floor_since(time - @settings.debounce),
+    third_time: @third_time,
+    sustained: @sustained(time),
   }
 
   if summary is some(window) {
@@ -538,6 +544,10 @@ fn Scale.follow_drift(edit self, sample: Sample, previous: Duration) {
     allowed = toward(@settings.zero, rest.level, @settings.zero_limit)
     @zero = toward(@zero, allowed, most)
   }
+}
+
+fn Scale.sustained(self, time: Duration) -> Value? {
+  @window.floor_since(min(time - @settings.debounce, try @third_time))
 }
 
 fn Scale.is_near_zero(self, rest: Summary) -> Bool {

@@ -15,6 +15,9 @@ pub data Visit {
 
   // The highest level that the readings are known to have kept up for `debounce`.
   sustained: Value,
+
+  // Whether it has been there for readings at three different times. Two may both be of a swing.
+  is_sure: Bool = false,
 }
 
 pub type Change = settled(Summary) | left_early(Visit)
@@ -129,12 +132,17 @@ pub fn Loads.watch(edit self, sample: Sample, settings: Settings) -> Change? {
   if edit @unsettled is some(visit) {
     visit.peak = max(visit.peak, sample.value)
     visit.level = max(visit.level, sample.floor)
+    if not visit.is_sure and @presence.run is some(run) and run.has_three_times(sample) {
+      visit.is_sure = true
+      visit.sustained = min(visit.sustained, run.low)
+    }
+
     if sample.sustained is some(level) { visit.sustained = max(visit.sustained, level) }
   }
 
   // If all that's left was captured before, any load that came since has gone.
   if sample.rest is some(rest) and @uncover(sample.value, rest, sample.base, settings) {
-    return :left_early(try @unsettled.take())
+    return @give_up_unsettled()
   }
 
   if sample.rest is some(rest)
@@ -151,7 +159,7 @@ pub fn Loads.watch(edit self, sample: Sample, settings: Settings) -> Change? {
 
   may_be_pile = @pile.is_uncovering(sample.base) and on_top is not some(:loaded(_))
   match try finding {
-    :empty => return :left_early(try @leave(sample, settings))
+    :empty => return @leave(sample, settings)
     :loaded(run) => if load is none
         and not may_be_pile
         and not @creep.is_creeping()
@@ -161,6 +169,7 @@ pub fn Loads.watch(edit self, sample: Sample, settings: Settings) -> Change? {
         peak: run.peak,
         level: sample.value,
         sustained: run.low,
+        is_sure: run.has_three_times(sample),
       }
     }
   }
@@ -307,8 +316,11 @@ pub fn Loads.take_as_bare(edit self, value: Value, rest: Summary, base: Base, se
   @drift = none
 }
 
-// Notes that any load that hasn't settled has left.
-pub fn Loads.give_up_unsettled(edit self) -> Change? { :left_early(try @unsettled.take()) }
+// Notes that any load that hasn't settled has left, and returns it if it's sure to have been one.
+pub fn Loads.give_up_unsettled(edit self) -> Change? {
+  visit = try @unsettled.take()
+  if visit.is_sure { :left_early(visit) } else { none }
+}
 
 // Whether a load at rest is a real change since the last capture.
 fn Loads.is_new(self, sample: Sample, rest: Summary, settings: Settings) -> Bool {
@@ -328,7 +340,7 @@ fn Loads.captured_load(self, base: Base, settings: Settings) -> Value? {
 }
 
 // Notes that the sensor is empty, and returns the load that left it uncaptured, if one did.
-fn Loads.leave(edit self, sample: Sample, settings: Settings) -> Visit? {
+fn Loads.leave(edit self, sample: Sample, settings: Settings) -> Change? {
   proved require @pile.is_spaced(settings)
 
   // Noise alone can make a very light load look like an empty sensor, and a container can hide one
@@ -340,7 +352,7 @@ fn Loads.leave(edit self, sample: Sample, settings: Settings) -> Visit? {
   }
 
   @pile.cut_to(max(@pile.cover, @held else @pile.cover), settings)
-  @unsettled.take()
+  @give_up_unsettled()
 }
 
 // Whether no run of readings began after this time, and any unsettled load had outlasted the

@@ -253,3 +253,22 @@ test "a heavier container keeps a load's report only if that was a clear load ab
   report = Event.missed(Missed { arrived: 2s, peak: Weight { steps: 4, amount: 40 } })
   expect bench.events == if gross == 340 { [report] } else { [] }
 }
+
+test "a light container is tared at once if the zero point may not drift" {
+  var bench = Bench.with_any_zero(Settings { ..usual(), max_drift: 0 })
+  bench.hold(10, 2s)
+  bench.scale.tare()
+  expect bench.scale.weight()?.steps == 0 and bench.scale.correction() == 0
+  bench.hold(10, 1m)
+  bench.hold(1010, 2s)
+  expect bench.has_only_captured([100])
+}
+
+test "with that setting, a tare clears the container if that alone shows 0" {
+  (level, zero_band) = (each(-5, -4, 2, 4, 5), each(0, 10))
+  var bench = Bench.with_any_zero(Settings { ..usual(), max_drift: 0, zero_band })
+  bench.scale.set_container(300)
+  bench.hold(level, 2s)
+  bench.scale.tare()
+  expect bench.scale.container == if level.abs() < 5 { 0 } else { level }
+}

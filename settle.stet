@@ -444,6 +444,11 @@ pub fn Scale.tare(edit self) fails NotSteady {
   // No part of a container is left on the display.
   claim if succeeds and @container != 0 { @weight() is some(shown) and shown.steps == 0 }
 
+  // Nor is anything left that the zero point can't be moved to take off.
+  claim if succeeds and (@settings.max_drift == 0 or @settings.zero_limit == 0) {
+    @weight() is some(shown) and shown.steps == 0
+  }
+
   // The container is cleared for drift alone, and only if correcting that will bring the display
   // to 0.
   claim if succeeds and @rest() is some(rest) {

@@ -51,6 +51,7 @@ Each rule's limits are listed under it.
     - The automatic ways keep a container that's below 0, so with one of −300 the bare pan shows 300. That isn't captured, so the next load is captured as a new total, and isn't reported if it's snatched. If such a container is set after the zeroing, the bare pan is captured.
 15. A load reads the same after a restart as it did before, given the same readings, container and correction. The new scale's zero point begins at `zero` plus the saved correction, and nothing else is carried over.
     - Zeroing at the start, if it's on, happens once more on the new scale, and may change the correction.
+16. With `max_drift` at 0, a tare that succeeds brings the display to 0 at once. It clears the container if that alone does so, and otherwise takes what's on the pan as the container.
 
 ## Other rules
 - A parcel that's stacked on another is captured as a new total. Taking one off again captures what's left.

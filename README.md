@@ -193,7 +193,7 @@ These hold for any settings and any saved correction. The laws about many calls 
 - **The key succeeds, and a reading zeroes the scale, just when the rules above say.** The zero point is then the mean, and no earlier capture is remembered. A key that fails says why, and changes nothing.
 - A reading that zeroes captures nothing, and leaves no report for later.
 - `zero_state` is as its table says.
-- `tare` takes the window's mean, less the zero point, as the container, and the display then shows 0. Within `zero_band`, it clears the container instead, if `zero_limit` leaves room to correct the display to 0. Bringing it to 0 is then left to drift correction, which never happens if `max_drift` is 0 (REVIEWS.md, bug 3).
+- `tare` takes the window's mean, less the zero point, as the container, and the display then shows 0. Within `zero_band`, it clears the container instead, if `zero_limit` leaves room to correct the display to 0. Bringing it to 0 is then left to drift correction. If `max_drift` is 0, it clears the container just when that alone shows 0, so the display is always 0 at once.
 
 **Restarting**
 - **`weight()` is the same after a restart,** given the same settings, container, correction and readings. The readings are the same if both scales are steady with the same mean, or both unsteady with the same latest reading. The events needn't be the same, since a load that's still on the pan is captured again.

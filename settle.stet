@@ -424,8 +424,8 @@ pub fn Scale.zero_state(self) -> ZeroState {
 }
 
 // Takes whatever is on the sensor as the container, so that the display shows 0. On a bare sensor,
-// it clears the container instead, and leaves any drift to be corrected as usual, if the limit
-// allows.
+// it clears the container instead, and leaves any drift to be corrected as usual, if the settings
+// allow.
 pub fn Scale.tare(edit self) fails NotSteady {
   claim fails == not (old self).is_steady()
   claim if succeeds {
@@ -453,16 +453,25 @@ pub fn Scale.tare(edit self) fails NotSteady {
   // to 0.
   claim if succeeds and @rest() is some(rest) {
     (@container == 0)
-      == (distance(rest.level, @zero) <= @settings.zero_band
-        and 2 * ((rest.level - @settings.zero).abs() - @settings.zero_limit) < @settings.step)
+      == if @settings.max_drift == 0 {
+        2 * (rest.level - @zero).abs() < @settings.step
+      } else {
+        distance(rest.level, @zero) <= @settings.zero_band
+          and 2 * ((rest.level - @settings.zero).abs() - @settings.zero_limit) < @settings.step
+      }
   }
 
   rest = @rest() else fail NotSteady {}
+  @set_container(if @will_show_zero(rest) { 0 } else { rest.level - @zero })
+  @auto_zero.call_off_start()
+}
+
+// Whether this level would show as 0 with no container, once any drift had been corrected.
+fn Scale.will_show_zero(self, rest: Summary) -> Bool {
+  if @settings.max_drift == 0 { return 2 * distance(rest.level, @zero) < @settings.step }
 
   past_limit = distance(rest.level, @settings.zero) - @settings.zero_limit
-  will_be_corrected = @is_near_zero(rest) and 2 * past_limit < @settings.step
-  @set_container(if will_be_corrected { 0 } else { rest.level - @zero })
-  @auto_zero.call_off_start()
+  @is_near_zero(rest) and 2 * past_limit < @settings.step
 }
 
 // Sets a container whose weight is known, or clears it with 0. It needn't be on the sensor yet.

@@ -20,25 +20,37 @@ pub type Drift {
   // Whether the latest reading is just drift, given the noise that has been seen.
   pub readonly explains_latest: Bool = true,
 
-  // The window at the last reading that was.
-  pub readonly window: Summary,
+  // The extremes of the last window that ended with such a reading, and of the readings since.
+  pub readonly low: Value,
+  pub readonly high: Value,
 
   up: Rise,
   down: Rise,
-}
+} where low <= high
 
 pub fn Drift.new(reading: Reading, window: Summary, above: Base, settings: Settings) -> Drift {
-  Drift { above, window, up: Rise(reading, settings), down: Rise(negated(reading), settings) }
+  Drift {
+    above,
+    low: window.low,
+    high: window.high,
+    up: Rise(reading, settings),
+    down: Rise(negated(reading), settings),
+  }
 }
 
 // Takes a reading and its window, and returns false if it's too far for drift with any noise that
-// makes no jump. Short of that, a hum's first rise can't be told from a pour's, so the watch goes
-// on.
+// makes no jump. Short of that, it may be a hum's first rise, which looks just like a pour's.
 pub fn Drift.watch(edit self, reading: Reading, window: Summary, settings: Settings) -> Bool {
   @up.watch(reading, window.high, settings)
   @down.watch(negated(reading), -window.low, settings)
   @explains_latest = @allows(reading, @up.noise, @down.noise, settings)
-  if @explains_latest { @window = window }
+  (low, high) = if @explains_latest {
+    (window.low, window.high)
+  } else {
+    (min(@low, reading.value), max(@high, reading.value))
+  }
+
+  self = Drift { ..self, low, high }
   @allows(reading, settings.min_change, settings.min_change, settings)
 }
 

@@ -246,9 +246,10 @@ pub fn Loads.watch_drift(edit self, sample: Sample, window: Summary, settings: S
     has_left = sample.rest is not none
       and zone_of(window.level, min(drift.above, sample.base), settings) == :empty
     if is_jump(window, settings) {
-      last = drift.window
-      @held = (@held else last.level).clamp(last.low, last.high)
-      @pile.raise_to(last.low, settings)
+      // A container that was let go of may have drifted into view.
+      is_in_view = zone_of(drift.low, sample.base, settings) != :empty
+      @held = @held?.clamp(drift.low, drift.high) else if is_in_view { drift.low } else { none }
+      @pile.raise_to(drift.low, settings)
       @drift = none
     } else if has_left or not drift.watch(sample.reading(), window, settings) {
       @drift = none
@@ -266,10 +267,13 @@ pub fn Loads.watch_drift(edit self, sample: Sample, window: Summary, settings: S
 pub fn Loads.is_drifting(self) -> Bool { @drift is some(drift) and drift.explains_latest }
 
 fn Loads.start_drift(edit self, sample: Sample, rest: Summary, settings: Settings) {
-  if settings.max_drift == 0 { return }
   is_hidden = zone_of(rest.level, sample.base, settings) == :empty
   above = if is_hidden { sample.zero } else { sample.base }
-  @drift = Drift(sample.reading(), rest, above, settings)
+  @drift = if settings.max_drift > 0 {
+    Drift(sample.reading(), rest, above, settings)
+  } else {
+    none
+  }
 }
 
 // Keeps up with a captured load's drift, which would otherwise add up to a real change.

@@ -182,3 +182,30 @@ test "a load that drifts away to nothing has left, so the next has its own captu
   bench.play(53s, time => min(rising(20.0, time), 1000))
   expect bench.has_only_captured([10, 10])
 }
+
+test "a jump doesn't take a load back to where it was before a touch" {
+  var bench = bare()
+  bench.hold(1000, 3s)
+
+  // The touch is too light to capture, and the drift after it leaves no time to make up for it.
+  bench.play(20s, time => 1017 + rising(5.0, time))
+  bench.swing(1500, 1117)
+  expect bench.has_only_captured([100])
+}
+
+test "nor does it bring back a light load that has just left" {
+  var bench = bare()
+  bench.hold(30, 3s)
+  bench.hold(8, 300ms)
+  bench.hold(50)
+  expect bench.has_only_captured([3, 5])
+}
+
+test "crumbs in a tared box count toward its contents, whatever jump comes between" {
+  var bench = bare()
+  bench.hold(1000, 3s)
+  bench.scale.tare()
+  bench.hold(1020, 3s)
+  bench.swing(1100, 1030)
+  expect bench.has_only_captured([100, 3])
+}

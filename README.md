@@ -166,30 +166,33 @@ These hold for any settings and any saved correction. The laws about many calls 
 **Captures**
 - **A value is captured only while the scale is steady.** It's the window's mean, less the base, to the nearest whole step. That mean is at least `min_change` above the base, so a capture is at least one step.
 - **An undisturbed load is captured at most once, while its readings stay within one tolerance of each other.** That's whatever came before, and however the container is changed. If the load is zeroed away, it holds for as long as those readings count as empty. A load that drifts further isn't covered, as the next section says.
-- **After a jump, a load is captured at most once, until there's another jump or the readings have stood still.** The count also starts again if a reading is empty, if the key zeroes the scale, or if the base is raised above what it was at the capture.
+- **After a jump, a load is captured at most once, until there's another jump or the readings have stood still.** That the window's mean time is right, which is what keeps a silence from passing for standing still, is only tested. The count also starts again if a reading is empty, if the key zeroes the scale, or if the base is raised above what it was at the capture.
 - **Something that's put on a creeping load is captured as soon as it's steady.** It's proved for readings that go straight to `min_change` plus the tolerance above the highest since the capture, and stay at least that high. The proof stops if the container changes, the zero point moves or the addition is zeroed.
 - **A captured box that stays on the pan isn't captured again,** however it's filled and the container is changed.
-  - The exception is unstacking. If something rests on the box and is taken off while no container hides the box, the box may be captured as what's left.
+  - The exception is unstacking. If something rests on the box and is taken off while no container hides the box, the box may be captured as what's left. Drift that takes the whole window above the box counts as something on it.
   - The box alone has to read at least `min_change`, and within one tolerance.
-  - The proof stops if the scale is zeroed, or if the box seems to have left. It seems to if the pan rests below it, or if even one reading is as low as an empty pan, as in a hard knock. While a container hides the box, that means empty as it was before the box came.
-- **A steady load is captured** if the reading and the mean are both at least `min_change` above the base. That leaves out a reading that zeroes it, a scale that's still holding an earlier capture, and one where a lighter container has uncovered a capture since it was last steady. A pan that's steady and empty lets go of its capture, unless that's within the tolerance of the reading.
+  - The proof stops if the scale is zeroed, or if the box seems to have left. It seems to if the pan rests or drifts below it, or if even one reading is as low as an empty pan, as in a hard knock. While a container hides the box, that means empty as it was before the box came.
+- **A steady load is captured** if the reading and the mean are both at least `min_change` above the base. That leaves out a reading that zeroes it, a scale that's still holding an earlier capture or following its drift, and one where a lighter container has uncovered a capture since it was last steady. A pan that's steady and empty lets go of its capture, unless that's within the tolerance of the reading.
 - **Once the pan has been bare, a clear load is captured if it comes to rest, and reported if it stays and then leaves first.**
   - *Bare* means more than the tolerance short of `min_change`, with readings that are steady or have been empty for `debounce`. A pan that's zeroed is bare at once, unless the container is below 0.
-  - A load has *stayed* if `debounce` passes with no empty reading, and one then shows a clear load. Its report comes no later than when the readings are next steady and empty, or have been empty for `debounce`.
+  - A load has *stayed* if `debounce` and readings at three different times pass with no empty one, and one then shows a clear load. Its report comes no later than when the readings are next steady and empty, or have been empty for `debounce`.
   - A container that has only just been tared is covered too, for a load that makes a jump. If the container is still creeping, then until that jump, the pan counts as bare only once it's steady.
+  - The scale may also be watching a captured container for drift, which it does only from a steady reading until a jump. Meanwhile no report is promised, nor the capture of a rise that it takes for drift.
   - The proof starts at any steady reading or any zeroing, and stops if the container changes or drift moves the zero point. It leaves out a load that first rests at less than a clear load, and one that's waiting for its report when the scale zeroes.
 
 **Missed loads**
 - **A load is reported at most once, and a captured one isn't.** Loads are told apart by when they arrived, so it's proved for readings whose times all differ, with any changes of container. That a knock or a swing doesn't pass for a new load is only tested.
   - A reported load arrived after the last capture, later than the last reported load did, and at least `debounce` before its report.
   - Since the last event, the readings have shown a clear load, and then fallen to empty or come to rest.
+- **A load is reported only if, since the last event, readings at three different times in a row have shown a load.** That's at any times, equal or not. That none of the three was just a box or dirt that stayed is only tested.
 - A report that's due is kept if the container is made lighter or set to the same weight.
 - A heavier container or zeroing doesn't drop it either, if the scale has seen the readings stay a clear load above the new container and zero point. **Seeing that is only tested, and can fail if `debounce` is longer than `window`.** The report is then lost, however long the load was there (REVIEWS.md, bug 1).
 
 **The zero point and the container**
 - **However the zero point moves, the scale is steady, and it's never further than `zero_limit` from the one that you gave.** No change of container moves it.
 - **The scale never raises it by itself, except as drift,** or once if `zero_at_start` is on.
-- **Apart from zeroing, it moves only while the mean is within `zero_band`,** and nearer to the zero point than to any container. It moves at most once in each `drift_interval`. When it's due, it moves as far toward the mean as `max_drift` and the limit allow, unless that reading has an event.
+- **Apart from zeroing, it moves only while the mean is within `zero_band`,** and nearer to the zero point than to any container. **Between any two readings, it moves by no more than `max_drift` for each `drift_interval`, plus one interval's worth.**
+- **It keeps up with that rate.** At a steady reading with no event, once an interval has ended, it moves as far toward the mean as the limit allows, up to `max_drift` for each interval that has. Time is lost only if the reading before was due to move it too, and wasn't steady or had an event.
 - **The key succeeds, and a reading zeroes the scale, just when the rules above say.** The zero point is then the mean, and no earlier capture is remembered. A key that fails says why, and changes nothing.
 - A reading that zeroes captures nothing, and leaves no report for later.
 - `zero_state` is as its table says.

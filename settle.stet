@@ -113,7 +113,7 @@ pub type Scale {
   claim if @auto_zero.awaits_start { @settings.zero_at_start }
   claim @window.length == @settings.window
   claim @loads.pile.is_spaced(@settings)
-  claim if @loads.creep.is_creeping() { @window.is_full() }
+  claim if @loads.creep.is_creeping() or @loads.drift is not none { @window.is_full() }
   claim if @latest is some(latest) {
     @window.ends_with(latest.value)
       and @window.has_nothing_after(latest.time)
@@ -197,8 +197,33 @@ pub fn Scale.feed(edit self, time: Duration, value: Int) -> Event? fails BadRead
     empty = max(@zero, @zero + @container)
     (result is some(:missed(_)))
       == (old @loads.unsettled is some(visit)
+        and visit.is_sure
         and (visit.sustained - empty >= @settings.min_change + @settings.tolerance
           or empty <= (old self).base()))
+  }
+
+  // A load that's reported has shown a clear load, and then fallen to empty or come to rest.
+  spec net = value - (old self).base()
+  claim if succeeds and @loads.unsettled is not none {
+    result is none
+      and (old @loads.unsettled is not none or net - @settings.tolerance >= @settings.min_change)
+  }
+
+  claim if succeeds and (result is some(:missed(_)) or @loads.has_seen_unsettled_fall()) {
+    old @loads.unsettled is some(visit)
+      and ((old @loads).has_seen_unsettled_fall() or net < @settings.min_change or @is_steady())
+      and if result is some(:missed(missed)) { missed.arrived == visit.since }
+  }
+
+  // Nothing that had arrived by an event can be reported after it.
+  claim every done: Duration? {
+    if succeeds and not (old self).is_at(time) and (old self).is_done_with_loads_until(done) {
+      match result {
+        some(:captured(_)) => @is_done_with_loads_until(time)
+        some(:missed(missed)) => @is_done_with_loads_until(missed.arrived)
+        none => @is_done_with_loads_until(done)
+      }
+    }
   }
 
   // The wait for recovery begins at a steady, low reading. A jump calls it off, as does any other
@@ -214,8 +239,8 @@ pub fn Scale.feed(edit self, time: Duration, value: Int) -> Event? fails BadRead
   }
 
   // A load that comes to rest on an empty sensor is captured, and so is one on a captured load that
-  // isn't creeping. The exception is one that may have been captured before, and that a lighter
-  // container uncovered while it swung.
+  // isn't creeping. The exceptions are an earlier capture's drift, and a load that may have been
+  // captured before, and that a lighter container uncovered while it swung.
   spec base = (old @loads.pile).hidden_up_to((old self).base())
   claim if succeeds
       and not @was_zeroed(old self)
@@ -224,18 +249,50 @@ pub fn Scale.feed(edit self, time: Duration, value: Int) -> Event? fails BadRead
         not (old @loads.creep).is_creeping() and rest.low - held >= @settings.min_change
       })
       and min(value, rest.level) - base >= @settings.min_change {
-    result is some(:captured(_))
+    result is some(:captured(_)) or (old @loads.drift is not none and @loads.is_drifting())
   }
 
-  // The exception ends with the swing.
+  // Drift is watched for only from a capture that's at rest, and only until there's a jump.
+  claim if succeeds and @loads.drift is not none {
+    not @has_jumped()
+      and (old @loads.drift is not none
+        or (@is_steady() and (old @loads.held is not none or result is some(:captured(_)))))
+  }
+
+  // It remembers the last window that was just drift, and the readings since.
+  claim if succeeds and @loads.drift is some(drift) and @window.summary() is some(now) {
+    if drift.explains_latest {
+      drift.low == now.low and drift.high == now.high
+    } else {
+      old @loads.drift is some(before)
+        and drift.low == min(before.low, value)
+        and drift.high == max(before.high, value)
+    }
+  }
+
+  // What's uncovered is known by the end of the swing.
   claim if succeeds and @is_steady() { not @loads.pile.is_uncovering((old self).base()) }
 
-  // A reading that's within the tolerance of a captured load neither captures it nor lets it go.
+  // A reading that's within the tolerance of a captured load neither captures it nor lets it go,
+  // unless the load has drifted away from there.
   claim if succeeds
       and not @was_zeroed(old self)
       and old @loads.held is some(held)
+      and (if old @loads.drift is some(drift) {
+        drift.low - @settings.tolerance <= value <= drift.high + @settings.tolerance
+      })
       and (held - value).abs() <= @settings.tolerance {
     @loads.held is not none and result is not some(:captured(_))
+  }
+
+  claim every low: Int {
+    high = low + @settings.tolerance
+    if succeeds
+        and not @was_zeroed(old self)
+        and (old self).holds_between(low, high)
+        and low <= value <= high {
+      @holds_between(low, high) and result is not some(:captured(_))
+    }
   }
 
   // A pan that's at rest and empty lets go of its load, unless noise could be all that has changed.
@@ -252,6 +309,25 @@ pub fn Scale.feed(edit self, time: Duration, value: Int) -> Event? fails BadRead
   }
 
   claim if succeeds and @rest() is some(rest) { @loads.pile.has_nothing_above(rest.high) }
+
+  // A box that would be known still would, unless the pan has rested or drifted away from it.
+  claim every bottom: Int {
+    every low: Int {
+      high = low + @settings.tolerance
+      if succeeds
+          and not @was_zeroed(old self)
+          and (old @loads).remembers(bottom, low)
+          and (old @loads).would_know(low, high)
+          and min(value, low) - bottom >= @settings.min_change
+          and ((old self).base() >= low or net >= @settings.min_change)
+          and (if @is_steady() { low <= value <= high })
+          and (if @loads.is_drifting() and @window.summary() is some(now) {
+            now.low <= high and low <= now.high
+          }) {
+        @loads.would_know(low, high) and result is not some(:captured(_))
+      }
+    }
+  }
 
   // What a container may have hidden is settled at rest.
   claim if succeeds and not @was_zeroed(old self) {
@@ -272,12 +348,18 @@ pub fn Scale.feed(edit self, time: Duration, value: Int) -> Event? fails BadRead
     now.low <= min(last.value, value) and max(last.value, value) <= now.high
   }
 
-  // A captured load is followed only while it's steady, and only toward the reading.
-  claim if @loads.held is some(held) and held != value {
-    old @loads.held is some(before) and min(before, value) <= held <= max(before, value)
+  // A captured load is followed only while it's steady, and only toward the reading. But a jump
+  // finds it where it had drifted to.
+  claim if succeeds and @has_jumped() and old @loads.drift is some(drift) {
+    if @loads.held is some(held) {
+      held == (old @loads.held else drift.low).clamp(drift.low, drift.high)
+    }
+  } else {
+    (@is_steady() or @loads.held is none or @loads.held == old @loads.held)
+      and if @loads.held is some(held) and held != value {
+        old @loads.held is some(before) and min(before, value) <= held <= max(before, value)
+      }
   }
-
-  claim if not @is_steady() { @loads.held is none or @loads.held == old @loads.held }
 
   claim if succeeds and @window.summary() is some(now) {
     @loads.creep.follows_from(old @loads.creep, time, now, @is_steady(), @settings)
@@ -311,11 +393,12 @@ pub fn Scale.feed(edit self, time: Duration, value: Int) -> Event? fails BadRead
     }
   }
 
+  spec intervals = (old self).intervals_due(time)
   claim if @zero != old @zero and not @was_zeroed(old self) {
     @rest() is some(rest)
       and distance(rest.level, old @zero) <= @settings.zero_band
       and distance(rest.level, @zero) < distance(rest.level, old @zero)
-      and distance(@zero, old @zero) <= @settings.max_drift
+      and distance(@zero, old @zero) <= @settings.max_drift * intervals
   }
 
   // However light a container is, a level that's as near to it as to zero isn't taken for drift,
@@ -325,12 +408,12 @@ pub fn Scale.feed(edit self, time: Duration, value: Int) -> Event? fails BadRead
       and (rest.level - old @zero).abs() < (rest.level - old @zero - @container).abs()
   }
 
-  // Drift is followed at the first steady reading in each interval that has no event.
-  spec is_due = (old self).is_due_to_follow_drift(time)
-  claim if is_due and succeeds and result is none and @rest() is some(rest) {
-    @followed_at == time
+  // Drift is followed at the first steady reading in each interval that has no event. If that
+  // didn't have to wait, no time is lost between one interval and the next.
+  claim if intervals > 0 and succeeds and result is none and @rest() is some(rest) {
+    @followed_at == (old self).start_of_interval(time)
       and (@was_zeroed(old self)
-        or @zero == corrected(old @zero, @container, rest.level, @settings))
+        or @zero == corrected(old @zero, @container, rest.level, intervals, @settings))
   } else {
     @followed_at == old @followed_at and (@was_zeroed(old self) or @zero == old @zero)
   }
@@ -368,6 +451,13 @@ pub fn Scale.feed(edit self, time: Duration, value: Int) -> Event? fails BadRead
     @loads.give_up_unsettled()
   } else {
     @loads.watch(sample, @settings)
+  }
+
+  // These steps keep the proof quick.
+  prove @rest() == sample.rest
+  prove if sample.rest is some(rest) { @loads.pile.has_nothing_above(rest.high) }
+  prove if found is some(:settled(rest)) {
+    sample.rest == rest and rest.level - @base() >= @settings.min_change
   }
 
   change = found else {
@@ -589,9 +679,45 @@ fn Scale.base(self) -> units.Base { @zero + @container }
 
 fn Scale.weight_of(self, value: Value) -> Weight { rounded(value - @base(), @settings.step) }
 
-spec fn Scale.is_due_to_follow_drift(self, time: Duration) -> Bool {
-  last = @followed_at else return true
-  time.micros() - last.micros() >= @settings.drift_interval.micros()
+// How many intervals' drift may be followed, if the next reading is at this time.
+internal spec fn Scale.intervals_due(self, time: Duration) -> Int {
+  claim (result > 0)
+    == if @followed_at is some(last) { time - last >= @settings.drift_interval } else { true }
+
+  last = @followed_at else return 1
+  if time - last < @settings.drift_interval { return 0 }
+  if @is_up_to_date() { (time - last) / @settings.drift_interval } else { 1 }
+}
+
+// When the interval began that this time is in, if drift is followed then. No time counts twice,
+// and no more than one interval's is from before the latest reading.
+spec fn Scale.start_of_interval(self, time: Duration) -> Duration {
+  spec interval = @settings.drift_interval.micros()
+  spec counted = @intervals_due(time) * interval
+  claim if @intervals_due(time) > 0 and not @is_past(time) {
+    result <= time
+      and (if @followed_at is some(last) { counted <= result.micros() - last.micros() })
+      and if @latest is some(latest) {
+        counted <= result.micros() - latest.time.micros() + interval
+      }
+  }
+
+  if @is_up_to_date() and @followed_at is some(last) {
+    last + @settings.drift_interval * @intervals_due(time)
+  } else {
+    time
+  }
+}
+
+// Whether drift has been followed in the interval that the latest reading is in.
+spec fn Scale.is_up_to_date(self) -> Bool {
+  @followed_at is some(last)
+    and @latest is some(latest)
+    and 0s <= latest.time - last < @settings.drift_interval
+}
+
+spec fn Scale.has_jumped(self) -> Bool {
+  @window.summary() is some(now) and now.high - now.low >= @settings.min_change
 }
 
 spec fn Scale.can_zero(self) -> Bool {
@@ -631,11 +757,17 @@ spec fn is_halfway(net: Int, container: Int) -> Bool {
 
 // If this level is in the band, and less than halfway to any container, the zero point that's as
 // near to it as the limit and `max_drift` allow.
-spec fn corrected(zero: Int, container: Int, level: Int, settings: Settings) -> Int {
+spec fn corrected(
+  zero: Int,
+  container: Int,
+  level: Int,
+  intervals: Int,
+  settings: Settings,
+) -> Int {
   if (level - zero).abs() > settings.zero_band { return zero }
   if is_halfway(level - zero, container) { return zero }
-  lowest = max(zero - settings.max_drift, settings.zero - settings.zero_limit)
-  highest = min(zero + settings.max_drift, settings.zero + settings.zero_limit)
+  lowest = max(zero - settings.max_drift * intervals, settings.zero - settings.zero_limit)
+  highest = min(zero + settings.max_drift * intervals, settings.zero + settings.zero_limit)
   min(max(level, lowest), highest)
 }
 
@@ -646,6 +778,10 @@ internal fn Scale.awaits_start(self) -> Bool { @auto_zero.awaits_start }
 internal fn Scale.is_container_creeping(self) -> Bool {
   @loads.creep.phase is :creeping(captured_above) and captured_above < @base()
 }
+
+internal fn Scale.is_watching_drift(self) -> Bool { @loads.drift is not none }
+
+internal fn Scale.is_drifting(self) -> Bool { @loads.is_drifting() }
 
 internal fn Scale.summary_now(self) -> Summary? { @window.summary() }
 
@@ -661,6 +797,7 @@ internal spec fn Scale.holds_between(self, low: Int, high: Int) -> Bool {
     and low <= held <= high
     and @latest is some(latest)
     and low <= latest.value <= high
+    and if @loads.drift is some(drift) { drift.low <= latest.value <= drift.high }
 }
 
 // Whether a reading has been fed in, and hasn't been dropped before its time.
@@ -670,11 +807,14 @@ internal spec fn Scale.accounts_for(self, time: Duration, value: Int) -> Bool {
 
 internal spec fn Scale.is_at(self, time: Duration) -> Bool { @latest?.time == time }
 
-internal spec fn Scale.has_followed_drift_since(self, time: Duration) -> Bool {
-  @followed_at is some(last) and time <= last
+internal spec fn Scale.followed_drift_at(self) -> Duration? { @followed_at }
+
+// The last three different times that readings had, newest first.
+internal spec fn Scale.last_times(self) -> (Duration?, Duration?, Duration?) {
+  (@latest?.time, @second_time, @third_time)
 }
 
-internal spec fn Scale.latest_time(self) -> Duration? { @latest?.time }
+internal fn Scale.latest_time(self) -> Duration? { @latest?.time }
 
 internal spec fn Scale.reads_empty(self) -> Bool {
   @latest is some(latest) and latest.value - @zero - @container < @settings.min_change
@@ -684,11 +824,13 @@ internal spec fn Scale.reads_up_to(self, top: Int) -> Bool {
   @latest is some(latest) and latest.value <= top
 }
 
-// Whether neither the load that's held nor any container is above this.
+// Whether neither the load that's held, nor where it has drifted to, nor any container is above
+// this.
 internal spec fn Scale.has_seen_only_up_to(self, top: Int) -> Bool {
   @zero + @container == @loads.pile.cover
     and @loads.pile.cover <= top
-    and if @loads.held is some(held) { held <= top }
+    and (if @loads.held is some(held) { held <= top })
+    and if @loads.drift is some(drift) { drift.low <= top }
 }
 
 // Whether a load that was captured above this base is creeping, and still reads as a load.
@@ -706,12 +848,16 @@ internal spec fn Scale.is_done_with_loads_until(self, done: Duration?) -> Bool {
   latest = @latest else return done is none
   (if done is some(time) { time <= latest.time })
     and (if @loads.presence.run is some(run) { run.low <= latest.value })
+    and (if @loads.drift is some(drift) { latest.value <= drift.high })
     and @loads.is_done_until(done)
 }
 
 // Whether the latest reading is between these, if it's steady.
 internal spec fn Scale.is_resting_between(self, low: Int, high: Int) -> Bool {
   if @is_steady() {
-    @latest is some(latest) and low <= latest.value <= high and @loads.presence.fell_at is none
+    @latest is some(latest)
+      and low <= latest.value <= high
+      and @loads.presence.fell_at is none
+      and if @loads.drift is some(drift) { drift.low <= latest.value <= drift.high }
   }
 }

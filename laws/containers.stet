@@ -6,6 +6,7 @@ part of proved
 //
 // It returns whether the box alone was captured again. That's allowed in one case, which is
 // unstacking: something has rested on the box since it was last captured or hidden by a container.
+// Drift that takes the whole window above the box counts as that, and below it as leaving.
 pub fn is_box_captured_again(
   edit scale: Scale,
   low: Value,
@@ -64,7 +65,9 @@ fn read_box(
   // The box may have left if the pan rests below it, or a reading is as low as an empty one was
   // before it came, or a reading is empty though no container hides it.
   is_hidden = base >= low
+  drifting = if scale.is_drifting() { scale.summary_now() } else { none }
   if (scale.is_steady() and value < low)
+      or (drifting is some(now) and now.high < low)
       or value - bare < scale.settings.min_change
       or (value - base < scale.settings.min_change and not is_hidden) {
     return :may_have_left
@@ -84,6 +87,7 @@ fn read_box(
   }
 
   if scale.is_steady() and not is_alone { may_be_unstacked = true }
+  if drifting is some(now) and now.low > low + scale.settings.tolerance { may_be_unstacked = true }
   :stays
 }
 

@@ -119,6 +119,7 @@ pub fn is_addition_captured(
   for (time, value) in added {
     invariant scale.has_seen_only_up_to(top)
     invariant scale.reads_up_to(top) or not scale.loads_now().creep.is_creeping()
+    invariant scale.reads_up_to(top) or not scale.is_watching_drift()
 
     spec before = scale
     zero_point = ZeroPoint.of(scale)

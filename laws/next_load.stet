@@ -6,12 +6,13 @@ part of proved
 // load that isn't zeroed away, up to any correction of drift.
 //
 // A load has come if a reading is at least `min_change` plus the tolerance, and none has been empty
-// for `debounce`. It has gone once they've all been empty for that long. Steady readings needn't
-// wait. Before it comes, the pan has to be bare in the same way, and more than the tolerance short
-// of `min_change`.
+// for `debounce`, or at the last three different times. It has gone once they've all been empty for
+// that long. Steady readings needn't wait. Before it comes, the pan has to be bare in the same way,
+// and more than the tolerance short of `min_change`.
 //
 // A container that has only just been tared may still be creeping, and a slow change then passes
 // for its creep. So until the next jump, no load counts, and the pan is bare only if it's steady.
+// Nor does a captured container's drift count, and no report is due while that's watched for.
 pub fn is_each_load_noticed(
   edit scale: Scale,
   first: (Duration, Value),
@@ -48,6 +49,11 @@ type Onlooker {
   stage: Stage = :unknown,
   is_empty: Bool? = none,
   since: Duration = 0s,
+
+  // The latest reading's time, and how many different ones there have been from `since`, up to 3.
+  now: Duration = 0s,
+  times: Int = 0,
+
   awaits_jump: Bool = false,
 }
 
@@ -106,12 +112,26 @@ fn Onlooker.is_content_with(edit self, edit scale: Scale, time: Duration, value:
 
   zone = zone_for(net, settings)
   is_empty = zone == :empty
-  if @is_empty != is_empty { @since = time }
+  if @is_empty != is_empty {
+    @since = time
+    @times = 1
+  } else if time > @now and @times < 3 {
+    @times += 1
+  }
+
   @is_empty = is_empty
+  @now = time
 
   if @stage != :unknown and zone == :heavy and scale.is_steady() {
     @stage = :unknown
-    return is_captured or @awaits_jump
+    return is_captured or @awaits_jump or scale.is_drifting()
+  }
+
+  // A container that has drifted into view is no longer a bare pan.
+  if scale.is_drifting()
+      and scale.summary_now() is some(now)
+      and zone_for(net - (value - now.low), settings) != :empty {
+    @stage = :unknown
   }
 
   if is_captured { @stage = :unknown }
@@ -122,7 +142,13 @@ fn Onlooker.is_content_with(edit self, edit scale: Scale, time: Duration, value:
     :empty if @stage == :loaded => return false
     :empty => if net + settings.tolerance < settings.min_change { @stage = :bare }
     :light => if scale.is_steady() { @stage = :unknown }
-    :heavy => if @stage == :bare and event is none and not @awaits_jump { @stage = :loaded }
+    :heavy => if @stage == :bare
+        and event is none
+        and @times == 3
+        and not @awaits_jump
+        and not scale.is_watching_drift() {
+      @stage = :loaded
+    }
   }
 
   true
@@ -141,11 +167,23 @@ spec fn Onlooker.agrees_with(self, scale: Scale) -> Bool {
     and loads.pile.cover == base
     and (if @is_empty is some(is_empty) { loads.has_run(is_empty, @since, base, scale.settings) })
     and (@stage == :unknown or loads.holds_no_load(base, scale.settings))
-    and (@stage != :loaded or loads.unsettled is not none)
+    and (@stage != :loaded or loads.is_due_a_report())
+    and (if @stage != :unknown and loads.drift is some(drift) {
+      drift.low - base < scale.settings.min_change
+    })
+    and (@is_empty is none or @has_counted_times_of(scale))
     and if @awaits_jump {
       @stage != :loaded
     } else {
       not loads.creep.is_hidden_by(base)
         and (@stage == :unknown or not loads.creep.is_creeping() or scale.reads_empty())
     }
+}
+
+spec fn Onlooker.has_counted_times_of(self, scale: Scale) -> Bool {
+  (latest, second, third) = scale.last_times()
+  latest == @now
+    and @since <= @now
+    and (if @times >= 2 { second is some(time) and @since <= time })
+    and if @times >= 3 { third is some(time) and @since <= time }
 }

@@ -62,6 +62,9 @@ pub fn is_each_report_read_thrice(settings: Settings, correction: Int, calls: [C
   var scale = Scale.with_correction(settings, correction)
   var now: Duration? = none, times = 0, was_there = false
   for call in calls {
+    invariant scale.latest_time() == now and has_run_for_at_most(scale, times)
+    invariant was_there or not scale.loads_now().is_due_a_report()
+
     :feed(time, value) = call else {
       _ = make(edit scale, call)
       continue
@@ -77,4 +80,18 @@ pub fn is_each_report_read_thrice(settings: Settings, correction: Int, calls: [C
   }
 
   true
+}
+
+// Whether the scale's own run of loaded readings takes in no more different times than this, up
+// to 3.
+spec fn has_run_for_at_most(scale: Scale, times: Int) -> Bool {
+  (latest, second, third) = scale.last_times()
+  0 <= times <= 3
+    and (if second is some(time) { latest is some(next) and time < next })
+    and (if third is some(time) { second is some(next) and time < next })
+    and if scale.loads_now().presence.run is some(run) and not run.is_empty {
+      times >= 1
+        and (if second is some(time) and run.since <= time { times >= 2 })
+        and if third is some(time) and run.since <= time { times >= 3 }
+    }
 }

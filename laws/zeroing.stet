@@ -18,33 +18,52 @@ fn has_drifted(scale: Scale, before: ZeroPoint) -> Bool {
   scale.zero != before.zero and not has_zeroed_itself(scale, before)
 }
 
-// When drift was followed, and how far each zeroing moved the zero point.
-pub data Corrections { times: List<Duration> = [], zeroings: List<Int> = [] }
+// When drift was followed, how far it was in all, and how far each zeroing moved the zero point.
+pub data Corrections { times: List<Duration> = [], drift: Int = 0, zeroings: List<Int> = [] }
 
-// Apart from zeroing, the zero point moves at most once in each `drift_interval`, and only on a
-// reading.
+// Apart from zeroing, the zero point moves only on a reading, and between any two it never outruns
+// `max_drift` by more than one interval's worth. Moves in both directions add up.
 pub fn corrections(edit scale: Scale, calls: [Call]) -> Corrections {
-  claim every at in 1..result.times.size {
-    result.times[at] - result.times[at - 1] >= scale.settings.drift_interval
+  spec most = (old scale).settings.max_drift
+  spec interval = (old scale).settings.drift_interval.micros()
+  spec start = (old scale).latest_time()
+  claim if start is some(from) {
+    scale.latest_time() is some(end)
+      and result.drift * interval <= most * (end.micros() - from.micros() + interval)
   }
 
-  claim (scale.zero - (old scale).zero - result.zeroings.sum()).abs()
-    <= result.times.size * scale.settings.max_drift
+  // With no interval, `max_drift` is for each reading.
+  claim if interval == 0 { result.drift <= most * result.times.size }
+  claim (scale.zero - (old scale).zero - result.zeroings.sum()).abs() <= result.drift
 
-  var times = List<Duration>(), zeroings = List<Int>()
+  var times = List<Duration>(), drift = 0, zeroings = List<Int>()
+  spec var intervals = 0
   for call in calls {
-    invariant if times.last() is some(last) { scale.has_followed_drift_since(last) }
+    invariant scale.settings == (old scale).settings
+    invariant intervals >= 0 and drift <= most * intervals
+    invariant if interval == 0 { intervals == times.size }
+    invariant if start is some(from) {
+      scale.latest_time() is some(now)
+        and from <= now
+        and (intervals == 0
+          or (scale.followed_drift_at() is some(last)
+            and last <= now
+            and intervals * interval <= last.micros() - from.micros() + interval))
+    }
 
+    spec before = scale
     zero = scale.zero
     (_, is_zeroed) = make_noting_zeroing(edit scale, call)
     if is_zeroed {
       zeroings.push(scale.zero - zero)
     } else if call is :feed(time, _) and scale.zero != zero {
       times.push(time)
+      drift += distance(scale.zero, zero)
+      spec intervals += before.intervals_due(time)
     }
   }
 
-  Corrections { times, zeroings }
+  Corrections { times, drift, zeroings }
 }
 
 // Apart from once at the start, the scale never raises its zero point by itself, except as drift.
@@ -58,10 +77,19 @@ pub fn count_raises(edit scale: Scale, calls: [Call]) -> Int {
       or (raises == 1 and scale.settings.zero_at_start and not scale.awaits_start())
 
     zero = scale.zero
+    most = most_drift(scale, call)
     _ = make(edit scale, call)
-    most = min(scale.settings.max_drift, scale.settings.zero_band)
     if call is not :set_zero and scale.zero - zero > most { raises += 1 }
   }
 
   raises
+}
+
+// A reading that's more than an interval after the last may follow more than one interval's drift.
+fn most_drift(scale: Scale, call: Call) -> Int {
+  settings = scale.settings
+  is_late = call is :feed(time, _)
+    and scale.latest_time() is some(last)
+    and 0s < settings.drift_interval < time - last
+  if is_late { settings.zero_band } else { min(settings.max_drift, settings.zero_band) }
 }

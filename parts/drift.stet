@@ -43,7 +43,9 @@ pub fn Drift.new(reading: Reading, window: Summary, above: Base, settings: Setti
 pub fn Drift.watch(edit self, reading: Reading, window: Summary, settings: Settings) -> Bool {
   @up.watch(reading, window.high, settings)
   @down.watch(negated(reading), -window.low, settings)
-  @explains_latest = @allows(reading, @up.noise, @down.noise, settings)
+
+  // The extra unit is for rounding.
+  @explains_latest = @is_within(reading, @up.noise + 1, @down.noise + 1, settings)
   (low, high) = if @explains_latest {
     (window.low, window.high)
   } else {
@@ -51,11 +53,11 @@ pub fn Drift.watch(edit self, reading: Reading, window: Summary, settings: Setti
   }
 
   self = Drift { ..self, low, high }
-  @allows(reading, settings.min_change, settings.min_change, settings)
+  @is_within(reading, settings.min_change, settings.min_change, settings)
 }
 
-fn Drift.allows(self, reading: Reading, up: Int, down: Int, settings: Settings) -> Bool {
-  @up.allows(reading, up, settings) and @down.allows(negated(reading), down, settings)
+fn Drift.is_within(self, reading: Reading, up: Int, down: Int, settings: Settings) -> Bool {
+  @up.is_under(reading, up, settings) and @down.is_under(negated(reading), down, settings)
 }
 
 fn Rise.new(from: Reading, settings: Settings) -> Rise {
@@ -66,20 +68,15 @@ fn Rise.watch(edit self, reading: Reading, high: Value, settings: Settings) {
   // Noise goes back down, which a pour doesn't. One window may show only part of it, and any that
   // makes no jump is less than `min_change`.
   @peak = min(max(@peak, reading.value), high)
-  @noise = max(@noise, min(2 * (@peak - reading.value), settings.min_change))
-  if is_slower_than_drift(reading.value - @from.value, reading.time - @from.time, settings) {
-    @from = reading
-  }
+  @noise = max(@noise, min(2 * (@peak - reading.value), settings.min_change - 1))
+  if @is_under(reading, 0, settings) { @from = reading }
 }
 
-// The extra unit is for rounding.
-fn Rise.allows(self, reading: Reading, noise: Int, settings: Settings) -> Bool {
-  rise: i128 = reading.value - @from.value
-  is_slower_than_drift(rise - noise - 1, reading.time - @from.time, settings)
-}
-
-fn is_slower_than_drift(rise: i128, time: Duration, settings: Settings) -> Bool {
-  rise * max(settings.drift_interval.micros(), 1) < i128(settings.max_drift) * time.micros()
+// Whether this reading is less than `slack` above where the fastest drift would have got to.
+fn Rise.is_under(self, reading: Reading, slack: Int, settings: Settings) -> Bool {
+  rise = i128(reading.value - @from.value) - slack
+  rise * max(settings.drift_interval.micros(), 1)
+    < i128(settings.max_drift) * (reading.time - @from.time).micros()
 }
 
 fn negated(reading: Reading) -> Reading { Reading { ..reading, value: -reading.value } }

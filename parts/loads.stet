@@ -48,6 +48,7 @@ pub fn Loads.watch(edit self, sample: Sample, settings: Settings) -> Change? {
 
   spec base = (old @pile).hidden_up_to(sample.base)
   claim if sample.rest is some(rest)
+      and not (old self).is_drifting()
       and (if old @held is some(held) { rest.low - held >= settings.min_change })
       and min(sample.value, rest.level) - base >= settings.min_change {
     result is some(:settled(_))
@@ -60,13 +61,59 @@ pub fn Loads.watch(edit self, sample: Sample, settings: Settings) -> Change? {
     and not (old @creep).is_creeping()
   claim @presence.run == continued(old @presence.run, sample, settings)
   claim if is_ready and result is not some(:settled(_)) {
-    @holds_no_load(sample.base, settings) and (zone != :heavy or sample.rest is none)
+    @holds_no_load(sample.base, settings)
+      and (zone != :heavy or sample.rest is none or @is_drifting())
   }
 
   claim if result is none
-      and (old @unsettled is not none
-        or (is_ready and zone == :heavy and @has_lasted(sample, settings))) {
-    @unsettled is not none
+      and ((old self).is_due_a_report()
+        or (is_ready
+          and @drift is none
+          and zone == :heavy
+          and @has_lasted(sample, settings)
+          and @presence.run is some(run)
+          and run.has_three_times(sample))) {
+    @is_due_a_report()
+  }
+
+  // It's reported only once it has been read at three times.
+  claim if result is some(:left_early(_)) or @is_due_a_report() {
+    (old self).is_due_a_report() or (@presence.run is some(run) and run.has_three_times(sample))
+  }
+
+  claim if result is not none { @unsettled is none }
+
+  // It has shown a clear load, and then fallen to empty or come to rest.
+  claim if @unsettled is not none { old @unsettled is not none or zone == :heavy }
+  claim if result is some(:left_early(_)) or @has_seen_unsettled_fall() {
+    old @unsettled is not none
+      and ((old self).has_seen_unsettled_fall() or zone == :empty or sample.rest is not none)
+  }
+
+  // It arrived after all that has had an event.
+  claim if result is some(:left_early(visit)) { old @unsettled?.since == visit.since }
+  claim if result is some(:settled(_)) { @is_done_until(sample.time) }
+  spec is_later = if old @unsettled is some(visit) { visit.since < sample.time } else { true }
+  claim if is_later and (old self).is_done_until(none) {
+    @is_done_until(none) and if result is some(:left_early(visit)) { @is_done_until(visit.since) }
+  }
+
+  claim every done: Duration {
+    if is_later and done < sample.time and (old self).is_done_until(done) { @is_done_until(done) }
+  }
+
+  // Drift is never captured, and is watched for afresh from each capture.
+  claim if result is some(:settled(rest)) {
+    not (old self).is_drifting()
+      and sample.rest == rest
+      and @drift
+        == if settings.max_drift > 0 {
+          Drift(sample.reading(), rest, sample.base, settings)
+        } else {
+          none
+        }
+  } else {
+    @drift == old @drift
   }
 
   // An empty pan lets go of its load, unless that's creeping under the container.
@@ -103,6 +150,7 @@ pub fn Loads.watch(edit self, sample: Sample, settings: Settings) -> Change? {
     every low: Int {
       if (old self).remembers(bottom, low)
           and sample.shows(bottom, low, settings)
+          and (if old @drift is some(drift) { drift.low <= sample.value <= drift.high })
           and (sample.base >= low or sample.value - sample.base >= settings.min_change) {
         high = low + settings.tolerance
         was_known = sample.base >= low or (old self).would_know(low, high)
@@ -242,6 +290,23 @@ pub fn Loads.follow_creep(edit self, sample: Sample, window: Summary, settings: 
 pub fn Loads.watch_drift(edit self, sample: Sample, window: Summary, settings: Settings) {
   proved require @pile.is_spaced(settings)
 
+  claim @pile.is_spaced(settings) and @pile.size() == (old @pile).size()
+  claim every bottom: Int {
+    every top: Int {
+      if (old self).remembers(bottom, top) { @remembers(bottom, top) }
+    }
+  }
+
+  claim if is_jump(window, settings) and old @drift is some(drift) {
+    if @held is some(held) {
+      held == (old @held else drift.low).clamp(drift.low, drift.high)
+    } else {
+      old @held is none
+    }
+  } else {
+    @held == old @held
+  }
+
   if edit @drift is some(drift) {
     has_left = sample.rest is not none
       and zone_of(window.level, min(drift.above, sample.base), settings) == :empty
@@ -284,6 +349,10 @@ pub fn Loads.follow(edit self, value: Value, rest: Summary, most: Allowance, set
     every top: Int {
       if (old @pile).spans(bottom, top) { @pile.spans(bottom, top) }
     }
+  }
+
+  claim if value <= rest.high and (old @pile).has_nothing_above(rest.high) {
+    @pile.has_nothing_above(rest.high)
   }
 
   claim if old @held is some(before) {
@@ -399,7 +468,10 @@ pub spec fn Loads.remembers(self, bottom: Int, top: Int) -> Bool {
 
 // Whether such a box would be known if it came to rest between these readings.
 pub spec fn Loads.would_know(self, low: Int, high: Int) -> Bool {
-  @pile.cover >= low or (@held is some(held) and low <= held <= high)
+  @pile.cover >= low
+    or (@held is some(held)
+      and low <= held <= high
+      and if @drift is some(drift) { drift.low <= high and low <= drift.high })
 }
 
 // Whether the readings have all been empty, or all not, since this time, or earlier.
@@ -431,3 +503,5 @@ spec fn Loads.has_lasted(self, sample: Sample, settings: Settings) -> Bool {
   @presence.run is some(run)
     and (sample.rest is not none or sample.time - run.since >= settings.debounce)
 }
+
+pub spec fn Loads.is_due_a_report(self) -> Bool { @unsettled is some(visit) and visit.is_sure }

@@ -165,7 +165,8 @@ These hold for any settings and any saved correction. The laws about many calls 
 
 **Captures**
 - **A value is captured only while the scale is steady.** It's the window's mean, less the base, to the nearest whole step. That mean is at least `min_change` above the base, so a capture is at least one step.
-- **An undisturbed load is captured at most once, while its readings stay within one tolerance of each other.** That's whatever came before, and however the container is changed. If the load is zeroed away, it holds for as long as those readings count as empty. A load that drifts further isn't covered, as the next section says.
+- **An undisturbed load is captured at most once, while its readings stay within one tolerance of each other.** That's whatever came before, and however the container is changed. If the load is zeroed away, it holds for as long as those readings count as empty.
+- **So is one that drifts within `max_drift` with no jump,** however far, and whatever the times of its readings and whether they're steady. It's proved for readings of which no two differ by more than the tolerance plus what the rate allows between them, with `max_drift` and `drift_interval` above 0. The count ends if the load is zeroed, or comes to rest as an empty pan.
 - **After a jump, a load is captured at most once, until there's another jump or the readings have stood still.** That the window's mean time is right, which is what keeps a silence from passing for standing still, is only tested. The count also starts again if a reading is empty, if the key zeroes the scale, or if the base is raised above what it was at the capture.
 - **Something that's put on a creeping load is captured as soon as it's steady.** It's proved for readings that go straight to `min_change` plus the tolerance above the highest since the capture, and stay at least that high. The proof stops if the container changes, the zero point moves or the addition is zeroed.
 - **A captured box that stays on the pan isn't captured again,** however it's filled and the container is changed.
@@ -212,7 +213,7 @@ These hold for any settings and any saved correction. The laws about many calls 
 - That a load which a container always hid is captured when it's uncovered, and what's captured when one load is stacked on another or taken off it.
 - That the readings are seen to stand still, so that a slow pour is then captured. That lighter changes are measured from where a load had crept to, that all it crept counts as captured, and what happens when it's tared as it creeps.
 - That the events are the same at any `zero`, the same after zeroing as on a pan that was always bare, and the same from a saved correction as with the sum given as `zero`.
-- That a load isn't captured again when it drifts further than the tolerance, at a rate that `max_drift` allows.
+- That a drifting load isn't captured again under noise that's wider than the tolerance, or when it's knocked, and that a faster pour still is.
 - That a load is still captured or reported when the container changes while the pan swings.
 - Loads that are lighter than a clear load, beyond what's said above, the peak and the exact arrival in a report, and the default settings.
 

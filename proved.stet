@@ -2,6 +2,7 @@
 // and the package's users can't import it.
 part laws/containers
 part laws/creep
+part laws/drift
 part laws/next_load
 part laws/reports
 part laws/rest

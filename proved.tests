@@ -119,3 +119,11 @@ test "a noisy load in a container is compared over a restart" {
   expect compare_after_restart(before, holding([860])) == :same
   expect compare_after_restart(before, holding([900])) == :not_comparable
 }
+
+test "a load that drifts too steeply to be steady is counted to the end" {
+  var scale = Scale(Settings(100, 15))
+  readings: List<(Duration, Value)> =
+    List.filled_by(200, at => (100ms * at, 10_000 + 2 * (at - 20).clamp(0, 150)))
+  expect count_captures_of_drift(edit scale, feeds(readings)) == 1
+  expect scale.weight()?.amount == 10_300
+}

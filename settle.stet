@@ -8,6 +8,7 @@ pub module
 
 must only panic explicitly
 
+import ./parts/drift { Drift }
 import ./parts/loads { Loads }
 import ./parts/presence { Sample }
 import ./parts/settings
@@ -257,6 +258,28 @@ pub fn Scale.feed(edit self, time: Duration, value: Int) -> Event? fails BadRead
     not @has_jumped()
       and (old @loads.drift is not none
         or (@is_steady() and (old @loads.held is not none or result is some(:captured(_)))))
+  }
+
+  // The watch begins afresh with each capture.
+  claim if succeeds and result is some(:captured(_)) and @settings.max_drift > 0 {
+    @latest is some(latest)
+      and @rest() is some(rest)
+      and @loads.drift == Drift(latest, rest, @base(), @settings)
+  }
+
+  // A reading that drift explains isn't captured, unless the load may have changed or left.
+  claim if succeeds
+      and not @was_zeroed(old self)
+      and not @has_jumped()
+      and old @loads.drift is some(before)
+      and @settings.drift_interval > 0s
+      and before.expects(time, value, @settings)
+      and (if @rest() is some(rest) {
+        rest.level - min(before.above, (old self).base()) >= @settings.min_change
+      }) {
+    result is not some(:captured(_))
+      and @loads.drift is some(drift)
+      and drift.follows_from(before, time, value)
   }
 
   // It remembers the last window that was just drift, and the readings since.

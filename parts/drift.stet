@@ -41,6 +41,12 @@ pub fn Drift.new(reading: Reading, window: Summary, above: Base, settings: Setti
 // Takes a reading and its window, and returns false if it's too far for drift with any noise that
 // makes no jump. Short of that, it may be a hum's first rise, which looks just like a pour's.
 pub fn Drift.watch(edit self, reading: Reading, window: Summary, settings: Settings) -> Bool {
+  claim @follows_from(old self, reading.time, reading.value)
+  claim if settings.drift_interval > 0s
+      and (old self).expects(reading.time, reading.value, settings) {
+    result and @explains_latest
+  }
+
   @up.watch(reading, window.high, settings)
   @down.watch(negated(reading), -window.low, settings)
 
@@ -80,3 +86,25 @@ fn Rise.is_under(self, reading: Reading, slack: Int, settings: Settings) -> Bool
 }
 
 fn negated(reading: Reading) -> Reading { Reading { ..reading, value: -reading.value } }
+
+// Whether this reading would be drift even with no more noise than the tolerance.
+pub spec fn Drift.expects(self, time: Duration, value: Int, settings: Settings) -> Bool {
+  @up.expects(time, value, settings) and @down.expects(time, -value, settings)
+}
+
+// Whether each side measures from where it did before, or else from this reading.
+pub spec fn Drift.follows_from(self, before: Drift, time: Duration, value: Int) -> Bool {
+  @above == before.above
+    and @up.follows_from(before.up, time, value)
+    and @down.follows_from(before.down, time, -value)
+}
+
+spec fn Rise.expects(self, time: Duration, value: Int, settings: Settings) -> Bool {
+  @noise >= settings.tolerance
+    and (value - @from.value - settings.tolerance) * settings.drift_interval.micros()
+      <= settings.max_drift * (time - @from.time).micros()
+}
+
+spec fn Rise.follows_from(self, before: Rise, time: Duration, value: Int) -> Bool {
+  @noise >= before.noise and (@from == before.from or (@from.time == time and @from.value == value))
+}

@@ -52,13 +52,13 @@ pub fn Drift.watch(edit self, reading: Reading, window: Summary, settings: Setti
 
   // The extra unit is for rounding.
   @explains_latest = @is_within(reading, @up.noise + 1, @down.noise + 1, settings)
-  (low, high) = if @explains_latest {
-    (window.low, window.high)
-  } else {
-    (min(@low, reading.value), max(@high, reading.value))
+  if @explains_latest {
+    self = Drift { ..self, low: window.low, high: window.high }
+    return true
   }
 
-  self = Drift { ..self, low, high }
+  @low = min(@low, reading.value)
+  @high = max(@high, reading.value)
   @is_within(reading, settings.min_change, settings.min_change, settings)
 }
 

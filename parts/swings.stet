@@ -56,12 +56,13 @@ fn swing_through(start: Value, turn: Value, end: Value) -> Swing? {
 // middle then has to come from the last three peaks alone.
 fn Swings.clipped_swing(self, tolerance: Amount) -> Swing? {
   (floor, top) = (@turns[3].at.value, @furthest.at.value)
-  if top <= floor or distance(@turns[1].at.value, floor) > tolerance { return none }
+  is_shrinking = floor < top < @turns[2].at.value - tolerance
+  if not is_shrinking or distance(@turns[1].at.value, floor) > tolerance { return none }
 
   height = @furthest.peak_above(floor)
   last_height = @turns[2].peak_above(floor)
   (drop, last_drop) = (last_height - height, @turns[0].peak_above(floor) - last_height)
-  if not (F64(tolerance) < drop < last_drop) { return none }
+  if not (0.0 < drop < last_drop) { return none }
 
   // Each drop is the same fraction of the one before, so this takes off all those to come.
   middle = height - drop * drop / (last_drop - drop)

@@ -78,7 +78,9 @@ Zeroing has limits.
 - Until it's zeroed, a bare pan that reads `min_change` or more is a load. One that's snatched from it before it settles is timed from when the pan first read that much, and may need a quarter of the window longer than `debounce` to be reported.
 
 ## Restarting
-The package stores nothing. To carry the zero point over a restart, save `correction()` whenever it changes, and give it to `Scale.with_correction`.
+The package stores nothing. To carry the zero point over a restart, save `correction()`, and give it to `Scale.with_correction`.
+
+**Don't save it whenever it changes.** Noise can change it every second or two, which wears out flash memory. Look at it every ten minutes or so, after the zero key and at shutdown, and save it only if it has moved by half a step.
 
 ```stet
 import io
@@ -86,7 +88,12 @@ import lab/settle { Scale, Settings }
 
 data NotANumber {}
 
-fn save_correction(scale: Scale) { io.save("correction.txt", "{scale.correction()}") }
+// `saved` begins as the new scale's correction.
+fn save_correction(scale: Scale, edit saved: Int) {
+  if 2 * (scale.correction() - saved).abs() < scale.settings.step { return }
+  io.save("correction.txt", "{scale.correction()}")
+  saved = scale.correction()
+}
 
 fn start_scale(settings: Settings) -> Scale {
   text = io.read_text("correction.txt") catch e {

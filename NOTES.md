@@ -1,20 +1,24 @@
 # Notes
 
 ## Open questions
-- **What if a saved correction is more than `zero_limit`,** as when the limit was lowered after it was saved? The ticket says that the zero point begins there, but rule 5 says that it's never corrected by that much. We keep rule 5, and refuse to make the scale. Cutting the number down to the limit would give wrong weights with no warning. The program can catch the failure and start with no correction.
+- **Which should win when drift looks just like a pour?** Drift within `max_drift` must never be captured again, and a faster pour must be. But noise that's wider than the tolerance can make the one read exactly like the other, if it first shows as a rise, or is a slow sway. We take readings for a pour once they've outrun `max_drift` by more than the tolerance and the noise that has been seen. Always allowing for the widest noise would lose or delay small pours that are captured today.
 
 ## Rules that must always hold
 Each rule's limits are listed under it.
 
 1. A load that nobody disturbs is captured at most once, even if it creeps. That includes one that drifts within `max_drift` with no jump, however far apart or unsteady its readings are. After a jump, a load is captured at most once until there's another jump or the readings have stood still, as README.md defines those. Readings that go on creeping haven't stood still, whether or not some are missing.
    - Noise can make a jump, alone or with the creep, and so allow another capture. Asking more of a jump would lose the lightest parcel that's put on a creeping load.
-   - Once the readings have stood still, a change that's faster than `max_drift` is a real one.
+   - Once the readings have stood still, a change that's faster than `max_drift` is a real one. So a light load that only creeps may be captured twice.
+   - A creep that's faster than `max_drift`, and ends while the readings are unsteady, may be captured again.
    - Noise that's wider than the tolerance can make drift seem faster than it is, mostly if it's a slow sway.
    - A load that comes to rest as an empty pan has left, however slowly it got there.
    - A change during a silence that makes a jump may be captured as a new total, since the parcel may have been swapped.
    - A restart forgets what was captured, so a load that's still on the pan is captured again.
 2. A value is captured only when the readings have stopped swinging, and creep by no more than `max_slope`.
+   - A swing that's much longer than the window may be captured at its turning points.
 3. A captured value is a whole number of display steps, the nearest to what lies on the sensor, less its container.
+   - A tared container that's within `zero_band` is taken off as drift, which takes a second or two.
+   - A sensor that creeps back after a load is lifted may have the bare pan captured.
 4. The zero point moves only while the readings are steady and near zero. That means within `zero_band` for drift, and in range for zeroing. Only the zero key moves it under a tared container, even an empty one. While they're steady and within the band, it keeps up with the rate that I allowed, and it never outruns that by more than one interval's worth.
    - A bare pan that leaves the band while it's unsteady loses its zero point.
 5. However the zero point moves, it's never corrected by more than my limit. The total correction is the distance from the zero point that I gave, so drift that comes and goes doesn't use up the limit. A saved correction counts toward it, and one that's over it is refused.
@@ -22,22 +26,22 @@ Each rule's limits are listed under it.
    - It's reported only if it was there without a break for readings at three or more different times.
    - A slow or batched sensor can still take a swing for a load, unless it has the `debounce` that README.md gives.
    - A parcel that's snatched from on top of a captured load isn't reported, since it can't be told from a hand that presses on the load.
-   - A heavier container may drop the report of a load that has only just come, since that load may be the container. So may zeroing that raises the zero point.
+   - A heavier container may drop the report of a load that has only just come, or that wasn't clearly heavier still, since that load may be the container. So may zeroing that raises the zero point. If `debounce` is longer than the window, either may drop any load's report.
    - A load whose mean wavers across `min_change` may be reported after its capture, if a press outlasts `debounce`.
 7. A load that follows another after the time that README.md gives is captured or reported in its own right, even if the pan is still swinging. That goes for the contents of a tared container too, and for a sensor that can't read below zero.
    - That time is longer for such a sensor, or if the readings are more than 10 ms apart. Past 20 ms, or if the pan rings, the swing has to die down first.
-   - A load whose mean wavers across `min_change` may be taken for one like it that has just left.
+   - A load whose mean wavers across `min_change` may be taken for one like it that has just left. So may a load that's hidden by a container that was set in the gap.
    - If a tared container has crept up by `min_change` and back down with no jump, it has to be steady again first. Until then, contents that weigh what it had crept pass for that creep, and any that are snatched aren't reported.
 8. A load that's only knocked, or that bounces as it lands, is captured once and is never reported as missed.
    - A knock is a jump, so a load that's still creeping may be captured once more.
-   - A hard knock in mid-swing may give a false report or a second capture.
+   - A hard knock in mid-swing, or one that's followed by a short silence, may give a false report or a second capture.
    - A blow or a press of some 50 times a load's weight or more, before its capture, may be reported as a missed load. That's some 20 times if the sensor can't read below zero and its readings are more than 10 ms apart.
    - A load whose mean wavers across `min_change` may get a second event if it's touched.
-   - If the readings are more than 25 ms apart, a knock may pass for a load that has left.
+   - If the readings' times are more than 25 ms apart, a knock may pass for a load that has left.
 9. Changing the container never captures anything that was captured before and has stayed on the pan.
    - A hard knock in mid-swing may make a tared box seem to have left, so that it's captured when it's uncovered.
 10. Something that's put on a creeping load is captured, as a new total. Changes are measured from where the load had drifted to, or had crept to when it was last steady, and all that it crept counts as captured.
-    - A slow pour that begins before the readings have stood still passes for creep.
+    - A slow pour that begins before the readings have stood still passes for creep, however much is poured. With a high `min_change`, so may a parcel that's put down by hand.
     - Creep in the other direction counts against a change until that's steady, and can hide a light one.
 11. The rule for creep never delays a load's first capture, even in a tared container, or any capture of a pour that starts from standing still and makes no jump.
     - If a container is tared before the readings have stood still, a slow rise is taken for its creep if the mean has moved by more than half of `max_drift` since the last jump. So a slow pour that begins then isn't captured.
@@ -50,7 +54,7 @@ Each rule's limits are listed under it.
     - A container that was tared while the zero point was wrong needs taring again.
     - The automatic ways keep a container that's below 0, so with one of −300 the bare pan shows 300. That isn't captured, so the next load is captured as a new total, and isn't reported if it's snatched. If such a container is set after the zeroing, the bare pan is captured.
 15. A load reads the same after a restart as it did before, given the same readings, container and correction. The new scale's zero point begins at `zero` plus the saved correction, and nothing else is carried over.
-    - Zeroing at the start, if it's on, happens once more on the new scale, and may change the correction.
+    - Zeroing at the start, if it's on, happens once more on the new scale, and may change the correction, even long after the start.
 16. With `max_drift` at 0, a tare that succeeds brings the display to 0 at once. It clears the container if that alone does so, and otherwise takes what's on the pan as the container.
 
 ## Other rules

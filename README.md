@@ -28,7 +28,7 @@ Readings are whole numbers in one unit of your choice, up to 10^17 either way, a
 | `feed(time, value)` | Takes a reading, and returns `:captured(weight)`, `:missed(load)` or none. It fails, and changes nothing, if the value is out of range or the time is before the last. |
 | `weight()` | What a display should show now, as `steps` and as an `amount` in the readings' unit. |
 | `is_steady()` | Whether the readings are at rest. |
-| `tare()` | Takes what's on the sensor as the container. On a bare sensor it clears the container. It fails unless the readings are steady. |
+| `tare()` | Takes what's on the sensor as the container. On a bare sensor it clears the container. It fails unless the readings are steady. What's within `zero_band` is left to drift correction, which takes a second or two, unless `max_drift` is 0. |
 | `set_container(amount)` | Sets a known container, or clears it with 0. What that uncovers is captured only if it never has been, or has left the pan since. |
 | `set_zero()` | The zero key. It takes what's on the sensor as bare pan, and clears the container. It fails as `:unsteady`, or else `:out_of_range`, and then changes nothing. |
 | `zero_state()` | What a display's lamps should show, as below. |
@@ -40,7 +40,7 @@ Set the tolerance a little above the noise, from its lowest reading to its highe
 
 | Setting | Default | What it means |
 |-|-|-|
-| `window` | 500 ms | Steady readings have stayed within the tolerance for at least this long, and for at least five readings. A silence counts for no more than a quarter of it. |
+| `window` | 500 ms | Steady readings have stayed within the tolerance for at least this long, and for at least five readings. A silence counts for no more than a quarter of it. Make it at least one swing of your sensor, or a slow swing may be captured at its turning points. |
 | `max_slope` | half the tolerance | They also rise or fall by no more than this across the window. |
 | `min_change` | a step, plus the tolerance or another step if that's more | The lightest load. A captured load is captured again, as a new total, if all of a steady window is this far from it, unless that's creep. If it has become the container, its contents only have to be this heavy, and more than the tolerance from it. It must be at least the tolerance plus a step. |
 | `debounce` | 200 ms | A load has come or gone once the readings have said so for this long, or are steady. Make it longer than half a swing of your sensor. A swinging pan needs more than this between loads, and a slow or batched sensor may need a longer one, as below. |
@@ -107,8 +107,8 @@ fn start_scale(settings: Settings) -> Scale {
 ```
 The zero point begins at `zero` plus the saved correction, which may be negative. Weights, events and `zero_state()` go by that from the first reading, and drift and zeroing move it on from there. A correction of 0 is the same as none.
 - **It counts toward `zero_limit`,** which is still measured from the `zero` that you gave. One that's over the limit, as it may be if you've lowered that, fails as `:over_limit`. One that would put the zero point more than 10^17 from 0 fails as `:out_of_range`. To go on without it, catch the failure and use `Scale(settings)`.
-- **Nothing else is carried over.** Set any container before the first reading. A load that's on the pan is captured, even if it was before the restart.
-- `zero_at_start` still zeroes once, in place of the saved correction, at the first steady reading that allows it. Leave it off if a light load may be on the pan.
+- **Nothing else is carried over.** Set any container before the first reading. A load that's on the pan is captured, even if it was before the restart, so take care not to bill it twice.
+- `zero_at_start` still zeroes once, in place of the saved correction, at the first steady reading that allows it. That may be long after the start, as when a hopper runs nearly empty. Leave it off if a light load may be on the pan.
 - A correction counts from `zero`, so discard it when you calibrate and change that.
 
 ## Drift
@@ -124,13 +124,15 @@ Some loads go on creeping after they're steady enough to capture. **After a jump
 - A *jump* is when the readings in the window spread by at least `min_change`. The start of the readings counts as one.
 - They've *stood still* once they're steady, and their mean has moved by no more than half of `max_drift` over at least `drift_interval`. With the defaults, that's within 2 s of when they stop.
 - A silence doesn't hasten that. The mean time of the window's readings has to have moved on by the interval too, less an eighth of the window or half the interval, whichever is shorter.
-- Later changes are measured from where the load had crept to when it was last steady, and all that it crept counts as captured. Something that's put on it makes a jump, and is captured as a new total.
+- Later changes are measured from where the load had crept to when it was last steady, and all that it crept counts as captured. Something that's put on it and makes a jump is captured as a new total.
 - A load is still first captured as soon as it's steady. The lower `max_slope` is, the nearer that is to its final weight.
 
 Readings can't always tell creep from a pour, so the rule has limits.
-- **A slow pour that begins before the readings have stood still passes for creep,** and isn't captured. Pause before you pour, or shorten `drift_interval` so that they stand still sooner, and lower `max_drift` in proportion.
+- **A slow pour that begins before the readings have stood still passes for creep,** and isn't captured, however much is poured. With a high `min_change`, so may a parcel that's put down by hand. Pause before you pour, or shorten `drift_interval` so that they stand still sooner, and lower `max_drift` in proportion.
 - **Noise can make a jump,** and so allow another capture, as a knock does. Raise `min_change`, or lower `max_slope` so that the first capture waits until the creep adds less to the spread. That matters most if the tolerance is several steps, or the window has few readings. With a step of 10, a tolerance of 15, a reading every 100 ms and a noise of 3 either way, it happens to about 2 in 10,000 loads that creep up to 2000 with a time constant of 20 s.
-- A change that begins from standing still with no jump is taken for a pour, even if it's creep. It's captured again and again if it's faster than `max_drift`. Where the mean is noisy, a creep that's only a little faster than that can seem to stand still.
+- A change that begins from standing still with no jump is taken for a pour, even if it's creep. It's captured again and again if it's faster than `max_drift`, so a light load that only creeps may be captured twice, short of its weight. Where the mean is noisy, a creep that's only a little faster than that can seem to stand still.
+- A creep that's faster than `max_drift`, and ends while the readings are unsteady, may be captured again.
+- If the sensor creeps back after a load is lifted, the bare pan may be captured.
 - Creep in the other direction counts against a change until that's steady. So a light parcel on a load that's creeping down may be captured late, or not at all.
 - If a container is tared before the readings have stood still, a slow rise is taken for its creep if the mean has moved by more than half of `max_drift` since the jump. Otherwise it's taken for contents.
 
@@ -156,9 +158,11 @@ A few readings can catch an empty pan's swing at its peaks, and look like a load
 Readings can't settle every case.
 - A change during a silence that makes a jump may be captured as a new total, since the parcel may have been swapped.
 - A parcel that's snatched from on top of a captured load isn't reported, since it can't be told from a hand that presses on the load.
-- Setting a heavier container may drop the report of a load that has only just come, which is in its first 0.4 s or so with the defaults. That load may have been the container.
+- Setting a heavier container drops the report of a load that wasn't clearly heavier still, and may drop that of one that has only just come, which is in its first 0.4 s or so with the defaults. That load may have been the container.
+- If `debounce` is longer than `window`, a heavier container or zeroing may drop a load's report, however long it was there.
+- If a container is set in the least gap between two loads and hides the second, that may be taken for the first, and not be captured when it's uncovered.
 - If a load that hasn't been captured yet is struck or pressed with some 50 times its weight or more, that may be reported as a missed load of its own. Some 20 times can do that if the sensor cuts off the troughs and is read less often than every 10 ms. And a parcel that's left behind by one that much heavier may count as a new load, so it's reported if it leaves before it settles.
-- A hard knock on a pan that's already swinging can pass for a load that has left or come.
+- A hard knock on a pan that's already swinging, or one that's followed by a short silence, can pass for a load that has left or come.
 - Slow sensors need a longer gap between loads, as above. If the readings' times are more than 25 ms apart, a knock can pass for a load that has left. That's rare while there are three readings to a swing, and happens to a few knocks in a hundred when there are one or two.
 - A load whose mean wavers across `min_change` counts as empty part of the time, so a knock or a press can give it a second event.
 
@@ -185,16 +189,16 @@ These hold for any settings and any saved correction. The laws about many calls 
   - *Bare* means more than the tolerance short of `min_change`, with readings that are steady or have been empty for `debounce`. A pan that's zeroed is bare at once, unless the container is below 0.
   - A load has *stayed* if `debounce` and readings at three different times pass with no empty one, and one then shows a clear load. Its report comes no later than when the readings are next steady and empty, or have been empty for `debounce`.
   - A container that has only just been tared is covered too, for a load that makes a jump. If the container is still creeping, then until that jump, the pan counts as bare only once it's steady.
-  - The scale may also be watching a captured container for drift, which it does only from a steady reading until a jump. Meanwhile no report is promised, nor the capture of a rise that it takes for drift.
+  - The scale may also be watching an earlier capture for drift, such as a tared container, which it does only from a steady reading until a jump. Meanwhile no report is promised, nor the capture of a rise that it takes for drift.
   - The proof starts at any steady reading or any zeroing, and stops if the container changes or drift moves the zero point. It leaves out a load that first rests at less than a clear load, and one that's waiting for its report when the scale zeroes.
 
 **Missed loads**
 - **A load is reported at most once, and a captured one isn't.** Loads are told apart by when they arrived, so it's proved for readings whose times all differ, with any changes of container. That a knock or a swing doesn't pass for a new load is only tested.
   - A reported load arrived after the last capture, later than the last reported load did, and at least `debounce` before its report.
   - Since the last event, the readings have shown a clear load, and then fallen to empty or come to rest.
-- **A load is reported only if, since the last event, readings at three different times in a row have shown a load.** That's at any times, equal or not. That none of the three was just a box or dirt that stayed is only tested.
+- **A load is reported only if readings at three different times have shown a load without a break,** the last of them since the event before. That's so even if some readings have equal times. That none of the three was just a box or dirt that stayed is only tested.
 - A report that's due is kept if the container is made lighter or set to the same weight.
-- A heavier container or zeroing doesn't drop it either, if the scale has seen the readings stay a clear load above the new container and zero point. **Seeing that is only tested, and can fail if `debounce` is longer than `window`.** The report is then lost, however long the load was there (REVIEWS.md, bug 1).
+- A heavier container or zeroing doesn't drop it either, if the scale has seen the readings stay a clear load above the new container and zero point. **Seeing that is only tested, and can fail if `debounce` is longer than `window`.**
 
 **The zero point and the container**
 - **However the zero point moves, the scale is steady, and it's never further than `zero_limit` from the one that you gave.** No change of container moves it.
@@ -216,7 +220,7 @@ These hold for any settings and any saved correction. The laws about many calls 
 - Only a reading that's out of range or out of order is refused, and it changes nothing. No arithmetic overflows.
 
 ## What's only tested
-- Whatever depends on how a pan swings. That's the time between loads, that a knock or a bounce gives no second event, and that a box is remembered through a swing that reaches the bare level.
+- Whatever depends on how a pan swings. That's the time between loads, the `debounce` for slow and batched sensors, that a knock or a bounce gives no second event, and that a box is remembered through a swing that reaches the bare level.
 - That a load which a container always hid is captured when it's uncovered, and what's captured when one load is stacked on another or taken off it.
 - That the readings are seen to stand still, so that a slow pour is then captured. That lighter changes are measured from where a load had crept to, that all it crept counts as captured, and what happens when it's tared as it creeps.
 - That the events are the same at any `zero`, the same after zeroing as on a pan that was always bare, and the same from a saved correction as with the sum given as `zero`.
@@ -224,6 +228,6 @@ These hold for any settings and any saved correction. The laws about many calls 
 - That a load is still captured or reported when the container changes while the pan swings.
 - Loads that are lighter than a clear load, beyond what's said above, the peak and the exact arrival in a report, and the default settings.
 
-The tests run shifts and rushes of parcels over a simulated spring with noise, which swings three to seven times a second. They draw steps from 1 to 640, tolerances of up to four steps, windows of 0.2 to 1.5 s, and loads from `min_change` to some 2000 times that. Drift, and readings every 4 to 100 ms, are drawn only with a step of 10 and a tolerance of 15, and knocks only up to 25 ms. Rushes are also drawn with readings that stop at or below the bare pan. A ring, of up to 30% at 12 to 30 Hz, is drawn only for parcels that come to rest. Creep is drawn up and down, with time constants of 1 to 20 s, and with `min_change` doubled unless the settings are the usual ones and the readings 10 ms apart. The zero is drawn far from 0, on either side. The other settings are changed only in examples. Changes of container are compared with a model that knows each item on the pan, at any weights that noise can't move across `min_change`.
+The tests run shifts and rushes of parcels over a simulated spring with noise, which swings three to seven times a second. They draw steps from 1 to 640, tolerances of up to four steps, windows of 0.2 to 1.5 s, and loads from `min_change` to some 2000 times that. On the spring, drift and readings every 4 to 100 ms are drawn only with a step of 10 and a tolerance of 15, and knocks only up to 25 ms. Rushes are also drawn with readings that stop at or below the bare pan. A ring, of up to 30% at 12 to 30 Hz, is drawn only for parcels that come to rest. Creep is drawn up and down, with time constants of 1 to 20 s, and with `min_change` doubled unless the settings are the usual ones and the readings 10 ms apart. Without the spring, a load's drift is drawn with readings every 5 ms to 1.5 s, creep with silences of up to 1.5 s, and lifting with readings or batches up to 1 s apart. The zero is drawn far from 0, on either side. The rate of drift is drawn too, and the other settings are changed only in examples. Changes of container are compared with a model that knows each item on the pan, at any weights that noise can't move across `min_change`.
 
 The rules for settings, and that a window has fewer than 2^56 readings, are checked at run time.

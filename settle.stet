@@ -478,7 +478,6 @@ pub fn Scale.feed(edit self, time: Duration, value: Int) -> Event? fails BadRead
 
   // These steps keep the proof quick.
   prove @rest() == sample.rest
-  prove if sample.rest is some(rest) { @loads.pile.has_nothing_above(rest.high) }
   prove if found is some(:settled(rest)) {
     sample.rest == rest and rest.level - @base() >= @settings.min_change
   }

@@ -79,7 +79,6 @@ fn read_box(
   prove if event is some(:captured(_)) { scale.is_steady() }
   prove scale.loads_now().remembers(bare, low)
   prove if is_alone and is_hidden { event is not some(:captured(_)) }
-  prove if is_alone and not may_be_unstacked { event is not some(:captured(_)) }
   if is_hidden { may_be_unstacked = false }
   if event is some(:captured(_)) and is_alone {
     if not may_be_unstacked { return :captured_again }

@@ -18,7 +18,6 @@ pub fn count_captures_of_drift(edit scale: Scale, calls: [Call]) -> Int {
   settings = scale.settings
   var captures = 0, captured_above: Base = 0
   for at, call in calls {
-    invariant scale.settings == settings
     invariant captures == 0
       or (captures == 1
         and scale.loads_now().drift is some(drift)

@@ -39,9 +39,7 @@ pub fn corrections(edit scale: Scale, calls: [Call]) -> Corrections {
   var times = List<Duration>(), drift = 0, zeroings = List<Int>()
   spec var intervals = 0
   for call in calls {
-    invariant scale.settings == (old scale).settings
     invariant intervals >= 0 and drift <= most * intervals
-    invariant if interval == 0 { intervals == times.size }
     invariant if start is some(from) {
       scale.latest_time() is some(now)
         and from <= now

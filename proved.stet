@@ -63,6 +63,10 @@ pub fn count_captures(edit scale: Scale, low: Value, calls: [Call]) -> Int {
     }
 
     (event, is_zeroed) = make_noting_zeroing(edit scale, call)
+
+    // These steps keep the proof quick.
+    prove if is_zeroed_away or is_zeroed { event is not some(:captured(_)) }
+    prove if captures == 1 { event is not some(:captured(_)) }
     if event is some(:captured(_)) { captures += 1 }
     if is_zeroed and captures > 0 { is_zeroed_away = true }
     if is_zeroed_away and high - scale.zero - scale.container >= scale.settings.min_change { break }

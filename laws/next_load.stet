@@ -122,6 +122,17 @@ fn Onlooker.is_content_with(edit self, edit scale: Scale, time: Duration, value:
   @is_empty = is_empty
   @now = time
 
+  // So do these.
+  spec base = (old scale).zero + scale.container
+  prove @has_counted_times_of(scale)
+  prove scale.loads_now().has_run(is_empty, @since, base, settings)
+  prove if (old self).stage != :unknown
+      and not is_captured
+      and not (scale.is_steady() and not is_empty)
+      and not @awaits_jump {
+    scale.loads_now().holds_no_load(base, settings)
+  }
+
   if @stage != :unknown and zone == :heavy and scale.is_steady() {
     @stage = :unknown
     return is_captured or @awaits_jump or scale.is_drifting()

@@ -478,9 +478,7 @@ pub fn Scale.feed(edit self, time: Duration, value: Int) -> Event? fails BadRead
 
   // These steps keep the proof quick.
   prove @rest() == sample.rest
-  prove if found is some(:settled(rest)) {
-    sample.rest == rest and rest.level - @base() >= @settings.min_change
-  }
+  prove if found is some(:settled(rest)) { sample.rest?.level == rest.level }
 
   change = found else {
     @follow_drift(sample, previous)

@@ -82,6 +82,9 @@ pub fn Loads.watch(edit self, sample: Sample, settings: Settings) -> Change? {
   }
 
   claim if result is not none { @unsettled is none }
+  claim if result is some(:settled(rest)) {
+    sample.rest?.level == rest.level and rest.level - sample.base >= settings.min_change
+  }
 
   // It has shown a clear load, and then fallen to empty or come to rest.
   claim if @unsettled is not none { old @unsettled is not none or zone == :heavy }

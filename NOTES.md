@@ -1,8 +1,5 @@
 # Notes
 
-## Open questions
-- **Which should win when drift looks just like a pour?** Drift within `max_drift` must never be captured again, and a faster pour must be. But noise that's wider than the tolerance can make the one read exactly like the other, if it first shows as a rise, or is a slow sway. We take readings for a pour once they've outrun `max_drift` by more than the tolerance and the noise that has been seen. Always allowing for the widest noise would lose or delay small pours that are captured today.
-
 ## Rules that must always hold
 Each rule's limits are listed under it.
 
@@ -10,7 +7,7 @@ Each rule's limits are listed under it.
    - Noise can make a jump, alone or with the creep, and so allow another capture. Asking more of a jump would lose the lightest parcel that's put on a creeping load.
    - Once the readings have stood still, a change that's faster than `max_drift` is a real one. So a light load that only creeps may be captured twice.
    - A creep that's faster than `max_drift`, and ends while the readings are unsteady, may be captured again.
-   - Noise that's wider than the tolerance can make drift seem faster than it is, mostly if it's a slow sway.
+   - Readings are a pour once they've outrun `max_drift` by more than the noise that has been seen. Noise that's wider than the tolerance can make drift seem faster than it is, mostly if it's a slow sway.
    - A load that comes to rest as an empty pan has left, however slowly it got there.
    - A change during a silence that makes a jump may be captured as a new total, since the parcel may have been swapped.
    - A restart forgets what was captured, so a load that's still on the pan is captured again.

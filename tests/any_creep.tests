@@ -1,7 +1,7 @@
 // Creep of any size and speed, on the simulated spring, judged by what was really put on it.
 import settle { Event, Settings }
-import ./bench { fading }
 import ./rig { Rig }
+import ./signals { creeping }
 
 // What the load is put on.
 type Ground = bare_pan | tared_box | captured_load
@@ -10,7 +10,7 @@ type Ground = bare_pan | tared_box | captured_load
 data Creeper { landed: Duration, start: Int, amount: Int, lag: F64 }
 
 fn Creeper.level(self, time: Duration) -> Int {
-  @start + @amount - fading(@amount, @lag, time - @landed)
+  creeping(@start, @start + @amount, @lag, time - @landed)
 }
 
 type Setup = usual | any_interval | any_settings

@@ -1,10 +1,8 @@
 // A scale with a sensor that's read every 10 ms, for tests to put loads on.
-import math { tau }
 import random
 import settle { Event, Scale, Settings }
 import ./rig { far_from_zero }
-
-pub const interval = 10ms
+import ./signals { Ring, interval, swinging }
 
 // A step of 10 and a tolerance of 15.
 pub fn usual() -> Settings { Settings(10, 15) }
@@ -49,25 +47,8 @@ pub fn Bench.hold_each(edit self, values: [Int]) {
   for value in values { @hold(value, 2s) }
 }
 
-pub fn Bench.swing(edit self, from: Int, to: Int, length: Duration = 3s) {
-  @play(length, time => swinging(from, to, time))
-}
-
-// Goes from one level to another as a springy pan does, swinging four times a second.
-pub fn swinging(from: Int, to: Int, time: Duration) -> Int {
-  seconds = time.float_seconds()
-  left = F64(from - to) * (-5.0 * seconds).exp() * (4.0 * tau * seconds).cos()
-  to + (left.round().to_int() else panic("a swing is no larger than its start"))
-}
-
-// What's left of an amount that fades without swinging, with a time constant in seconds.
-pub fn fading(amount: Int, lag: F64, time: Duration) -> Int {
-  (F64(amount) * (-time.float_seconds() / lag).exp()).to_int() else panic("it's finite")
-}
-
-// How far something has gone at so much a second, to the nearest unit.
-pub fn rising(rate: F64, time: Duration) -> Int {
-  (rate * time.float_seconds()).round().to_int() else panic("it's finite")
+pub fn Bench.swing(edit self, from: Int, to: Int, length: Duration = 3s, ring: Ring = Ring {}) {
+  @play(length, time => swinging(from, to, time, ring))
 }
 
 pub fn Bench.captures(self) -> List<Int> {

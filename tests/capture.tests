@@ -1,5 +1,6 @@
 import settle { Settings, Weight }
 import ./bench { Bench, usual }
+import ./signals { hum }
 
 test "a parcel is captured once, after its swing has died down" {
   var bench = Bench()
@@ -83,8 +84,8 @@ test "a light load isn't reported after a press, though its noise reaches down t
   bench.hold(28)
 
   // These put a low reading at the time when drift is next followed.
-  bench.play(1s, time => 32 - time / 10ms % 2 * 8)
+  bench.play(1s, time => hum(32, 24, time))
   bench.hold(300, 300ms)
-  bench.play(1s, time => 32 - time / 10ms % 2 * 8)
+  bench.play(1s, time => hum(32, 24, time))
   expect bench.events is [:captured(_)]
 }

@@ -1,5 +1,6 @@
 import settle { Event, Missed, NotSteady, Settings, Weight }
-import ./bench { Bench, interval, swinging, usual }
+import ./bench { Bench, usual }
+import ./signals { hum, interval, swinging }
 
 // The box is captured as a load, since nothing says that it's a container until it's tared.
 fn with_tared_box() -> Bench {
@@ -153,10 +154,10 @@ test "the lightest contents are captured from a box's first filling, as from its
 
   // The noise decides which of the box's readings is held, so try it both ways up.
   sign = each(1, -1)
-  bench.play(2s, time => 300 + sign * (4 - time / 10ms % 2 * 8))
+  bench.play(2s, time => 300 + sign * hum(4, -4, time))
   bench.scale.tare()
   for _ in 0..2 {
-    bench.play(2s, time => 300 + contents + 4 - time / 10ms % 2 * 8)
+    bench.play(2s, time => 300 + contents + hum(4, -4, time))
     bench.hold(300)
   }
 

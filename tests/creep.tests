@@ -1,12 +1,8 @@
 // Loads that go on creeping after they've landed.
 import random
 import settle { Event, Settings, Weight }
-import ./bench { Bench, interval, swinging, usual }
-
-// What a load reads as it creeps up to 2000, with a time constant in seconds.
-fn creep(time: Duration, lag: F64 = 8.0) -> Int {
-  (2000.0 * (1.0 - (-time.float_seconds() / lag).exp())).round().to_int() else panic("it's finite")
-}
+import ./bench { Bench, usual }
+import ./signals { creeping, hum, interval, swinging }
 
 fn bare() -> Bench {
   var bench = Bench.with_any_zero()
@@ -18,7 +14,7 @@ const first_capture = Event.captured(Weight { steps: 188, amount: 1880 })
 
 test "a load that creeps is captured once" {
   var bench = bare()
-  bench.play(100s, time => creep(time))
+  bench.play(100s, time => creeping(0, 2000, 8.0, time))
   expect bench.events == [first_capture]
 }
 
@@ -27,7 +23,7 @@ test "a load that creeps is captured once" {
 fn read_noisy_creep(seed: u64) -> (List<Event>, Bool) {
   var bench = Bench(), rng = random.new(seed), values = List<Int>(), has_jumped = false
   for at in -20..1200 {
-    value = creep(100ms * max(at, 0), 20.0) + rng.between(-3, 3)
+    value = creeping(0, 2000, 20.0, 100ms * max(at, 0)) + rng.between(-3, 3)
     values.push(value)
 
     // The window is four pairs of readings, and one or two more.
@@ -53,13 +49,13 @@ expect read_noisy_creep(4_877_558_708_027_860_131) is ([:captured(_), :captured(
 
 test "a parcel that's put on a creeping load is captured as a new total, once" {
   var bench = bare()
-  bench.play(100s, time => creep(time) + if time >= 25s { 3000 } else { 0 })
+  bench.play(100s, time => creeping(0, 2000, 8.0, time) + if time >= 25s { 3000 } else { 0 })
   expect bench.events == [first_capture, :captured(Weight { steps: 492, amount: 4920 })]
 }
 
 test "all that a load crept counts as captured, when it's knocked, tared and uncovered" {
   var bench = bare()
-  bench.play(100s, time => creep(time))
+  bench.play(100s, time => creeping(0, 2000, 8.0, time))
   bench.swing(5000, 2000)
   bench.scale.tare()
   bench.hold(2000, 2s)
@@ -70,7 +66,7 @@ test "all that a load crept counts as captured, when it's knocked, tared and unc
 
 test "a box that crept isn't captured again when it's tared, filled, emptied and uncovered" {
   var bench = bare()
-  bench.play(100s, time => creep(time))
+  bench.play(100s, time => creeping(0, 2000, 8.0, time))
   bench.scale.tare()
   for value in [2500, 2000] { bench.hold(value) }
   bench.scale.set_container(0)
@@ -115,7 +111,7 @@ test "readings that aren't steady haven't stood still, whatever their mean does"
   wobble = each(7, 8)
   var bench = Bench()
   bench.hold(1000, 700ms)
-  bench.play(3s, time => 1000 + wobble - time / interval % 2 * 2 * wobble)
+  bench.play(3s, time => 1000 + hum(wobble, -wobble, time))
   bench.hold(1010, 100ms)
   bench.sprinkle_on(995)
   bench.sprinkle_on(1035)
@@ -180,11 +176,11 @@ test "parcels that creep alike are each captured once, with no rest between them
 
 test "a creep that's tared as it's captured isn't taken for contents, or reported" {
   var bench = bare()
-  while bench.events.is_empty() { bench.feed(creep(bench.time - 2s)) }
+  while bench.events.is_empty() { bench.feed(creeping(0, 2000, 8.0, bench.time - 2s)) }
   bench.scale.tare()
 
   // This is too fast to be steady, and too slow for a jump.
-  level = creep(bench.time - 2s)
+  level = creeping(0, 2000, 8.0, bench.time - 2s)
   bench.play(3s, time => level + time / 30ms)
   bench.hold(level + 100, 3s)
   bench.hold(0)
@@ -239,7 +235,7 @@ test "a higher min_change or a lower max_slope keeps noise from making a jump" {
   // There's a burst of noise just after the load would usually be captured.
   bench.play(
     100s,
-    time => creep(time) + if 23s <= time < 24s { time / interval % 2 * 18 } else { 0 },
+    time => creeping(0, 2000, 8.0, time) + if 23s <= time < 24s { hum(0, 18, time) } else { 0 },
   )
   expect bench.captures().size == captures
 }

@@ -1,5 +1,6 @@
 import settle { Settings }
-import ./bench { Bench, fading, rising, usual }
+import ./bench { Bench, usual }
+import ./signals { creeping, hum, rising }
 
 test "an empty sensor's drift is corrected quietly, and the next parcel weighs true" {
   sign = each(1, -1)
@@ -42,7 +43,7 @@ test "the zero point follows only a level that's inside the band" {
 
 test "the zero point stays put while readings near it aren't steady" {
   var bench = Bench()
-  bench.play(10s, time => -3 + time / 10ms % 2 * 16)
+  bench.play(10s, time => hum(-3, 13, time))
   expect bench.scale.correction() == 0
 }
 
@@ -75,7 +76,7 @@ test "a load that drifts for minutes is captured once, even if it's then knocked
 test "a load that creeps up to its weight is captured once" {
   lag = each(0.1, 0.5, 1.0, 3.0)
   var bench = Bench()
-  bench.play(40s, time => 2000 - fading(2000, lag, time))
+  bench.play(40s, time => creeping(0, 2000, lag, time))
   expect bench.captures().size == 1
 }
 
@@ -83,7 +84,7 @@ test "a load that creeps for minutes is captured once, if it may drift as fast a
   lag = each(10.0, 20.0)
   var bench =
     Bench(Settings { ..usual(), max_drift: usual().max_slope, drift_interval: usual().window })
-  bench.play(200s, time => 2000 - fading(2000, lag, time))
+  bench.play(200s, time => creeping(0, 2000, lag, time))
   expect bench.captures().size == 1
 }
 

@@ -1,17 +1,13 @@
 // A captured load may drift by `max_drift` in each `drift_interval`, steady or not.
 import random
 import settle { Settings }
-import ./bench { Bench, interval, rising, usual }
+import ./bench { Bench, usual }
+import ./signals { hum, interval, nearest, rising }
 
 fn bare(settings: Settings = usual(), gap: Duration = interval) -> Bench {
   var bench = Bench { ..Bench.with_any_zero(settings), gap }
   bench.hold(0, 3s)
   bench
-}
-
-// This spreads by more than the tolerance, and less than a jump.
-fn hum(time: Duration) -> Int {
-  if time / interval % 2 == 0 { -9 } else { 9 }
 }
 
 test "drift that's too steep to be steady isn't captured" {
@@ -27,7 +23,9 @@ test "drift under a hum isn't captured, and a pour is" {
     each((1.0, 30s, [100]), (20.0, 5s, [100, 110]))
   var bench = bare()
   bench.hold(1000, 3s)
-  bench.play(length, time => 1000 + rising(rate, time) + hum(time))
+
+  // The hum spreads by more than the tolerance, and less than a jump.
+  bench.play(length, time => 1000 + rising(rate, time) + hum(-9, 9, time))
   bench.hold(1000 + rising(rate, length), 3s)
   expect bench.has_only_captured(steps)
 }
@@ -87,12 +85,17 @@ fn Bench.wander(edit self, edit load: Wanderer, stretch: Stretch) {
   is_hum = load.rng.chance(0.5)
   for at in 0..settings.drift_interval * load.rng.between(1, 20) / @gap {
     load.level += move
-    error = if is_hum { noise - at % 2 * 2 * noise } else { load.rng.between(-noise, noise) }
+    error = if is_hum {
+      hum(noise, -noise, @gap * at, @gap)
+    } else {
+      load.rng.between(-noise, noise)
+    }
+
     @feed(load.reading() + error)
   }
 }
 
-fn Wanderer.reading(self) -> Int { @level.round().to_int() else panic("it's finite") }
+fn Wanderer.reading(self) -> Int { nearest(@level) }
 
 fn Bench.rest_at(edit self, level: Int) { @hold(level, 3s + @gap * 6) }
 
@@ -146,7 +149,7 @@ test "a tared box that has drifted well past min_change isn't taken for contents
   var bench = bare()
   bench.hold(1000, 3s)
   bench.scale.tare()
-  bench.play(30s, time => 1000 + rising(2.0, time) + hum(time))
+  bench.play(30s, time => 1000 + rising(2.0, time) + hum(-9, 9, time))
   bench.swing(1500, 1060)
   bench.swing(1060, 1560)
   expect bench.has_only_captured([100, 56])

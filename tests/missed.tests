@@ -1,6 +1,7 @@
 import random
 import settle { Missed, Weight }
 import ./bench { Bench }
+import ./signals { hum }
 
 test "a parcel that's snatched away is reported, with when it came and its peak" {
   var bench = Bench()
@@ -58,7 +59,7 @@ test "a load within the tolerance of the lightest isn't reported" {
 
 test "a load that never settles is reported only when it leaves" {
   var bench = Bench()
-  bench.play(1m, time => 4000 + time / 100ms % 2 * 300)
+  bench.play(1m, time => hum(4000, 4300, time, each_for: 100ms))
   expect bench.events == []
   bench.hold(0)
   expect bench.missed_count() == 1
@@ -66,7 +67,7 @@ test "a load that never settles is reported only when it leaves" {
 
 test "a restless load is reported, though it keeps dipping nearly to empty" {
   var bench = Bench()
-  bench.play(1m, time => 30 + time / 100ms % 2 * 140)
+  bench.play(1m, time => hum(30, 170, time, each_for: 100ms))
   bench.hold(0)
   expect bench.missed_count() == 1
 }

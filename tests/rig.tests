@@ -71,16 +71,14 @@ pub fn Rig.any_weight(edit self) -> Int {
 // 3 s with the usual settings.
 pub fn Rig.time_to_settle(self) -> Duration {
   settings = @scale.settings
-  time_to_shrink(20 * 2048 * settings.min_change, settings.tolerance) + settings.window * 2
+  time_to_damp(20 * 2048 * settings.min_change, settings.tolerance) + settings.window * 2
 }
 
 // How long README.md says that the pan has to be bare after this load.
 pub fn Rig.least_gap(self, weight: Int) -> Duration {
   settings = @scale.settings
   if @interval > 20ms {
-    return time_to_shrink(weight, settings.min_change - @noise())
-      + settings.debounce
-      + @interval * 2
+    return time_to_damp(weight, settings.min_change - @noise()) + settings.debounce + @interval * 2
   }
 
   two_swings = 1ms * ((2000.0 / @hertz).to_int() else panic("the pan swings"))
@@ -92,8 +90,8 @@ pub fn Rig.least_gap(self, weight: Int) -> Duration {
 }
 
 // The pan loses nine tenths of its swing in just under 0.4 s.
-fn time_to_shrink(from: Int, to: Int) -> Duration {
-  if from <= to { 0s } else { 400ms + time_to_shrink(from / 10, to) }
+fn time_to_damp(from: Int, to: Int) -> Duration {
+  if from <= to { 0s } else { 400ms + time_to_damp(from / 10, to) }
 }
 
 // Whether these events are one capture of this weight. It may be off by half a step for rounding,

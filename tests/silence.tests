@@ -1,7 +1,8 @@
 // Loads that creep while some readings are missing.
 import random
 import settle { Settings }
-import ./bench { Bench, rising, usual }
+import ./bench { Bench, usual }
+import ./signals { rising }
 
 test "a creeping load is captured once, though a second of its readings is missing" {
   (rate, silence) = (each(8.0, -8.0), each(1s, 1200ms))

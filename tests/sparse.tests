@@ -1,6 +1,7 @@
 // Readings that are far apart, or are stamped in batches, can make a swing look like a load.
 import settle { Settings }
-import ./bench { Bench, fading, swinging, usual }
+import ./bench { Bench, usual }
+import ./signals { swinging, time_to_shrink }
 
 test "lifting a captured parcel reports nothing, with a reading every 200 ms" {
   var bench = Bench { ..Bench.with_any_zero(), gap: 200ms }
@@ -85,7 +86,7 @@ test "with the debounce that README.md gives, no slow sensor reports a lifted pa
 ) {
   var debounce = usual().debounce
   if 4 * gap > 3 * 250 {
-    while fading(weight, 0.2, debounce) >= usual().min_change { debounce += 10ms }
+    debounce = max(debounce, time_to_shrink(weight, usual().min_change))
   }
 
   var bench = Bench { ..Bench(Settings { ..usual(), debounce }), gap: 1ms * gap }

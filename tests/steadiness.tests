@@ -1,5 +1,6 @@
 import settle { BadReading, NotSteady, Scale, Settings, Weight, max_value }
 import ./bench { Bench, usual }
+import ./signals { hum }
 
 test "a scale isn't steady until it has watched for a whole window" {
   var bench = Bench()
@@ -13,7 +14,7 @@ test "a scale isn't steady until it has watched for a whole window" {
 test "a spread of the tolerance is steady, and one more isn't" {
   spread = each(15, 16)
   var bench = Bench()
-  bench.play(1s, time => time / 10ms % 2 * spread)
+  bench.play(1s, time => hum(0, spread, time))
   expect bench.scale.is_steady() == (spread == 15)
 }
 
@@ -40,7 +41,7 @@ test "one stray reading ends the rest at once, for a whole window" {
 
 test "the display shows the mean at rest, and the latest reading in motion" {
   var bench = Bench(Settings { ..usual(), zero: -8000 })
-  bench.play(1s, time => -7507 + time / 10ms % 2 * 14)
+  bench.play(1s, time => hum(-7507, -7493, time))
   expect bench.scale.weight() == Weight { steps: 50, amount: 500 }
   bench.feed(-8126)
   expect bench.scale.weight() == Weight { steps: -13, amount: -130 }

@@ -1,7 +1,7 @@
 // Loads that come and go while the pan is still swinging.
-import math { tau }
 import settle { Settings, Weight }
-import ./bench { Bench, fading, usual }
+import ./bench { Bench, usual }
+import ./signals { Ring, creeping, time_to_shrink }
 
 fn at_rest() -> Bench {
   var bench = Bench()
@@ -87,17 +87,6 @@ test "half a second is enough after a parcel of up to ten times the weight" (
 type Percent = Int where 0 <= it <= 30
 type Pitch = Int where 12 <= it <= 30
 
-// Like `swing`, but that share of it is a ring of so many hertz.
-fn Bench.ring(edit self, from: Int, to: Int, length: Duration, share: Percent, pitch: Pitch) {
-  @play(length, time => {
-    (seconds, part) = (time.float_seconds(), F64(share) / 100.0)
-    wave = (1.0 - part) * (4.0 * tau * seconds).cos() + part * (F64(pitch) * tau * seconds).cos()
-    to
-      + ((F64(from - to) * (-5.0 * seconds).exp() * wave).round().to_int()
-        else panic("it's finite"))
-  })
-}
-
 test "a pan that rings tells parcels apart once its swing has shrunk below min_change" (
   weight: Mass,
   share: Percent,
@@ -105,11 +94,11 @@ test "a pan that rings tells parcels apart once its swing has shrunk below min_c
   is_clipped: Bool,
 ) {
   var bench = Bench { ..at_rest(), lowest: if is_clipped { 0 } else { none } }
-  var gap = 0s
-  while fading(weight, 0.2, gap) >= usual().min_change - 1 { gap += 10ms }
+  ring = Ring { percent: share, hertz: pitch }
+  gap = time_to_shrink(weight, usual().min_change - 1) + usual().debounce + 20ms
   for _ in 0..3 {
-    bench.ring(0, weight, 3s, share, pitch)
-    bench.ring(weight, 0, gap + usual().debounce + 20ms, share, pitch)
+    bench.swing(0, weight, 3s, ring)
+    bench.swing(weight, 0, gap, ring)
   }
 
   expect bench.captures().size == 3 and bench.missed_count() == 0
@@ -132,7 +121,7 @@ test "a sensor that lags needs the debounce after its readings have fallen to em
   bench.hold(12_340)
 
   // The first empty reading is at 630 ms.
-  bench.play(gap, time => fading(12_340, 0.1, time))
+  bench.play(gap, time => creeping(12_340, 0, 0.1, time))
   bench.hold(12_340)
   expect bench.captures().size == if gap == 840ms { 2 } else { 1 }
 }

@@ -1,7 +1,8 @@
 // What's captured when a container is cleared, or set to something lighter.
 import settle { Settings }
-import ./bench { Bench, interval, swinging }
+import ./bench { Bench }
 import ./rig { Rig }
+import ./signals { hum, interval, swinging }
 
 fn with_tared_box() -> Bench {
   var bench = Bench.with_any_zero()
@@ -284,7 +285,7 @@ test "no swing about a level far below zero passes for a lifted box" (trough: Tr
 test "crumbs in a box aren't captured for their noise, whenever the container is cleared" {
   var bench = with_tared_box()
   bench.hold(800)
-  bench.play(each(1s, 1010ms), time => 320 + time / interval % 2 * 8)
+  bench.play(each(1s, 1010ms), time => hum(320, 328, time))
   bench.scale.set_container(0)
   bench.hold(324)
   expect bench.captures() == [300, 500]

@@ -1,8 +1,9 @@
 // What the bare sensor reads makes no difference, if it's given as `zero`, zeroed or saved.
 import random
 import settle { Scale, Settings }
-import ./bench { Bench, fading, swinging, usual }
+import ./bench { Bench, usual }
 import ./rig { Rig }
+import ./signals { creeping, swinging }
 
 type Step = hold | swing | creep | tare | set_container | set_zero
 
@@ -15,7 +16,7 @@ fn Bench.work_through(edit self, steps: [Step], seed: u64) {
     match step {
       :hold => @play(length, _ => to + rng.between(-4, 4))
       :swing => @play(length, time => swinging(from, to, time))
-      :creep => @play(length, time => to - fading(40, 3.0, time))
+      :creep => @play(length, time => creeping(to - 40, to, 3.0, time))
       :tare => @scale.tare() catch _ {}
       :set_container => @scale.set_container(to)
       :set_zero => @scale.set_zero() catch _ {}

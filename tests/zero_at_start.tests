@@ -1,5 +1,6 @@
 import settle { Missed, NotSteady, Settings, Weight }
 import ./bench { Bench, usual }
+import ./signals { hum }
 
 fn starting() -> Bench {
   Bench.with_any_zero(Settings { ..usual(), zero_at_start: true })
@@ -37,7 +38,7 @@ test "that report needs a clear load above the new zero point and the container"
   // With this debounce, the scale zeroes before it has seen the load leave.
   var bench = Bench.with_any_zero(Settings { ..usual(), zero_at_start: true, debounce: 1s })
   bench.scale.set_container(container)
-  bench.play(2s, time => 40 + max(container, 0) + net + time / 10ms % 2 * 100)
+  bench.play(2s, time => 40 + max(container, 0) + net + hum(0, 100, time))
   bench.hold(40, 2s)
   expect bench.captures() == [] and bench.missed_count() == net - 39
 }

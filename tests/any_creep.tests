@@ -31,9 +31,7 @@ fn draw_rig(seed: u64, setup: Setup) -> Rig {
 
 // Puts down a load that will creep up or down by as much as 40 times the lightest load.
 fn Rig.land(edit self, ground: Ground) -> Creeper {
-  under = if ground == :bare_pan { 0 } else { @any_weight() }
-  _ = @bear(under, @time_to_settle())
-  if ground == :tared_box { @tare(under) }
+  under = @start(has_box: ground != :bare_pan, is_tared: ground == :tared_box)
   _ = @bear(under, 1ms * @rng.below(2000))
 
   amount = @scale.settings.min_change * @rng.between(-40, 40)
@@ -130,9 +128,7 @@ test "a slow pour that starts from standing still is captured as it goes" (
   ground: Ground,
 ) {
   var rig = draw_rig(seed, :usual)
-  under = if ground == :bare_pan { 0 } else { rig.any_weight() }
-  _ = rig.bear(under, rig.time_to_settle() + 1s)
-  if ground == :tared_box { rig.tare(under) }
+  under = rig.start(has_box: ground != :bare_pan, is_tared: ground == :tared_box, pause: 1s)
 
   // Up to half of this may be followed as drift.
   time_per_unit = 1ms * rig.rng.between(75, 100)

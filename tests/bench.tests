@@ -30,6 +30,38 @@ pub fn Bench.with_any_zero(settings: Settings = usual()) -> Bench {
   Bench.with_zero(each(0, 1, -1) * far_from_zero(edit rng), settings)
 }
 
+// The same, after its pan has been bare for this long.
+pub fn Bench.idle(
+  length: Duration,
+  settings: Settings = usual(),
+  gap: Duration = interval,
+) -> Bench {
+  var bench = Bench { ..Bench.with_any_zero(settings), gap }
+  bench.hold(0, length)
+  bench
+}
+
+// How a box comes to be on the pan.
+pub type Landing =
+  | placed    // It's put on a pan that has been bare for a while, and doesn't swing.
+  | dropped   // It swings up from the first reading.
+  | at_start  // It's at rest from the first reading.
+
+// A bench with any zero, whose box has been captured and then tared, since nothing says that it's a
+// container until then. `under` is a container that was set before, and `top` includes that.
+pub fn Bench.with_tared_box(top: Int, landing: Landing = :placed, under: Int = 0) -> Bench {
+  var bench = Bench.with_any_zero()
+  bench.scale.set_container(under)
+  match landing {
+    :placed => bench.hold_each([0, top])
+    :dropped => bench.swing(0, top)
+    :at_start => bench.hold(top)
+  }
+
+  bench.scale.tare()
+  bench
+}
+
 pub fn Bench.feed(edit self, value: Int) {
   reading = @offset + max(value, @lowest else value)
   if @scale.feed(@time.round_down(@batch), reading) is some(event) { @events.push(event) }

@@ -3,15 +3,9 @@ import settle { Weight }
 import ./bench { Bench }
 import ./rig { Rig }
 
-fn clipped() -> Bench {
-  var bench = Bench { ..Bench.with_zero(each(0, 80_000)), lowest: 0 }
-  bench.hold(0, 3s)
-  bench
-}
-
 test "parcels are told apart, though the sensor can't read below zero" {
   gap = each(800ms, 1200ms)
-  var bench = clipped()
+  var bench = Bench { ..Bench.idle(3s), lowest: 0 }
   for _ in 0..3 {
     bench.swing(0, 12_340)
     bench.swing(12_340, 0, gap)
@@ -21,7 +15,7 @@ test "parcels are told apart, though the sensor can't read below zero" {
 }
 
 test "such a sensor reports a quick second parcel that's snatched" {
-  var bench = clipped()
+  var bench = Bench { ..Bench.idle(3s), lowest: 0 }
   bench.swing(0, 5000)
   bench.swing(5000, 0, 800ms)
   bench.swing(0, 8000, 600ms)
@@ -30,7 +24,7 @@ test "such a sensor reports a quick second parcel that's snatched" {
 }
 
 test "such a sensor keeps a parcel that's knocked below what it can read" {
-  var bench = clipped()
+  var bench = Bench { ..Bench.idle(3s), lowest: 0 }
   bench.swing(0, 200)
   bench.swing(-3000, 200)
   bench.swing(200, 0)

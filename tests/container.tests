@@ -2,29 +2,21 @@ import settle { Event, Missed, NotSteady, Settings, Weight }
 import ./bench { Bench, usual }
 import ./signals { hum, interval, swinging }
 
-// The box is captured as a load, since nothing says that it's a container until it's tared.
-fn with_tared_box() -> Bench {
-  var bench = Bench.with_any_zero()
-  bench.swing(0, 304)
-  bench.scale.tare()
-  bench
-}
-
 test "a tared box is left out of what's captured, without being rounded first" {
-  var bench = with_tared_box()
+  var bench = Bench.with_tared_box(304, :dropped)
   expect bench.scale.container == 304 and bench.scale.weight()?.amount == 0
   bench.swing(304, 806)
   expect bench.captures() == [300, 500] and bench.missed_count() == 0
 }
 
 test "each filling of a box is a new load" {
-  var bench = with_tared_box()
+  var bench = Bench.with_tared_box(304, :dropped)
   for value in [804, 304, 804] { bench.hold(value) }
   expect bench.captures() == [300, 500, 500]
 }
 
 test "lifting the box shows a negative weight, and putting it back captures nothing" {
-  var bench = with_tared_box()
+  var bench = Bench.with_tared_box(304, :dropped)
   bench.swing(304, 0)
   expect bench.scale.weight()?.amount == -300
   bench.swing(0, 304)
@@ -32,14 +24,14 @@ test "lifting the box shows a negative weight, and putting it back captures noth
 }
 
 test "contents that are snatched from the box are reported" {
-  var bench = with_tared_box()
+  var bench = Bench.with_tared_box(304, :dropped)
   bench.hold(804, 300ms)
   bench.hold(304)
   expect bench.events.last() is some(:missed(missed)) and missed.peak.amount == 500
 }
 
 test "changing the container doesn't capture an undisturbed load again, or report it" {
-  var bench = with_tared_box()
+  var bench = Bench.with_tared_box(304, :dropped)
   for container in [304, 0, 100, 9000, -50, 0] {
     bench.scale.set_container(container)
     bench.hold(304)
@@ -59,7 +51,7 @@ test "a container can be set while it's still swinging" {
 }
 
 test "clearing the container as a parcel leaves doesn't lose its report" {
-  var bench = with_tared_box()
+  var bench = Bench.with_tared_box(304, :dropped)
   bench.hold(804, 300ms)
   bench.hold(0, 50ms)
   bench.scale.set_container(0)
@@ -68,14 +60,14 @@ test "clearing the container as a parcel leaves doesn't lose its report" {
 }
 
 test "taring is refused in motion" {
-  var bench = with_tared_box()
+  var bench = Bench.with_tared_box(304, :dropped)
   bench.feed(900)
   expect bench.scale.tare() fails NotSteady {}
   expect bench.scale.container == 304
 }
 
 test "taring a bare sensor clears the container, and drift isn't taken off twice" {
-  var bench = with_tared_box()
+  var bench = Bench.with_tared_box(304, :dropped)
   bench.hold(9, 700ms)
   bench.scale.tare()
   bench.hold(9, 3s)
@@ -83,7 +75,7 @@ test "taring a bare sensor clears the container, and drift isn't taken off twice
 }
 
 test "drift is corrected while the box is off, and not while it's on" {
-  var bench = with_tared_box()
+  var bench = Bench.with_tared_box(304, :dropped)
   bench.hold(310, 3s)
   expect bench.scale.correction() == 0
   bench.hold(6, 3s)
@@ -92,7 +84,7 @@ test "drift is corrected while the box is off, and not while it's on" {
 }
 
 test "a box that's knocked just as it's tared isn't reported" {
-  var bench = with_tared_box()
+  var bench = Bench.with_tared_box(304, :dropped)
   bench.swing(900, 304)
   expect bench.captures() == [300] and bench.missed_count() == 0
 }
@@ -105,7 +97,7 @@ test "a report is timed from its own load, however soon that follows a tare" (
   pause: Readings,
   stay: Readings,
 ) {
-  var bench = with_tared_box()
+  var bench = Bench.with_tared_box(304, :dropped)
   bench.hold(304, 10ms * pause)
   arrived = bench.time
   bench.hold(304 + contents, 10ms * stay)
@@ -166,7 +158,7 @@ test "the lightest contents are captured from a box's first filling, as from its
 }
 
 test "setting the same container again doesn't lose a report" {
-  var bench = with_tared_box()
+  var bench = Bench.with_tared_box(304, :dropped)
   bench.hold(804, 300ms)
   bench.hold(304, 50ms)
   bench.scale.set_container(304)
@@ -246,8 +238,7 @@ test "a parcel that leaves as a container is set is reported, on a sensor that r
 
 test "a heavier container keeps a load's report only if that was a clear load above it" {
   gross = each(324, 325, 330, 339, 340)
-  var bench = Bench.with_any_zero()
-  bench.hold(0, 2s)
+  var bench = Bench.idle(2s)
   bench.hold(gross, 400ms)
   bench.scale.set_container(300)
   bench.hold(300, 2s)

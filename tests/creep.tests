@@ -4,16 +4,10 @@ import settle { Event, Settings, Weight }
 import ./bench { Bench, usual }
 import ./signals { creeping, hum, interval, swinging }
 
-fn bare() -> Bench {
-  var bench = Bench.with_any_zero()
-  bench.hold(0, 2s)
-  bench
-}
-
 const first_capture = Event.captured(Weight { steps: 188, amount: 1880 })
 
 test "a load that creeps is captured once" {
-  var bench = bare()
+  var bench = Bench.idle(2s)
   bench.play(100s, time => creeping(0, 2000, 8.0, time))
   expect bench.events == [first_capture]
 }
@@ -48,13 +42,13 @@ test "that load is captured again only in the rare run where its noise makes a j
 expect read_noisy_creep(4_877_558_708_027_860_131) is ([:captured(_), :captured(_)], true)
 
 test "a parcel that's put on a creeping load is captured as a new total, once" {
-  var bench = bare()
+  var bench = Bench.idle(2s)
   bench.play(100s, time => creeping(0, 2000, 8.0, time) + if time >= 25s { 3000 } else { 0 })
   expect bench.events == [first_capture, :captured(Weight { steps: 492, amount: 4920 })]
 }
 
 test "all that a load crept counts as captured, when it's knocked, tared and uncovered" {
-  var bench = bare()
+  var bench = Bench.idle(2s)
   bench.play(100s, time => creeping(0, 2000, 8.0, time))
   bench.swing(5000, 2000)
   bench.scale.tare()
@@ -65,7 +59,7 @@ test "all that a load crept counts as captured, when it's knocked, tared and unc
 }
 
 test "a box that crept isn't captured again when it's tared, filled, emptied and uncovered" {
-  var bench = bare()
+  var bench = Bench.idle(2s)
   bench.play(100s, time => creeping(0, 2000, 8.0, time))
   bench.scale.tare()
   for value in [2500, 2000] { bench.hold(value) }
@@ -75,7 +69,7 @@ test "a box that crept isn't captured again when it's tared, filled, emptied and
 }
 
 test "a pour onto a load that has stood still is captured" {
-  var bench = bare()
+  var bench = Bench.idle(2s)
   bench.hold(1000, 3s)
   bench.play(5s, time => 1000 + time / 50ms)
   bench.hold(1100, 3s)
@@ -120,7 +114,7 @@ test "readings that aren't steady haven't stood still, whatever their mean does"
 
 test "readings stand still within two seconds of when a creep stops" {
   length = 10ms * each(300..400)
-  var bench = bare()
+  var bench = Bench.idle(2s)
   bench.play(length, time => 1000 + time / 80ms)
   level = 1000 + length / 80ms
   bench.hold(level, 2s)
@@ -131,7 +125,7 @@ test "readings stand still within two seconds of when a creep stops" {
 
 test "a spread of min_change is a jump, which allows just one more capture" {
   spike = each(24, 25)
-  var bench = bare()
+  var bench = Bench.idle(2s)
   bench.hold(1000, 700ms)
   bench.feed(1000 + spike)
   bench.play(30s, time => 1000 + time / 80ms)
@@ -140,7 +134,7 @@ test "a spread of min_change is a jump, which allows just one more capture" {
 
 test "a change is measured from where the load had crept to, before or after it stands still" {
   (direction, change, pause) = (each(1, -1), each(-25, -24, 24, 25), each(700ms, 3s))
-  var bench = bare()
+  var bench = Bench.idle(2s)
   bench.play(10s, time => 1000 + direction * (time / 100ms))
   bench.hold(1000 + direction * 100, pause)
   bench.hold(1000 + direction * 100 + change)
@@ -148,7 +142,7 @@ test "a change is measured from where the load had crept to, before or after it 
 }
 
 test "the first readings of the lightest parcel aren't taken for creep" {
-  var bench = bare()
+  var bench = Bench.idle(2s)
   bench.hold(1000, 700ms)
   bench.play(250ms, time => 1000 + time / 10ms)
   bench.hold(1025)
@@ -157,7 +151,7 @@ test "the first readings of the lightest parcel aren't taken for creep" {
 
 test "a hand that slowly presses or lifts a load just after its capture isn't taken for creep" {
   direction = each(1, -1)
-  var bench = bare()
+  var bench = Bench.idle(2s)
   bench.hold(1000, 700ms)
   bench.play(3s, time => 1000 + direction * (time / 30ms))
   bench.hold(1000)
@@ -165,7 +159,7 @@ test "a hand that slowly presses or lifts a load just after its capture isn't ta
 }
 
 test "parcels that creep alike are each captured once, with no rest between them" {
-  var bench = bare()
+  var bench = Bench.idle(2s)
   for _ in 0..3 {
     bench.play(each(1s, 6s), time => 1000 + time / 80ms)
     bench.hold(0, 300ms)
@@ -175,7 +169,7 @@ test "parcels that creep alike are each captured once, with no rest between them
 }
 
 test "a creep that's tared as it's captured isn't taken for contents, or reported" {
-  var bench = bare()
+  var bench = Bench.idle(2s)
   while bench.events.is_empty() { bench.feed(creeping(0, 2000, 8.0, bench.time - 2s)) }
   bench.scale.tare()
 
@@ -206,7 +200,7 @@ test "a slow pour has its first capture on time, though the box was tared as soo
 }
 
 test "a light load that gently takes the place of another is captured" {
-  var bench = bare()
+  var bench = Bench.idle(2s)
   bench.hold(40, 700ms)
   for level in [20, 0, 20, 40] { bench.hold(level, 700ms) }
   expect bench.captures() == [40, 40]
@@ -214,7 +208,7 @@ test "a light load that gently takes the place of another is captured" {
 
 test "each capture of a pour from standing still comes as if nothing could creep" {
   (under, expected): (Int, List<Int>) = each((0, [30, 70, 110]), (1000, [1000, 1050, 1100]))
-  var bench = bare()
+  var bench = Bench.idle(2s)
   bench.hold(under, 2s)
   bench.play(12s, time => under + time / 80ms)
   expect bench.captures() == expected
@@ -242,7 +236,7 @@ test "a higher min_change or a lower max_slope keeps noise from making a jump" {
 
 test "contents can pass for a container's creep, if that has ebbed away with no rest since" {
   pause = each(0ms, 700ms)
-  var bench = bare()
+  var bench = Bench.idle(2s)
   bench.play(2s, time => 300 + time / 100ms)
   bench.scale.tare()
   bench.play(10s, time => 320 + time / 100ms)

@@ -89,8 +89,7 @@ test "a load that creeps for minutes is captured once, if it may drift as fast a
 }
 
 test "a bare pan that's read every 300 ms keeps its zero point" {
-  var bench = Bench { ..Bench.with_any_zero(), gap: 300ms }
-  bench.hold(0, 3s)
+  var bench = Bench.idle(3s, gap: 300ms)
   bench.play(18s, time => rising(4.8, time))
   bench.hold(86, 6s)
   expect bench.events == [] and bench.scale.correction() == 86

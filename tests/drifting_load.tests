@@ -2,16 +2,10 @@
 import random
 import settle { Settings }
 import ./bench { Bench, usual }
-import ./signals { hum, interval, nearest, rising }
-
-fn bare(settings: Settings = usual(), gap: Duration = interval) -> Bench {
-  var bench = Bench { ..Bench.with_any_zero(settings), gap }
-  bench.hold(0, 3s)
-  bench
-}
+import ./signals { hum, nearest, rising }
 
 test "drift that's too steep to be steady isn't captured" {
-  var bench = bare(Settings(100, 15))
+  var bench = Bench.idle(3s, Settings(100, 15))
   bench.hold(10_000, 3s)
   bench.play(15s, time => 10_000 + rising(20.0, time))
   bench.hold(10_300, 3s)
@@ -21,7 +15,7 @@ test "drift that's too steep to be steady isn't captured" {
 test "drift under a hum isn't captured, and a pour is" {
   (rate, length, steps): (F64, Duration, List<Int>) =
     each((1.0, 30s, [100]), (20.0, 5s, [100, 110]))
-  var bench = bare()
+  var bench = Bench.idle(3s)
   bench.hold(1000, 3s)
 
   // The hum spreads by more than the tolerance, and less than a jump.
@@ -31,7 +25,7 @@ test "drift under a hum isn't captured, and a pour is" {
 }
 
 test "drift that's read every 300 ms isn't captured" {
-  var bench = bare(gap: 300ms)
+  var bench = Bench.idle(3s, gap: 300ms)
   bench.hold(1000, 9s)
   bench.play(120s, time => 1000 + rising(4.5, time))
   expect bench.has_only_captured([100])
@@ -53,7 +47,7 @@ fn draw_bench(edit rng: random.Rng, gap: Duration) -> Bench {
   step = rng.between(1, 5) * 2.pow(rng.below(8))
   settings = Settings(step, rng.between(0, 2 * step))
   drift_interval = max(1ms * rng.between(700, 3000), longest_window(gap))
-  var bench = bare(Settings { ..settings, drift_interval }, gap)
+  var bench = Bench.idle(3s, Settings { ..settings, drift_interval }, gap)
   bench.hold(0, gap * 5)
   bench
 }
@@ -146,7 +140,7 @@ test "that's so under noise that's wider than the tolerance" {
 }
 
 test "a tared box that has drifted well past min_change isn't taken for contents when it's knocked" {
-  var bench = bare()
+  var bench = Bench.idle(3s)
   bench.hold(1000, 3s)
   bench.scale.tare()
   bench.play(30s, time => 1000 + rising(2.0, time) + hum(-9, 9, time))
@@ -162,7 +156,7 @@ test "a pour at several times that rate is a new total, even in a tared containe
   is_tared: Bool,
 ) {
   (settings, amount) = each((usual(), 60), (Settings(100, 15), 500))
-  var bench = bare(settings)
+  var bench = Bench.idle(3s, settings)
   bench.hold(10_000, 3s)
   if is_tared { bench.scale.tare() }
   rate = F64(times * settings.max_drift)
@@ -172,14 +166,14 @@ test "a pour at several times that rate is a new total, even in a tared containe
 
 test "none of a pour is taken for drift, if it's too steep to be steady" {
   (settings, rate, amount) = each((usual(), 20.0, 30), (Settings(100, 15), 60.0, 300))
-  var bench = bare(settings)
+  var bench = Bench.idle(3s, settings)
   bench.hold(10_000, 3s)
   bench.play(30s, time => 10_000 + min(rising(rate, time), amount))
   expect bench.captures() == [10_000, 10_000 + amount]
 }
 
 test "a load that drifts away to nothing has left, so the next has its own capture" {
-  var bench = bare(Settings(100, 15))
+  var bench = Bench.idle(3s, Settings(100, 15))
   bench.hold(1000, 3s)
   bench.play(53s, time => max(1000 - rising(20.0, time), 0))
   bench.play(53s, time => min(rising(20.0, time), 1000))
@@ -187,7 +181,7 @@ test "a load that drifts away to nothing has left, so the next has its own captu
 }
 
 test "a jump doesn't take a load back to where it was before a touch" {
-  var bench = bare()
+  var bench = Bench.idle(3s)
   bench.hold(1000, 3s)
 
   // The touch is too light to capture, and the drift after it leaves no time to make up for it.
@@ -197,7 +191,7 @@ test "a jump doesn't take a load back to where it was before a touch" {
 }
 
 test "nor does it bring back a light load that has just left" {
-  var bench = bare()
+  var bench = Bench.idle(3s)
   bench.hold(30, 3s)
   bench.hold(8, 300ms)
   bench.hold(50)
@@ -205,7 +199,7 @@ test "nor does it bring back a light load that has just left" {
 }
 
 test "crumbs in a tared box count toward its contents, whatever jump comes between" {
-  var bench = bare()
+  var bench = Bench.idle(3s)
   bench.hold(1000, 3s)
   bench.scale.tare()
   bench.hold(1020, 3s)

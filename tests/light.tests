@@ -1,5 +1,5 @@
 // Loads near the lightest, on the simulated spring with any step, tolerance and window.
-import settle { Scale, Settings }
+import settle { Settings }
 import ./rig { Rig }
 
 // Up to about twice the lightest load that neither noise nor drift can hide. Drift counts only with
@@ -11,19 +11,15 @@ fn Rig.light_weight(edit self) -> Int {
   least + @rng.below(settings.min_change)
 }
 
-// Puts a box on the pan and tares it, or leaves the pan bare. Returns what the pan then bears.
-fn Rig.start(edit self, has_box: Bool) -> Int {
-  box = if has_box { @any_weight() } else { 0 }
-  _ = @bear(box, @time_to_settle())
-  @tare(box)
-
-  // The tare may be a little off, and the limits that are tested here count from it.
+// The tare may be a little off, and the limits that are tested here count from it.
+fn Rig.start_from_tare(edit self, has_box: Bool) -> Int {
+  _ = @start(has_box)
   @scale.container
 }
 
 test "the lightest loads are each captured once" (seed: u64, has_box: Bool) {
   var rig = Rig.with_any_settings(seed)
-  box = rig.start(has_box)
+  box = rig.start_from_tare(has_box)
   for _ in 0..3 {
     weight = rig.light_weight()
     expect rig.has_weighed(rig.bear(box + weight, rig.time_to_settle()), weight)
@@ -33,7 +29,7 @@ test "the lightest loads are each captured once" (seed: u64, has_box: Bool) {
 
 test "a load that noise makes come and go is captured at most once" (seed: u64, has_box: Bool) {
   var rig = Rig.with_any_settings(seed)
-  box = rig.start(has_box)
+  box = rig.start_from_tare(has_box)
   weight = rig.scale.settings.min_change + rig.rng.between(-rig.noise(), rig.noise())
   events = rig.bear(box + weight, 10s)
   expect events == [] or rig.has_weighed(events, weight)
@@ -45,7 +41,7 @@ test "a light load is kept when it's knocked or pressed, and the next is told fr
   is_pressed: Bool,
 ) {
   var rig = Rig.with_any_settings(seed)
-  box = rig.start(has_box)
+  box = rig.start_from_tare(has_box)
   weight = rig.light_weight()
   expect rig.bear(box + weight, rig.time_to_settle()) is [:captured(_)]
 
@@ -75,8 +71,8 @@ test "a light box is captured once, though it's tared, filled, emptied and uncov
 test "dirt that's lighter than any load has no event, and hides none" (seed: u64, has_box: Bool) {
   var rig = Rig.with_any_settings(seed)
   settings = Settings { ..rig.scale.settings, zero_limit: 0 }
-  rig.scale = Scale(settings)
-  box = rig.start(has_box)
+  rig.use_settings(settings)
+  box = rig.start_from_tare(has_box)
 
   // Noise and the last of a swing may move a window's mean by a third of the tolerance.
   dirt = settings.min_change - 1 - settings.tolerance / 3 - rig.rng.below(settings.step)

@@ -125,6 +125,15 @@ pub fn Rig.bear(edit self, load: Int, length: Duration) -> List<Event> {
   events
 }
 
+// Puts a box of any weight on the pan, or leaves that bare, and tares it once it has had time to
+// settle and `pause` has passed. Returns what the pan bears.
+pub fn Rig.start(edit self, has_box: Bool, is_tared: Bool = true, pause: Duration = 0s) -> Int {
+  box = if has_box { @any_weight() } else { 0 }
+  _ = @bear(box, @time_to_settle() + pause)
+  if is_tared { @tare(box) }
+  box
+}
+
 // Tares a load that has come to rest.
 pub fn Rig.tare(edit self, load: Int) {
   // If a window has few readings, their noise now and then passes for a slope.

@@ -31,10 +31,7 @@ fn Rig.handle(edit self, handling: Handling, box: Int, weight: Int) -> List<Even
 }
 
 fn Rig.work_through(edit self, rush: Rush, has_box: Bool) {
-  box = if has_box { @any_weight() } else { 0 }
-  _ = @bear(box, @time_to_settle())
-  @tare(box)
-
+  box = @start(has_box)
   weights = rush.map(_ => @any_weight())
   for at, handling in rush {
     var gap = @least_gap(weights[at])
@@ -152,9 +149,8 @@ test "the next parcel has its own event, whenever the container is made lighter 
   does_box_stay: Bool,
 ) {
   var rig = Rig.without_drift(seed)
-  (box, last) = (rig.any_weight(), rig.any_weight())
-  _ = rig.bear(box, rig.time_to_settle())
-  rig.tare(box)
+  box = rig.start(has_box: true)
+  last = rig.any_weight()
   expect rig.has_weighed(rig.bear(box + last, rig.time_to_settle()), last)
 
   left = if does_box_stay { box } else { 0 }

@@ -3,14 +3,8 @@ import settle { Settings, Weight }
 import ./bench { Bench, usual }
 import ./signals { Ring, creeping, time_to_shrink }
 
-fn at_rest() -> Bench {
-  var bench = Bench()
-  bench.hold(0, 2s)
-  bench
-}
-
 test "a second parcel of the same weight is captured, though the pan still swings" {
-  var bench = at_rest()
+  var bench = Bench.idle(2s)
   bench.swing(0, 12_340)
   bench.swing(12_340, 0, each(500ms, 800ms, 1200ms))
   bench.swing(0, 12_340)
@@ -19,7 +13,7 @@ test "a second parcel of the same weight is captured, though the pan still swing
 }
 
 test "a quick second parcel that's snatched is reported" {
-  var bench = at_rest()
+  var bench = Bench.idle(2s)
   bench.swing(0, 5000)
   bench.swing(5000, 0, 800ms)
   bench.swing(0, 8000, 600ms)
@@ -28,7 +22,7 @@ test "a quick second parcel that's snatched is reported" {
 }
 
 test "a snatched parcel is reported, though another follows it quickly" {
-  var bench = at_rest()
+  var bench = Bench.idle(2s)
   bench.swing(0, 8000, 600ms)
   bench.swing(8000, 0, 800ms)
   bench.swing(0, 5000)
@@ -38,7 +32,7 @@ test "a snatched parcel is reported, though another follows it quickly" {
 
 test "a parcel that's knocked through zero has stayed on the pan" {
   weight = each(200, 12_340)
-  var bench = at_rest()
+  var bench = Bench.idle(2s)
   bench.swing(0, weight)
   bench.swing(-3000, weight)
   bench.swing(weight, 0)
@@ -47,7 +41,7 @@ test "a parcel that's knocked through zero has stayed on the pan" {
 
 test "a parcel that's lowered slowly and then snatched needs no longer a gap" {
   length = each(250ms, 500ms, 1s, 2s)
-  var bench = at_rest()
+  var bench = Bench.idle(2s)
   bench.play(length, time => 8000 * time.ms() / length.ms())
   bench.swing(8000, 0, 500ms)
   expect bench.missed_count() == 1
@@ -75,7 +69,7 @@ test "half a second is enough after a parcel of up to ten times the weight" (
   gap: Gap,
 ) {
   first = max(100, second * ratio / 10)
-  var bench = at_rest()
+  var bench = Bench.idle(2s)
   for (weight, stay) in [(first, first_stay), (Int(second), second_stay)] {
     bench.swing(0, weight, 1ms * (stay else 4000))
     bench.swing(weight, 0, 1ms * gap)
@@ -93,7 +87,7 @@ test "a pan that rings tells parcels apart once its swing has shrunk below min_c
   pitch: Pitch,
   is_clipped: Bool,
 ) {
-  var bench = Bench { ..at_rest(), lowest: if is_clipped { 0 } else { none } }
+  var bench = Bench { ..Bench.idle(2s), lowest: if is_clipped { 0 } else { none } }
   ring = Ring { percent: share, hertz: pitch }
   gap = time_to_shrink(weight, usual().min_change - 1) + usual().debounce + 20ms
   for _ in 0..3 {
@@ -106,7 +100,7 @@ test "a pan that rings tells parcels apart once its swing has shrunk below min_c
 
 test "a swing that comes back to within the tolerance of a load has kept it" {
   (top, captures) = each((485, 1), (484, 2))
-  var bench = at_rest()
+  var bench = Bench.idle(2s)
   bench.hold(500)
 
   // These turning points are about a level far below empty.
@@ -117,7 +111,7 @@ test "a swing that comes back to within the tolerance of a load has kept it" {
 
 test "a sensor that lags needs the debounce after its readings have fallen to empty" {
   gap = each(830ms, 840ms)
-  var bench = at_rest()
+  var bench = Bench.idle(2s)
   bench.hold(12_340)
 
   // The first empty reading is at 630 ms.

@@ -4,15 +4,8 @@ import ./bench { Bench }
 import ./rig { Rig }
 import ./signals { hum, interval, swinging }
 
-fn with_tared_box() -> Bench {
-  var bench = Bench.with_any_zero()
-  bench.hold_each([0, 300])
-  bench.scale.tare()
-  bench
-}
-
 test "a box that was filled and emptied isn't captured again when the container is cleared" {
-  var bench = with_tared_box()
+  var bench = Bench.with_tared_box(300)
   bench.hold_each([800, 300])
   bench.scale.set_container(0)
   bench.hold_each([300, 0])
@@ -20,7 +13,7 @@ test "a box that was filled and emptied isn't captured again when the container 
 }
 
 test "a load that the container hid is captured when the container is cleared" {
-  var bench = with_tared_box()
+  var bench = Bench.with_tared_box(300)
   bench.hold_each([0, 200])
   expect bench.captures() == [300]
   bench.scale.set_container(0)
@@ -29,7 +22,7 @@ test "a load that the container hid is captured when the container is cleared" {
 }
 
 test "a box isn't captured again after many fillings, or under a lighter container" {
-  var bench = with_tared_box()
+  var bench = Bench.with_tared_box(300)
   for _ in 0..each(0, 1, 5) { bench.hold_each([800, 1200, 300]) }
   bench.scale.set_container(each(-50, 0, 100, 275, 279, 290))
   bench.play(2s, time => 296 + time / 10ms % 9)
@@ -48,9 +41,7 @@ test "a box that the container always hid is captured, even after its contents w
 
 test "a light box stays known through the swing that heavy contents leave" {
   box = each(25, 100, 300)
-  var bench = Bench.with_any_zero()
-  bench.hold(box)
-  bench.scale.tare()
+  var bench = Bench.with_tared_box(box, :at_start)
   bench.swing(box, box + 30_000)
   bench.swing(box + 30_000, box, 250ms)
   if each(false, true) { bench.scale.set_container(0) }
@@ -62,7 +53,7 @@ test "a light box stays known through the swing that heavy contents leave" {
 
 test "a box that quickly takes the place of another is captured when it's uncovered" {
   gross = each(300, 800, 12_640)
-  var bench = with_tared_box()
+  var bench = Bench.with_tared_box(300)
   bench.swing(300, gross)
   bench.swing(gross, 0, 500ms)
   bench.swing(0, 300)
@@ -73,7 +64,7 @@ test "a box that quickly takes the place of another is captured when it's uncove
 }
 
 test "an uncovered box that's lifted before it comes to rest isn't reported" {
-  var bench = with_tared_box()
+  var bench = Bench.with_tared_box(300)
   bench.hold(800)
   bench.swing(800, 300, 500ms)
   bench.scale.set_container(0)
@@ -83,7 +74,7 @@ test "an uncovered box that's lifted before it comes to rest isn't reported" {
 }
 
 test "contents that are snatched just before the container is cleared are reported" {
-  var bench = with_tared_box()
+  var bench = Bench.with_tared_box(300)
   bench.hold(800, 300ms)
   bench.hold(300, 50ms)
   bench.scale.set_container(0)
@@ -92,7 +83,7 @@ test "contents that are snatched just before the container is cleared are report
 }
 
 test "emptying a box after the container is cleared captures what's left, as with any stack" {
-  var bench = with_tared_box()
+  var bench = Bench.with_tared_box(300)
   bench.hold(800)
   bench.scale.set_container(0)
   bench.hold(800, each(0s, 1s))
@@ -102,7 +93,7 @@ test "emptying a box after the container is cleared captures what's left, as wit
 
 test "under a heavy container, a box's drift isn't a new load, and a parcel isn't drift" {
   (parcel, drift): (Int, Int) = each((0, 60), (0, -60), (100, 0))
-  var bench = with_tared_box()
+  var bench = Bench.with_tared_box(300)
   bench.scale.set_container(1000)
   bench.hold_each([1500, 300])
   bench.play(1m, time => 300 + parcel + drift * (time / 1s) / 60)
@@ -174,7 +165,7 @@ test "a box isn't forgotten under a container that's raised a little at a time" 
 }
 
 test "new contents that a heavier container hid aren't taken for those that just left" {
-  var bench = with_tared_box()
+  var bench = Bench.with_tared_box(300)
   bench.hold(800)
   bench.hold(300, 250ms)
   bench.scale.set_container(1000)
@@ -186,7 +177,7 @@ test "new contents that a heavier container hid aren't taken for those that just
 
 test "the lightest load that a container hid on a box is captured, and a lighter one isn't" {
   (hidden, was_covered_by_contents) = (each(24, 25), each(false, true))
-  var bench = with_tared_box()
+  var bench = Bench.with_tared_box(300)
   bench.scale.set_container(300 + hidden)
   if was_covered_by_contents { bench.hold(800) }
   bench.hold(300 + hidden, 700ms)
@@ -197,7 +188,7 @@ test "the lightest load that a container hid on a box is captured, and a lighter
 }
 
 test "a slow pour under a heavy container isn't swallowed as the box's drift" {
-  var bench = with_tared_box()
+  var bench = Bench.with_tared_box(300)
   bench.scale.set_container(1000)
   bench.play(10s, time => 300 + time / 100ms)
   bench.scale.set_container(0)
@@ -206,9 +197,7 @@ test "a slow pour under a heavy container isn't swallowed as the box's drift" {
 }
 
 test "the lightest box isn't forgotten when its readings dip by the tolerance" {
-  var bench = Bench.with_any_zero()
-  bench.hold(25)
-  bench.scale.tare()
+  var bench = Bench.with_tared_box(25, :at_start)
   bench.hold(10, 300ms)
   bench.hold_each([25, 525, 25])
   bench.scale.set_container(0)
@@ -217,7 +206,7 @@ test "the lightest box isn't forgotten when its readings dip by the tolerance" {
 }
 
 test "a snatched parcel is reported, though the container was cleared as the last one left" {
-  var bench = with_tared_box()
+  var bench = Bench.with_tared_box(300)
   bench.swing(300, 5300)
   for at in 0..50 {
     if at == 10 { bench.scale.set_container(0) }
@@ -230,7 +219,7 @@ test "a snatched parcel is reported, though the container was cleared as the las
 }
 
 test "a box that's lifted with its contents is let go of by the same swing" {
-  var bench = with_tared_box()
+  var bench = Bench.with_tared_box(300)
   bench.hold(2000)
 
   // The readings pass the box's level a moment before the bare one. They turn for the second time
@@ -261,7 +250,7 @@ test "a full box is told from the next box by the least gap, however fast the pa
 // Empties a tared box, and knocks it so that the pan turns at these levels. Returns what's captured
 // when the container is then cleared.
 fn uncovered_after(trough: Int, peak: Int) -> List<Int> {
-  var bench = with_tared_box()
+  var bench = Bench.with_tared_box(300)
   bench.hold(5000)
   for value in [trough, peak] { bench.hold(value, 110ms) }
   bench.hold(300)
@@ -283,7 +272,7 @@ test "no swing about a level far below zero passes for a lifted box" (trough: Tr
 }
 
 test "crumbs in a box aren't captured for their noise, whenever the container is cleared" {
-  var bench = with_tared_box()
+  var bench = Bench.with_tared_box(300)
   bench.hold(800)
   bench.play(each(1s, 1010ms), time => hum(320, 328, time))
   bench.scale.set_container(0)

@@ -13,8 +13,7 @@ test "the key brings back a zero point that's outside the band" {
 }
 
 test "the key is refused out of range or in motion" {
-  var bench = Bench.with_any_zero()
-  bench.hold(0, 2s)
+  var bench = Bench.idle(2s)
   for (level, correction) in [(60, 60), (100, 100), (101, 100), (-100, -100), (-101, -100)] {
     bench.hold(level, 2s)
     if level == correction {

@@ -23,7 +23,7 @@ test "a swing whose troughs are cut off gives its middle from three peaks" {
   expect middles([1700, trough, 900, 0, 500, 0]).last() == 100
 }
 
-test "peaks that head far below such a floor were pushed, so only the last two count" {
+test "peaks that head far below the sensor's cutoff were pushed, so only the last two count" {
   expect middles([1700, 0, 1100, 0, 550, 0]).last() == 366
 }
 

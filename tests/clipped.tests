@@ -14,7 +14,7 @@ test "parcels are told apart, though the sensor can't read below zero" {
   expect bench.has_only_captured([1234, 1234, 1234])
 }
 
-test "such a sensor reports a quick second parcel that's snatched" {
+test "a sensor that can't read below zero reports a quick second parcel that's snatched" {
   var bench = Bench { ..Bench.idle(3s), lowest: 0 }
   bench.swing(0, 5000)
   bench.swing(5000, 0, 800ms)
@@ -23,7 +23,7 @@ test "such a sensor reports a quick second parcel that's snatched" {
   expect bench.events is [:captured(Weight { steps: 500, .. }), :missed(_)]
 }
 
-test "such a sensor keeps a parcel that's knocked below what it can read" {
+test "a parcel that's knocked below what the sensor can read has stayed on the pan" {
   var bench = Bench { ..Bench.idle(3s), lowest: 0 }
   bench.swing(0, 200)
   bench.swing(-3000, 200)
@@ -39,7 +39,7 @@ fn springiest(seed: u64) -> Rig {
   rig
 }
 
-test "on README.md's pan, each parcel has its own event after 0.8 s" (
+test "0.8 s between parcels is enough on README.md's pan, wherever the readings stop" (
   seed: u64,
   is_snatched: Bool,
 ) {
@@ -53,7 +53,7 @@ test "on README.md's pan, each parcel has its own event after 0.8 s" (
   }
 }
 
-test "that's so on the slowest such pan, where a light parcel's last peak is hardly more than noise" {
+test "0.8 s is enough on README.md's slowest pan, though the last peak is hardly more than noise" {
   var rig = Rig { ..springiest(u64(each(0..500))), hertz: 4.07, lowest: 0 }
   weight = rig.rng.between(700, 1100)
   for _ in 0..5 {

@@ -256,7 +256,7 @@ test "a light container is tared at once if the zero point may not drift" {
   expect bench.has_only_captured([100])
 }
 
-test "with that setting, a tare clears the container if that alone shows 0" {
+test "with max_drift at 0, a tare clears the container if that alone shows 0" {
   (level, zero_band) = (each(-5, -4, 2, 4, 5), each(0, 10))
   var bench = Bench.with_any_zero(Settings { ..usual(), max_drift: 0, zero_band })
   bench.scale.set_container(300)

@@ -12,6 +12,21 @@ test "a load that creeps is captured once" {
   expect bench.events == [first_capture]
 }
 
+test "a load that creeps up to its weight is captured once" {
+  lag = each(0.1, 0.5, 1.0, 3.0)
+  var bench = Bench()
+  bench.play(40s, time => creeping(0, 2000, lag, time))
+  expect bench.captures().size == 1
+}
+
+test "a load that creeps for minutes is captured once, if it may drift as fast as it may slope" {
+  lag = each(10.0, 20.0)
+  var bench =
+    Bench(Settings { ..usual(), max_drift: usual().max_slope, drift_interval: usual().window })
+  bench.play(200s, time => creeping(0, 2000, lag, time))
+  expect bench.captures().size == 1
+}
+
 // Reads a slower creep every 100 ms, with a noise of up to 3. Returns the events, and whether the
 // readings made a jump after the first.
 fn read_noisy_creep(seed: u64) -> (List<Event>, Bool) {
@@ -30,11 +45,13 @@ fn read_noisy_creep(seed: u64) -> (List<Event>, Bool) {
   (bench.events, has_jumped)
 }
 
-test "a load that creeps for longer on a slow, noisy sensor is captured once" {
+test "a load that creeps for two minutes on a slow, noisy sensor is captured once" {
   expect read_noisy_creep(u64(each(0..1000))).0 is [:captured(_)]
 }
 
-test "that load is captured again only in the rare run where its noise makes a jump" (seed: u64) {
+test "a noisy creep is captured again only in the rare run where its noise makes a jump" (
+  seed: u64,
+) {
   (events, has_jumped) = read_noisy_creep(seed)
   expect events is [:captured(_)] or (has_jumped and events is [:captured(_), :captured(_)])
 }
@@ -214,7 +231,7 @@ test "each capture of a pour from standing still comes as if nothing could creep
   expect bench.captures() == expected
 }
 
-test "a shorter interval lets a pour begin sooner" {
+test "a shorter drift_interval lets a pour begin sooner after a capture" {
   drift_interval = each(400ms, 1s)
   var bench = Bench(Settings { ..usual(), max_drift: 2, drift_interval })
   bench.hold(1000)

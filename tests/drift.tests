@@ -1,6 +1,7 @@
+// The zero point follows the drift of a bare pan.
 import settle { Settings }
 import ./bench { Bench, usual }
-import ./signals { creeping, hum, rising }
+import ./signals { hum, rising }
 
 test "an empty sensor's drift is corrected quietly, and the next parcel weighs true" {
   sign = each(1, -1)
@@ -62,30 +63,6 @@ test "a slow pour isn't swallowed as drift" {
   bench.hold(500, 3s)
   expect 0 <= bench.scale.correction() <= 15
   expect bench.captures().last() is some(last) and 500 - 40 <= last <= 500
-}
-
-test "a load that drifts for minutes is captured once, even if it's then knocked" {
-  sign = each(1, -1)
-  var bench = Bench()
-  bench.hold(5000)
-  bench.play(2m, time => 5000 + sign * (time / 250ms))
-  bench.swing(7000, 5000 + sign * 480)
-  expect bench.captures() == [5000] and bench.scale.correction() == 0
-}
-
-test "a load that creeps up to its weight is captured once" {
-  lag = each(0.1, 0.5, 1.0, 3.0)
-  var bench = Bench()
-  bench.play(40s, time => creeping(0, 2000, lag, time))
-  expect bench.captures().size == 1
-}
-
-test "a load that creeps for minutes is captured once, if it may drift as fast as it may slope" {
-  lag = each(10.0, 20.0)
-  var bench =
-    Bench(Settings { ..usual(), max_drift: usual().max_slope, drift_interval: usual().window })
-  bench.play(200s, time => creeping(0, 2000, lag, time))
-  expect bench.captures().size == 1
 }
 
 test "a bare pan that's read every 300 ms keeps its zero point" {

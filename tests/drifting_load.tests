@@ -4,6 +4,15 @@ import settle { Settings }
 import ./bench { Bench, usual }
 import ./signals { hum, nearest, rising }
 
+test "a load that drifts for minutes is captured once, even if it's then knocked" {
+  sign = each(1, -1)
+  var bench = Bench()
+  bench.hold(5000)
+  bench.play(2m, time => 5000 + sign * (time / 250ms))
+  bench.swing(7000, 5000 + sign * 480)
+  expect bench.captures() == [5000] and bench.scale.correction() == 0
+}
+
 test "drift that's too steep to be steady isn't captured" {
   var bench = Bench.idle(3s, Settings(100, 15))
   bench.hold(10_000, 3s)
@@ -131,7 +140,7 @@ test "no drift within max_drift has an event, however the load is read, tared or
 }
 
 // These seeds are fixed, since in about one run of 150,000 such noise looks just like a pour.
-test "that's so under noise that's wider than the tolerance" {
+test "drift within max_drift has no event under noise that's wider than the tolerance" {
   seed = u64(each(0..1000))
   var rng = random.stream(seed, 1)
   gap = rng.between(5, if rng.chance(0.5) { 130 } else { 1500 })
@@ -151,7 +160,7 @@ test "a tared box that has drifted well past min_change isn't taken for contents
 
 type Times = Int where 2 <= it <= 7
 
-test "a pour at several times that rate is a new total, even in a tared container" (
+test "a pour at several times max_drift is a new total, even in a tared container" (
   times: Times,
   is_tared: Bool,
 ) {
@@ -190,7 +199,7 @@ test "a jump doesn't take a load back to where it was before a touch" {
   expect bench.has_only_captured([100])
 }
 
-test "nor does it bring back a light load that has just left" {
+test "a jump doesn't bring back a light load that has just left" {
   var bench = Bench.idle(3s)
   bench.hold(30, 3s)
   bench.hold(8, 300ms)

@@ -31,7 +31,7 @@ test "recovery keeps the container, and is off by default" {
   expect bench.scale.correction() == correction and bench.scale.container == 300
 }
 
-test "a missing pan isn't zeroed, and a jump calls off the wait" {
+test "a missing pan isn't zeroed, and a jump calls off the wait for recovery" {
   var bench = recovering()
   bench.hold(0, 2s)
   bench.hold(-3000, 20s)
@@ -45,7 +45,7 @@ test "a missing pan isn't zeroed, and a jump calls off the wait" {
   expect bench.events == []
 }
 
-test "the wait runs from the first steady reading that's low" {
+test "the wait for recovery runs from the first steady reading that's low" {
   wait = each(0s, 10ms, 5s)
   var bench = recovering(wait)
 
@@ -56,7 +56,7 @@ test "the wait runs from the first steady reading that's low" {
   expect bench.scale.correction() == -11
 }
 
-test "a wobble that's less than a jump only holds up the zeroing" {
+test "a wobble that's less than a jump only holds up recovery" {
   spike = each(24, 25)
   var bench = recovering()
   bench.hold(-40, 5500ms)
@@ -67,14 +67,14 @@ test "a wobble that's less than a jump only holds up the zeroing" {
   expect bench.scale.correction() == if spike == 24 { -40 } else { 0 }
 }
 
-test "a steady reading that isn't low calls off the wait" {
+test "a steady reading that isn't low calls off the wait for recovery" {
   level = each(-10, -11)
   var bench = Bench(Settings { ..usual(), max_drift: 0, recovery_wait: 5s })
   bench.hold_each([-12, level, -12])
   expect bench.scale.correction() == if level == -11 { -12 } else { 0 }
 }
 
-test "the wait runs while the mean is out of range" {
+test "the wait for recovery runs while the mean is out of range" {
   var bench = recovering()
   bench.hold(-101, 10s)
   expect bench.scale.correction() == 0
@@ -82,7 +82,7 @@ test "the wait runs while the mean is out of range" {
   expect bench.scale.correction() == -100
 }
 
-test "a low level that was tared is passed over until the container is cleared" {
+test "recovery passes over a low level that was tared, until the container is cleared" {
   var bench = recovering()
   bench.hold(-40, 2s)
   bench.scale.tare()

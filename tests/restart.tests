@@ -16,7 +16,7 @@ test "a saved correction counts from before the first reading" {
   expect forgotten.has_only_captured([4, 104, 4])
 }
 
-test "the first reading is shown from the corrected zero point" {
+test "the first reading after a restart is shown from the corrected zero point" {
   var bench = restarted(40)
   expect bench.scale.weight() is none
   bench.feed(1040)
@@ -48,7 +48,7 @@ test "drift is followed from the saved correction" {
   expect bench.scale.correction() == 48 and bench.events == []
 }
 
-test "zeroing at the start still happens once" {
+test "zeroing at the start still happens once on a scale with a saved correction" {
   var bench = restarted(40, Settings { ..usual(), zero_at_start: true })
   bench.hold_each([70, 1070])
   expect bench.has_only_captured([100]) and bench.scale.correction() == 70
@@ -91,7 +91,7 @@ test "a saved correction may be at the limit, and is refused past it" {
   expect Scale.with_correction(settings, too_far) fails :over_limit
 }
 
-test "it's refused if it would put the zero point where no reading can be" {
+test "a saved correction is refused if it would put the zero point where no reading can be" {
   sign = each(1, -1)
   settings = Settings { ..usual(), zero: sign * (max_value - 40) }
   expect Scale.with_correction(settings, sign * 40).zero == sign * max_value

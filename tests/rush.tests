@@ -85,7 +85,7 @@ test "a rush is told apart wherever the sensor's readings stop" (
   rig.work_through(rush, has_box)
 }
 
-test "a sensor that's slower still tells apart parcels that aren't knocked" (
+test "a rush of parcels that aren't knocked is told apart with a reading every 26 to 100 ms" (
   seed: u64,
   rush: Rush,
   has_box: Bool,

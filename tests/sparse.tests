@@ -10,7 +10,7 @@ test "lifting a captured parcel reports nothing, with a reading every 200 ms" {
   expect bench.has_only_captured([1234])
 }
 
-test "nor does it if the times are rounded down to 250 ms" {
+test "lifting a captured parcel reports nothing, with times that are rounded down to 250 ms" {
   var bench = Bench { ..Bench.with_any_zero(), batch: 250ms }
   bench.hold(0, 3s)
   bench.swing(0, 12_340, 5s)
@@ -91,7 +91,11 @@ test "with the debounce that README.md gives, no slow sensor reports a lifted pa
   bench.weigh_and_lift(weight, ahead)
 }
 
-test "nor does one that's stamped in batches" (weight: Mass, batch: Millis, ahead: Millis) {
+test "with the debounce that README.md gives, no batched sensor reports a lifted parcel" (
+  weight: Mass,
+  batch: Millis,
+  ahead: Millis,
+) {
   debounce = if batch < 125 { 1ms * (125 + batch) } else { usual().debounce }
   var bench = Bench { ..Bench(Settings { ..usual(), debounce }), batch: 1ms * batch }
   bench.weigh_and_lift(weight, ahead)

@@ -6,14 +6,14 @@ fn starting() -> Bench {
   Bench.with_any_zero(Settings { ..usual(), zero_at_start: true })
 }
 
-test "what's in range at the start is zeroed away, if the setting is on" {
+test "what's in range at the start is zeroed away, if zero_at_start is on" {
   var on = starting(), off = Bench()
   on.hold_each([40, 1040])
   off.hold_each([40, 1040])
   expect on.has_only_captured([100]) and off.has_only_captured([4, 104])
 }
 
-test "a heavier load is captured first, and the scale zeroes just once" {
+test "a load that's out of range at the start is captured, and the scale then zeroes just once" {
   var bench = starting()
   bench.hold_each([5040, 40, 90])
   expect bench.has_only_captured([504, 5])
@@ -32,7 +32,7 @@ test "a load that leaves too soon is reported by the time the scale zeroes" {
     == [:missed(Missed { arrived: 0s, peak: Weight { steps, amount: 10 * steps } })]
 }
 
-test "that report needs a clear load above the new zero point and the container" {
+test "zeroing keeps a load's report only if it was clear of the new zero point and the container" {
   (net, container) = (each(39, 40), each(0, 300, -300))
 
   // With this debounce, the scale zeroes before it has seen the load leave.
@@ -43,7 +43,7 @@ test "that report needs a clear load above the new zero point and the container"
   expect bench.captures() == [] and bench.missed_count() == net - 39
 }
 
-test "a level that's taken for the container is passed over, and the container is kept" {
+test "zeroing at the start passes over a level that's taken for the container, and keeps that" {
   var bench = starting()
   bench.scale.set_container(50)
   bench.hold(each(50, 25), 2s)
@@ -61,7 +61,7 @@ test "a tare calls off zeroing at the start" {
   expect bench.has_only_captured([34, 50]) and bench.scale.correction() == 0
 }
 
-test "so does the key" {
+test "the key calls off zeroing at the start" {
   var bench = starting()
   bench.scale.set_container(50)
   bench.hold(50, 2s)
@@ -70,7 +70,7 @@ test "so does the key" {
   expect bench.has_only_captured([4]) and bench.scale.correction() == 50
 }
 
-test "a tare or a key that's refused doesn't" {
+test "a tare or a key that's refused doesn't call off zeroing at the start" {
   var bench = starting()
   expect bench.scale.tare() fails NotSteady {}
   bench.hold(-101, 2s)
@@ -79,7 +79,7 @@ test "a tare or a key that's refused doesn't" {
   expect bench.scale.correction() == 100 and bench.events == []
 }
 
-test "a start that needs no correction is still the only one" {
+test "zeroing at the start happens just once, even if it needs no correction" {
   var bench = starting()
   bench.hold_each([0, 40])
   expect bench.has_only_captured([4]) and bench.scale.correction() == 0

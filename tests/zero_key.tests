@@ -42,7 +42,7 @@ test "the key clears the container, unless it's refused" {
   expect bench.scale.container == 0 and bench.has_only_captured([10])
 }
 
-test "drift is followed from the new zero point, and is captured beyond the same limit" {
+test "after the key, drift is followed from the new zero point, and is captured beyond the limit" {
   var bench = Bench.with_any_zero()
   bench.hold(80, 2s)
   bench.scale.set_zero()
@@ -50,7 +50,7 @@ test "drift is followed from the new zero point, and is captured beyond the same
   expect bench.scale.correction() == 100 and bench.has_only_captured([8, 3])
 }
 
-test "the lightest load is captured, though it's within the tolerance of the last capture" {
+test "after the key, the lightest load is captured, though it's close to the last capture" {
   var bench = Bench.with_any_zero()
   bench.hold(30, 520ms)
   bench.feed(45)

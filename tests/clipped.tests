@@ -15,7 +15,9 @@ test "parcels are told apart, though the sensor can't read below zero" {
 }
 
 test "a sensor that can't read below zero reports a quick second parcel that's snatched" {
-  var bench = Bench { ..Bench.idle(3s), lowest: 0 }
+  // The times may start anywhere.
+  var bench = Bench { ..Bench.with_any_zero(), lowest: 0, time: each(0s, -1h, 1_000_000_000s) }
+  bench.hold(0, 3s)
   bench.swing(0, 5000)
   bench.swing(5000, 0, 800ms)
   bench.swing(0, 8000, 600ms)

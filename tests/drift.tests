@@ -56,6 +56,26 @@ test "the zero point moves once in each interval" {
   }
 }
 
+test "the zero point makes up for each interval that ends between two steady readings" {
+  var bench = Bench { ..Bench(Settings { ..usual(), max_drift: 2 }), gap: 3s }
+  for expected in [0, 0, 0, 0, 2, 8, 9] {
+    bench.feed(9)
+    expect bench.scale.correction() == expected
+  }
+
+  expect bench.events == []
+}
+
+test "with a drift_interval of 0, the zero point moves at every steady reading" {
+  var bench = Bench(Settings { ..usual(), max_drift: 1, drift_interval: 0s })
+  for (time, expected) in [(510ms, 0), (520ms, 1), (580ms, 7), (590ms, 8), (3s, 8)] {
+    while bench.time <= time { bench.feed(8) }
+    expect bench.scale.correction() == expected
+  }
+
+  expect bench.events == []
+}
+
 test "a slow pour isn't swallowed as drift" {
   var bench = Bench()
   bench.hold(0)

@@ -13,6 +13,14 @@ test "a load that drifts for minutes is captured once, even if it's then knocked
   expect bench.captures() == [5000] and bench.scale.correction() == 0
 }
 
+test "a slow rise is a load's drift, unless max_drift is 0" {
+  (max_drift, steps): (Int, List<Int>) = each((5, [100]), (0, [100, 103, 105]))
+  var bench = Bench.idle(3s, Settings { ..usual(), max_drift })
+  bench.hold(1000, 3s)
+  bench.play(60s, time => 1000 + rising(1.0, time))
+  expect bench.has_only_captured(steps)
+}
+
 test "drift that's too steep to be steady isn't captured" {
   var bench = Bench.idle(3s, Settings(100, 15))
   bench.hold(10_000, 3s)
@@ -171,6 +179,15 @@ test "a pour at several times max_drift is a new total, even in a tared containe
   rate = F64(times * settings.max_drift)
   bench.play(30s, time => 10_000 + min(rising(rate, time), amount))
   expect bench.captures().size >= 2 and bench.missed_count() == 0
+}
+
+test "a slow pour into a tared container is captured once it has outrun drift" {
+  var bench = Bench.idle(3s)
+  bench.hold(1000, 3s)
+  bench.scale.tare()
+  bench.play(6s, time => 1000 + rising(10.0, time))
+  bench.hold(1060, 3s)
+  expect bench.has_only_captured([100, 3]) and bench.scale.weight()?.steps == 6
 }
 
 test "none of a pour is taken for drift, if it's too steep to be steady" {

@@ -1,4 +1,4 @@
-// Loads that creep while some readings are missing.
+// Loads that creep or change while some readings are missing.
 import random
 import settle { Settings }
 import ./bench { Bench, usual }
@@ -70,4 +70,13 @@ test "a change in a silence that makes a jump gives just one more capture" {
   bench.time += 5s
   bench.play(1m, time => 1000 + rising(8.0, 8s + time))
   expect bench.has_only_captured([100, 107])
+}
+
+test "a change in a silence is a new total only if it's at least min_change" {
+  (level, steps): (Int, List<Int>) = each((1024, [100]), (1025, [100, 103]))
+  var bench = Bench.idle(3s)
+  bench.hold(1000, 3s)
+  bench.time += 60s
+  bench.hold(level, 3s)
+  expect bench.has_only_captured(steps)
 }

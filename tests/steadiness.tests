@@ -1,4 +1,4 @@
-import settle { BadReading, NotSteady, Scale, Settings, Weight, max_value }
+import settle { BadCorrection, BadReading, CantZero, NotSteady, Scale, Settings, Weight, max_value }
 import ./bench { Bench, usual }
 import ./signals { hum }
 
@@ -60,4 +60,8 @@ test "each refusal says why" {
   expect "{BadReading.out_of_range}" == "the reading is more than 100000000000000000 from 0"
   expect "{BadReading.out_of_order}" == "the reading is older than the one before it"
   expect "{NotSteady {}}" == "the readings aren't steady"
+  expect "{CantZero.unsteady}" == "the readings aren't steady"
+  expect "{BadCorrection.over_limit}" == "the correction is more than zero_limit allows"
+  expect "{BadCorrection.out_of_range}"
+    == "the corrected zero point is more than 100000000000000000 from 0"
 }

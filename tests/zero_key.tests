@@ -1,5 +1,6 @@
 import settle { Missed, Weight }
 import ./bench { Bench }
+import ./signals { hum, rising }
 
 test "the key brings back a zero point that's outside the band" {
   var bench = Bench.with_any_zero()
@@ -101,4 +102,15 @@ test "after zeroing near the limit, a tare takes off what drift correction can't
   while not bench.scale.is_steady() { bench.feed(-105) }
   bench.scale.tare()
   expect bench.scale.correction() + bench.scale.container == -105
+}
+
+test "the key zeroes a load that has drifted under a hum, and the next load weighs true" {
+  var bench = Bench.idle(3s)
+  bench.hold(40, 3s)
+  bench.play(20s, time => 40 + rising(2.0, time) + hum(-9, 9, time))
+  bench.hold(80, 3s)
+  bench.scale.set_zero()
+  bench.hold(80, 3s)
+  bench.hold(1080, 3s)
+  expect bench.has_only_captured([4, 100]) and bench.scale.correction() == 80
 }

@@ -36,7 +36,7 @@ pub fn Creep.watch(
 ) {
   claim @follows_from(old self, time, window, is_steady, settings)
 
-  if is_jump(window, settings) {
+  if window.is_jump(settings) {
     @phase = :landing
     @marks.clear()
     @has_moved = false
@@ -69,10 +69,6 @@ pub fn Creep.watch(
 fn has_moved_on(mark: Mark, window: Summary, settings: Settings) -> Bool {
   interval = settings.drift_interval
   window.middle - mark.middle >= interval - min(settings.window / 8, interval / 2)
-}
-
-pub fn is_jump(window: Summary, settings: Settings) -> Bool {
-  window.high - window.low >= settings.min_change
 }
 
 pub fn Creep.is_creeping(self) -> Bool { @phase is :creeping(_) }

@@ -50,8 +50,7 @@ pub fn Drift.watch(edit self, reading: Reading, window: Summary, settings: Setti
   @up.watch(reading, window.high, settings)
   @down.watch(negated(reading), -window.low, settings)
 
-  // The extra unit is for rounding.
-  @explains_latest = @is_within(reading, @up.noise + 1, @down.noise + 1, settings)
+  @explains_latest = @up.is_drift(reading, settings) and @down.is_drift(negated(reading), settings)
   if @explains_latest {
     self = Drift { ..self, low: window.low, high: window.high }
     return true
@@ -59,11 +58,7 @@ pub fn Drift.watch(edit self, reading: Reading, window: Summary, settings: Setti
 
   @low = min(@low, reading.value)
   @high = max(@high, reading.value)
-  @is_within(reading, settings.min_change, settings.min_change, settings)
-}
-
-fn Drift.is_within(self, reading: Reading, up: Int, down: Int, settings: Settings) -> Bool {
-  @up.is_under(reading, up, settings) and @down.is_under(negated(reading), down, settings)
+  @up.may_be_drift(reading, settings) and @down.may_be_drift(negated(reading), settings)
 }
 
 fn Rise.new(from: Reading, settings: Settings) -> Rise {
@@ -71,11 +66,24 @@ fn Rise.new(from: Reading, settings: Settings) -> Rise {
 }
 
 fn Rise.watch(edit self, reading: Reading, high: Value, settings: Settings) {
-  // Noise goes back down, which a pour doesn't. One window may show only part of it, and any that
-  // makes no jump is less than `min_change`.
+  // Noise goes back down, which a pour doesn't, so a fall from the peak shows how wide it is. But
+  // the falls so far may only have reached the middle of the noise, which goes as far again below
+  // that. So each is doubled, short of a jump, which is never taken for noise.
   @peak = min(max(@peak, reading.value), high)
-  @noise = max(@noise, min(2 * (@peak - reading.value), settings.min_change - 1))
-  if @is_under(reading, 0, settings) { @from = reading }
+  fall = @peak - reading.value
+  @noise = max(@noise, min(2 * fall, settings.min_change - 1))
+  if @is_under(reading, slack: 0, settings) { @from = reading }
+}
+
+// Whether drift and the noise that has been seen explain this reading. The extra unit is for
+// rounding.
+fn Rise.is_drift(self, reading: Reading, settings: Settings) -> Bool {
+  @is_under(reading, slack: @noise + 1, settings)
+}
+
+// Whether they would if the noise were as wide as it can be without making a jump.
+fn Rise.may_be_drift(self, reading: Reading, settings: Settings) -> Bool {
+  @is_under(reading, slack: settings.min_change, settings)
 }
 
 // Whether this reading is less than `slack` above where the fastest drift would have got to.

@@ -1,5 +1,5 @@
 // Tells one load from the next, so that each is captured once, or else reported as missed.
-import ./creep { Creep, is_jump }
+import ./creep { Creep }
 import ./drift { Drift }
 import ./pile { Pile }
 import ./presence { Presence, Sample, continued, zone_of }
@@ -300,7 +300,7 @@ pub fn Loads.watch_drift(edit self, sample: Sample, window: Summary, settings: S
     }
   }
 
-  claim if is_jump(window, settings) and old @drift is some(drift) {
+  claim if window.is_jump(settings) and old @drift is some(drift) {
     if @held is some(held) {
       held == (old @held else drift.low).clamp(drift.low, drift.high)
     } else {
@@ -313,7 +313,7 @@ pub fn Loads.watch_drift(edit self, sample: Sample, window: Summary, settings: S
   if edit @drift is some(drift) {
     has_left = sample.rest is not none
       and zone_of(window.level, min(drift.above, sample.base), settings) == :empty
-    if is_jump(window, settings) {
+    if window.is_jump(settings) {
       // A container that was let go of may have drifted into view.
       is_in_view = zone_of(drift.low, sample.base, settings) != :empty
       @held = @held?.clamp(drift.low, drift.high) else if is_in_view { drift.low } else { none }

@@ -4,6 +4,7 @@
 // of the window's length after its start, or later, and that reading opens the next. The window is
 // four closed slices and the open one. So it covers at least its length and at least five readings,
 // and a silence, however long, fills no more than a quarter of it.
+import ./settings { Settings }
 import ./units { Period, Value, max_value }
 
 const slice_count = 5
@@ -21,6 +22,9 @@ pub data Summary {
 
 // As much of a reading as the mean bears out. The rest may be noise, or the start of a load.
 pub fn Summary.borne_out(self, value: Value) -> Value { min(value, @level) }
+
+// Whether the readings spread so far that a load may have come, gone or been knocked.
+pub fn Summary.is_jump(self, settings: Settings) -> Bool { @high - @low >= settings.min_change }
 
 // The longest Duration, in microseconds.
 const max_micros = 1 << 60

@@ -1,5 +1,4 @@
 // Says when the zero point may be put at the window's mean, all at once.
-import ./creep { is_jump }
 import ./presence { Sample }
 import ./settings { Settings }
 import ./units { Value, distance }
@@ -23,7 +22,7 @@ pub fn AutoZero.watch(edit self, sample: Sample, window: Summary, settings: Sett
     } else {
       none
     }
-  } else if is_jump(window, settings) {
+  } else if window.is_jump(settings) {
     @low_since = none
   }
 }

@@ -14,6 +14,7 @@ import ./parts/presence { Sample }
 import ./parts/settings
 import ./parts/swings { Swings }
 import ./parts/units { Allowance, Reading, distance, toward }
+import ./parts/unsettled { EarlierTimes }
 import ./parts/weight { is_nearest, rounded }
 import ./parts/window { Summary, Window }
 import ./parts/zeroing { AutoZero, is_in_range, is_low }
@@ -102,10 +103,7 @@ pub type Scale {
   loads: Loads,
   auto_zero: AutoZero,
   latest: Reading? = none,
-
-  // The last two different times that readings had before the latest's, newer first.
-  second_time: Duration? = none,
-  third_time: Duration? = none,
+  earlier_times: EarlierTimes = EarlierTimes(),
 
   // When the interval began in which drift was last followed.
   followed_at: Duration? = none,
@@ -197,9 +195,9 @@ pub fn Scale.feed(edit self, time: Duration, value: Int) -> Event? fails BadRead
   claim if succeeds and @was_zeroed(old self) {
     empty = max(@zero, @zero + @container)
     (result is some(:missed(_)))
-      == (old @loads.unsettled is some(visit)
-        and visit.is_sure
-        and (visit.sustained - empty >= @settings.min_change + @settings.tolerance
+      == (old @loads.unsettled is some(load)
+        and load.is_due_a_report
+        and (load.sustained - empty >= @settings.min_change + @settings.tolerance
           or empty <= (old self).base()))
   }
 
@@ -211,9 +209,9 @@ pub fn Scale.feed(edit self, time: Duration, value: Int) -> Event? fails BadRead
   }
 
   claim if succeeds and (result is some(:missed(_)) or @loads.has_seen_unsettled_fall()) {
-    old @loads.unsettled is some(visit)
+    old @loads.unsettled is some(load)
       and ((old @loads).has_seen_unsettled_fall() or net < @settings.min_change or @is_steady())
-      and if result is some(:missed(missed)) { missed.arrived == visit.since }
+      and if result is some(:missed(missed)) { missed.arrived == load.since }
   }
 
   // Nothing that had arrived by an event can be reported after it.
@@ -445,7 +443,7 @@ pub fn Scale.feed(edit self, time: Duration, value: Int) -> Event? fails BadRead
   if @is_past(time) { fail :out_of_order }
 
   previous = @latest?.time else time
-  if previous < time { @third_time = replace(edit @second_time, previous) }
+  @earlier_times.add(previous, time)
   @latest = reading
   @window.add(time, reading.value)
   swing = @swings.add(reading, @settings.tolerance)
@@ -457,10 +455,7 @@ pub fn Scale.feed(edit self, time: Duration, value: Int) -> Event? fails BadRead
     zero: @zero,
     base: @base(),
     rest: @if_steady(summary),
-    floor: @window.lowest(),
     swing,
-    third_time: @third_time,
-    sustained: @sustained(time),
   }
 
   if summary is some(window) {
@@ -473,7 +468,7 @@ pub fn Scale.feed(edit self, time: Duration, value: Int) -> Event? fails BadRead
     @zero_at(rest, @container)
     @loads.give_up_unsettled()
   } else {
-    @loads.watch(sample, @settings)
+    @loads.watch(sample, @window, @earlier_times, @settings)
   }
 
   // These steps keep the proof quick.
@@ -487,7 +482,7 @@ pub fn Scale.feed(edit self, time: Duration, value: Int) -> Event? fails BadRead
 
   match change {
     :settled(rest) => :captured(@weight_of(rest.level))
-    :left_early(visit) => :missed(Missed { arrived: visit.since, peak: @weight_of(visit.peak) })
+    :left_early(load) => :missed(Missed { arrived: load.since, peak: @weight_of(load.peak) })
   }
 }
 
@@ -591,9 +586,9 @@ pub fn Scale.set_container(edit self, container: Offset) {
 
   // An unsettled load is still due a report, unless the container is heavier than before and the
   // load hasn't kept up a clear load above it.
-  claim if old @loads.unsettled is some(visit) and container > old @container {
-    is_clear = visit.sustained - @zero - container >= @settings.min_change + @settings.tolerance
-    @loads.unsettled == if is_clear { visit } else { none }
+  claim if old @loads.unsettled is some(load) and container > old @container {
+    is_clear = load.sustained - @zero - container >= @settings.min_change + @settings.tolerance
+    @loads.unsettled == if is_clear { load } else { none }
   } else {
     @loads.unsettled == old @loads.unsettled
   }
@@ -616,9 +611,9 @@ pub fn Scale.set_zero(edit self) fails CantZero {
   claim (fails :unsteady) == not (old self).is_steady()
   claim if fails { identical(self, old self) } else { @has_just_zeroed() and @container == 0 }
   claim identical(@window, old @window)
-  claim if old @loads.unsettled is some(visit)
-      and visit.sustained - @zero >= @settings.min_change + @settings.tolerance {
-    @loads.unsettled == visit
+  claim if old @loads.unsettled is some(load)
+      and load.sustained - @zero >= @settings.min_change + @settings.tolerance {
+    @loads.unsettled == load
   }
 
   rest = @rest() else fail :unsteady
@@ -668,10 +663,6 @@ fn Scale.follow_drift(edit self, sample: Sample, previous: Duration) {
     allowed = toward(@settings.zero, rest.level, @settings.zero_limit)
     @zero = toward(@zero, allowed, most)
   }
-}
-
-fn Scale.sustained(self, time: Duration) -> Value? {
-  @window.floor_since(min(time - @settings.debounce, try @third_time))
 }
 
 fn Scale.is_near_zero(self, rest: Summary) -> Bool {
@@ -831,7 +822,7 @@ internal spec fn Scale.followed_drift_at(self) -> Duration? { @followed_at }
 
 // The last three different times that readings had, newest first.
 internal spec fn Scale.last_times(self) -> (Duration?, Duration?, Duration?) {
-  (@latest?.time, @second_time, @third_time)
+  (@latest?.time, @earlier_times.second, @earlier_times.third)
 }
 
 internal fn Scale.latest_time(self) -> Duration? { @latest?.time }

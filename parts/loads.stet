@@ -5,29 +5,17 @@ import ./pile { Pile }
 import ./presence { Presence, Sample, continued, zone_of }
 import ./settings { Settings }
 import ./units { Allowance, Base, Value, distance, toward }
-import ./window { Summary }
+import ./unsettled { EarlierTimes, Unsettled, has_three_times }
+import ./window { Summary, Window }
 
-// A load that hasn't been captured.
-pub data Visit {
-  since: Duration,
-  peak: Value,   // Its highest reading so far.
-  level: Value,  // Roughly where it would settle. Unlike the peak, a later knock can't raise this.
-
-  // The highest level that the readings are known to have kept up for `debounce`.
-  sustained: Value,
-
-  // Whether it has been there for readings at three different times. Two may both be of a swing.
-  is_sure: Bool = false,
-}
-
-pub type Change = settled(Summary) | left_early(Visit)
+pub type Change = settled(Summary) | left_early(Unsettled)
 
 pub type Loads {
   // A reading of the load that was captured last, for as long as that lies on the sensor. It's a
   // raw reading, so that drift or a new container can't make the same load look like another.
   pub readonly held: Value? = none,
 
-  pub readonly unsettled: Visit? = none,
+  pub readonly unsettled: Unsettled? = none,
   pub readonly pile: Pile,
   pub readonly presence: Presence,
   pub readonly creep: Creep,
@@ -43,8 +31,14 @@ pub fn Loads.new(base: Base) -> Loads {
   Loads { pile: Pile(base), presence: Presence(), creep: Creep(), above_pile: Presence() }
 }
 
-pub fn Loads.watch(edit self, sample: Sample, settings: Settings) -> Change? {
-  proved require @pile.is_spaced(settings), sample.is_in_window(settings)
+pub fn Loads.watch(
+  edit self,
+  sample: Sample,
+  window: Window,
+  earlier: EarlierTimes,
+  settings: Settings,
+) -> Change? {
+  proved require @pile.is_spaced(settings), sample.is_in_window(settings), not window.is_empty()
 
   spec base = (old @pile).hidden_up_to(sample.base)
   claim if sample.rest is some(rest)
@@ -72,13 +66,13 @@ pub fn Loads.watch(edit self, sample: Sample, settings: Settings) -> Change? {
           and zone == :heavy
           and @has_lasted(sample, settings)
           and @presence.run is some(run)
-          and run.has_three_times(sample))) {
+          and has_three_times(run, earlier))) {
     @is_due_a_report()
   }
 
   // It's reported only once it has been read at three times.
   claim if result is some(:left_early(_)) or @is_due_a_report() {
-    (old self).is_due_a_report() or (@presence.run is some(run) and run.has_three_times(sample))
+    (old self).is_due_a_report() or (@presence.run is some(run) and has_three_times(run, earlier))
   }
 
   claim if result is not none { @unsettled is none }
@@ -94,11 +88,17 @@ pub fn Loads.watch(edit self, sample: Sample, settings: Settings) -> Change? {
   }
 
   // It arrived after all that has had an event.
-  claim if result is some(:left_early(visit)) { old @unsettled?.since == visit.since }
+  claim if result is some(:left_early(unsettled)) { old @unsettled?.since == unsettled.since }
   claim if result is some(:settled(_)) { @is_done_until(sample.time) }
-  spec is_later = if old @unsettled is some(visit) { visit.since < sample.time } else { true }
+  spec is_later = if old @unsettled is some(unsettled) {
+    unsettled.since < sample.time
+  } else {
+    true
+  }
+
   claim if is_later and (old self).is_done_until(none) {
-    @is_done_until(none) and if result is some(:left_early(visit)) { @is_done_until(visit.since) }
+    @is_done_until(none)
+      and if result is some(:left_early(unsettled)) { @is_done_until(unsettled.since) }
   }
 
   claim every done: Duration {
@@ -180,15 +180,8 @@ pub fn Loads.watch(edit self, sample: Sample, settings: Settings) -> Change? {
   finding = @presence.watch(sample, load, settings)
   @pile.watch(sample, load, settings)
   on_top = @above_pile.watch(Sample { ..sample, base: @pile.hidden_top() }, none, settings)
-  if edit @unsettled is some(visit) {
-    visit.peak = max(visit.peak, sample.value)
-    visit.level = max(visit.level, sample.floor)
-    if not visit.is_sure and @presence.run is some(run) and run.has_three_times(sample) {
-      visit.is_sure = true
-      visit.sustained = min(visit.sustained, run.low)
-    }
-
-    if sample.sustained is some(level) { visit.sustained = max(visit.sustained, level) }
+  if edit @unsettled is some(unsettled) {
+    unsettled.watch(sample.reading(), @presence.run, window, earlier, settings)
   }
 
   // If all that's left was captured before, any load that came since has gone.
@@ -215,13 +208,7 @@ pub fn Loads.watch(edit self, sample: Sample, settings: Settings) -> Change? {
         and not may_be_pile
         and not @creep.is_creeping()
         and @drift is none {
-      @unsettled = Visit {
-        since: run.since,
-        peak: run.peak,
-        level: sample.value,
-        sustained: run.low,
-        is_sure: run.has_three_times(sample),
-      }
+      @unsettled = Unsettled(run, sample.value, earlier)
     }
   }
 
@@ -376,7 +363,7 @@ pub fn Loads.follow(edit self, value: Value, rest: Summary, most: Allowance, set
 // Forgets a load that hasn't settled, unless it has clearly been more than this base. If the
 // readings still show a load, it's found again.
 pub fn Loads.forget_unsettled_under(edit self, base: Base, settings: Settings) {
-  if @unsettled is some(visit) and zone_of(visit.sustained, base, settings) != :heavy {
+  if @unsettled is some(unsettled) and zone_of(unsettled.sustained, base, settings) != :heavy {
     @unsettled = none
   }
 }
@@ -392,10 +379,10 @@ pub fn Loads.take_as_bare(edit self, value: Value, rest: Summary, base: Base, se
   @drift = none
 }
 
-// Notes that any load that hasn't settled has left, and returns it if it's sure to have been one.
+// Notes that any load that hasn't settled has left, and returns it if it's due a report.
 pub fn Loads.give_up_unsettled(edit self) -> Change? {
-  visit = try @unsettled.take()
-  if visit.is_sure { :left_early(visit) } else { none }
+  unsettled = try @unsettled.take()
+  if unsettled.is_due_a_report { :left_early(unsettled) } else { none }
 }
 
 // Whether a load at rest is a real change since the last capture.
@@ -435,17 +422,17 @@ fn Loads.leave(edit self, sample: Sample, settings: Settings) -> Change? {
 // debounce by then.
 pub spec fn Loads.has_nothing_after(self, time: Duration, settings: Settings) -> Bool {
   (if @presence.run is some(run) { run.since <= time })
-    and if @unsettled is some(visit) { time - visit.since >= settings.debounce }
+    and if @unsettled is some(unsettled) { time - unsettled.since >= settings.debounce }
 }
 
 // Whether no load that arrived by this time can still be reported, and the same will be so of an
 // unsettled load once it has been.
 pub spec fn Loads.is_done_until(self, done: Duration?) -> Bool {
-  (if @unsettled is some(visit) and @has_been_loaded_since(visit.since) {
+  (if @unsettled is some(unsettled) and @has_been_loaded_since(unsettled.since) {
     @presence.fell_at is none
   })
     and if done is some(time) {
-      (if @unsettled is some(visit) { time < visit.since })
+      (if @unsettled is some(unsettled) { time < unsettled.since })
         and if @has_been_loaded_since(time) {
           @presence.fell_at is none
             and @held is some(held)
@@ -507,4 +494,6 @@ spec fn Loads.has_lasted(self, sample: Sample, settings: Settings) -> Bool {
     and (sample.rest is not none or sample.time - run.since >= settings.debounce)
 }
 
-pub spec fn Loads.is_due_a_report(self) -> Bool { @unsettled is some(visit) and visit.is_sure }
+pub spec fn Loads.is_due_a_report(self) -> Bool {
+  @unsettled is some(unsettled) and unsettled.is_due_a_report
+}

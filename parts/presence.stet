@@ -11,15 +11,7 @@ pub data Sample {
   zero: Value,
   base: Base,
   rest: Summary?,  // The window, if it's steady.
-  floor: Value,    // The lowest reading in the window, steady or not.
   swing: Swing?,   // The swing that this reading completes, if any.
-
-  // Of the last three different times that readings had, the earliest.
-  third_time: Duration?,
-
-  // A level that no reading has been below since then or for `debounce`, whichever is longer, if
-  // the window is long enough to say.
-  sustained: Value?,
 }
 
 pub fn Sample.reading(self) -> Reading { Reading { time: @time, value: @value } }
@@ -42,11 +34,6 @@ pub type Zone = empty | light | heavy
 
 // Readings in a row that are all empty, or of which none is.
 pub data Run { is_empty: Bool, since: Duration, low: Value, peak: Value }
-
-// Whether a run that ends with this sample shows a load at three or more different times.
-pub fn Run.has_three_times(self, sample: Sample) -> Bool {
-  not @is_empty and sample.third_time is some(time) and @since <= time
-}
 
 pub type Finding = empty | loaded(Run)
 

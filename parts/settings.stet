@@ -20,6 +20,8 @@ pub data Settings {
 
   // How long the readings have to stay off the sensor's empty level for a load to have come, or on
   // it or swinging about it for one to have gone. Make it longer than half a swing of the sensor.
+  // However short it is, a load is reported only if it was there without a break for readings at
+  // three different times.
   debounce: Period,
 
   // What the sensor reads with nothing on it, before any drift.

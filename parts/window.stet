@@ -100,7 +100,7 @@ pub fn Window.lowest(self) -> Value {
 }
 
 // A level that no reading has been below since this time, if the window goes back that far.
-pub fn Window.floor_since(self, time: Duration) -> Value? {
+pub fn Window.sustained_since(self, time: Duration) -> Value? {
   var lowest: Value = max_value
   for slice in reverse @slices {
     lowest = min(lowest, slice.low)

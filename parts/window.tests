@@ -30,9 +30,10 @@ test "old readings are forgotten" {
     == Summary { low: 1, high: 4, level: 2, slope: 0, middle: 300ms }
 }
 
-test "a floor covers every reading since its time" {
+test "a sustained level covers every reading since its time" {
   window = filled(100ms, [1, 5, 3, 7, 9])
-  expect [-1ms, 0s, 100ms, 299ms, 300ms].map(time => window.floor_since(time)) == [none, 1, 3, 3, 7]
+  expect [-1ms, 0s, 100ms, 299ms, 300ms].map(time => window.sustained_since(time))
+    == [none, 1, 3, 3, 7]
 }
 
 test "the slope is the rise or fall across the window" {

@@ -449,14 +449,7 @@ pub fn Scale.feed(edit self, time: Duration, value: Int) -> Event? fails BadRead
   swing = @swings.add(reading, @settings.tolerance)
 
   summary = @window.summary()
-  sample = Sample {
-    time,
-    value: reading.value,
-    zero: @zero,
-    base: @base(),
-    rest: @if_steady(summary),
-    swing,
-  }
+  sample = Sample { reading, zero: @zero, base: @base(), rest: @if_steady(summary), swing }
 
   if summary is some(window) {
     @loads.follow_creep(sample, window, @settings)
@@ -643,20 +636,20 @@ fn Scale.zero_at(edit self, rest: Summary, container: Offset) {
 fn Scale.follow_drift(edit self, sample: Sample, previous: Duration) {
   rest = sample.rest else return
   interval = @settings.drift_interval
-  if @followed_at is some(last) and sample.time - last < interval { return }
+  if @followed_at is some(last) and sample.reading.time - last < interval { return }
 
   // Time that's spent waiting for a reading still counts. Time that's spent waiting for a steady
   // one doesn't, or it would add up to a rush.
   var most: Allowance = @settings.max_drift
   if @followed_at is some(last) and 0s <= previous - last < interval {
-    intervals = (sample.time - last) / interval
+    intervals = (sample.reading.time - last) / interval
     most *= intervals
     @followed_at = last + interval * intervals
   } else {
-    @followed_at = sample.time
+    @followed_at = sample.reading.time
   }
 
-  @loads.follow(sample.value, rest, most, @settings)
+  @loads.follow(sample.reading.value, rest, most, @settings)
 
   // A container may be light enough to lie inside the band.
   if @is_near_zero(rest) and not @is_container(rest) {

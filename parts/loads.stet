@@ -44,12 +44,12 @@ pub fn Loads.watch(
   claim if sample.rest is some(rest)
       and not (old self).is_drifting()
       and (if old @held is some(held) { rest.low - held >= settings.min_change })
-      and min(sample.value, rest.level) - base >= settings.min_change {
+      and min(sample.reading.value, rest.level) - base >= settings.min_change {
     result is some(:settled(_))
   }
 
   // A load is found when it has outlasted the debounce, and is kept until there's an event.
-  spec zone = zone_of(sample.value, sample.base, settings)
+  spec zone = zone_of(sample.reading.value, sample.base, settings)
   spec is_ready = old @pile.cover == sample.base
     and (old self).holds_no_load(sample.base, settings)
     and not (old @creep).is_creeping()
@@ -89,9 +89,9 @@ pub fn Loads.watch(
 
   // It arrived after all that has had an event.
   claim if result is some(:left_early(unsettled)) { old @unsettled?.since == unsettled.since }
-  claim if result is some(:settled(_)) { @is_done_until(sample.time) }
+  claim if result is some(:settled(_)) { @is_done_until(sample.reading.time) }
   spec is_later = if old @unsettled is some(unsettled) {
-    unsettled.since < sample.time
+    unsettled.since < sample.reading.time
   } else {
     true
   }
@@ -102,7 +102,9 @@ pub fn Loads.watch(
   }
 
   claim every done: Duration {
-    if is_later and done < sample.time and (old self).is_done_until(done) { @is_done_until(done) }
+    if is_later and done < sample.reading.time and (old self).is_done_until(done) {
+      @is_done_until(done)
+    }
   }
 
   // Drift is never captured, and is watched for afresh from each capture.
@@ -111,7 +113,7 @@ pub fn Loads.watch(
       and sample.rest == rest
       and @drift
         == if settings.max_drift > 0 {
-          Drift(sample.reading(), rest, sample.base, settings)
+          Drift(sample.reading, rest, sample.base, settings)
         } else {
           none
         }
@@ -122,15 +124,15 @@ pub fn Loads.watch(
   // An empty pan lets go of its load, unless that's creeping under the container.
   claim if zone == :empty and @has_lasted(sample, settings) {
     @unsettled is none
-      and (@holds_nothing_but(sample.value, settings)
+      and (@holds_nothing_but(sample.reading.value, settings)
         or (@held == old @held and @creep.is_hidden_by(sample.base)))
   }
 
   // A creeping load that's held inside the window is neither captured nor let go of.
   claim if old @held is some(held)
-      and (old @creep).goes_on_at(sample.value, sample.base, settings)
+      and (old @creep).goes_on_at(sample.reading.value, sample.base, settings)
       and (if sample.rest is some(rest) { rest.low <= held <= rest.high }) {
-    result is not some(:settled(_)) and (@held == held or @held == sample.value)
+    result is not some(:settled(_)) and (@held == held or @held == sample.reading.value)
   }
 
   claim @creep.has_marks_of(old @creep)
@@ -143,8 +145,8 @@ pub fn Loads.watch(
 
   claim @pile.cover
     == if sample.rest is none { max(old @pile.cover, sample.base) } else { sample.base }
-  claim if (old self).has_nothing_after(sample.time, settings) {
-    @has_nothing_after(sample.time, settings)
+  claim if (old self).has_nothing_after(sample.reading.time, settings) {
+    @has_nothing_after(sample.reading.time, settings)
   }
 
   // A box that stays is remembered, and isn't captured again if it would be known.
@@ -153,13 +155,13 @@ pub fn Loads.watch(
     every low: Int {
       if (old self).remembers(bottom, low)
           and sample.shows(bottom, low, settings)
-          and (if old @drift is some(drift) { drift.low <= sample.value <= drift.high })
-          and (sample.base >= low or sample.value - sample.base >= settings.min_change) {
+          and (if old @drift is some(drift) { drift.low <= sample.reading.value <= drift.high })
+          and (sample.base >= low or sample.reading.value - sample.base >= settings.min_change) {
         high = low + settings.tolerance
         was_known = sample.base >= low or (old self).would_know(low, high)
         is_settled = result is some(:settled(_))
         @remembers(bottom, low)
-          and (if was_known and (sample.rest is none or sample.value <= high) {
+          and (if was_known and (sample.rest is none or sample.reading.value <= high) {
             @would_know(low, high) and not is_settled
           })
       }
@@ -169,8 +171,8 @@ pub fn Loads.watch(
   claim @pile.is_spaced(settings)
   claim if sample.rest is some(rest) { @pile.has_nothing_above(rest.high) }
   claim if result is some(:settled(_)) {
-    @held == sample.value
-      and @pile.spans(sample.base, sample.value)
+    @held == sample.reading.value
+      and @pile.spans(sample.base, sample.reading.value)
       and @pile.size() <= (old @pile).size() + 1
   } else {
     @pile.size() <= (old @pile).size()
@@ -181,19 +183,19 @@ pub fn Loads.watch(
   @pile.watch(sample, load, settings)
   on_top = @above_pile.watch(Sample { ..sample, base: @pile.hidden_top() }, none, settings)
   if edit @unsettled is some(unsettled) {
-    unsettled.watch(sample.reading(), @presence.run, window, earlier, settings)
+    unsettled.watch(sample.reading, @presence.run, window, earlier, settings)
   }
 
   // If all that's left was captured before, any load that came since has gone.
-  if sample.rest is some(rest) and @uncover(sample.value, rest, sample.base, settings) {
+  if sample.rest is some(rest) and @uncover(sample.reading.value, rest, sample.base, settings) {
     return @give_up_unsettled()
   }
 
   if sample.rest is some(rest)
-      and zone_of(rest.borne_out(sample.value), sample.base, settings) != :empty
+      and zone_of(rest.borne_out(sample.reading.value), sample.base, settings) != :empty
       and not @is_drifting()
       and @is_new(sample, rest, settings) {
-    @held = sample.value
+    @held = sample.reading.value
     @unsettled = none
     @pile.add(sample, settings)
     @creep.note_capture(sample.base)
@@ -208,7 +210,7 @@ pub fn Loads.watch(
         and not may_be_pile
         and not @creep.is_creeping()
         and @drift is none {
-      @unsettled = Unsettled(run, sample.value, earlier)
+      @unsettled = Unsettled(run, sample.reading.value, earlier)
     }
   }
 
@@ -232,7 +234,7 @@ pub fn Loads.uncover(
 // Keeps a creeping load inside a steady window, where it can't seem to have changed. It's moved no
 // further than that, so as not to follow noise, or the start of a jump.
 pub fn Loads.follow_creep(edit self, sample: Sample, window: Summary, settings: Settings) {
-  proved require @pile.is_spaced(settings), window.low <= sample.value <= window.high
+  proved require @pile.is_spaced(settings), window.low <= sample.reading.value <= window.high
 
   claim @pile.is_spaced(settings) and @pile.size() == (old @pile).size()
   claim every bottom: Int {
@@ -242,15 +244,22 @@ pub fn Loads.follow_creep(edit self, sample: Sample, window: Summary, settings: 
   }
 
   claim if old @held is some(before) {
-    @held is some(held) and min(before, sample.value) <= held <= max(before, sample.value)
+    @held is some(held)
+      and min(before, sample.reading.value) <= held <= max(before, sample.reading.value)
   } else {
     @held is none
   }
 
-  claim @creep.follows_from(old @creep, sample.time, window, sample.rest is not none, settings)
+  claim @creep.follows_from(
+    old @creep,
+    sample.reading.time,
+    window,
+    sample.rest is not none,
+    settings,
+  )
   claim if old @creep.phase is :creeping(above)
       and old @held is some(held)
-      and sample.base <= above <= min(held, sample.value) - settings.min_change
+      and sample.base <= above <= min(held, sample.reading.value) - settings.min_change
       and window.high - window.low < settings.min_change {
     @creep.phase != :landing
   }
@@ -262,7 +271,7 @@ pub fn Loads.follow_creep(edit self, sample: Sample, window: Summary, settings: 
     @held == old @held
   }
 
-  @creep.watch(sample.time, window, sample.rest is not none, settings)
+  @creep.watch(sample.reading.time, window, sample.rest is not none, settings)
   if not @creep.is_creeping() { return }
 
   // Readings that aren't steady may be a hand on the load, and say nothing of where it would rest.
@@ -306,7 +315,7 @@ pub fn Loads.watch_drift(edit self, sample: Sample, window: Summary, settings: S
       @held = @held?.clamp(drift.low, drift.high) else if is_in_view { drift.low } else { none }
       @pile.raise_to(drift.low, settings)
       @drift = none
-    } else if has_left or not drift.watch(sample.reading(), window, settings) {
+    } else if has_left or not drift.watch(sample.reading, window, settings) {
       @drift = none
     }
   }
@@ -324,11 +333,7 @@ pub fn Loads.is_drifting(self) -> Bool { @drift is some(drift) and drift.explain
 fn Loads.start_drift(edit self, sample: Sample, rest: Summary, settings: Settings) {
   is_hidden = zone_of(rest.level, sample.base, settings) == :empty
   above = if is_hidden { sample.zero } else { sample.base }
-  @drift = if settings.max_drift > 0 {
-    Drift(sample.reading(), rest, above, settings)
-  } else {
-    none
-  }
+  @drift = if settings.max_drift > 0 { Drift(sample.reading, rest, above, settings) } else { none }
 }
 
 // Keeps up with a captured load's drift, which would otherwise add up to a real change.
@@ -391,7 +396,7 @@ fn Loads.is_new(self, sample: Sample, rest: Summary, settings: Settings) -> Bool
 
   // If the last capture is now the container, its contents only have to be more than its noise.
   if zone_of(held, sample.base, settings) == :empty {
-    return sample.value - held > settings.tolerance
+    return sample.reading.value - held > settings.tolerance
   }
 
   // The whole window has to have moved, so that noise can't make up part of the distance.
@@ -409,8 +414,8 @@ fn Loads.leave(edit self, sample: Sample, settings: Settings) -> Change? {
   // Noise alone can make a very light load look like an empty sensor, and a container can hide one
   // that's creeping.
   if @held is some(held)
-      and distance(held, sample.value) > settings.tolerance
-      and not @creep.goes_on_at(sample.value, sample.base, settings) {
+      and distance(held, sample.reading.value) > settings.tolerance
+      and not @creep.goes_on_at(sample.reading.value, sample.base, settings) {
     @held = none
   }
 
@@ -491,7 +496,7 @@ pub spec fn Loads.holds_nothing_but(self, value: Int, settings: Settings) -> Boo
 
 spec fn Loads.has_lasted(self, sample: Sample, settings: Settings) -> Bool {
   @presence.run is some(run)
-    and (sample.rest is not none or sample.time - run.since >= settings.debounce)
+    and (sample.rest is not none or sample.reading.time - run.since >= settings.debounce)
 }
 
 pub spec fn Loads.is_due_a_report(self) -> Bool {

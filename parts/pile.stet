@@ -27,11 +27,11 @@ pub fn Pile.new(base: Base) -> Pile { Pile { cover: base, presence: Presence() }
 
 // Notes that everything above the sample's base has been captured.
 pub fn Pile.add(edit self, sample: Sample, settings: Settings) {
-  proved require @is_spaced(settings), sample.value - sample.base >= settings.min_change
+  proved require @is_spaced(settings), sample.reading.value - sample.base >= settings.min_change
 
   claim @is_spaced(settings) and @size() <= (old self).size() + 1
-  claim @spans(sample.base, sample.value) and @has_nothing_above(sample.value)
-  claim every layer in old @layers { @spans(layer.bottom, min(layer.top, sample.value)) }
+  claim @spans(sample.base, sample.reading.value) and @has_nothing_above(sample.reading.value)
+  claim every layer in old @layers { @spans(layer.bottom, min(layer.top, sample.reading.value)) }
 
   var bottom = sample.base
   while @layers.last() is some(layer) and sample.base - layer.top < settings.min_change {
@@ -41,7 +41,7 @@ pub fn Pile.add(edit self, sample: Sample, settings: Settings) {
     _ = @layers.pop()
   }
 
-  @layers.push(Layer { bottom, top: sample.value })
+  @layers.push(Layer { bottom, top: sample.reading.value })
 }
 
 // Takes a sample, and forgets what it shows to have left. `load` is the level of any load that's
@@ -90,7 +90,7 @@ fn Pile.watch_bottom(edit self, sample: Sample, load: Base?, settings: Settings)
 
   // Noise can make a very light box look like an empty sensor, and so can the error in a swing's
   // middle. So the pan also has to be clearly below the box, and nearer to bare.
-  level = from_below.swing?.middle else sample.value
+  level = from_below.swing?.middle else sample.reading.value
   if hidden_top - level <= max(settings.tolerance, level - bottom) { return none }
 
   // Something that's far lighter than the rest of the pile may have stayed, unseen in the swing.

@@ -18,7 +18,7 @@ pub fn AutoZero.new(settings: Settings) -> AutoZero {
 pub fn AutoZero.watch(edit self, sample: Sample, window: Summary, settings: Settings) {
   if sample.rest is not none {
     @low_since = if is_low(window, sample.zero, settings) {
-      @low_since else sample.time
+      @low_since else sample.reading.time
     } else {
       none
     }

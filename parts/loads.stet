@@ -2,7 +2,7 @@
 import ./creep { Creep }
 import ./drift { Drift }
 import ./pile { Pile }
-import ./presence { Presence, Sample, continued, zone_of }
+import ./presence { Finding, Presence, Sample, continued, zone_of }
 import ./settings { Settings }
 import ./units { Allowance, Base, Value, distance, toward }
 import ./unsettled { EarlierTimes, Unsettled, has_three_times }
@@ -31,6 +31,8 @@ pub fn Loads.new(base: Base) -> Loads {
   Loads { pile: Pile(base), presence: Presence(), creep: Creep(), above_pile: Presence() }
 }
 
+// Takes a sample, and returns the load that it shows to have settled or left early, if there is
+// one.
 pub fn Loads.watch(
   edit self,
   sample: Sample,
@@ -178,43 +180,99 @@ pub fn Loads.watch(
     @pile.size() <= (old @pile).size()
   }
 
-  load = @unsettled?.level else @captured_load(sample.base, settings)
-  finding = @presence.watch(sample, load, settings)
-  @pile.watch(sample, load, settings)
-  on_top = @above_pile.watch(Sample { ..sample, base: @pile.hidden_top() }, none, settings)
+  finding = @look(sample, settings)
   if edit @unsettled is some(unsettled) {
     unsettled.watch(sample.reading, @presence.run, window, earlier, settings)
   }
 
-  // If all that's left was captured before, any load that came since has gone.
-  if sample.rest is some(rest) and @uncover(sample.reading.value, rest, sample.base, settings) {
-    return @give_up_unsettled()
+  if sample.rest is some(rest) {
+    // If all that's left was captured before, any load that came since has gone.
+    if @uncover(sample.reading.value, rest, sample.base, settings) { return @give_up_unsettled() }
+    if @is_new_load(sample, rest, settings) { return @capture(sample, rest, settings) }
   }
 
-  if sample.rest is some(rest)
-      and zone_of(rest.borne_out(sample.reading.value), sample.base, settings) != :empty
-      and not @is_drifting()
-      and @is_new(sample, rest, settings) {
-    @held = sample.reading.value
-    @unsettled = none
-    @pile.add(sample, settings)
-    @creep.note_capture(sample.base)
-    @start_drift(sample, rest, settings)
-    return :settled(rest)
-  }
-
-  may_be_pile = @pile.is_uncovering(sample.base) and on_top is not some(:loaded(_))
   match try finding {
-    :empty => return @leave(sample, settings)
-    :loaded(run) => if load is none
-        and not may_be_pile
-        and not @creep.is_creeping()
-        and @drift is none {
-      @unsettled = Unsettled(run, sample.reading.value, earlier)
-    }
+    :empty => return @let_go(sample, settings)
+    :loaded(run) => @unsettled = Unsettled(run, sample.reading.value, earlier)
   }
 
   none
+}
+
+// Returns whether the pan is empty, or has a load on it that isn't known yet. It's none if neither
+// is sure.
+fn Loads.look(edit self, sample: Sample, settings: Settings) -> Finding? {
+  proved require @pile.is_spaced(settings)
+
+  known = @unsettled?.level else @held_in_view(sample.base, settings)
+  finding = @presence.watch(sample, known, settings)
+  @pile.watch(sample, known, settings)
+  on_top = @above_pile.watch(Sample { ..sample, base: @pile.hidden_top() }, none, settings)
+  if finding is some(:loaded(_)) and (known is not none or @may_be_captured(sample, on_top)) {
+    return none
+  }
+
+  finding
+}
+
+// The load that was captured last, unless it has left or a container hides it.
+fn Loads.held_in_view(self, base: Base, settings: Settings) -> Value? {
+  if zone_of(try @held, base, settings) == :empty { none } else { @held }
+}
+
+// Whether a load that has come into view may be an earlier capture. That may have crept or drifted
+// out from under its container, or a lighter container may have uncovered it as the pan swings.
+fn Loads.may_be_captured(self, sample: Sample, on_top: Finding?) -> Bool {
+  if @creep.is_creeping() or @drift is not none { return true }
+  sample.rest is none and @pile.is_uncovering(sample.base) and on_top is not some(:loaded(_))
+}
+
+// Whether what's at rest is a load, and a real change since the last capture.
+fn Loads.is_new_load(self, sample: Sample, rest: Summary, settings: Settings) -> Bool {
+  value = sample.reading.value
+  if zone_of(rest.borne_out(value), sample.base, settings) == :empty { return false }
+  if @is_drifting() { return false }
+  held = @held else return true
+
+  // If the last capture is now the container, its contents only have to be more than its noise.
+  if zone_of(held, sample.base, settings) == :empty { return value - held > settings.tolerance }
+
+  // The whole window has to have moved, so that noise can't make up part of the distance.
+  rest.low - held >= settings.min_change or held - rest.high >= settings.min_change
+}
+
+fn Loads.capture(edit self, sample: Sample, rest: Summary, settings: Settings) -> Change {
+  proved require @pile.is_spaced(settings)
+  proved require sample.reading.value - sample.base >= settings.min_change
+
+  @held = sample.reading.value
+  @unsettled = none
+  @pile.add(sample, settings)
+  @creep.note_capture(sample.base)
+  @start_drift(sample, rest, settings)
+  :settled(rest)
+}
+
+// Notes that the sensor is empty, and returns the load that left it uncaptured, if one did.
+fn Loads.let_go(edit self, sample: Sample, settings: Settings) -> Change? {
+  proved require @pile.is_spaced(settings)
+
+  // Noise alone can make a very light load look like an empty sensor, and a container can hide one
+  // that's creeping.
+  if @held is some(held)
+      and distance(held, sample.reading.value) > settings.tolerance
+      and not @creep.goes_on_at(sample.reading.value, sample.base, settings) {
+    @held = none
+  }
+
+  @pile.cut_to(max(@pile.cover, @held else @pile.cover), settings)
+  @give_up_unsettled()
+}
+
+// Notes that any load that hasn't settled has left, and returns it if it's due a report.
+pub fn Loads.give_up_unsettled(edit self) -> Change? {
+  unsettled = try @unsettled.take()
+  if unsettled.is_due_a_report { :left_early(unsettled) } else { none }
 }
 
 // Takes a reading at rest. If a lighter container has uncovered only what was captured before, this
@@ -382,45 +440,6 @@ pub fn Loads.take_as_bare(edit self, value: Value, rest: Summary, base: Base, se
   @above_pile = Presence()
   @creep.end_under(base)
   @drift = none
-}
-
-// Notes that any load that hasn't settled has left, and returns it if it's due a report.
-pub fn Loads.give_up_unsettled(edit self) -> Change? {
-  unsettled = try @unsettled.take()
-  if unsettled.is_due_a_report { :left_early(unsettled) } else { none }
-}
-
-// Whether a load at rest is a real change since the last capture.
-fn Loads.is_new(self, sample: Sample, rest: Summary, settings: Settings) -> Bool {
-  held = @held else return true
-
-  // If the last capture is now the container, its contents only have to be more than its noise.
-  if zone_of(held, sample.base, settings) == :empty {
-    return sample.reading.value - held > settings.tolerance
-  }
-
-  // The whole window has to have moved, so that noise can't make up part of the distance.
-  rest.low - held >= settings.min_change or held - rest.high >= settings.min_change
-}
-
-fn Loads.captured_load(self, base: Base, settings: Settings) -> Value? {
-  if zone_of(try @held, base, settings) == :empty { none } else { @held }
-}
-
-// Notes that the sensor is empty, and returns the load that left it uncaptured, if one did.
-fn Loads.leave(edit self, sample: Sample, settings: Settings) -> Change? {
-  proved require @pile.is_spaced(settings)
-
-  // Noise alone can make a very light load look like an empty sensor, and a container can hide one
-  // that's creeping.
-  if @held is some(held)
-      and distance(held, sample.reading.value) > settings.tolerance
-      and not @creep.goes_on_at(sample.reading.value, sample.base, settings) {
-    @held = none
-  }
-
-  @pile.cut_to(max(@pile.cover, @held else @pile.cover), settings)
-  @give_up_unsettled()
 }
 
 // Whether no run of readings began after this time, and any unsettled load had outlasted the

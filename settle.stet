@@ -452,8 +452,7 @@ pub fn Scale.feed(edit self, time: Duration, value: Int) -> Event? fails BadRead
   sample = Sample { reading, zero: @zero, base: @base(), rest: @if_steady(summary), swing }
 
   if summary is some(window) {
-    @loads.follow_creep(sample, window, @settings)
-    @loads.watch_drift(sample, window, @settings)
+    @loads.follow(sample, window, @settings)
     @auto_zero.watch(sample, window, @settings)
   }
 
@@ -649,7 +648,7 @@ fn Scale.follow_drift(edit self, sample: Sample, previous: Duration) {
     @followed_at = sample.reading.time
   }
 
-  @loads.follow(sample.reading.value, rest, most, @settings)
+  @loads.keep_pace(sample.reading.value, rest, most, @settings)
 
   // A container may be light enough to lie inside the band.
   if @is_near_zero(rest) and not @is_container(rest) {

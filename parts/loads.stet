@@ -1,4 +1,6 @@
 // Tells one load from the next, so that each is captured once, or else reported as missed.
+part following
+
 import ./creep { Creep }
 import ./drift { Drift }
 import ./pile { Pile }
@@ -13,6 +15,7 @@ pub type Change = settled(Summary) | left_early(Unsettled)
 pub type Loads {
   // A reading of the load that was captured last, for as long as that lies on the sensor. It's a
   // raw reading, so that drift or a new container can't make the same load look like another.
+  // following.stet says how it keeps up with a load that creeps or drifts.
   pub readonly held: Value? = none,
 
   pub readonly unsettled: Unsettled? = none,
@@ -287,140 +290,6 @@ pub fn Loads.uncover(
   was_captured = @pile.uncover(rest.borne_out(value), base, settings)
   if was_captured { @held = value }
   was_captured
-}
-
-// Keeps a creeping load inside a steady window, where it can't seem to have changed. It's moved no
-// further than that, so as not to follow noise, or the start of a jump.
-pub fn Loads.follow_creep(edit self, sample: Sample, window: Summary, settings: Settings) {
-  proved require @pile.is_spaced(settings), window.low <= sample.reading.value <= window.high
-
-  claim @pile.is_spaced(settings) and @pile.size() == (old @pile).size()
-  claim every bottom: Int {
-    every top: Int {
-      if (old self).remembers(bottom, top) { @remembers(bottom, top) }
-    }
-  }
-
-  claim if old @held is some(before) {
-    @held is some(held)
-      and min(before, sample.reading.value) <= held <= max(before, sample.reading.value)
-  } else {
-    @held is none
-  }
-
-  claim @creep.follows_from(
-    old @creep,
-    sample.reading.time,
-    window,
-    sample.rest is not none,
-    settings,
-  )
-  claim if old @creep.phase is :creeping(above)
-      and old @held is some(held)
-      and sample.base <= above <= min(held, sample.reading.value) - settings.min_change
-      and window.high - window.low < settings.min_change {
-    @creep.phase != :landing
-  }
-
-  claim if @creep.is_creeping() { @creep.phase == old @creep.phase }
-  claim if @creep.is_creeping() and sample.rest is not none {
-    @held is some(held) and window.low <= held <= window.high
-  } else {
-    @held == old @held
-  }
-
-  @creep.watch(sample.reading.time, window, sample.rest is not none, settings)
-  if not @creep.is_creeping() { return }
-
-  // Readings that aren't steady may be a hand on the load, and say nothing of where it would rest.
-  crept_to = if sample.rest is none { @held } else { @held?.clamp(window.low, window.high) }
-  if crept_to is some(level) and @creep.goes_on_at(level, sample.base, settings) {
-    @held = level
-    if sample.rest is not none { @pile.raise_to(window.low, settings) }
-  } else {
-    @creep.end()
-  }
-}
-
-// Notes whether the captured load has still only drifted. If a jump ends that, changes are measured
-// from where it had drifted to. It isn't moved there sooner, since a pour starts out like drift.
-pub fn Loads.watch_drift(edit self, sample: Sample, window: Summary, settings: Settings) {
-  proved require @pile.is_spaced(settings)
-
-  claim @pile.is_spaced(settings) and @pile.size() == (old @pile).size()
-  claim every bottom: Int {
-    every top: Int {
-      if (old self).remembers(bottom, top) { @remembers(bottom, top) }
-    }
-  }
-
-  claim if window.is_jump(settings) and old @drift is some(drift) {
-    if @held is some(held) {
-      held == (old @held else drift.low).clamp(drift.low, drift.high)
-    } else {
-      old @held is none
-    }
-  } else {
-    @held == old @held
-  }
-
-  if edit @drift is some(drift) {
-    has_left = sample.rest is not none
-      and zone_of(window.level, min(drift.above, sample.base), settings) == :empty
-    if window.is_jump(settings) {
-      // A container that was let go of may have drifted into view.
-      is_in_view = zone_of(drift.low, sample.base, settings) != :empty
-      @held = @held?.clamp(drift.low, drift.high) else if is_in_view { drift.low } else { none }
-      @pile.raise_to(drift.low, settings)
-      @drift = none
-    } else if has_left or not drift.watch(sample.reading, window, settings) {
-      @drift = none
-    }
-  }
-
-  // Whatever has happened to it, a load that's at rest where it's held hasn't changed.
-  is_in_place = @held is some(held) and window.low <= held <= window.high
-  if sample.rest is not none and is_in_place and not @is_drifting() {
-    @start_drift(sample, window, settings)
-  }
-}
-
-// Whether the latest reading is just the captured load's drift.
-pub fn Loads.is_drifting(self) -> Bool { @drift is some(drift) and drift.explains_latest }
-
-fn Loads.start_drift(edit self, sample: Sample, rest: Summary, settings: Settings) {
-  is_hidden = zone_of(rest.level, sample.base, settings) == :empty
-  above = if is_hidden { sample.zero } else { sample.base }
-  @drift = if settings.max_drift > 0 { Drift(sample.reading, rest, above, settings) } else { none }
-}
-
-// Keeps up with a captured load's drift, which would otherwise add up to a real change.
-pub fn Loads.follow(edit self, value: Value, rest: Summary, most: Allowance, settings: Settings) {
-  proved require @pile.is_spaced(settings)
-
-  claim every bottom: Int {
-    every top: Int {
-      if (old @pile).spans(bottom, top) { @pile.spans(bottom, top) }
-    }
-  }
-
-  claim if value <= rest.high and (old @pile).has_nothing_above(rest.high) {
-    @pile.has_nothing_above(rest.high)
-  }
-
-  claim if old @held is some(before) {
-    @held is some(held) and min(before, value) <= held <= max(before, value)
-  } else {
-    @held is none
-  }
-
-  if @held is some(held) {
-    // It goes only as far as both the reading and the mean have, so as not to follow noise.
-    agreed = rest.level.clamp(min(held, value), max(held, value))
-    @held = toward(held, agreed, most)
-  }
-
-  @pile.follow(value, most, settings)
 }
 
 // Forgets a load that hasn't settled, unless it has clearly been more than this base. If the

@@ -2,7 +2,7 @@
 // that it isn't captured again when a lighter container uncovers it.
 import ./presence { Presence, Sample, zone_of }
 import ./settings { Settings }
-import ./units { Allowance, Base, Value }
+import ./units { Base, Value }
 
 // Captured weight, as the raw readings without it and with it.
 data Layer { bottom: Base, top: Base }
@@ -97,8 +97,10 @@ fn Pile.watch_bottom(edit self, sample: Sample, load: Base?, settings: Settings)
   if from_below.swing is some(swing) { swing.middle + 2 * swing.doubt } else { bottom }
 }
 
+pub fn Pile.top(self) -> Base? { @layers.last()?.top }
+
 // The top of what a container may have hidden of the pile.
-pub fn Pile.hidden_top(self) -> Base { min(@layers.last()?.top else @cover, @cover) }
+pub fn Pile.hidden_top(self) -> Base { min(@top() else @cover, @cover) }
 
 // Whether a lighter container has brought part of the pile into view since the pan was last at
 // rest.
@@ -138,23 +140,8 @@ pub fn Pile.cut_to(edit self, level: Base, settings: Settings) {
   if edit @layers.last() is some(layer) { layer.top = min(layer.top, level) }
 }
 
-// Keeps up with the pile's drift, unless something that the container hides lies on top.
-pub fn Pile.follow(edit self, value: Value, most: Allowance, settings: Settings) {
-  proved require @is_spaced(settings)
-
-  claim @is_spaced(settings) and @size() == (old self).size()
-  claim every at, layer in @layers {
-    before = (old @layers)[at]
-    layer.bottom == before.bottom and before.top <= layer.top <= max(before.top, value)
-  }
-
-  if edit @layers.last() is some(layer) and 0 < value - layer.top < settings.min_change {
-    layer.top += Int(min(value - layer.top, most))
-  }
-}
-
-// Notes that the top of the pile has crept up to this level, if it was lower.
-pub fn Pile.raise_to(edit self, level: Value, settings: Settings) {
+// Notes that the top of the pile has crept or drifted up to this level, if it was lower.
+pub fn Pile.raise_to(edit self, level: Base, settings: Settings) {
   proved require @is_spaced(settings)
 
   claim @is_spaced(settings) and @size() == (old self).size()

@@ -10,6 +10,7 @@ must only panic explicitly
 
 import ./parts/drift { Drift }
 import ./parts/loads { Loads }
+import ./parts/pace { Pace }
 import ./parts/presence { Sample }
 import ./parts/settings
 import ./parts/swings { Swings }
@@ -104,9 +105,7 @@ pub type Scale {
   auto_zero: AutoZero,
   latest: Reading? = none,
   earlier_times: EarlierTimes = EarlierTimes(),
-
-  // When the interval began in which drift was last followed.
-  followed_at: Duration? = none,
+  pace: Pace = Pace(),
 }
   claim distance(@zero, @settings.zero) <= @settings.zero_limit
   claim if @auto_zero.awaits_start { @settings.zero_at_start }
@@ -432,11 +431,11 @@ pub fn Scale.feed(edit self, time: Duration, value: Int) -> Event? fails BadRead
   // Drift is followed at the first steady reading in each interval that has no event. If that
   // didn't have to wait, no time is lost between one interval and the next.
   claim if intervals > 0 and succeeds and result is none and @rest() is some(rest) {
-    @followed_at == (old self).start_of_interval(time)
+    @pace.followed_at == (old self).start_of_interval(time)
       and (@was_zeroed(old self)
         or @zero == corrected(old @zero, @container, rest.level, intervals, @settings))
   } else {
-    @followed_at == old @followed_at and (@was_zeroed(old self) or @zero == old @zero)
+    @pace.followed_at == old @pace.followed_at and (@was_zeroed(old self) or @zero == old @zero)
   }
 
   reading = Reading { time, value: Value.of(value) else fail :out_of_range }
@@ -467,12 +466,14 @@ pub fn Scale.feed(edit self, time: Duration, value: Int) -> Event? fails BadRead
   prove @rest() == sample.rest
   prove if found is some(:settled(rest)) { sample.rest?.level == rest.level }
 
-  change = found else {
-    @follow_drift(sample, previous)
-    return none
+  if found is none
+      and sample.rest is some(rest)
+      and @pace.take_allowance(previous, time, @settings) is some(most) {
+    @loads.keep_pace(reading.value, rest, most, @settings)
+    @correct_zero(rest, most)
   }
 
-  match change {
+  match try found {
     :settled(rest) => :captured(@weight_of(rest.level))
     :left_early(load) => :missed(Missed { arrived: load.since, peak: @weight_of(load.peak) })
   }
@@ -632,24 +633,8 @@ fn Scale.zero_at(edit self, rest: Summary, container: Offset) {
   @auto_zero.call_off_both()
 }
 
-fn Scale.follow_drift(edit self, sample: Sample, previous: Duration) {
-  rest = sample.rest else return
-  interval = @settings.drift_interval
-  if @followed_at is some(last) and sample.reading.time - last < interval { return }
-
-  // Time that's spent waiting for a reading still counts. Time that's spent waiting for a steady
-  // one doesn't, or it would add up to a rush.
-  var most: Allowance = @settings.max_drift
-  if @followed_at is some(last) and 0s <= previous - last < interval {
-    intervals = (sample.reading.time - last) / interval
-    most *= intervals
-    @followed_at = last + interval * intervals
-  } else {
-    @followed_at = sample.reading.time
-  }
-
-  @loads.keep_pace(sample.reading.value, rest, most, @settings)
-
+// Moves the zero point toward a bare pan's mean, by no more than `most`.
+fn Scale.correct_zero(edit self, rest: Summary, most: Allowance) {
   // A container may be light enough to lie inside the band.
   if @is_near_zero(rest) and not @is_container(rest) {
     allowed = toward(@settings.zero, rest.level, @settings.zero_limit)
@@ -685,9 +670,9 @@ fn Scale.weight_of(self, value: Value) -> Weight { rounded(value - @base(), @set
 // How many intervals' drift may be followed, if the next reading is at this time.
 internal spec fn Scale.intervals_due(self, time: Duration) -> Int {
   claim (result > 0)
-    == if @followed_at is some(last) { time - last >= @settings.drift_interval } else { true }
+    == if @pace.followed_at is some(last) { time - last >= @settings.drift_interval } else { true }
 
-  last = @followed_at else return 1
+  last = @pace.followed_at else return 1
   if time - last < @settings.drift_interval { return 0 }
   if @is_up_to_date() { (time - last) / @settings.drift_interval } else { 1 }
 }
@@ -699,13 +684,13 @@ spec fn Scale.start_of_interval(self, time: Duration) -> Duration {
   spec counted = @intervals_due(time) * interval
   claim if @intervals_due(time) > 0 and not @is_past(time) {
     result <= time
-      and (if @followed_at is some(last) { counted <= result.micros() - last.micros() })
+      and (if @pace.followed_at is some(last) { counted <= result.micros() - last.micros() })
       and if @latest is some(latest) {
         counted <= result.micros() - latest.time.micros() + interval
       }
   }
 
-  if @is_up_to_date() and @followed_at is some(last) {
+  if @is_up_to_date() and @pace.followed_at is some(last) {
     last + @settings.drift_interval * @intervals_due(time)
   } else {
     time
@@ -714,7 +699,7 @@ spec fn Scale.start_of_interval(self, time: Duration) -> Duration {
 
 // Whether drift has been followed in the interval that the latest reading is in.
 spec fn Scale.is_up_to_date(self) -> Bool {
-  @followed_at is some(last)
+  @pace.followed_at is some(last)
     and @latest is some(latest)
     and 0s <= latest.time - last < @settings.drift_interval
 }
@@ -810,7 +795,7 @@ internal spec fn Scale.accounts_for(self, time: Duration, value: Int) -> Bool {
 
 internal spec fn Scale.is_at(self, time: Duration) -> Bool { @latest?.time == time }
 
-internal spec fn Scale.followed_drift_at(self) -> Duration? { @followed_at }
+internal spec fn Scale.followed_drift_at(self) -> Duration? { @pace.followed_at }
 
 // The last three different times that readings had, newest first.
 internal spec fn Scale.last_times(self) -> (Duration?, Duration?, Duration?) {

@@ -1,6 +1,35 @@
 // When a scale is steady.
 part of proved
 
+// A scale is steady only if any two readings in its last `window` of time are within the tolerance.
+// This feeds it any readings, and then looks back at two of them.
+pub fn is_steady_after(
+  edit scale: Scale,
+  readings: [(Duration, Value)],
+  one: Size,
+  other: Size,
+) -> Bool {
+  require one < readings.size, other < readings.size
+
+  spec start = readings[readings.size - 1].0.micros() - (old scale).settings.window.micros()
+  claim if succeeds
+      and result
+      and readings[one].0.micros() > start
+      and readings[other].0.micros() > start {
+    readings[one].1 - readings[other].1 <= scale.settings.tolerance
+  }
+
+  for at, (time, value) in readings {
+    invariant if at > 0 { scale.is_at(readings[at - 1].0) }
+    invariant if at > one { scale.accounts_for(readings[one].0, readings[one].1) }
+    invariant if at > other { scale.accounts_for(readings[other].0, readings[other].1) }
+
+    _ = scale.feed(time, value)
+  }
+
+  scale.is_steady()
+}
+
 // A scale at rest becomes steady, whatever state it was in. Its readings are any that stay between
 // `low` and `high`, and come at most `gap` apart. They're steady once they've gone on for a window
 // and a quarter, and four such gaps.

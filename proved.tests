@@ -91,7 +91,7 @@ test "the onlooker follows a load that jumps into a container that was tared as 
   var scale = Scale(usual)
   for (time, value) in creep(0s)[..200] { _ = scale.feed(time, value) }
   scale.tare()
-  expect scale.is_container_creeping()
+  expect scale.loads.creep.is_hidden_by(scale.zero + scale.container)
 
   var onlooker = Onlooker { awaits_jump: true }
   readings = holding([1020, 1500], 2s)[..140] + holding([1020, 1500], 4s)

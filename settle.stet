@@ -99,13 +99,15 @@ pub type Scale {
   // The container's weight, which is left out of every Weight.
   pub readonly container: Offset = 0,
 
-  window: Window,
+  // The laws read these. The package's users can't.
+  internal readonly latest: Reading? = none,
+  internal readonly earlier_times: EarlierTimes = EarlierTimes(),
+  internal readonly window: Window,
+  internal readonly loads: Loads,
+  internal readonly auto_zero: AutoZero,
+  internal readonly pace: Pace = Pace(),
+
   swings: Swings,
-  loads: Loads,
-  auto_zero: AutoZero,
-  latest: Reading? = none,
-  earlier_times: EarlierTimes = EarlierTimes(),
-  pace: Pace = Pace(),
 }
   claim distance(@zero, @settings.zero) <= @settings.zero_limit
   claim if @auto_zero.awaits_start { @settings.zero_at_start }
@@ -215,7 +217,7 @@ pub fn Scale.feed(edit self, time: Duration, value: Int) -> Event? fails BadRead
 
   // Nothing that had arrived by an event can be reported after it.
   claim every done: Duration? {
-    if succeeds and not (old self).is_at(time) and (old self).is_done_with_loads_until(done) {
+    if succeeds and old @latest?.time != time and (old self).is_done_with_loads_until(done) {
       match result {
         some(:captured(_)) => @is_done_with_loads_until(time)
         some(:missed(missed)) => @is_done_with_loads_until(missed.arrived)
@@ -654,7 +656,7 @@ fn Scale.is_container(self, rest: Summary) -> Bool {
 fn Scale.is_past(self, time: Duration) -> Bool { @latest is some(latest) and time < latest.time }
 
 // The window's summary, if it's steady.
-fn Scale.rest(self) -> Summary? { @if_steady(@window.summary()) }
+internal fn Scale.rest(self) -> Summary? { @if_steady(@window.summary()) }
 
 fn Scale.if_steady(self, window: Summary?) -> Summary? {
   summary = try window
@@ -759,25 +761,6 @@ spec fn corrected(
   min(max(level, lowest), highest)
 }
 
-// The laws in proved.stet are written in terms of these.
-
-internal fn Scale.awaits_start(self) -> Bool { @auto_zero.awaits_start }
-
-internal fn Scale.is_container_creeping(self) -> Bool {
-  @loads.creep.phase is :creeping(captured_above) and captured_above < @base()
-}
-
-internal fn Scale.is_watching_drift(self) -> Bool { @loads.drift is not none }
-
-internal fn Scale.is_drifting(self) -> Bool { @loads.is_drifting() }
-
-internal fn Scale.summary_now(self) -> Summary? { @window.summary() }
-
-// Whether both are steady with the same mean, or both unsteady with the same latest reading.
-internal fn Scale.has_same_readings_as(self, other: Scale) -> Bool {
-  @rest()?.level == other.rest()?.level and (@is_steady() or @latest?.value == other.latest?.value)
-}
-
 // Whether the load that was captured last is still there, and it and the latest reading are between
 // these.
 internal spec fn Scale.holds_between(self, low: Int, high: Int) -> Bool {
@@ -788,39 +771,6 @@ internal spec fn Scale.holds_between(self, low: Int, high: Int) -> Bool {
     and if @loads.drift is some(drift) { drift.low <= latest.value <= drift.high }
 }
 
-// Whether a reading has been fed in, and hasn't been dropped before its time.
-internal spec fn Scale.accounts_for(self, time: Duration, value: Int) -> Bool {
-  @latest is some(latest) and time <= latest.time and @window.accounts_for(time, value)
-}
-
-internal spec fn Scale.is_at(self, time: Duration) -> Bool { @latest?.time == time }
-
-internal spec fn Scale.followed_drift_at(self) -> Duration? { @pace.followed_at }
-
-// The last three different times that readings had, newest first.
-internal spec fn Scale.last_times(self) -> (Duration?, Duration?, Duration?) {
-  (@latest?.time, @earlier_times.second, @earlier_times.third)
-}
-
-internal fn Scale.latest_time(self) -> Duration? { @latest?.time }
-
-internal spec fn Scale.reads_empty(self) -> Bool {
-  @latest is some(latest) and latest.value - @zero - @container < @settings.min_change
-}
-
-internal spec fn Scale.reads_up_to(self, top: Int) -> Bool {
-  @latest is some(latest) and latest.value <= top
-}
-
-// Whether neither the load that's held, nor where it has drifted to, nor any container is above
-// this.
-internal spec fn Scale.has_seen_only_up_to(self, top: Int) -> Bool {
-  @zero + @container == @loads.pile.cover
-    and @loads.pile.cover <= top
-    and (if @loads.held is some(held) { held <= top })
-    and if @loads.drift is some(drift) { drift.low <= top }
-}
-
 // Whether a load that was captured above this base is creeping, and still reads as a load.
 internal spec fn Scale.is_creeping_above(self, base: Int) -> Bool {
   @loads.creep.phase is :creeping(captured_above)
@@ -828,24 +778,10 @@ internal spec fn Scale.is_creeping_above(self, base: Int) -> Bool {
     and @holds_between(base + @settings.min_change, max_value)
 }
 
-internal spec fn Scale.window_now(self) -> Window { @window }
-
-internal spec fn Scale.loads_now(self) -> Loads { @loads }
-
 internal spec fn Scale.is_done_with_loads_until(self, done: Duration?) -> Bool {
   latest = @latest else return done is none
   (if done is some(time) { time <= latest.time })
     and (if @loads.presence.run is some(run) { run.low <= latest.value })
     and (if @loads.drift is some(drift) { latest.value <= drift.high })
     and @loads.is_done_until(done)
-}
-
-// Whether the latest reading is between these, if it's steady.
-internal spec fn Scale.is_resting_between(self, low: Int, high: Int) -> Bool {
-  if @is_steady() {
-    @latest is some(latest)
-      and low <= latest.value <= high
-      and @loads.presence.fell_at is none
-      and if @loads.drift is some(drift) { drift.low <= latest.value <= drift.high }
-  }
 }

@@ -65,7 +65,7 @@ fn read_box(
   // The box may have left if the pan rests below it, or a reading is as low as an empty one was
   // before it came, or a reading is empty though no container hides it.
   is_hidden = base >= low
-  drifting = if scale.is_drifting() { scale.summary_now() } else { none }
+  drifting = if scale.loads.is_drifting() { scale.window.summary() } else { none }
   if (scale.is_steady() and value < low)
       or (drifting is some(now) and now.high < low)
       or value - bare < scale.settings.min_change
@@ -77,7 +77,7 @@ fn read_box(
 
   // These steps keep the proof quick.
   prove if event is some(:captured(_)) { scale.is_steady() }
-  prove scale.loads_now().remembers(bare, low)
+  prove scale.loads.remembers(bare, low)
   prove if is_alone and is_hidden { event is not some(:captured(_)) }
   if is_hidden { may_be_unstacked = false }
   if event is some(:captured(_)) and is_alone {
@@ -111,7 +111,17 @@ fn change_container(
 // `bare` is the zero point plus any container, as they were when the box was captured.
 spec fn is_box_remembered(scale: Scale, bare: Int, low: Int, may_be_unstacked: Bool) -> Bool {
   high = low + scale.settings.tolerance
-  scale.loads_now().remembers(bare, low)
-    and scale.is_resting_between(low, if may_be_unstacked { max_value } else { high })
-    and (may_be_unstacked or scale.loads_now().would_know(low, high))
+  scale.loads.remembers(bare, low)
+    and is_resting_between(scale, low, if may_be_unstacked { max_value } else { high })
+    and (may_be_unstacked or scale.loads.would_know(low, high))
+}
+
+// Whether the latest reading is between these, if it's steady.
+spec fn is_resting_between(scale: Scale, low: Int, high: Int) -> Bool {
+  if scale.is_steady() {
+    scale.latest is some(latest)
+      and low <= latest.value <= high
+      and scale.loads.presence.fell_at is none
+      and if scale.loads.drift is some(drift) { drift.low <= latest.value <= drift.high }
+  }
 }

@@ -52,7 +52,7 @@ fn Recorder.is_content_with(edit self, edit scale: Scale, time: Duration, value:
   @window.add(time, value)
 
   // This step keeps the proof quick.
-  prove identical(@window, scale.window_now())
+  prove identical(@window, scale.window)
   now = @window.summary() else return event is not some(:captured(_))
 
   if now.high - now.low >= settings.min_change {
@@ -81,8 +81,8 @@ fn Recorder.is_content_with(edit self, edit scale: Scale, time: Duration, value:
 }
 
 spec fn Recorder.agrees_with(self, scale: Scale) -> Bool {
-  creep = scale.loads_now().creep
-  identical(@window, scale.window_now())
+  creep = scale.loads.creep
+  identical(@window, scale.window)
     and (@window.is_full() or @captured_above is none)
     and (@has_stood_still
       or (creep.phase != :still
@@ -110,23 +110,23 @@ pub fn is_addition_captured(
   if scale.feed(weighing.0, weighing.1) is not some(:captured(_)) { return true }
   zero = scale.zero
   for (time, value) in creeping {
-    invariant scale.zero == zero and scale.has_seen_only_up_to(top) and scale.reads_up_to(top)
+    invariant scale.zero == zero and has_seen_only_up_to(scale, top) and reads_up_to(scale, top)
 
     _ = scale.feed(time, value)
     if scale.zero != zero { return true }
   }
 
   for (time, value) in added {
-    invariant scale.has_seen_only_up_to(top)
-    invariant scale.reads_up_to(top) or not scale.loads_now().creep.is_creeping()
-    invariant scale.reads_up_to(top) or not scale.is_watching_drift()
+    invariant has_seen_only_up_to(scale, top)
+    invariant reads_up_to(scale, top) or not scale.loads.creep.is_creeping()
+    invariant reads_up_to(scale, top) or scale.loads.drift is none
 
     spec before = scale
     zero_point = ZeroPoint.of(scale)
     event = scale.feed(time, value)
 
     // The first of these readings shares a window with the last of the creep, so it makes a jump.
-    prove if before.reads_up_to(top) and scale.window_now().summary() is some(now) {
+    prove if reads_up_to(before, top) and scale.window.summary() is some(now) {
       now.low <= top and value <= now.high
     }
 
@@ -136,4 +136,17 @@ pub fn is_addition_captured(
   }
 
   true
+}
+
+spec fn reads_up_to(scale: Scale, top: Int) -> Bool {
+  scale.latest is some(latest) and latest.value <= top
+}
+
+// Whether neither the load that's held, nor where it has drifted to, nor any container is above
+// this.
+spec fn has_seen_only_up_to(scale: Scale, top: Int) -> Bool {
+  scale.zero + scale.container == scale.loads.pile.cover
+    and scale.loads.pile.cover <= top
+    and (if scale.loads.held is some(held) { held <= top })
+    and if scale.loads.drift is some(drift) { drift.low <= top }
 }

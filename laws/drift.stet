@@ -20,7 +20,7 @@ pub fn count_captures_of_drift(edit scale: Scale, calls: [Call]) -> Int {
   for at, call in calls {
     invariant captures == 0
       or (captures == 1
-        and scale.loads_now().drift is some(drift)
+        and scale.loads.drift is some(drift)
         and drift.above == captured_above
         and every later in at..calls.size {
           if calls[later] is :feed(time, value) { drift.expects(time, value, settings) }
@@ -50,6 +50,6 @@ fn is_drift_between(earlier: Call, later: Call, settings: Settings) -> Bool {
 
 fn has_jumped_or_left(scale: Scale, base: Base) -> Bool {
   least = scale.settings.min_change
-  scale.summary_now() is some(now)
+  scale.window.summary() is some(now)
     and (now.high - now.low >= least or (scale.is_steady() and now.level - base < least))
 }

@@ -27,7 +27,7 @@ pub fn is_each_load_noticed(
   var onlooker = if has_zeroed_itself(scale, before) {
     Onlooker.of_zeroed(scale)
   } else {
-    Onlooker { awaits_jump: scale.is_container_creeping() }
+    Onlooker { awaits_jump: scale.loads.creep.is_hidden_by(scale.zero + scale.container) }
   }
 
   onlooker.is_content_with_all(edit scale, readings)
@@ -101,12 +101,12 @@ fn Onlooker.is_content_with(edit self, edit scale: Scale, time: Duration, value:
   }
 
   is_captured = event is some(:captured(_))
-  if scale.summary_now() is some(now) and now.high - now.low >= settings.min_change {
+  if scale.window.summary() is some(now) and now.high - now.low >= settings.min_change {
     @awaits_jump = false
   }
 
   // These steps keep the proof quick.
-  spec creep = scale.loads_now().creep
+  spec creep = scale.loads.creep
   prove @awaits_jump or not creep.is_hidden_by((old scale).zero + scale.container)
   prove if @stage != :unknown and not is_captured { @awaits_jump or not creep.is_creeping() }
 
@@ -125,22 +125,22 @@ fn Onlooker.is_content_with(edit self, edit scale: Scale, time: Duration, value:
   // So do these.
   spec base = (old scale).zero + scale.container
   prove @has_counted_times_of(scale)
-  prove scale.loads_now().has_run(is_empty, @since, base, settings)
+  prove scale.loads.has_run(is_empty, @since, base, settings)
   prove if (old self).stage != :unknown
       and not is_captured
       and not (scale.is_steady() and not is_empty)
       and not @awaits_jump {
-    scale.loads_now().holds_no_load(base, settings)
+    scale.loads.holds_no_load(base, settings)
   }
 
   if @stage != :unknown and zone == :heavy and scale.is_steady() {
     @stage = :unknown
-    return is_captured or @awaits_jump or scale.is_drifting()
+    return is_captured or @awaits_jump or scale.loads.is_drifting()
   }
 
   // A container that has drifted into view is no longer a bare pan.
-  if scale.is_drifting()
-      and scale.summary_now() is some(now)
+  if scale.loads.is_drifting()
+      and scale.window.summary() is some(now)
       and zone_for(net - (value - now.low), settings) != :empty {
     @stage = :unknown
   }
@@ -157,7 +157,7 @@ fn Onlooker.is_content_with(edit self, edit scale: Scale, time: Duration, value:
         and event is none
         and @times == 3
         and not @awaits_jump
-        and not scale.is_watching_drift() {
+        and scale.loads.drift is none {
       @stage = :loaded
     }
   }
@@ -172,9 +172,9 @@ fn zone_for(net: Int, settings: Settings) -> Zone {
 }
 
 spec fn Onlooker.agrees_with(self, scale: Scale) -> Bool {
-  loads = scale.loads_now()
+  loads = scale.loads
   base = scale.zero + scale.container
-  scale.latest_time() is not none
+  scale.latest is not none
     and loads.pile.cover == base
     and (if @is_empty is some(is_empty) { loads.has_run(is_empty, @since, base, scale.settings) })
     and (@stage == :unknown or loads.holds_no_load(base, scale.settings))
@@ -187,14 +187,18 @@ spec fn Onlooker.agrees_with(self, scale: Scale) -> Bool {
       @stage != :loaded
     } else {
       not loads.creep.is_hidden_by(base)
-        and (@stage == :unknown or not loads.creep.is_creeping() or scale.reads_empty())
+        and (@stage == :unknown or not loads.creep.is_creeping() or reads_empty(scale))
     }
 }
 
 spec fn Onlooker.has_counted_times_of(self, scale: Scale) -> Bool {
-  (latest, second, third) = scale.last_times()
-  latest == @now
+  scale.latest?.time == @now
     and @since <= @now
-    and (if @times >= 2 { second is some(time) and @since <= time })
-    and if @times >= 3 { third is some(time) and @since <= time }
+    and (if @times >= 2 { scale.earlier_times.second is some(time) and @since <= time })
+    and if @times >= 3 { scale.earlier_times.third is some(time) and @since <= time }
+}
+
+spec fn reads_empty(scale: Scale) -> Bool {
+  scale.latest is some(latest)
+    and latest.value - scale.zero - scale.container < scale.settings.min_change
 }

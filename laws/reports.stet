@@ -17,10 +17,10 @@ pub fn is_each_report_new(settings: Settings, correction: Int, calls: [Call]) ->
   var scale = Scale.with_correction(settings, correction), progress = Progress.nothing
   var now: Duration? = none, done_until: Duration? = none
   for call in calls {
-    invariant scale.latest_time() == now
+    invariant scale.latest?.time == now
     invariant scale.is_done_with_loads_until(done_until)
-    invariant if progress == :nothing { scale.loads_now().unsettled is none }
-    invariant if progress != :went { not scale.loads_now().has_seen_unsettled_fall() }
+    invariant if progress == :nothing { scale.loads.unsettled is none }
+    invariant if progress != :went { not scale.loads.has_seen_unsettled_fall() }
 
     :feed(time, value) = call else {
       _ = make(edit scale, call)
@@ -62,8 +62,8 @@ pub fn is_each_report_read_thrice(settings: Settings, correction: Int, calls: [C
   var scale = Scale.with_correction(settings, correction)
   var now: Duration? = none, times = 0, was_there = false
   for call in calls {
-    invariant scale.latest_time() == now and has_run_for_at_most(scale, times)
-    invariant was_there or not scale.loads_now().is_due_a_report()
+    invariant scale.latest?.time == now and has_run_for_at_most(scale, times)
+    invariant was_there or not scale.loads.is_due_a_report()
 
     :feed(time, value) = call else {
       _ = make(edit scale, call)
@@ -85,11 +85,11 @@ pub fn is_each_report_read_thrice(settings: Settings, correction: Int, calls: [C
 // Whether the scale's own run of loaded readings takes in no more different times than this, up
 // to 3.
 spec fn has_run_for_at_most(scale: Scale, times: Int) -> Bool {
-  (latest, second, third) = scale.last_times()
+  (second, third) = (scale.earlier_times.second, scale.earlier_times.third)
   0 <= times <= 3
-    and (if second is some(time) { latest is some(next) and time < next })
+    and (if second is some(time) { scale.latest is some(next) and time < next.time })
     and (if third is some(time) { second is some(next) and time < next })
-    and if scale.loads_now().presence.run is some(run) and not run.is_empty {
+    and if scale.loads.presence.run is some(run) and not run.is_empty {
       times >= 1
         and (if second is some(time) and run.since <= time { times >= 2 })
         and if third is some(time) and run.since <= time { times >= 3 }

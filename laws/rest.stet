@@ -20,14 +20,19 @@ pub fn is_steady_after(
   }
 
   for at, (time, value) in readings {
-    invariant if at > 0 { scale.is_at(readings[at - 1].0) }
-    invariant if at > one { scale.accounts_for(readings[one].0, readings[one].1) }
-    invariant if at > other { scale.accounts_for(readings[other].0, readings[other].1) }
+    invariant if at > 0 { scale.latest?.time == readings[at - 1].0 }
+    invariant if at > one { accounts_for(scale, readings[one].0, readings[one].1) }
+    invariant if at > other { accounts_for(scale, readings[other].0, readings[other].1) }
 
     _ = scale.feed(time, value)
   }
 
   scale.is_steady()
+}
+
+// Whether a reading has been fed in, and hasn't been dropped before its time.
+spec fn accounts_for(scale: Scale, time: Duration, value: Int) -> Bool {
+  scale.latest is some(latest) and time <= latest.time and scale.window.accounts_for(time, value)
 }
 
 // A scale at rest becomes steady, whatever state it was in. Its readings are any that stay between
@@ -54,8 +59,8 @@ pub fn is_steady_at_rest(
 
   for at, (time, value) in readings {
     invariant if at > 0 {
-      scale.is_at(readings[at - 1].0)
-        and scale.window_now().is_renewed_since(readings[0].0, readings[at - 1].0, gap, low, high)
+      scale.latest?.time == readings[at - 1].0
+        and scale.window.is_renewed_since(readings[0].0, readings[at - 1].0, gap, low, high)
     }
 
     _ = scale.feed(time, value)
@@ -77,7 +82,7 @@ pub fn weight_at_rest(settings: Settings, correction: Int, readings: [(Duration,
   var scale = Scale.with_correction(settings, correction)
   for at, (time, value) in readings {
     invariant scale.settings == settings and scale.container == 0
-    invariant scale.window_now().sums_up(quarters_of(readings[..at], settings.window))
+    invariant scale.window.sums_up(quarters_of(readings[..at], settings.window))
 
     _ = scale.feed(time, value)
   }

@@ -15,9 +15,15 @@ pub fn compare_after_restart(before: Scale, readings: [(Duration, Value)]) -> Co
   if after.zero != before.zero { return :different }
 
   for (time, value) in readings { _ = make(edit after, :feed(time, value)) }
-  if after.correction() != before.correction() or not after.has_same_readings_as(before) {
+  if after.correction() != before.correction() or not have_same_readings(after, before) {
     return :not_comparable
   }
 
   if after.weight() == before.weight() { :same } else { :different }
+}
+
+// Whether both are steady with the same mean, or both unsteady with the same latest reading.
+fn have_same_readings(one: Scale, other: Scale) -> Bool {
+  one.rest()?.level == other.rest()?.level
+    and (one.is_steady() or one.latest?.value == other.latest?.value)
 }

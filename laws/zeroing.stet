@@ -5,12 +5,12 @@ part of proved
 data ZeroPoint { zero: Value, awaits_start: Bool }
 
 fn ZeroPoint.of(scale: Scale) -> ZeroPoint {
-  ZeroPoint { zero: scale.zero, awaits_start: scale.awaits_start() }
+  ZeroPoint { zero: scale.zero, awaits_start: scale.auto_zero.awaits_start }
 }
 
 // Recovery lowers the zero point by more than the band, which drift never does.
 fn has_zeroed_itself(scale: Scale, before: ZeroPoint) -> Bool {
-  (before.awaits_start and not scale.awaits_start())
+  (before.awaits_start and not scale.auto_zero.awaits_start)
     or before.zero - scale.zero > scale.settings.zero_band
 }
 
@@ -26,9 +26,9 @@ pub data Corrections { times: List<Duration> = [], drift: Int = 0, zeroings: Lis
 pub fn corrections(edit scale: Scale, calls: [Call]) -> Corrections {
   spec most = (old scale).settings.max_drift
   spec interval = (old scale).settings.drift_interval.micros()
-  spec start = (old scale).latest_time()
+  spec start = (old scale).latest?.time
   claim if start is some(from) {
-    scale.latest_time() is some(end)
+    scale.latest?.time is some(end)
       and result.drift * interval <= most * (end.micros() - from.micros() + interval)
   }
 
@@ -41,10 +41,10 @@ pub fn corrections(edit scale: Scale, calls: [Call]) -> Corrections {
   for call in calls {
     invariant intervals >= 0 and drift <= most * intervals
     invariant if start is some(from) {
-      scale.latest_time() is some(now)
+      scale.latest?.time is some(now)
         and from <= now
         and (intervals == 0
-          or (scale.followed_drift_at() is some(last)
+          or (scale.pace.followed_at is some(last)
             and last <= now
             and intervals * interval <= last.micros() - from.micros() + interval))
     }
@@ -72,7 +72,7 @@ pub fn count_raises(edit scale: Scale, calls: [Call]) -> Int {
   var raises = 0
   for call in calls {
     invariant raises == 0
-      or (raises == 1 and scale.settings.zero_at_start and not scale.awaits_start())
+      or (raises == 1 and scale.settings.zero_at_start and not scale.auto_zero.awaits_start)
 
     zero = scale.zero
     most = most_drift(scale, call)
@@ -87,7 +87,7 @@ pub fn count_raises(edit scale: Scale, calls: [Call]) -> Int {
 fn most_drift(scale: Scale, call: Call) -> Int {
   settings = scale.settings
   is_late = call is :feed(time, _)
-    and scale.latest_time() is some(last)
+    and scale.latest?.time is some(last)
     and 0s < settings.drift_interval < time - last
   if is_late { settings.zero_band } else { min(settings.max_drift, settings.zero_band) }
 }

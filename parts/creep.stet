@@ -92,8 +92,9 @@ pub fn Creep.end_under(edit self, base: Base) {
   if @phase is :creeping(captured_above) and captured_above < base { @end() }
 }
 
-// Whether a load is creeping that was captured above a lower base than this.
-pub spec fn Creep.is_hidden_by(self, base: Int) -> Bool {
+// Whether a load is creeping that was captured above a lower base than this. Only claims and laws
+// ask, and it's kept apart from `end_under` so that a slip there can't change them too.
+pub fn Creep.is_hidden_by(self, base: Int) -> Bool {
   @phase is :creeping(captured_above) and captured_above < base
 }
 

@@ -8,6 +8,9 @@ pub module
 
 must only panic explicitly
 
+part claims/facts
+part claims/promises
+
 import ./parts/drift { Drift }
 import ./parts/loads { Loads }
 import ./parts/pace { Pace }
@@ -167,278 +170,31 @@ fn Scale.starting_at(zero: Value, settings: Settings) -> Scale {
 
 // Takes the next reading. Its time counts from any start that you like, and may equal the last.
 pub fn Scale.feed(edit self, time: Duration, value: Int) -> Event? fails BadReading {
+  // These are promises to users. claims/promises.stet spells out those that have a name.
   spec is_late = old @latest is some(latest) and time < latest.time
   claim fails == (value < -max_value or value > max_value or is_late)
-  claim if succeeds {
-    @latest is some(latest) and latest.time == time and latest.value == value
-  }
-
   claim if fails { identical(self, old self) }
   claim @container == old @container
-  claim if succeeds and result is some(:captured(captured)) {
-    @is_steady() and captured == @weight() and captured.steps >= 1
-  }
 
-  // Nothing is captured that weighs less than the lightest load.
-  claim if succeeds and result is some(:captured(_)) {
-    @rest() is some(rest) and rest.level - @zero - @container >= @settings.min_change
-  }
+  claim if succeeds and result is some(:captured(captured)) { @is_a_true_capture(captured) }
+  claim if succeeds { @captures_a_steady_load(old self, value, result) }
+  claim if succeeds { @lets_go_when_empty(old self, value) }
+  claim if succeeds { @remembers_only_captures(old self, value, result) }
 
-  // The scale zeroes by itself just when it's due to, and what it zeroes gives no event.
-  claim if succeeds and @was_zeroed(old self) {
-    @has_just_zeroed() and @loads.unsettled is none and result is not some(:captured(_))
-  } else {
-    @auto_zero.awaits_start == old @auto_zero.awaits_start
-  }
+  claim if succeeds { @zeroes_just_when_due(old self, result) }
+  claim if succeeds { @reports_through_zeroing(old self, result) }
+  claim if succeeds { @times_the_wait_for_recovery(old self, time) }
+  claim if succeeds { @leaves_the_zero_under_a_container(old self) }
+  claim if succeeds { @follows_only_drift(old self, time) }
+  claim if succeeds { @keeps_up_with_drift(old self, time, result) }
 
-  // Zeroing still reports a load that had kept up a clear load above the new zero point and the
-  // container. A lighter one is reported only if the pan is no higher than the old base.
-  claim if succeeds and @was_zeroed(old self) {
-    empty = max(@zero, @zero + @container)
-    (result is some(:missed(_)))
-      == (old @loads.unsettled is some(load)
-        and load.is_due_a_report
-        and (load.sustained - empty >= @settings.min_change + @settings.tolerance
-          or empty <= (old self).base()))
-  }
-
-  // A load that's reported has shown a clear load, and then fallen to empty or come to rest.
-  spec net = value - (old self).base()
-  claim if succeeds and @loads.unsettled is not none {
-    result is none
-      and (old @loads.unsettled is not none or net - @settings.tolerance >= @settings.min_change)
-  }
-
-  claim if succeeds and (result is some(:missed(_)) or @loads.has_seen_unsettled_fall()) {
-    old @loads.unsettled is some(load)
-      and ((old @loads).has_seen_unsettled_fall() or net < @settings.min_change or @is_steady())
-      and if result is some(:missed(missed)) { missed.arrived == load.since }
-  }
-
-  // Nothing that had arrived by an event can be reported after it.
-  claim every done: Duration? {
-    if succeeds and old @latest?.time != time and (old self).is_done_with_loads_until(done) {
-      match result {
-        some(:captured(_)) => @is_done_with_loads_until(time)
-        some(:missed(missed)) => @is_done_with_loads_until(missed.arrived)
-        none => @is_done_with_loads_until(done)
-      }
-    }
-  }
-
-  // The wait for recovery begins at a steady, low reading. A jump calls it off, as does any other
-  // steady reading.
-  claim if succeeds and not @was_zeroed(old self) and @window.summary() is some(now) {
-    if @is_steady() and old @zero - now.level > @settings.zero_band {
-      @auto_zero.low_since == (old @auto_zero.low_since else time)
-    } else if @is_steady() or now.high - now.low >= @settings.min_change {
-      @auto_zero.low_since is none
-    } else {
-      @auto_zero.low_since == old @auto_zero.low_since
-    }
-  }
-
-  // A load that comes to rest on an empty sensor is captured, and so is one on a captured load that
-  // isn't creeping. The exceptions are an earlier capture's drift, and a load that may have been
-  // captured before, and that a lighter container uncovered while it swung.
-  spec base = (old @loads.pile).hidden_up_to((old self).base())
-  claim if succeeds
-      and not @was_zeroed(old self)
-      and @rest() is some(rest)
-      and (if old @loads.held is some(held) {
-        not (old @loads.creep).is_creeping() and rest.low - held >= @settings.min_change
-      })
-      and min(value, rest.level) - base >= @settings.min_change {
-    result is some(:captured(_)) or (old @loads.drift is not none and @loads.is_drifting())
-  }
-
-  // Drift is watched for only from a capture that's at rest, and only until there's a jump.
-  claim if succeeds and @loads.drift is not none {
-    not @has_jumped()
-      and (old @loads.drift is not none
-        or (@is_steady() and (old @loads.held is not none or result is some(:captured(_)))))
-  }
-
-  // The watch begins afresh with each capture.
-  claim if succeeds and result is some(:captured(_)) and @settings.max_drift > 0 {
-    @latest is some(latest)
-      and @rest() is some(rest)
-      and @loads.drift == Drift(latest, rest, @base(), @settings)
-  }
-
-  // A reading that drift explains isn't captured, unless the load may have changed or left.
-  claim if succeeds
-      and not @was_zeroed(old self)
-      and not @has_jumped()
-      and old @loads.drift is some(before)
-      and @settings.drift_interval > 0s
-      and before.expects(time, value, @settings)
-      and (if @rest() is some(rest) {
-        rest.level - min(before.above, (old self).base()) >= @settings.min_change
-      }) {
-    result is not some(:captured(_))
-      and @loads.drift is some(drift)
-      and drift.follows_from(before, time, value)
-  }
-
-  // It remembers the last window that was just drift, and the readings since.
-  claim if succeeds and @loads.drift is some(drift) and @window.summary() is some(now) {
-    if drift.explains_latest {
-      drift.low == now.low and drift.high == now.high
-    } else {
-      old @loads.drift is some(before)
-        and drift.low == min(before.low, value)
-        and drift.high == max(before.high, value)
-    }
-  }
-
-  // What's uncovered is known by the end of the swing.
-  claim if succeeds and @is_steady() { not @loads.pile.is_uncovering((old self).base()) }
-
-  // A reading that's within the tolerance of a captured load neither captures it nor lets it go,
-  // unless the load has drifted away from there.
-  claim if succeeds
-      and not @was_zeroed(old self)
-      and old @loads.held is some(held)
-      and (if old @loads.drift is some(drift) {
-        drift.low - @settings.tolerance <= value <= drift.high + @settings.tolerance
-      })
-      and (held - value).abs() <= @settings.tolerance {
-    @loads.held is not none and result is not some(:captured(_))
-  }
-
-  claim every low: Int {
-    high = low + @settings.tolerance
-    if succeeds
-        and not @was_zeroed(old self)
-        and (old self).holds_between(low, high)
-        and low <= value <= high {
-      @holds_between(low, high) and result is not some(:captured(_))
-    }
-  }
-
-  // A pan that's at rest and empty lets go of its load, unless noise could be all that has changed.
-  claim if succeeds and @is_steady() and value - (old self).base() < @settings.min_change {
-    @loads.unsettled is none and @loads.holds_nothing_but(value, @settings)
-  }
-
-  // What's captured is remembered, nothing else takes memory, and nothing that's remembered is
-  // above a pan at rest.
-  claim if succeeds and result is some(:captured(_)) {
-    @loads.pile.spans(@base(), value) and @loads.pile.size() <= (old @loads.pile).size() + 1
-  } else {
-    @loads.pile.size() <= (old @loads.pile).size()
-  }
-
-  claim if succeeds and @rest() is some(rest) { @loads.pile.has_nothing_above(rest.high) }
-
-  // A box that would be known still would, unless the pan has rested or drifted away from it.
-  claim every bottom: Int {
-    every low: Int {
-      high = low + @settings.tolerance
-      if succeeds
-          and not @was_zeroed(old self)
-          and (old @loads).remembers(bottom, low)
-          and (old @loads).would_know(low, high)
-          and min(value, low) - bottom >= @settings.min_change
-          and ((old self).base() >= low or net >= @settings.min_change)
-          and (if @is_steady() { low <= value <= high })
-          and (if @loads.is_drifting() and @window.summary() is some(now) {
-            now.low <= high and low <= now.high
-          }) {
-        @loads.would_know(low, high) and result is not some(:captured(_))
-      }
-    }
-  }
-
-  // What a container may have hidden is settled at rest.
-  claim if succeeds and not @was_zeroed(old self) {
-    @loads.pile.cover
-      == if @is_steady() {
-        (old self).base()
-      } else {
-        max(old @loads.pile.cover, (old self).base())
-      }
-  }
-
-  claim if succeeds and Value.of(value) is some(added) {
-    identical(@window, (old @window).after(time, added))
-  }
-
-  // Two readings in a row share a window.
-  claim if succeeds and old @latest is some(last) and @window.summary() is some(now) {
-    now.low <= min(last.value, value) and max(last.value, value) <= now.high
-  }
-
-  // A captured load is followed only while it's steady, and only toward the reading. But a jump
-  // finds it where it had drifted to.
-  claim if succeeds and @has_jumped() and old @loads.drift is some(drift) {
-    if @loads.held is some(held) {
-      held == (old @loads.held else drift.low).clamp(drift.low, drift.high)
-    }
-  } else {
-    (@is_steady() or @loads.held is none or @loads.held == old @loads.held)
-      and if @loads.held is some(held) and held != value {
-        old @loads.held is some(before) and min(before, value) <= held <= max(before, value)
-      }
-  }
-
-  claim if succeeds and @window.summary() is some(now) {
-    @loads.creep.follows_from(old @loads.creep, time, now, @is_steady(), @settings)
-  } else {
-    identical(@loads.creep, old @loads.creep)
-  }
-
-  // Creep goes on, with no capture, until the readings jump or stand still, or the load may be
-  // gone.
-  claim if succeeds
-      and old @loads.creep.phase is :creeping(above)
-      and (not @was_zeroed(old self) or @base() <= above)
-      and (old self).is_creeping_above(above)
-      and (old self).base() <= above <= value - @settings.min_change
-      and @window.summary() is some(now)
-      and now.high - now.low < @settings.min_change
-      and @loads.creep.phase != :still {
-    @is_creeping_above(above) and result is not some(:captured(_))
-  }
-
-  // Creep begins with a capture, unless the readings have stood still, and in no other way.
-  claim if succeeds and result is some(:captured(_)) and @loads.creep.phase != :still {
-    @is_creeping_above(@base())
-  }
-
-  claim if succeeds and @loads.creep.phase is :creeping(above) {
-    if result is some(:captured(_)) {
-      above == @base()
-    } else {
-      old @loads.creep.phase == :creeping(above)
-    }
-  }
-
-  spec intervals = (old self).intervals_due(time)
-  claim if @zero != old @zero and not @was_zeroed(old self) {
-    @rest() is some(rest)
-      and distance(rest.level, old @zero) <= @settings.zero_band
-      and distance(rest.level, @zero) < distance(rest.level, old @zero)
-      and distance(@zero, old @zero) <= @settings.max_drift * intervals
-  }
-
-  // However light a container is, a level that's as near to it as to zero isn't taken for drift,
-  // or zeroed.
-  claim if @zero != old @zero and @container != 0 {
-    @rest() is some(rest)
-      and (rest.level - old @zero).abs() < (rest.level - old @zero - @container).abs()
-  }
-
-  // Drift is followed at the first steady reading in each interval that has no event. If that
-  // didn't have to wait, no time is lost between one interval and the next.
-  claim if intervals > 0 and succeeds and result is none and @rest() is some(rest) {
-    @pace.followed_at == (old self).start_of_interval(time)
-      and (@was_zeroed(old self)
-        or @zero == corrected(old @zero, @container, rest.level, intervals, @settings))
-  } else {
-    @pace.followed_at == old @pace.followed_at and (@was_zeroed(old self) or @zero == old @zero)
-  }
+  // These are only facts that the laws build on. They're in claims/facts.stet.
+  claim if succeeds { @has_reading_facts(old self, time, value) }
+  claim if succeeds { @has_holding_facts(old self, value, result) }
+  claim if succeeds { @has_creep_facts(old self, time, value, result) }
+  claim if succeeds { @has_drift_facts(old self, time, value, result) }
+  claim if succeeds { @has_container_facts(old self, value, result) }
+  claim if succeeds { @has_report_facts(old self, time, value, result) }
 
   reading = Reading { time, value: Value.of(value) else fail :out_of_range }
   if @is_past(time) { fail :out_of_order }
@@ -668,120 +424,3 @@ fn Scale.if_steady(self, window: Summary?) -> Summary? {
 fn Scale.base(self) -> units.Base { @zero + @container }
 
 fn Scale.weight_of(self, value: Value) -> Weight { rounded(value - @base(), @settings.step) }
-
-// How many intervals' drift may be followed, if the next reading is at this time.
-internal spec fn Scale.intervals_due(self, time: Duration) -> Int {
-  claim (result > 0)
-    == if @pace.followed_at is some(last) { time - last >= @settings.drift_interval } else { true }
-
-  last = @pace.followed_at else return 1
-  if time - last < @settings.drift_interval { return 0 }
-  if @is_up_to_date() { (time - last) / @settings.drift_interval } else { 1 }
-}
-
-// When the interval began that this time is in, if drift is followed then. No time counts twice,
-// and no more than one interval's is from before the latest reading.
-spec fn Scale.start_of_interval(self, time: Duration) -> Duration {
-  spec interval = @settings.drift_interval.micros()
-  spec counted = @intervals_due(time) * interval
-  claim if @intervals_due(time) > 0 and not @is_past(time) {
-    result <= time
-      and (if @pace.followed_at is some(last) { counted <= result.micros() - last.micros() })
-      and if @latest is some(latest) {
-        counted <= result.micros() - latest.time.micros() + interval
-      }
-  }
-
-  if @is_up_to_date() and @pace.followed_at is some(last) {
-    last + @settings.drift_interval * @intervals_due(time)
-  } else {
-    time
-  }
-}
-
-// Whether drift has been followed in the interval that the latest reading is in.
-spec fn Scale.is_up_to_date(self) -> Bool {
-  @pace.followed_at is some(last)
-    and @latest is some(latest)
-    and 0s <= latest.time - last < @settings.drift_interval
-}
-
-spec fn Scale.has_jumped(self) -> Bool {
-  @window.summary() is some(now) and now.high - now.low >= @settings.min_change
-}
-
-spec fn Scale.can_zero(self) -> Bool {
-  @rest() is some(rest) and (rest.level - @settings.zero).abs() <= @settings.zero_limit
-}
-
-// Whether the scale had to zero by itself at its latest reading, given its state before that.
-internal spec fn Scale.was_zeroed(self, before: Scale) -> Bool {
-  @latest is some(latest) and @rest() is some(rest) and before.zeroes_at(latest.time, rest.level)
-}
-
-// Whether the scale has to zero by itself, if its next reading is steady with this mean.
-spec fn Scale.zeroes_at(self, time: Duration, level: Int) -> Bool {
-  if (level - @settings.zero).abs() > @settings.zero_limit { return false }
-  if is_halfway(level - @zero, @container) { return false }
-  @auto_zero.awaits_start
-    or (@settings.recovery_wait is some(wait)
-      and level < @zero - @settings.zero_band
-      and time - (@auto_zero.low_since else time) >= wait)
-}
-
-// Whether the zero point is at the mean, no more zeroing is due, and no capture is remembered. Only
-// a container below 0 can make the bare pan count as a load.
-spec fn Scale.has_just_zeroed(self) -> Bool {
-  @rest() is some(rest)
-    and @zero == rest.level
-    and not @auto_zero.awaits_start
-    and @auto_zero.low_since is none
-    and @loads.pile.size() == 0
-    and @loads.pile.cover == @base()
-    and (@loads.held is none or @container < 0)
-}
-
-spec fn is_halfway(net: Int, container: Int) -> Bool {
-  0 < container <= 2 * net or 2 * net <= container < 0
-}
-
-// If this level is in the band, and less than halfway to any container, the zero point that's as
-// near to it as the limit and `max_drift` allow.
-spec fn corrected(
-  zero: Int,
-  container: Int,
-  level: Int,
-  intervals: Int,
-  settings: Settings,
-) -> Int {
-  if (level - zero).abs() > settings.zero_band { return zero }
-  if is_halfway(level - zero, container) { return zero }
-  lowest = max(zero - settings.max_drift * intervals, settings.zero - settings.zero_limit)
-  highest = min(zero + settings.max_drift * intervals, settings.zero + settings.zero_limit)
-  min(max(level, lowest), highest)
-}
-
-// Whether the load that was captured last is still there, and it and the latest reading are between
-// these.
-internal spec fn Scale.holds_between(self, low: Int, high: Int) -> Bool {
-  @loads.held is some(held)
-    and low <= held <= high
-    and @latest is some(latest)
-    and low <= latest.value <= high
-    and if @loads.drift is some(drift) { drift.low <= latest.value <= drift.high }
-}
-
-// Whether a load that was captured above this base is creeping, and still reads as a load.
-internal spec fn Scale.is_creeping_above(self, base: Int) -> Bool {
-  @loads.creep.phase is :creeping(captured_above)
-    and captured_above == base
-    and @holds_between(base + @settings.min_change, max_value)
-}
-
-internal spec fn Scale.is_done_with_loads_until(self, done: Duration?) -> Bool {
-  latest = @latest else return done is none
-  (if done is some(time) { time <= latest.time })
-    and (if @loads.presence.run is some(run) { run.low <= latest.value })
-    and (if @loads.drift is some(drift) { latest.value <= drift.high })
-    and @loads.is_done_until(done)
-}

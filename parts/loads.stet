@@ -1,5 +1,6 @@
 // Tells one load from the next, so that each is captured once, or else reported as missed.
 part following
+part load_claims
 
 import ./creep { Creep }
 import ./drift { Drift }
@@ -45,143 +46,18 @@ pub fn Loads.watch(
 ) -> Change? {
   proved require @pile.is_spaced(settings), sample.is_in_window(settings), not window.is_empty()
 
-  spec base = (old @pile).hidden_up_to(sample.base)
-  claim if sample.rest is some(rest)
-      and not (old self).is_drifting()
-      and (if old @held is some(held) { rest.low - held >= settings.min_change })
-      and min(sample.reading.value, rest.level) - base >= settings.min_change {
-    result is some(:settled(_))
-  }
+  // These stand behind the promises of `Scale.feed`. load_claims.stet spells out each name.
+  claim @captures_a_steady_load(old self, sample, result, settings)
+  claim if result is some(:settled(rest)) { is_a_load_at_rest(rest, sample, settings) }
+  claim @lets_go_when_empty(old self, sample, settings)
+  claim @remembers_only_captures(old self, sample, result, settings)
 
-  // A load is found when it has outlasted the debounce, and is kept until there's an event.
-  spec zone = zone_of(sample.reading.value, sample.base, settings)
-  spec is_ready = old @pile.cover == sample.base
-    and (old self).holds_no_load(sample.base, settings)
-    and not (old @creep).is_creeping()
-  claim @presence.run == continued(old @presence.run, sample, settings)
-  claim if is_ready and result is not some(:settled(_)) {
-    @holds_no_load(sample.base, settings)
-      and (zone != :heavy or sample.rest is none or @is_drifting())
-  }
-
-  claim if result is none
-      and ((old self).is_due_a_report()
-        or (is_ready
-          and @drift is none
-          and zone == :heavy
-          and @has_lasted(sample, settings)
-          and @presence.run is some(run)
-          and has_three_times(run, earlier))) {
-    @is_due_a_report()
-  }
-
-  // It's reported only once it has been read at three times.
-  claim if result is some(:left_early(_)) or @is_due_a_report() {
-    (old self).is_due_a_report() or (@presence.run is some(run) and has_three_times(run, earlier))
-  }
-
-  claim if result is not none { @unsettled is none }
-  claim if result is some(:settled(rest)) {
-    sample.rest?.level == rest.level and rest.level - sample.base >= settings.min_change
-  }
-
-  // It has shown a clear load, and then fallen to empty or come to rest.
-  claim if @unsettled is not none { old @unsettled is not none or zone == :heavy }
-  claim if result is some(:left_early(_)) or @has_seen_unsettled_fall() {
-    old @unsettled is not none
-      and ((old self).has_seen_unsettled_fall() or zone == :empty or sample.rest is not none)
-  }
-
-  // It arrived after all that has had an event.
-  claim if result is some(:left_early(unsettled)) { old @unsettled?.since == unsettled.since }
-  claim if result is some(:settled(_)) { @is_done_until(sample.reading.time) }
-  spec is_later = if old @unsettled is some(unsettled) {
-    unsettled.since < sample.reading.time
-  } else {
-    true
-  }
-
-  claim if is_later and (old self).is_done_until(none) {
-    @is_done_until(none)
-      and if result is some(:left_early(unsettled)) { @is_done_until(unsettled.since) }
-  }
-
-  claim every done: Duration {
-    if is_later and done < sample.reading.time and (old self).is_done_until(done) {
-      @is_done_until(done)
-    }
-  }
-
-  // Drift is never captured, and is watched for afresh from each capture.
-  claim if result is some(:settled(rest)) {
-    not (old self).is_drifting()
-      and sample.rest == rest
-      and @drift
-        == if settings.max_drift > 0 {
-          Drift(sample.reading, rest, sample.base, settings)
-        } else {
-          none
-        }
-  } else {
-    @drift == old @drift
-  }
-
-  // An empty pan lets go of its load, unless that's creeping under the container.
-  claim if zone == :empty and @has_lasted(sample, settings) {
-    @unsettled is none
-      and (@holds_nothing_but(sample.reading.value, settings)
-        or (@held == old @held and @creep.is_hidden_by(sample.base)))
-  }
-
-  // A creeping load that's held inside the window is neither captured nor let go of.
-  claim if old @held is some(held)
-      and (old @creep).goes_on_at(sample.reading.value, sample.base, settings)
-      and (if sample.rest is some(rest) { rest.low <= held <= rest.high }) {
-    result is not some(:settled(_)) and (@held == held or @held == sample.reading.value)
-  }
-
-  claim @creep.has_marks_of(old @creep)
-  claim if sample.rest is none { @held is none or @held == old @held }
-  claim if result is some(:settled(_)) and old @creep.phase == :landing {
-    @creep.phase == :creeping(sample.base)
-  } else {
-    @creep.phase == old @creep.phase
-  }
-
-  claim @pile.cover
-    == if sample.rest is none { max(old @pile.cover, sample.base) } else { sample.base }
-  claim if (old self).has_nothing_after(sample.reading.time, settings) {
-    @has_nothing_after(sample.reading.time, settings)
-  }
-
-  // A box that stays is remembered, and isn't captured again if it would be known.
-  claim if sample.rest is not none { @presence.fell_at is none and @pile.presence.fell_at is none }
-  claim every bottom: Int {
-    every low: Int {
-      if (old self).remembers(bottom, low)
-          and sample.shows(bottom, low, settings)
-          and (if old @drift is some(drift) { drift.low <= sample.reading.value <= drift.high })
-          and (sample.base >= low or sample.reading.value - sample.base >= settings.min_change) {
-        high = low + settings.tolerance
-        was_known = sample.base >= low or (old self).would_know(low, high)
-        is_settled = result is some(:settled(_))
-        @remembers(bottom, low)
-          and (if was_known and (sample.rest is none or sample.reading.value <= high) {
-            @would_know(low, high) and not is_settled
-          })
-      }
-    }
-  }
-
-  claim @pile.is_spaced(settings)
-  claim if sample.rest is some(rest) { @pile.has_nothing_above(rest.high) }
-  claim if result is some(:settled(_)) {
-    @held == sample.reading.value
-      and @pile.spans(sample.base, sample.reading.value)
-      and @pile.size() <= (old @pile).size() + 1
-  } else {
-    @pile.size() <= (old @pile).size()
-  }
+  // These are only facts that the laws build on.
+  claim @has_creep_facts(old self, sample, result, settings)
+  claim @has_drift_facts(old self, sample, result, settings)
+  claim @has_container_facts(old self, sample, result, settings)
+  claim @has_next_load_facts(old self, sample, earlier, result, settings)
+  claim @has_report_facts(old self, sample, earlier, result, settings)
 
   finding = @look(sample, settings)
   if edit @unsettled is some(unsettled) {
@@ -211,7 +87,8 @@ fn Loads.look(edit self, sample: Sample, settings: Settings) -> Finding? {
   finding = @presence.watch(sample, known, settings)
   @pile.watch(sample, known, settings)
   on_top = @above_pile.watch(Sample { ..sample, base: @pile.hidden_top() }, none, settings)
-  if finding is some(:loaded(_)) and (known is not none or @may_be_captured(sample, on_top)) {
+  if finding is some(:loaded(_))
+      and (known is not none or @may_be_an_earlier_capture(sample, on_top)) {
     return none
   }
 
@@ -225,7 +102,7 @@ fn Loads.held_in_view(self, base: Base, settings: Settings) -> Value? {
 
 // Whether a load that has come into view may be an earlier capture. That may have crept or drifted
 // out from under its container, or a lighter container may have uncovered it as the pan swings.
-fn Loads.may_be_captured(self, sample: Sample, on_top: Finding?) -> Bool {
+fn Loads.may_be_an_earlier_capture(self, sample: Sample, on_top: Finding?) -> Bool {
   if @creep.is_creeping() or @drift is not none { return true }
   sample.rest is none and @pile.is_uncovering(sample.base) and on_top is not some(:loaded(_))
 }
@@ -309,84 +186,4 @@ pub fn Loads.take_as_bare(edit self, value: Value, rest: Summary, base: Base, se
   @above_pile = Presence()
   @creep.end_under(base)
   @drift = none
-}
-
-// Whether no run of readings began after this time, and any unsettled load had outlasted the
-// debounce by then.
-pub spec fn Loads.has_nothing_after(self, time: Duration, settings: Settings) -> Bool {
-  (if @presence.run is some(run) { run.since <= time })
-    and if @unsettled is some(unsettled) { time - unsettled.since >= settings.debounce }
-}
-
-// Whether no load that arrived by this time can still be reported, and the same will be so of an
-// unsettled load once it has been.
-pub spec fn Loads.is_done_until(self, done: Duration?) -> Bool {
-  (if @unsettled is some(unsettled) and @has_been_loaded_since(unsettled.since) {
-    @presence.fell_at is none
-  })
-    and if done is some(time) {
-      (if @unsettled is some(unsettled) { time < unsettled.since })
-        and if @has_been_loaded_since(time) {
-          @presence.fell_at is none
-            and @held is some(held)
-            and @presence.run is some(run)
-            and held >= run.low
-        }
-    }
-}
-
-spec fn Loads.has_been_loaded_since(self, time: Duration) -> Bool {
-  @presence.run is some(run) and not run.is_empty and run.since <= time
-}
-
-pub spec fn Loads.has_seen_unsettled_fall(self) -> Bool {
-  @unsettled is not none and @presence.fell_at is not none
-}
-
-// Whether a captured box that lies between these levels is in the pile, and can only seem to have
-// left while a container hides it.
-pub spec fn Loads.remembers(self, bottom: Int, top: Int) -> Bool {
-  @pile.keeps(bottom, top) and (@presence.fell_at is none or @pile.cover >= top)
-}
-
-// Whether such a box would be known if it came to rest between these readings.
-pub spec fn Loads.would_know(self, low: Int, high: Int) -> Bool {
-  @pile.cover >= low
-    or (@held is some(held)
-      and low <= held <= high
-      and if @drift is some(drift) { drift.low <= high and low <= drift.high })
-}
-
-// Whether the readings have all been empty, or all not, since this time, or earlier.
-pub spec fn Loads.has_run(
-  self,
-  is_empty: Bool,
-  since: Duration,
-  base: Base,
-  settings: Settings,
-) -> Bool {
-  @presence.run is some(run)
-    and run.is_empty == is_empty
-    and run.since <= since
-    and (zone_of(run.low, base, settings) == :empty) == is_empty
-    and (zone_of(run.peak, base, settings) == :empty) == is_empty
-}
-
-// Whether the last capture has been let go of, or is too light to count as a load.
-pub spec fn Loads.holds_no_load(self, base: Int, settings: Settings) -> Bool {
-  if @held is some(held) { held - base < settings.min_change }
-}
-
-// Whether the last capture has been let go of, or only noise sets it apart from this reading.
-pub spec fn Loads.holds_nothing_but(self, value: Int, settings: Settings) -> Bool {
-  if @held is some(held) { (held - value).abs() <= settings.tolerance }
-}
-
-spec fn Loads.has_lasted(self, sample: Sample, settings: Settings) -> Bool {
-  @presence.run is some(run)
-    and (sample.rest is not none or sample.reading.time - run.since >= settings.debounce)
-}
-
-pub spec fn Loads.is_due_a_report(self) -> Bool {
-  @unsettled is some(unsettled) and unsettled.is_due_a_report
 }

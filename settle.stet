@@ -224,6 +224,7 @@ pub fn Scale.feed(edit self, time: Duration, value: Int) -> Event? fails BadRead
   prove @rest() == sample.rest
   prove if found is some(:settled(rest)) { sample.rest?.level == rest.level }
 
+  // Drift is followed last, so that it never changes the weight in an event.
   if found is none
       and sample.rest is some(rest)
       and @pace.take_allowance(previous, time, @settings) is some(most) {

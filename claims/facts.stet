@@ -203,7 +203,9 @@ spec fn Scale.remembers_where_it_drifted(self, before: Scale, value: Int) -> Boo
 // What a container hides, for laws/containers.stet
 
 spec fn Scale.has_container_facts(self, before: Scale, value: Int, event: Event?) -> Bool {
-  @settles_the_cover_at_rest(before) and @still_knows_a_box(before, value, event)
+  @settles_the_cover_at_rest(before)
+    and @still_remembers_a_box(before, value)
+    and @still_knows_a_box(before, value, event)
 }
 
 // What a container may have hidden or uncovered is known by the end of the swing.
@@ -213,6 +215,21 @@ spec fn Scale.settles_the_cover_at_rest(self, before: Scale) -> Bool {
     and if not @was_zeroed(before) {
       @loads.pile.cover == if @is_steady() { base } else { max(before.loads.pile.cover, base) }
     }
+}
+
+// A box that's remembered still is, unless the pan has rested below it or has read as empty.
+spec fn Scale.still_remembers_a_box(self, before: Scale, value: Int) -> Bool {
+  every bottom: Int {
+    every low: Int {
+      if not @was_zeroed(before)
+          and before.loads.remembers(bottom, low)
+          and min(value, low) - bottom >= @settings.min_change
+          and (before.base() >= low or value - before.base() >= @settings.min_change)
+          and (if @is_steady() { low <= value }) {
+        @loads.remembers(bottom, low)
+      }
+    }
+  }
 }
 
 // A box that would be known still would, unless the pan has rested or drifted away from it.

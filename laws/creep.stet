@@ -55,6 +55,15 @@ fn Recorder.is_content_with(edit self, edit scale: Scale, time: Duration, value:
   prove identical(@window, scale.window)
   now = @window.summary() else return event is not some(:captured(_))
 
+  // So does this.
+  prove scale.loads.creep.follows_from(
+    (old scale).loads.creep,
+    time,
+    now,
+    scale.is_steady(),
+    settings,
+  )
+
   if now.high - now.low >= settings.min_change {
     self = Recorder { window: @window }
     return event is not some(:captured(_))

@@ -140,7 +140,7 @@ pub fn Loads.keep_pace(
     @held = toward(held, agreed, most)
   }
 
-  // If the reading is a load above the pile, something that a container hides lies on top.
+  // A reading that's a whole load above the pile isn't its drift, but something hidden on top.
   if @pile.top() is some(top) and 0 < value - top < settings.min_change {
     @pile.raise_to(top + Int(min(value - top, most)), settings)
   }

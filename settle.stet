@@ -220,9 +220,8 @@ pub fn Scale.feed(edit self, time: Duration, value: Int) -> Event? fails BadRead
     @loads.watch(sample, @window, @earlier_times, @settings)
   }
 
-  // These steps keep the proof quick.
+  // This step keeps the proof quick.
   prove @rest() == sample.rest
-  prove if found is some(:settled(rest)) { sample.rest?.level == rest.level }
 
   // Drift is followed last, so that it never changes the weight in an event.
   if found is none

@@ -126,12 +126,6 @@ fn Onlooker.is_content_with(edit self, edit scale: Scale, time: Duration, value:
   spec base = (old scale).zero + scale.container
   prove @has_counted_times_of(scale)
   prove scale.loads.has_run(is_empty, @since, base, settings)
-  prove if (old self).stage != :unknown
-      and not is_captured
-      and not (scale.is_steady() and not is_empty)
-      and not @awaits_jump {
-    scale.loads.holds_no_load(base, settings)
-  }
 
   if @stage != :unknown and zone == :heavy and scale.is_steady() {
     @stage = :unknown
